@@ -1,0 +1,33 @@
+# Notes
+
+## Open questions
+- **Should romance limit who is paired?** The brief pairs "those present with someone new", so anyone may meet anyone. The app doesn't ask for a gender or an orientation.
+- **May the host see who has filled in their cards?** We chose no, not even as a count, since in a small room that tells a refusal from a missing card. The host makes a last call instead, and each guest is reminded of their own blank cards.
+- **What if a guest leaves in the middle of a round?** The two still count as having met. Both keep the card, and the one who was left alone isn't counted as having sat out.
+
+## Rules that always hold
+Who may see and do what:
+- A **visitor** can only join, sign in or reset a password.
+- A **guest** is anyone with an account. They see each evening's details, and sign up for it. Of the other guests, they see only the name tags of those they've been seated with, and the contact details of their matches.
+- A **host** also plans evenings. For their own, they see the guest list and the seating, check guests in and out, start rounds, and end or cancel the evening.
+- An **admin** also gives out roles, sees the address that each account signs in with, and can stand in for any evening's host.
+- No role shows anyone else's cards, notes, matches, or the contact details that they entered.
+
+Seating:
+1. No two guests are seated together twice in an evening.
+2. Nobody has two tables in one round, and a table has exactly two guests.
+3. Only guests who are checked in are seated.
+4. A round fills as many tables as it can, and favors whoever has sat out most.
+5. A round's seating never changes once it has started.
+6. Only the evening's host, or an admin, changes an evening, checks guests in and out, or seats them.
+
+Cards and contact details:
+
+7. Only you can fill in your card, only for someone you've met, and only until the evening ends.
+8. Contact details appear only once the evening has ended, and only when two people who met ticked the same kind of interest.
+9. A refusal and a missing card look alike to the other guest.
+10. A match shows only the interest that both ticked. If you ticked both kinds and they ticked friendship, they never learn of the romance.
+11. Only you can write your name tag and your contact details.
+12. An evening that has ended is never reopened, so nobody can change a card to find out what the other person ticked.
+
+## Other rules
