@@ -1,0 +1,29 @@
+// An evening, as it's saved. A form shows the message that follows each `where`.
+import time
+
+pub type Title = Text
+  where not it.is_blank() and it.char_count() <= 80, "Enter a title of up to 80 characters."
+
+pub type Venue = Text
+  where not it.is_blank() and it.char_count() <= 120, "Say where it is, in up to 120 characters."
+
+pub type Description = Text where it.char_count() <= 1_000, "Keep this to 1,000 characters."
+pub type Places = Int where 2 <= it <= 200, "Choose from 2 to 200 places."
+pub type TableCount = Int where 1 <= it <= 100, "Choose from 1 to 100 tables."
+pub type Minutes = Int where 1 <= it <= 60, "Choose from 1 to 60 minutes."
+
+// What the host plans, which any guest may see. The date and the time are the venue's own.
+pub data Details {
+  title: Title,
+  venue: Venue,
+  date: time.Date,
+  starts: time.TimeOfDay,
+  description: Description = "",
+  places: Places = 24,
+  tables: TableCount = 12,
+  chat_minutes: Minutes = 5,
+}
+
+pub type Stage = upcoming | under_way | last_call | ended | canceled
+
+pub data Evening { host_id: Text, details: Details, stage: Stage = :upcoming }
