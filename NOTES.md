@@ -31,3 +31,6 @@ Cards and contact details:
 12. An evening that has ended is never reopened, so nobody can change a card to find out what the other person ticked.
 
 ## Other rules
+- An evening's date and time are the venue's own, with no time zone. A date counts as passed at noon UTC on the next day. An evening can't be planned for such a date, and is then listed only for its host and its guests.
+- An evening can be canceled until its first round. After that it can only be ended.
+- A host who loses the role can no longer run their evenings.

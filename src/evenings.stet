@@ -1,19 +1,39 @@
 // What anyone who is signed in may see of the evenings.
-import server/backend { User }
+import server/backend { Now, User }
+import ../share/stages { Stage }
+import ./access
 import ./account
-import ./evening { Details, Stage }
+import ./rows { Details, Evening }
 import ./state { State }
 
-pub data Listing { key id: Text, details: Details, stage: Stage, host_name: Text }
+pub data Listing {
+  key id: Text,
+  details: Details,
+  stage: Stage,
+  host_name: Text,
+  may_host: Bool,
+  has_passed: Bool,
+}
 
-export query list(_user: User, db: State) -> List<Listing> {
-  db.evenings.all().map(row => {
-    saved = row.value()
-    Listing {
-      id: row.key(),
-      details: saved.details,
-      stage: saved.stage,
-      host_name: account.name_of(db, saved.host_id),
-    }
-  })
+// The user's own evenings and any that are still to come, earliest first.
+export query list(user: User, db: State, now: Now) -> List<Listing> {
+  db.evenings.all()
+    .map(row => describe(db, user, now, row.key(), row.value()))
+    .filter(it => it.may_host or not (it.stage.is_over() or it.has_passed))
+    .sorted_by(it => (it.details.date, it.details.starts))
+}
+
+export query one(user: User, db: State, now: Now, id: Text) -> Listing {
+  describe(db, user, now, id, access.any_evening(db, id))
+}
+
+fn describe(db: State, user: User, now: Moment, id: Str, evening: Evening) -> Listing {
+  Listing {
+    id,
+    details: evening.details,
+    stage: evening.stage,
+    host_name: account.name_of(db, evening.host_id),
+    may_host: access.may_host(user, evening),
+    has_passed: evening.details.has_passed(now),
+  }
 }

@@ -3,7 +3,7 @@
 import server/members
 import server/saved_state
 import server/store
-import ./evening { Evening }
+import ./rows { Evening }
 import ./roles { Role }
 
 // A form shows the message that follows each `where`.
@@ -25,8 +25,7 @@ pub const store_options: saved_state.Options = saved_state.Options {
   members: members.Options {
     token_transport: :cookie,
     names: :confirmed_emails,
-    // So that an admin who leaves can be removed by another. Any admin can then demote or disable
-    // the rest, so say that in your README.
+    // So that an admin who leaves can be removed by another.
     top_role: Role.admin.rank(),
   },
 }
@@ -34,7 +33,9 @@ pub const store_options: saved_state.Options = saved_state.Options {
 pub State is saved_state.Stored {
   keeps_members = true
   keeps_jobs = true
-  staff_role = Role.staff.rank()  // The lowest rank for an export that takes `Staff`.
+
+  // The staff see every account's address. Hosts mustn't, since one may be a guest another night.
+  staff_role = Role.admin.rank()
 
   // This runs after every change, whichever mutation, job or sign-up made it. If a rule is broken,
   // nothing is saved.
@@ -44,12 +45,25 @@ pub State is saved_state.Stored {
 
     only_own_name = names.all_changes(before.names, (member_id, _, _) => member_id == tx.user_id)
     tx.guard_rule(
-      "only staff can set someone else's name",
-      only_own_name or tx.role >= Role.staff.rank(),
+      "only an admin can set someone else's name",
+      only_own_name or tx.role >= Role.admin.rank(),
     )
 
-    stays_over = evenings.all_old_rows(before.evenings, was => was.stage is not :ended | :canceled)
+    stays_over = evenings.all_old_rows(before.evenings, was => not was.stage.is_over())
     kept_stays_over = tx.keeps_rule("an evening that's over never changes", stays_over)
     proved require kept_stays_over
+
+    host_edits = evenings.all_changes(before.evenings, (id, was, _) => {
+      after.is_run_by(id, tx) and (was is none or before.is_run_by(id, tx))
+    })
+
+    kept_host_edits = tx.keeps_rule("only its host plans or changes an evening", host_edits)
+    proved require kept_host_edits
   }
+}
+
+// The rules have helpers of their own, so that they'd catch a mistake in access.stet.
+fn State.is_run_by(self, id: Str, tx: saved_state.Tx) -> Bool {
+  tx.role >= Role.admin.rank()
+    or (tx.role >= Role.host.rank() and @evenings.get(id)?.host_id == tx.user_id)
 }

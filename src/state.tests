@@ -1,36 +1,57 @@
 // These tests break each rule in `State.rules` on purpose. The mutations never do, so nothing else
-// would notice if a rule were weakened or removed. The same works for a rule that you add.
-import time
-import ./evening { Details, Stage }
+// would notice if a rule were weakened or removed.
+import ../share/stages { Stage }
+import ./helpers { spring_mixer }
 
-fn sample_evening(stage: Stage) -> Evening {
-  details = Details {
-    title: "Spring Mixer",
-    venue: "The Lantern",
-    date: time.date(Moment.epoch()),
-    starts: time.TimeOfDay.from_ms_since_midnight(0),
-  }
-
-  Evening { host_id: "hal", details, stage }
+fn hals_evening(stage: Stage) -> Evening {
+  Evening { host_id: "hal", details: spring_mixer(), stage }
 }
 
-// Returns whether the rules let `user_id` make this edit.
-fn is_allowed(user_id: Str, role: Int = 0, make_edit: fn(edit State)) -> Bool {
-  var before = State {}
-  before.evenings.insert("past", sample_evening(:ended))
-  var after = copy before, tx = saved_state.fake_tx(user_id, Moment.epoch(), role)
+fn sample_state() -> State {
+  var db = State {}
+  db.evenings.insert("past", hals_evening(:ended))
+  db.evenings.insert("now", hals_evening(:under_way))
+  db
+}
+
+table role_of(user_id: Str) -> Role {
+  "admin"        => :admin
+  "hal" or "ivy" => :host
+  else           => :guest
+}
+
+// Returns whether the rules let `user_id` make this edit to the sample.
+fn is_allowed(user_id: Str, make_edit: fn(edit State)) -> Bool {
+  before = sample_state()
+  var after = copy before
+  var tx = saved_state.fake_tx(user_id, Moment.epoch(), role_of(user_id).rank())
   make_edit(edit after)
   saved_state.run_rules(before, after, edit tx)
-  tx.broken_rule is none  // It's an Error, whose text() is the rule's message, or else its name.
+  tx.broken_rule is none
 }
 
-test "only staff can set someone else's name" {
-  expect is_allowed("ann", current => current.names.put("ann", "Ann"))
-  expect not is_allowed("bo", current => current.names.put("ann", "Ann"))
-  expect is_allowed("bo", Role.staff.rank(), current => current.names.put("ann", "Ann"))
+// Everyone whom the rules let make this edit.
+fn allowed_for(make_edit: fn(edit State)) -> List<Text> {
+  everyone: List<Text> = ["admin", "hal", "ivy", "ann", "bo"]
+  everyone.filter(user_id => is_allowed(user_id, make_edit))
+}
+
+test "only an admin can set someone else's name" {
+  expect allowed_for(db => db.names.put("ann", "Ann")) == ["admin", "ann"]
 }
 
 test "an evening that's over never changes" {
-  expect not is_allowed("hal", db => db.evenings.put("past", sample_evening(:under_way)))
-  expect not is_allowed("hal", db => db.evenings.remove("past"))
+  expect allowed_for(db => db.evenings.put("past", hals_evening(:under_way))).is_empty()
+  expect allowed_for(db => db.evenings.remove("past")).is_empty()
+}
+
+test "only its host plans or changes an evening" {
+  id = each("now", "new")
+  expect allowed_for(db => db.evenings.put(id, hals_evening(:last_call))) == ["admin", "hal"]
+  taken_over = Evening { ..hals_evening(:under_way), host_id: "ivy" }
+  expect allowed_for(db => db.evenings.put("now", taken_over)) == ["admin"]
+  expect not is_allowed("ann", db => db.evenings.put("new", Evening {
+    ..taken_over,
+    host_id: "ann",
+  }))
 }

@@ -1,5 +1,7 @@
-// An evening, as it's saved. A form shows the message that follows each `where`.
+// The rows that the server saves. A form shows the message that follows each `where`.
+import calls
 import time
+import ../share/stages { Stage }
 
 pub type Title = Text
   where not it.is_blank() and it.char_count() <= 80, "Enter a title of up to 80 characters."
@@ -24,6 +26,12 @@ pub data Details {
   chat_minutes: Minutes = 5,
 }
 
-pub type Stage = upcoming | under_way | last_call | ended | canceled
+// The venue's time zone isn't known, so a day has only passed once it's over everywhere.
+pub fn Details.has_passed(self, now: Moment) -> Bool { @date < time.date(now - 12h) }
 
 pub data Evening { host_id: Text, details: Details, stage: Stage = :upcoming }
+
+pub fn Evening.check_not_over(self) {
+  if @stage is :ended { fail calls.invalid("This evening has ended.") }
+  if @stage is :canceled { fail calls.invalid("This evening was canceled.") }
+}

@@ -1,0 +1,75 @@
+import server/scenarios { wait }
+import ./account { joined, signed_in }
+import ./evenings
+import ./helpers { day, planned, refusal, spring_mixer }
+import ./main { play }
+import ./people { invited }
+
+with scenarios
+
+test "only a host plans an evening, and only its own host or an admin changes it" {
+  play(() => {
+    (party, ann, (ivy, _)) = (planned(), joined("ann"), invited("ivy", :host))
+    expect refusal(ann, Server.planning.plan(spring_mixer())) == "Only a host can plan an evening."
+
+    renaming = Server.planning.change(party.id, Edit.of(spring_mixer(), Details {
+      ..spring_mixer(),
+      title: "Renamed",
+    }))
+
+    for outsider in [copy ann, ivy] {
+      expect refusal(outsider, renaming) == "That's only for this evening's host."
+      expect refusal(outsider, Server.planning.cancel(party.id))
+        == "That's only for this evening's host."
+    }
+
+    _ = signed_in("admin").send(renaming)
+    expect ann.send(Server.evenings.one(party.id)).details.title == "Renamed"
+
+    // The host's form began before the admin's change.
+    expect party.host.send(renaming) fails e and e.code == "changed_elsewhere"
+  })
+}
+
+test "a host who is demoted can no longer run their evening" {
+  play(() => {
+    (ivy, ivy_id) = invited("ivy", :host)
+    id = ivy.send(Server.planning.plan(spring_mixer()))
+    signed_in("admin").send(Server.people.set_role(ivy_id, :guest))
+    expect refusal(ivy, Server.planning.cancel(id)) == "That's only for this evening's host."
+  })
+}
+
+test "a date has passed once it's over in every time zone" {
+  play(() => {
+    // It's 09:00 UTC, and still the last day of February in Hawaii.
+    last_night = Details { ..spring_mixer(), date: day("2027-02-28") }
+    (party, ann) = (planned(last_night), joined("ann"))
+    expect ann.send(Server.evenings.list()).size == 1
+
+    wait(3h)
+    expect refusal(party.host, Server.planning.plan(last_night)) == "That date has already passed."
+    expect ann.send(Server.evenings.list()).is_empty()
+    expect party.host.send(Server.evenings.list()).size == 1
+
+    // The host can still change the rest of the plan, or move it to a later day but not back.
+    more_tables = Details { ..last_night, tables: 20 }
+    _ = party.host.send(Server.planning.change(party.id, Edit.of(last_night, more_tables)))
+    _ = party.host.send(Server.planning.change(party.id, Edit.of(more_tables, spring_mixer())))
+    expect refusal(
+      party.host,
+      Server.planning.change(party.id, Edit.of(spring_mixer(), last_night)),
+    ) == "That date has already passed."
+  })
+}
+
+test "a canceled evening isn't listed, and can't be changed" {
+  play(() => {
+    party = planned()
+    party.host.send(Server.planning.cancel(party.id))
+    expect joined("ann").send(Server.evenings.list()).is_empty()
+    no_change = Edit.of(spring_mixer(), spring_mixer())
+    expect refusal(party.host, Server.planning.change(party.id, no_change))
+      == "This evening was canceled."
+  })
+}
