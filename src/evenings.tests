@@ -1,7 +1,9 @@
-import test_tabs { open_tab }
+import test_tabs { css, open_tab }
 import server/scenarios { anonymous }
-import ./account { join_by_form }
+import ./account { join_by_form, joined }
+import ./helpers { day, planned, spring_mixer }
 import ./main { play }
+import ./planning
 
 test "a visitor has to join before they see the evenings" with scenarios, test_tabs {
   play(() => {
@@ -9,5 +11,20 @@ test "a visitor has to join before they see the evenings" with scenarios, test_t
     tab = open_tab("/")
     join_by_form(tab, "ann")
     expect tab.is_visible("No evenings are planned yet.")
+  })
+}
+
+test "the soonest evening comes first, and a host also sees their past ones"
+    with scenarios, test_tabs {
+  play(() => {
+    party = planned(Details { ..spring_mixer(), title: "May Ball", date: day("2027-05-01") })
+    _ = party.host.send(Server.planning.plan(spring_mixer()))
+    picnic = party.host.send(Server.planning.plan(Details { ..spring_mixer(), title: "Picnic" }))
+    party.host.send(Server.planning.cancel(picnic))
+
+    (host, guest) = (party.host.open_tab("/"), joined("ann").open_tab("/"))
+    expect guest.texts(css("h3")) == ["Spring Mixer", "May Ball"]
+    expect not guest.is_visible("Plan an evening")
+    expect host.texts(css("#past h3")) == ["Picnic"] and host.is_visible("Canceled")
   })
 }

@@ -1,3 +1,4 @@
+import test_tabs { css }
 import server/scenarios { wait }
 import ./account { joined, signed_in }
 import ./evenings
@@ -71,5 +72,31 @@ test "a canceled evening isn't listed, and can't be changed" {
     no_change = Edit.of(spring_mixer(), spring_mixer())
     expect refusal(party.host, Server.planning.change(party.id, no_change))
       == "This evening was canceled."
+  })
+}
+
+test "a host fills in the plan, is told of mistakes, and changes it later" with test_tabs {
+  play(() => {
+    tab = invited("hal", :host).0.open_tab("/")
+    tab.click("Plan an evening")
+    tab.type("Title", "Spring Mixer")
+    tab.type("Venue", "The Lantern")
+    tab.type("Date", "2027-02-14")
+    tab.type("Starts at", "19:30")
+    tab.type("Tables for two", "0")
+    tab.click("Open for sign-ups")
+    expect tab.is_visible("Choose from 1 to 100 tables.")
+    tab.type("Tables for two", "8")
+    tab.click("Open for sign-ups")
+    expect tab.is_visible("That date has already passed.")
+    tab.type("Date", "2027-03-05")
+    tab.click("Open for sign-ups")
+    expect tab.is_visible("Friday, March 5, 2027 · 7:30 PM · The Lantern")
+
+    tab.click("Change the plan")
+    expect tab.value("Tables for two") == "8"
+    tab.type("Venue", "The Quay")
+    tab.click("Save")
+    expect tab.is_visible("Friday, March 5, 2027 · 7:30 PM · The Quay")
   })
 }

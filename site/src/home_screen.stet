@@ -1,11 +1,65 @@
 // The first screen, which lists the evenings.
-import ../../src/evenings
+import icons { Icon }
+import locale
+import ../../src/evenings { Listing }
+import ../../src/planning
+import ./evening_parts { StageBadge }
 import ./layout { Shell }
 
 view HomeScreen() at "/" in Shell {
   live listings = await Server.evenings.list()
+  live may_plan = await Server.planning.may_plan()
+  live coming = @listings.filter(listing => not is_past(listing))
+  live past = @listings.filter(is_past).reversed()
 
-  <h1>"Evenings"</h1>
-  if @listings.is_empty() { <p class="empty">"No evenings are planned yet."</p> }
-  for listing in @listings { <h2>{listing.details.title}</h2> }
+  <header>
+    <hgroup>
+      <h1>"Evenings"</h1>
+      <p>"A few minutes each with a roomful of new people."</p>
+    </hgroup>
+    if @may_plan {
+      <a class="button primary" href="/plan"><Icon name={icons.plus}/>"Plan an evening"</a>
+    }
+  </header>
+  if @coming.is_empty() {
+    <p class="empty">"No evenings are planned yet."</p>
+  } else {
+    <Listings listings={@coming} id="coming"/>
+  }
+  if not @past.is_empty() {
+    <h2>"Past evenings"</h2>
+    <Listings listings={@past} id="past"/>
+  }
+}
+
+// One that's under way stays at the top however old it is, since its guests are waiting for it to
+// end.
+fn is_past(listing: Listing) -> Bool {
+  listing.stage.is_over() or (listing.has_passed and not listing.stage.is_live())
+}
+
+view Listings(listings: List<Listing>, ...ul) {
+  <ul class="listings" ...>
+    for listing in listings { <ListingCard listing={listing}/> }
+  </ul>
+}
+
+view ListingCard(listing: Listing) {
+  live details = listing.details
+
+  <li class="card">
+    <p class="leaf night dark">
+      <span class="eyebrow">{locale.date(@details.date, :short_month)}</span>
+      <b>"{@details.date.day}"</b>
+      <small>"{@details.date.year}"</small>
+    </p>
+    <div>
+      <h3><a href="/evenings/{listing.id}">{@details.title}</a></h3>
+      <p class="muted">"{locale.date(@details.date, :weekday)}, {locale.time(@details.starts)}"</p>
+      <p class="muted">{@details.venue}</p>
+      <p class="row">
+        <StageBadge stage={listing.stage}/>
+      </p>
+    </div>
+  </li>
 }

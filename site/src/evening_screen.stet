@@ -1,0 +1,36 @@
+// One evening, as a guest sees it.
+import ../../src/evenings { Listing }
+import ./evening_parts { EveningHeader }
+import ./layout { Shell }
+
+view EveningScreen(id: Text) at "/evenings/{id}" in Shell {
+  live listing = await Server.evenings.one(id)
+
+  <EveningHeader listing={@listing}>
+    if @listing.may_host {
+      <a class="button" href="/evenings/{id}/plan">"Change the plan"</a>
+    }
+  </EveningHeader>
+  <About listing={@listing}/>
+}
+
+view About(listing: Listing) {
+  <div class="stack">
+    <h2>"About the evening"</h2>
+    if not listing.details.description.is_blank() {
+      <p class="description">{listing.details.description}</p>
+    }
+    <ol>
+      <li>"Your host, {listing.host_name}, checks you in at the door."</li>
+      <li>
+        "Each round, this page shows your table. You chat there for {listing.details.chat_minutes.with_noun("minute", "minutes")} with someone new."
+      </li>
+      <li>
+        "After each chat, tick romance, friendship, both or neither. Only you see your cards."
+      </li>
+      <li>
+        "When the evening ends, you get the contact details of anyone who ticked the same kind of interest."
+      </li>
+    </ol>
+  </div>
+}
