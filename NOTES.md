@@ -34,3 +34,6 @@ Cards and contact details:
 - An evening's date and time are the venue's own, with no time zone. A date counts as passed at noon UTC on the next day. An evening can't be planned for such a date, and is then listed only for its host and its guests.
 - An evening can be canceled until its first round. After that it can only be ended.
 - A host who loses the role can no longer run their evenings.
+- Sign-ups stay open during the rounds, for walk-ins, until the places are gone. A host can't sign up for their own evening, or cut its places below the number who have signed up.
+- Until they're checked in, a guest can change their name tag or give up their place.
+- Contact details are entered for each evening, and may all be blank. The address that someone signs in with is never filled in for them. They can change or clear the details at any time, and their matches then see the new ones.

@@ -2,7 +2,8 @@
 // test the user themselves.
 import calls
 import server/backend { User }
-import ./rows { Evening }
+import server/private_rows { Private }
+import ./rows { Contact, Evening, Guest }
 import ./roles { Role }
 import ./state { State }
 
@@ -34,4 +35,37 @@ pub fn evening_to_run(db: State, user: User, id: Str) -> Evening {
   evening = hosted_evening(db, user, id)
   evening.check_not_over()
   evening
+}
+
+// ## A guest's own rows
+
+// Returns why the user can't sign up, or none if they can. The page shows this in place of the
+// form.
+pub fn sign_up_refusal(db: State, user: User, id: Str, evening: Evening, now: Moment) -> Text? {
+  if evening.stage.why_over() is some(reason) { return reason }
+  if evening.host_id == user.id { return "You're the host, so you can't be a guest too." }
+  if db.guests.has((id, user.id)) { return "You've already signed up." }
+  if evening.details.has_passed(now) { return "This evening's date has passed." }
+  if db.guests.count_under(id) >= evening.details.places { return "This evening is full." }
+  none
+}
+
+pub fn own_place(db: State, user: User, id: Str) -> Guest? { db.guests.get((id, user.id)) }
+
+pub fn attending(db: State, user: User, id: Str) -> Guest {
+  own_place(db, user, id) else fail calls.not_found("You aren't on this evening's guest list.")
+}
+
+pub fn own_contact(db: State, user: User, id: Str) -> Contact {
+  stored = db.contacts.get((id, user.id)) else return Contact {}
+  own(user, stored) else Contact {}
+}
+
+// Returns none if the row is someone else's.
+pub fn own<T>(user: User, stored: Private<T>) -> read T? {
+  from stored
+
+  claim if result is not none { stored.owner == user.id }
+
+  stored.read(private_rows.read_as(user.id))
 }

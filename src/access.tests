@@ -2,10 +2,11 @@ import server/access_test { Customer }
 import server/scenarios { anonymous }
 import server/two_worlds
 import ./account { joined, signed_in }
-import ./helpers { spring_mixer }
+import ./helpers { entry_for, spring_mixer }
 import ./main { play }
 import ./people { invited }
 import ./planning
+import ./tickets
 
 // This fails if a user can see or change what's another's, or use what's only for staff. It finds
 // each export by itself. What the app is meant to share is listed.
@@ -15,6 +16,7 @@ test "each route keeps users apart" with scenarios {
     :shared("/_calls/account/join"),
     :shared("/_calls/reset/*"),
     :shared("/_calls/evenings/*"),
+    :shared_input("/_calls/tickets/*", "id"),  // Anyone may sign up for any evening.
   ])
 }
 
@@ -39,7 +41,11 @@ fn set_up_users(name: Str) -> Customer {
   expect signed_out.post("/_calls/sign_out", "").status() == 204
   (leaver, leaver_id) = invited("left-{name}", :admin)
   (host, _) = invited("host-{name}", :host)
-  _ = host.send(Server.planning.plan(spring_mixer()))
+  id = host.send(Server.planning.plan(spring_mixer()))
+  entry = entry_for(name)
+  user.send(Server.tickets.sign_up(id, entry))
+  _ = user.send(Server.tickets.change_tag(id, calls.Edit.of(entry.tag, entry.tag)))
+  _ = user.send(Server.tickets.change_contact(id, calls.Edit.of(entry.contact, entry.contact)))
   Customer {
     people: [host, user],
     staff: [copy admin],

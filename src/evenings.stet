@@ -13,13 +13,16 @@ pub data Listing {
   host_name: Text,
   may_host: Bool,
   has_passed: Bool,
+  is_attending: Bool,
+  places_left: Int,
+  sign_up_refusal: Text?,
 }
 
 // The user's own evenings and any that are still to come, earliest first.
 export query list(user: User, db: State, now: Now) -> List<Listing> {
   db.evenings.all()
     .map(row => describe(db, user, now, row.key(), row.value()))
-    .filter(it => it.may_host or not (it.stage.is_over() or it.has_passed))
+    .filter(it => it.may_host or it.is_attending or not (it.stage.is_over() or it.has_passed))
     .sorted_by(it => (it.details.date, it.details.starts))
 }
 
@@ -35,5 +38,8 @@ fn describe(db: State, user: User, now: Moment, id: Str, evening: Evening) -> Li
     host_name: account.name_of(db, evening.host_id),
     may_host: access.may_host(user, evening),
     has_passed: evening.details.has_passed(now),
+    is_attending: access.own_place(db, user, id) is not none,
+    places_left: evening.details.places - db.guests.count_under(id),
+    sign_up_refusal: access.sign_up_refusal(db, user, id, evening, now),
   }
 }

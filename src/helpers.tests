@@ -1,10 +1,13 @@
 // What the scenes share.
 import calls { ExportCall }
+import email { Email }
 import time
 import server/scenarios { TestClient }
+import ./account { joined }
 import ./people { invited }
 import ./planning
-import ./rows { Details }
+import ./rows { Contact, Details, NameTag, TagName }
+import ./tickets { SignUp }
 
 // An evening that Hal hosts.
 pub data Party { id: Text, host: TestClient }
@@ -24,6 +27,20 @@ pub fn spring_mixer() -> Details {
 pub fn planned(details: Details = spring_mixer()) -> Party {
   (host, _) = invited("hal", :host)
   Party { id: host.send(Server.planning.plan(details)), host }
+}
+
+// The address that they share isn't the one that they sign in with.
+pub fn entry_for(name: Str) -> SignUp {
+  SignUp {
+    tag: NameTag { name: TagName.of(name) else panic("not a name") },
+    contact: Contact { email: Email.read("{name}@shared.example") },
+  }
+}
+
+pub fn Party.signed_up(self, name: Str) -> TestClient {
+  guest = joined(name)
+  guest.send(Server.tickets.sign_up(@id, entry_for(name)))
+  guest
 }
 
 // What the server says when it refuses a call, or none if it accepts it.

@@ -30,6 +30,11 @@ export mutation change(
   evening = access.evening_to_run(db, user, id)
   details = typed.over(evening.details)
   if details.date != evening.details.date { check_date(details, tx.now) }
+  signed_up = db.guests.count_under(id)
+  if details.places < signed_up {
+    fail calls.invalid("{signed_up} guests have already signed up.", field: "places")
+  }
+
   db.evenings.put(id, Evening { ..evening, details })
   details
 }

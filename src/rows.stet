@@ -1,5 +1,7 @@
 // The rows that the server saves. A form shows the message that follows each `where`.
 import calls
+import email { Email }
+import json { Json }
 import time
 import ../share/stages { Stage }
 
@@ -32,6 +34,24 @@ pub fn Details.has_passed(self, now: Moment) -> Bool { @date < time.date(now - 1
 pub data Evening { host_id: Text, details: Details, stage: Stage = :upcoming }
 
 pub fn Evening.check_not_over(self) {
-  if @stage is :ended { fail calls.invalid("This evening has ended.") }
-  if @stage is :canceled { fail calls.invalid("This evening was canceled.") }
+  if @stage.why_over() is some(reason) { fail calls.invalid(reason) }
 }
+
+pub type TagName = Text
+  where not it.is_blank() and it.char_count() <= 30, "Enter a name of up to 30 characters."
+
+pub type Line = Text where it.char_count() <= 120, "Keep this to 120 characters."
+pub type Phone = Text where it.char_count() <= 30, "Keep the number to 30 characters."
+
+// What a guest shows to each person they're seated with.
+pub data NameTag { name: TagName, about: Line = "" }
+
+// What a guest shares with their matches. They may leave all of it blank.
+pub data Contact { email: Email? = none, phone: Phone = "", other: Line = "" }
+
+// The guest writes all of it, and a match sees all of it.
+pub Contact is Json
+
+pub type Presence = expected | here | left
+
+pub data Guest { tag: NameTag, presence: Presence = :expected }

@@ -1,9 +1,10 @@
 // What the server saves, and the rules that it follows. Rows are held in memory, and each change is
 // synced to a log on disk before the reply is sent.
 import server/members
+import server/private_rows { Private }
 import server/saved_state
 import server/store
-import ./rows { Evening }
+import ./rows { Contact, Evening, Guest }
 import ./roles { Role }
 
 // A form shows the message that follows each `where`.
@@ -14,9 +15,18 @@ pub type State {
   // By user id. Show these to others, and not email addresses.
   pub names: store.Table<Text, UserName> = store.Table(),
   pub evenings: store.Table<Text, Evening> = store.Table(),  // by id
+
+  // These two are by evening and user.
+  pub guests: store.Table<(Text, Text), Guest> = store.Table(),
+  pub contacts: store.Table<(Text, Text), Private<Contact>> = store.Table(),
 }
 
 pub State is store.Tables
+
+pub fn State.remove_guest(edit self, id: Str, guest_id: Str) {
+  @guests.remove((id, guest_id))
+  @contacts.remove((id, guest_id))
+}
 
 pub const database = saved_state.Database<State>.new()
 
@@ -41,7 +51,7 @@ pub State is saved_state.Stored {
   // nothing is saved.
   fn rules(before: State, after: State, edit tx: saved_state.Tx) {
     // A new table won't compile until it's listed here. Give it a rule, or write `name: _`.
-    State { names, evenings } = after
+    State { names, evenings, guests, contacts } = after
 
     only_own_name = names.all_changes(before.names, (member_id, _, _) => member_id == tx.user_id)
     tx.guard_rule(
@@ -59,6 +69,22 @@ pub State is saved_state.Stored {
 
     kept_host_edits = tx.keeps_rule("only its host plans or changes an evening", host_edits)
     proved require kept_host_edits
+
+    own_tags = guests.all_changes(before.guests, ((_, guest_id), was, now) => {
+      now is none or now?.tag == was?.tag or (guest_id == tx.user_id and now?.presence == :expected)
+    })
+
+    kept_own_tags =
+      tx.keeps_rule("only you write your name tag, and only before check-in", own_tags)
+    proved require kept_own_tags
+
+    own_contacts = contacts.all_changes(before.contacts, (key, _, now) => match now {
+      some(contact) => key.1 == tx.user_id and contact.owner == tx.user_id
+      none => not guests.has(key)
+    })
+
+    kept_own_contacts = tx.keeps_rule("only you write your contact details", own_contacts)
+    proved require kept_own_contacts
   }
 }
 

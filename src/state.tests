@@ -2,15 +2,21 @@
 // would notice if a rule were weakened or removed.
 import ../share/stages { Stage }
 import ./helpers { spring_mixer }
+import ./rows { NameTag, Presence }
 
 fn hals_evening(stage: Stage) -> Evening {
   Evening { host_id: "hal", details: spring_mixer(), stage }
 }
 
+fn guest_who_is(presence: Presence) -> Guest { Guest { tag: NameTag { name: "Sam" }, presence } }
+
 fn sample_state() -> State {
   var db = State {}
   db.evenings.insert("past", hals_evening(:ended))
   db.evenings.insert("now", hals_evening(:under_way))
+  db.guests.insert(("now", "ann"), guest_who_is(:expected))
+  db.guests.insert(("now", "bo"), guest_who_is(:here))
+  db.contacts.insert(("now", "ann"), Private("ann", Contact {}))
   db
 }
 
@@ -54,4 +60,17 @@ test "only its host plans or changes an evening" {
     ..taken_over,
     host_id: "ann",
   }))
+}
+
+test "only you write your name tag, and only before check-in" {
+  tag = NameTag { name: "Someone else" }
+  expect allowed_for(db => db.guests.put(("now", "ann"), Guest { tag })) == ["ann"]
+  expect allowed_for(db => db.guests.put(("now", "bo"), Guest { tag, presence: :here })).is_empty()
+}
+
+test "only you write your contact details" {
+  contact = Contact { phone: "555 0100" }
+  expect allowed_for(db => db.contacts.put(("now", "ann"), Private("ann", contact))) == ["ann"]
+  expect allowed_for(db => db.contacts.put(("now", "ann"), Private("bo", contact))).is_empty()
+  expect allowed_for(db => db.contacts.remove(("now", "ann"))).is_empty()
 }

@@ -1,0 +1,63 @@
+import tasks
+import server/scenarios { wait }
+import ./account { joined }
+import ./evenings
+import ./helpers { entry_for, planned, refusal, spring_mixer }
+import ./main { play }
+import ./planning
+import ./rows { Details }
+
+with scenarios
+
+test "five people race for three places, and exactly three get one" {
+  play(() => {
+    party = planned(Details { ..spring_mixer(), places: 3 })
+    people = ["ann", "bo", "cy", "di", "ed"].map(name => joined(name))
+    signing_up = Server.tickets.sign_up(party.id, entry_for("sam"))
+    simulate(only: [], () => {
+      replies = tasks.map_index(people.size, i => people[i].post_call(signing_up))
+      expect replies.count(reply => reply.status() == 200) == 3
+      expect replies.count(reply => reply.contains("This evening is full.")) == 2
+    })
+  })
+}
+
+test "nobody signs up twice, as the host, for a canceled evening or after the date" {
+  play(() => {
+    party = planned()
+    (ann, bo) = (party.signed_up("ann"), joined("bo"))
+    signing_up = Server.tickets.sign_up(party.id, entry_for("sam"))
+    expect refusal(ann, signing_up) == "You've already signed up."
+    expect refusal(party.host, signing_up) == "You're the host, so you can't be a guest too."
+    expect refusal(bo, Server.tickets.sign_up("made-up", entry_for("bo")))
+      == "There's no such evening."
+
+    wait(27h)
+    expect refusal(bo, signing_up) == "This evening's date has passed."
+    party.host.send(Server.planning.cancel(party.id))
+    expect refusal(bo, signing_up) == "This evening was canceled."
+
+    // Those who had signed up can still see what became of it.
+    expect ann.send(Server.evenings.list()).map(it => it.stage) == [:canceled]
+  })
+}
+
+test "a place that's given up is free again, and the host can't take away one that's held" {
+  play(() => {
+    party = planned()
+    (ann, _, _) = (party.signed_up("ann"), party.signed_up("bo"), party.signed_up("cy"))
+    shrinking = Server.planning.change(party.id, Edit.of(spring_mixer(), Details {
+      ..spring_mixer(),
+      places: 2,
+    }))
+
+    expect refusal(party.host, shrinking) == "3 guests have already signed up."
+
+    ann.send(Server.tickets.give_up(party.id))
+    expect ann.send(Server.tickets.mine(party.id)) is none
+    expect ann.send(Server.evenings.one(party.id)).places_left == 22
+    expect refusal(party.host, shrinking) is none
+    expect refusal(ann, Server.tickets.change_contact(party.id, Edit.of(Contact {}, Contact {})))
+      == "You aren't on this evening's guest list."
+  })
+}
