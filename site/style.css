@@ -25,8 +25,14 @@ h3, .brand { font-size: 1.25rem }
   background: radial-gradient(circle at 100% 0, #8d2a55, transparent 65%), #2e1027;
 }
 .night .muted { color: #ecd0d8 }
-.eyebrow { font-size: 0.8rem; font-weight: 600; letter-spacing: 0.12em; text-transform: uppercase }
+.eyebrow { font: 600 0.8rem var(--font-sans); letter-spacing: 0.12em; text-transform: uppercase }
 .night .eyebrow { color: var(--candle) }
+
+/* A main column with a narrower one beside it, which goes underneath on a phone. */
+.with-aside { display: grid; grid-template-columns: minmax(0, 1fr); gap: 2rem; align-items: start }
+@media (min-width: 56rem) {
+  .with-aside { grid-template-columns: minmax(0, 1fr) var(--aside-width, 21rem) }
+}
 
 .fields { display: grid; gap: 1rem; grid-template-columns: repeat(auto-fit, minmax(10rem, 1fr)) }
 

@@ -6,6 +6,7 @@ import ./helpers { entry_for, spring_mixer }
 import ./main { play }
 import ./people { invited }
 import ./planning
+import ./rows { NameTag }
 import ./tickets
 
 // This fails if a user can see or change what's another's, or use what's only for staff. It finds
@@ -16,7 +17,8 @@ test "each route keeps users apart" with scenarios {
     :shared("/_calls/account/join"),
     :shared("/_calls/reset/*"),
     :shared("/_calls/evenings/*"),
-    :shared_input("/_calls/tickets/*", "id"),  // Anyone may sign up for any evening.
+    :shared_input("/_calls/tickets/*", "id"),             // Anyone may sign up for any evening.
+    :shared_input("/_calls/tickets/change_tag", "name"),  // Two guests may have the same name.
   ])
 }
 
@@ -44,7 +46,8 @@ fn set_up_users(name: Str) -> Customer {
   id = host.send(Server.planning.plan(spring_mixer()))
   entry = entry_for(name)
   user.send(Server.tickets.sign_up(id, entry))
-  _ = user.send(Server.tickets.change_tag(id, calls.Edit.of(entry.tag, entry.tag)))
+  new_tag = NameTag { ..entry.tag, about: "Keeps bees" }
+  _ = user.send(Server.tickets.change_tag(id, calls.Edit.of(entry.tag, new_tag)))
   _ = user.send(Server.tickets.change_contact(id, calls.Edit.of(entry.contact, entry.contact)))
   Customer {
     people: [host, user],

@@ -1,4 +1,5 @@
 import tasks
+import test_tabs { css }
 import server/scenarios { wait }
 import ./account { joined }
 import ./evenings
@@ -59,5 +60,38 @@ test "a place that's given up is free again, and the host can't take away one th
     expect refusal(party.host, shrinking) is none
     expect refusal(ann, Server.tickets.change_contact(party.id, Edit.of(Contact {}, Contact {})))
       == "You aren't on this evening's guest list."
+  })
+}
+
+test "a guest signs up, changes their details, and gives up their place" with test_tabs {
+  play(() => {
+    party = planned(Details { ..spring_mixer(), places: 2 })
+    (_, tab) = (party.signed_up("bo"), joined("ann").open_tab("/"))
+    expect tab.is_visible("1 place left")
+    tab.click("Spring Mixer")
+    expect tab.value("Email to share") == ""
+    tab.type("First name or nickname", "Annie")
+    tab.type("Phone to share", "555 0100")
+    tab.click("Sign up")
+    expect tab.texts(css("aside li")) == ["555 0100"]
+
+    latecomer = joined("cy").open_tab("/")
+    expect latecomer.is_visible("Full")
+    latecomer.click("Spring Mixer")
+    expect latecomer.is_visible("This evening is full.")
+
+    tab.click("Change name tag")
+    tab.type("A line about you", "Keeps bees")
+    tab.click("Save")
+    expect tab.is_visible("Annie") and tab.is_visible("Keeps bees")
+    tab.click("Change contact details")
+    tab.type("Phone to share", "")
+    tab.click("Save")
+    expect tab.is_visible("You're sharing nothing, so a match won't be able to reach you.")
+
+    tab.click("Give up my place")
+    tab.click("Give it up")
+    wait(3s)
+    expect tab.is_visible("Sign up") and latecomer.is_visible("Sign up")
   })
 }

@@ -1,17 +1,39 @@
 // One evening, as a guest sees it.
 import ../../src/evenings { Listing }
+import ../../src/tickets
 import ./evening_parts { EveningHeader }
 import ./layout { Shell }
+import ./ticket_forms { SignUpForm }
+import ./ticket_panel { TicketPanel }
 
 view EveningScreen(id: Text) at "/evenings/{id}" in Shell {
   live listing = await Server.evenings.one(id)
+  live ticket = await Server.tickets.mine(id)
 
   <EveningHeader listing={@listing}>
     if @listing.may_host {
       <a class="button" href="/evenings/{id}/plan">"Change the plan"</a>
     }
   </EveningHeader>
-  <About listing={@listing}/>
+  if @ticket is some(ticket) {
+    <div class="with-aside">
+      <About listing={@listing}/>
+      <TicketPanel id={id} ticket={ticket}/>
+    </div>
+  } else {
+    <Invitation listing={@listing}/>
+  }
+}
+
+view Invitation(listing: Listing) {
+  <div class="with-aside invitation">
+    <About listing={listing}/>
+    if listing.sign_up_refusal is some(reason) {
+      <p class="alert">{reason}</p>
+    } else {
+      <SignUpForm id={listing.id}/>
+    }
+  </div>
 }
 
 view About(listing: Listing) {

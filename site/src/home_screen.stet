@@ -59,7 +59,18 @@ view ListingCard(listing: Listing) {
       <p class="muted">{@details.venue}</p>
       <p class="row">
         <StageBadge stage={listing.stage}/>
+        if not is_past(listing) { <PlaceBadge listing={listing}/> }
       </p>
     </div>
   </li>
+}
+
+view PlaceBadge(listing: Listing) {
+  if listing.is_attending {
+    <span class="badge primary">"You're going"</span>
+  } else if listing.places_left == 0 {
+    <span class="badge">"Full"</span>
+  } else {
+    <span class="badge">"{listing.places_left.with_noun("place", "places")} left"</span>
+  }
 }

@@ -3,7 +3,7 @@ import editing { Draft }
 import router
 import ../../src/planning
 import ../../src/rows { Details }
-import ./layout { Field, Shell }
+import ./layout { Field, SaveOrCancel, Shell }
 
 view PlanScreen() at "/plan" in Shell {
   live may_plan = await Server.planning.may_plan()
@@ -45,10 +45,7 @@ view ChangePlanScreen(id: Text) at "/evenings/{id}/plan" in Shell {
     }
   >
     <DetailsFields details={edit @draft}/>
-    <footer>
-      <button type="button" on.click={router.push("/evenings/{id}")}>"Cancel"</button>
-      <button class="primary">"Save"</button>
-    </footer>
+    <SaveOrCancel on.cancel={router.push("/evenings/{id}")}/>
   </form>
 }
 

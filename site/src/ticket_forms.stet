@@ -1,0 +1,83 @@
+// The forms for a guest's name tag and contact details.
+import editing { Draft }
+import widgets/dialog
+import ../../src/rows { Contact, NameTag }
+import ../../src/tickets { SignUp }
+import ./layout { Field, SaveOrCancel }
+
+pub view SignUpForm(id: Text) {
+  var draft = Draft<SignUp>.blank()
+
+  <form
+    class="card"
+    edits={edit @draft}
+    key={id}
+    data-never-store=""
+    on.submit={await Server.tickets.sign_up(id, form)}
+  >
+    <hgroup><h2>"Your name tag"</h2><p>"The host and the people you sit with see this."</p></hgroup>
+    <TagFields tag={edit @draft.tag}/>
+    <hgroup>
+      <h2>"For your matches"</h2>
+      <p>"Nobody else sees these. Fill in only what you'd like to share."</p>
+    </hgroup>
+    <ContactFields contact={edit @draft.contact}/>
+    <footer><button class="primary">"Sign up"</button></footer>
+  </form>
+}
+
+pub view TagEditor(id: Text, saved: NameTag, on.close) {
+  var draft = Draft.of(saved)
+
+  <dialog.Dialog aria-label="Your name tag" on.close={on.close()}>
+    <form
+      edits={edit @draft}
+      key={id}
+      on.submit={
+        await Server.tickets.change_tag(id, form)
+        on.close()
+      }
+    >
+      <h2>"Your name tag"</h2>
+      <TagFields tag={edit @draft}/>
+      <SaveOrCancel on.cancel={on.close()}/>
+    </form>
+  </dialog.Dialog>
+}
+
+pub view ContactEditor(id: Text, saved: Contact, on.close) {
+  var draft = Draft.of(saved)
+
+  <dialog.Dialog aria-label="For your matches" on.close={on.close()}>
+    <form
+      edits={edit @draft}
+      key={id}
+      data-never-store=""
+      on.submit={
+        await Server.tickets.change_contact(id, form)
+        on.close()
+      }
+    >
+      <h2>"For your matches"</h2>
+      <ContactFields contact={edit @draft}/>
+      <SaveOrCancel on.cancel={on.close()}/>
+    </form>
+  </dialog.Dialog>
+}
+
+view TagFields(edit tag: Draft<NameTag>) {
+  <Field label="First name or nickname" value={edit @tag.name} required autocomplete="given-name"/>
+  <Field label="A line about you" value={edit @tag.about} placeholder="Ask me about sourdough"/>
+}
+
+view ContactFields(edit contact: Draft<Contact>) {
+  <div class="fields">
+    <Field label="Email to share" type="email" value={edit @contact.email} autocomplete="off"/>
+    <Field label="Phone to share" type="tel" value={edit @contact.phone} autocomplete="off"/>
+  </div>
+  <Field
+    label="Another way to reach you"
+    value={edit @contact.other}
+    placeholder="A handle or a profile"
+  />
+}
