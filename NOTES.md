@@ -37,3 +37,4 @@ Cards and contact details:
 - Sign-ups stay open during the rounds, for walk-ins, until the places are gone. A host can't sign up for their own evening, or cut its places below the number who have signed up.
 - Until they're checked in, a guest can change their name tag or give up their place.
 - Contact details are entered for each evening, and may all be blank. The address that someone signs in with is never filled in for them. They can change or clear the details at any time, and their matches then see the new ones.
+- The host sees each guest's name tag and the name on their account, and can remove a guest who hasn't been checked in. That guest can sign up again.

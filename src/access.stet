@@ -37,6 +37,19 @@ pub fn evening_to_run(db: State, user: User, id: Str) -> Evening {
   evening
 }
 
+// ## The guest list, which is only for the host
+
+// Returns each guest with their id.
+pub fn guest_list(db: State, user: User, id: Str) -> List<(Text, Guest)> {
+  _ = hosted_evening(db, user, id)
+  db.guests.all().under(id).map(row => (row.key().1, row.value()))
+}
+
+pub fn guest_at_door(db: State, user: User, id: Str, guest_id: Str) -> Guest {
+  _ = evening_to_run(db, user, id)
+  db.guests.get((id, guest_id)) else fail calls.not_found("That guest is no longer on the list.")
+}
+
 // ## A guest's own rows
 
 // Returns why the user can't sign up, or none if they can. The page shows this in place of the

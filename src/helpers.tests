@@ -1,9 +1,11 @@
 // What the scenes share.
 import calls { ExportCall }
 import email { Email }
+import test_tabs { BrowserTab }
 import time
 import server/scenarios { TestClient }
 import ./account { joined }
+import ./door
 import ./people { invited }
 import ./planning
 import ./rows { Contact, Details, NameTag, TagName }
@@ -42,6 +44,20 @@ pub fn Party.signed_up(self, name: Str) -> TestClient {
   guest.send(Server.tickets.sign_up(@id, entry_for(name)))
   guest
 }
+
+// Signs someone up, and checks them in.
+pub fn Party.arrived(self, name: Str) -> TestClient {
+  guest = @signed_up(name)
+  @host.send(Server.door.check_in(@id, @id_of(name)))
+  guest
+}
+
+pub fn Party.id_of(self, name: Str) -> Text {
+  guests = @host.send(Server.door.guests(@id))
+  guests.first_where(guest => guest.name == name)?.id else panic("not on the list")
+}
+
+pub fn Party.open_desk(self) -> BrowserTab { @host.open_tab("/evenings/{@id}/desk") }
 
 // What the server says when it refuses a call, or none if it accepts it.
 pub fn refusal<T: Owned>(caller: TestClient, call: ExportCall<T>) -> Text? {

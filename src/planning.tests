@@ -75,7 +75,7 @@ test "a canceled evening isn't listed, and can't be changed" {
   })
 }
 
-test "a host fills in the plan, is told of mistakes, and changes it later" with test_tabs {
+test "a host fills in the plan, is told of mistakes, changes it and cancels" with test_tabs {
   play(() => {
     tab = invited("hal", :host).0.open_tab("/")
     tab.click("Plan an evening")
@@ -93,10 +93,16 @@ test "a host fills in the plan, is told of mistakes, and changes it later" with 
     tab.click("Open for sign-ups")
     expect tab.is_visible("Friday, March 5, 2027 · 7:30 PM · The Lantern")
 
+    tab.click("Manage")
     tab.click("Change the plan")
     expect tab.value("Tables for two") == "8"
     tab.type("Venue", "The Quay")
     tab.click("Save")
     expect tab.is_visible("Friday, March 5, 2027 · 7:30 PM · The Quay")
+
+    tab.click("Manage")
+    tab.click("Cancel the evening")
+    tab.click("Cancel it")
+    expect tab.is_visible("This evening was canceled.") and not tab.is_visible("Manage")
   })
 }

@@ -78,6 +78,15 @@ pub State is saved_state.Stored {
       tx.keeps_rule("only you write your name tag, and only before check-in", own_tags)
     proved require kept_own_tags
 
+    host_keeps_door = guests.all_changes(before.guests, ((id, guest_id), was, now) => {
+      is_unchecked =
+        (was is none or was?.presence == :expected) and (now is none or now?.presence == :expected)
+      before.is_run_by(id, tx) or (guest_id == tx.user_id and is_unchecked)
+    })
+
+    kept_door = tx.keeps_rule("only the host checks guests in and out", host_keeps_door)
+    proved require kept_door
+
     own_contacts = contacts.all_changes(before.contacts, (key, _, now) => match now {
       some(contact) => key.1 == tx.user_id and contact.owner == tx.user_id
       none => not guests.has(key)

@@ -74,3 +74,11 @@ test "only you write your contact details" {
   expect allowed_for(db => db.contacts.put(("now", "ann"), Private("bo", contact))).is_empty()
   expect allowed_for(db => db.contacts.remove(("now", "ann"))).is_empty()
 }
+
+test "only the host checks guests in and out" {
+  guest_id = each("ann", "bo")
+  expect allowed_for(db => db.guests.put(("now", guest_id), guest_who_is(:left)))
+    == ["admin", "hal"]
+  expect allowed_for(db => db.remove_guest("now", "ann")) == ["admin", "hal", "ann"]
+  expect not is_allowed("bo", db => db.remove_guest("now", "bo"))
+}

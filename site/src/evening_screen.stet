@@ -12,7 +12,7 @@ view EveningScreen(id: Text) at "/evenings/{id}" in Shell {
 
   <EveningHeader listing={@listing}>
     if @listing.may_host {
-      <a class="button" href="/evenings/{id}/plan">"Change the plan"</a>
+      <a class="button" href="/evenings/{id}/desk">"Host's desk"</a>
     }
   </EveningHeader>
   if @ticket is some(ticket) {

@@ -38,6 +38,14 @@ fn is_past(listing: Listing) -> Bool {
   listing.stage.is_over() or (listing.has_passed and not listing.stage.is_live())
 }
 
+fn address_of(listing: Listing) -> Href {
+  if listing.may_host and not listing.is_attending {
+    "/evenings/{listing.id}/desk"
+  } else {
+    "/evenings/{listing.id}"
+  }
+}
+
 view Listings(listings: List<Listing>, ...ul) {
   <ul class="listings" ...>
     for listing in listings { <ListingCard listing={listing}/> }
@@ -54,7 +62,7 @@ view ListingCard(listing: Listing) {
       <small>"{@details.date.year}"</small>
     </p>
     <div>
-      <h3><a href="/evenings/{listing.id}">{@details.title}</a></h3>
+      <h3><a href={address_of(listing)}>{@details.title}</a></h3>
       <p class="muted">"{locale.date(@details.date, :weekday)}, {locale.time(@details.starts)}"</p>
       <p class="muted">{@details.venue}</p>
       <p class="row">

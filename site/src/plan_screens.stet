@@ -21,7 +21,7 @@ view PlanScreen() at "/plan" in Shell {
     key={1}
     on.submit={
       id = await Server.planning.plan(form)
-      router.push("/evenings/{id}")
+      router.push("/evenings/{id}/desk")
     }
   >
     <DetailsFields details={edit @draft}/>
@@ -41,11 +41,11 @@ view ChangePlanScreen(id: Text) at "/evenings/{id}/plan" in Shell {
     key={id}
     on.submit={
       await Server.planning.change(id, form)
-      router.push("/evenings/{id}")
+      router.push("/evenings/{id}/desk")
     }
   >
     <DetailsFields details={edit @draft}/>
-    <SaveOrCancel on.cancel={router.push("/evenings/{id}")}/>
+    <SaveOrCancel on.cancel={router.push("/evenings/{id}/desk")}/>
   </form>
 }
 

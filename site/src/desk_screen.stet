@@ -1,0 +1,47 @@
+// The host's desk, where they run an evening.
+import icons { Icon }
+import widgets/dialog
+import widgets/menus
+import ../../src/door
+import ../../src/evenings { Listing }
+import ../../src/planning
+import ./evening_parts { EveningHeader }
+import ./guest_list { GuestList }
+import ./layout { Shell }
+
+view DeskScreen(id: Text) at "/evenings/{id}/desk" in Shell {
+  live listing = await Server.evenings.one(id)
+  live guests = await Server.door.guests(id)
+
+  <EveningHeader listing={@listing}>
+    if not @listing.stage.is_over() { <DeskMenu listing={@listing}/> }
+  </EveningHeader>
+  if @listing.stage.why_over() is some(reason) { <p class="alert">{reason}</p> }
+  <GuestList id={id} guests={@guests} is_over={@listing.stage.is_over()}/>
+}
+
+view DeskMenu(listing: Listing) {
+  <menus.Menu>
+    view label() { "Manage" <Icon name={icons.chevron_down}/> }
+    <menus.MenuLink href="/evenings/{listing.id}">"Open the sign-up page"</menus.MenuLink>
+    <menus.MenuLink href="/evenings/{listing.id}/plan">"Change the plan"</menus.MenuLink>
+    if listing.stage is :upcoming {
+      <menus.MenuItem on.click={cancel(listing.id)}>"Cancel the evening"</menus.MenuItem>
+    }
+  </menus.Menu>
+}
+
+action cancel(id: Text) {
+  skip if running
+
+  detail = "Guests will see that it's canceled, but aren't emailed. This can't be undone."
+  if await dialog.confirm(
+    "Cancel this evening?",
+    detail: detail,
+    accept: "Cancel it",
+    decline: "Keep it",
+    is_destructive: true,
+  ) {
+    await Server.planning.cancel(id)
+  }
+}

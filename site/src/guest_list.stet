@@ -1,0 +1,94 @@
+// The host's table of guests, for checking them in and out.
+import icons { Icon }
+import extra/data_table
+import widgets/dialog
+import ../../src/door { GuestRow }
+
+pub view GuestList(id: Text, guests: List<GuestRow>, is_over: Bool) {
+  live here = guests.count(guest => guest.presence is :here)
+  live columns = [
+    data_table.column("name", "Guest", cell_class: "wrap", also_shows: ["full_name"]),
+    data_table.column("presence", "Status"),
+    data_table.actions_column("Check in or out", width: 170),
+  ]
+  live table =
+    data_table.table(guests, guest => guest.id, @columns, default_sort: "name", is_paged: false)
+
+  <div class="stack">
+    <div class="row">
+      <hgroup><h2>"Guests"</h2><p>"{@here} here, of {guests.size} signed up"</p></hgroup>
+      <div class="end"><data_table.Search table={@table} label="Find a guest"/></div>
+    </div>
+    <data_table.Table
+      table={@table}
+      label="Guests"
+      empty="Nobody has signed up yet."
+      style.max-height="80vh"
+    >
+      view cell(guest, field) {
+        match field {
+          "name" => <Names guest={guest}/>
+          "presence" => <Status guest={guest}/>
+          "actions" => if not is_over { <DoorButtons id={id} guest={guest}/> }
+          else => "{@table.cell_text(guest, field)}"
+        }
+      }
+    </data_table.Table>
+  </div>
+}
+
+// The name on their account tells two guests with the same name tag apart.
+view Names(guest: GuestRow) {
+  <b>{guest.name}</b>
+  if guest.full_name != guest.name { <small class="muted">" · {guest.full_name}"</small> }
+}
+
+view Status(guest: GuestRow) {
+  match guest.presence {
+    :expected => <span class="status">"Expected"</span>
+    :here => <span class="status success">"Here"</span>
+    :left => <span class="status warning">"Left"</span>
+  }
+}
+
+view DoorButtons(id: Text, guest: GuestRow) {
+  <div class="row">
+    if guest.presence is :here {
+      <button
+        class="ghost"
+        aria-label="Check out {guest.name}"
+        on.click={await Server.door.check_out(id, guest.id)}
+      >
+        "Check out"
+      </button>
+    } else {
+      <button
+        aria-label="Check in {guest.name}"
+        on.click={await Server.door.check_in(id, guest.id)}
+      >
+        "Check in"
+      </button>
+    }
+    if guest.presence is :expected {
+      <button
+        class="ghost icon"
+        aria-label="Remove {guest.name}"
+        on.click={await remove(id, guest)}
+      >
+        <Icon name={icons.user_x}/>
+      </button>
+    }
+  </div>
+}
+
+fn remove(id: Text, guest: GuestRow) {
+  question = "Take {guest.name} off the list?"
+  if await dialog.confirm(
+    question,
+    detail: "This frees their place.",
+    accept: "Remove",
+    is_destructive: true,
+  ) {
+    await Server.door.remove(id, guest.id)
+  }
+}

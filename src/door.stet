@@ -1,0 +1,41 @@
+// The host's guest list, where guests are checked in and out.
+import calls
+import fields
+import server/backend { User }
+import ./access
+import ./account
+import ./rows { Guest, Presence }
+import ./state { State }
+
+pub data GuestRow { key id: Text, name: Text, full_name: Text, presence: Presence }
+
+pub GuestRow is fields.Fields
+
+export query guests(user: User, db: State, id: Text) -> List<GuestRow> {
+  access.guest_list(db, user, id).map(((guest_id, guest)) => GuestRow {
+    id: guest_id,
+    name: guest.tag.name,
+    full_name: account.name_of(db, guest_id),
+    presence: guest.presence,
+  })
+}
+
+export mutation check_in(user: User, edit db: State, id: Text, guest_id: Text) {
+  guest = access.guest_at_door(db, user, id, guest_id)
+  db.guests.put((id, guest_id), Guest { ..guest, presence: :here })
+}
+
+export mutation check_out(user: User, edit db: State, id: Text, guest_id: Text) {
+  guest = access.guest_at_door(db, user, id, guest_id)
+  db.guests.put((id, guest_id), Guest { ..guest, presence: :expected })
+}
+
+// Frees the place of someone who hasn't come.
+export mutation remove(user: User, edit db: State, id: Text, guest_id: Text) {
+  guest = access.guest_at_door(db, user, id, guest_id)
+  if guest.presence is not :expected {
+    fail calls.invalid("{guest.tag.name} has been checked in, so they stay on the list.")
+  }
+
+  db.remove_guest(id, guest_id)
+}

@@ -1,0 +1,66 @@
+import calls { Edit }
+import test_tabs { css }
+import server/scenarios { wait }
+import ./helpers { entry_for, planned, refusal }
+import ./main { play }
+import ./people { invited }
+import ./tickets
+
+with scenarios
+
+test "the host checks guests in and out, and removes one who didn't come" with test_tabs {
+  play(() => {
+    party = planned()
+    (ann, _, cy) = (party.signed_up("ann"), party.signed_up("bo"), party.signed_up("cy"))
+    desk = party.open_desk()
+    desk.click("Check in ann")
+    desk.click("Check in bo")
+    expect desk.texts(css("td .status")) == ["Here", "Here", "Expected"]
+    expect desk.is_visible("2 here, of 3 signed up")
+
+    desk.click("Check out bo")
+    desk.click("Remove cy")
+    desk.click("Remove")
+    expect desk.is_visible("1 here, of 2 signed up")
+    expect ann.send(Server.tickets.mine(party.id))?.presence == :here
+    expect cy.send(Server.tickets.mine(party.id)) is none
+  })
+}
+
+test "neither a guest nor another host can see the list or work the door" {
+  play(() => {
+    party = planned()
+    outsiders = [party.signed_up("ann"), invited("ivy", :host).0]
+    (ann_id, only_host) = (party.id_of("ann"), "That's only for this evening's host.")
+    for outsider in outsiders {
+      expect refusal(outsider, Server.door.guests(party.id)) == only_host
+      expect refusal(outsider, Server.door.check_in(party.id, ann_id)) == only_host
+      expect refusal(outsider, Server.door.check_out(party.id, ann_id)) == only_host
+      expect refusal(outsider, Server.door.remove(party.id, ann_id)) == only_host
+    }
+  })
+}
+
+test "a guest who has been checked in keeps their place and their name tag" {
+  play(() => {
+    party = planned()
+    ann = party.arrived("ann")
+    renaming = Edit.of(entry_for("ann").tag, entry_for("bo").tag)
+    expect refusal(ann, Server.tickets.change_tag(party.id, renaming))
+      == "Your name tag can't change once you've been checked in."
+    expect refusal(ann, Server.tickets.give_up(party.id))
+      == "You've been checked in. To leave early, ask the host to check you out."
+    expect refusal(party.host, Server.door.remove(party.id, party.id_of("ann")))
+      == "ann has been checked in, so they stay on the list."
+  })
+}
+
+test "a guest who has just given up their place can't be checked in" {
+  play(() => {
+    party = planned()
+    (ann, ann_id) = (party.signed_up("ann"), party.id_of("ann"))
+    ann.send(Server.tickets.give_up(party.id))
+    expect refusal(party.host, Server.door.check_in(party.id, ann_id))
+      == "That guest is no longer on the list."
+  })
+}
