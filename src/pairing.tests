@@ -1,0 +1,69 @@
+import random
+
+fn everyone_new(guests: Int, tables: Int) -> Room {
+  var strangers = List<Pair>()
+  for a in 0..guests {
+    for b in a + 1..guests { strangers.push((a, b)) }
+  }
+
+  Room { queue: List.filled_by(guests, i => i), strangers, tables }
+}
+
+// A seating is better if it has more pairs, or else if it seats the first guest in the queue whom
+// the other doesn't.
+fn score(room: Room, pairs: [Pair]) -> (Int, List<Bool>) {
+  (pairs.size, room.queue.map(guest => is_in(pairs, guest)))
+}
+
+fn is_in(pairs: [Pair], guest: Int) -> Bool { pairs.any(((a, b)) => a == guest or b == guest) }
+
+// The slow model. It tries every way of adding to `chosen`, from the strangers at `next` on.
+fn best_score(room: Room, chosen: List<Pair>, next: Int) -> (Int, List<Bool>) {
+  var best = score(room, chosen)
+  if chosen.size == room.tables { return best }
+  for at in next..room.strangers.size {
+    (a, b) = room.strangers[at]
+    if is_in(chosen, a) or is_in(chosen, b) { continue }
+    found = best_score(room, chosen + [(a, b)], at + 1)
+    if found > best { best = found }
+  }
+
+  best
+}
+
+fn random_room(edit rng: random.Rng) -> Room {
+  var room = everyone_new(rng.below(10), 1 + rng.below(5))
+  percent_new = rng.below(110)
+  room.strangers.retain(_ => rng.below(100) < percent_new)
+  rng.shuffle(edit room.queue)
+  room
+}
+
+test "a seating is allowed, and no other is fuller or fairer" (seed: u32) {
+  var rng = random.new(seed)
+  for _ in 0..10 {
+    room = random_room(edit rng)
+    pairs = pair_up(room)
+    expect pairs.all(pair => room.strangers.has(pair))
+    expect room.queue.count(guest => is_in(pairs, guest)) == 2 * pairs.size
+    expect score(room, pairs) == best_score(room, [], 0)
+  }
+}
+
+test "the first two in the queue aren't paired if that would strand two others" {
+  room = Room { queue: [0, 1, 2, 3], strangers: [(0, 1), (0, 2), (1, 3)], tables: 2 }
+  expect pair_up(room) == [(0, 2), (1, 3)]
+}
+
+test "a room that doesn't change all meets in the fewest rounds, and nobody sits out twice" {
+  guests = each(2..=24)
+  var room = everyone_new(guests, 12)
+  for _ in 0..(if guests % 2 == 0 { guests - 1 } else { guests }) {
+    pairs = pair_up(room)
+    expect pairs.size == guests / 2
+    room.strangers.retain(pair => not pairs.has(pair))
+    room.queue.sort_by(guest => is_in(pairs, guest))
+  }
+
+  expect room.strangers.is_empty() and pair_up(room).is_empty()
+}
