@@ -38,3 +38,6 @@ Cards and contact details:
 - Until they're checked in, a guest can change their name tag or give up their place.
 - Contact details are entered for each evening, and may all be blank. The address that someone signs in with is never filled in for them. They can change or clear the details at any time, and their matches then see the new ones.
 - The host sees each guest's name tag and the name on their account, and can remove a guest who hasn't been checked in. That guest can sign up again.
+- Sitting out means being checked in for a round and getting no table. Rounds that someone misses by coming late or stepping out don't count.
+- Among guests who have sat out equally often, a seat goes to whoever sat out latest, then to whoever has had the fewest chats, and then to the older account.
+- Checking someone out before their first round undoes their check-in. Someone who leaves later keeps their cards and matches, and can be checked in again.

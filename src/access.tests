@@ -2,7 +2,7 @@ import server/access_test { Customer }
 import server/scenarios { anonymous }
 import server/two_worlds
 import ./account { joined, signed_in }
-import ./helpers { entry_for, spring_mixer }
+import ./helpers { Party, entry_for, spring_mixer }
 import ./main { play }
 import ./people { invited }
 import ./planning
@@ -49,8 +49,12 @@ fn set_up_users(name: Str) -> Customer {
   new_tag = NameTag { ..entry.tag, about: "Keeps bees" }
   _ = user.send(Server.tickets.change_tag(id, calls.Edit.of(entry.tag, new_tag)))
   _ = user.send(Server.tickets.change_contact(id, calls.Edit.of(entry.contact, entry.contact)))
+  party = Party { id, host: copy host }
+  (seated, _) = (party.arrived("seated-{name}"), party.arrived("partner-{name}"))
+  _ = party.arrived("spare-{name}")
+  _ = party.next_round()
   Customer {
-    people: [host, user],
+    people: [host, seated, user],
     staff: [copy admin],
     staff_only: ["/_calls/people/*"],
     refused: [(signed_out, "/_calls/account/my_name")],

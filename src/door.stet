@@ -7,7 +7,14 @@ import ./account
 import ./rows { Guest, Presence }
 import ./state { State }
 
-pub data GuestRow { key id: Text, name: Text, full_name: Text, presence: Presence }
+pub data GuestRow {
+  key id: Text,
+  name: Text,
+  full_name: Text,
+  presence: Presence,
+  chats: Int,
+  sat_out: Int,
+}
 
 pub GuestRow is fields.Fields
 
@@ -17,6 +24,8 @@ export query guests(user: User, db: State, id: Text) -> List<GuestRow> {
     name: guest.tag.name,
     full_name: account.name_of(db, guest_id),
     presence: guest.presence,
+    chats: db.chat_count(id, guest_id),
+    sat_out: guest.sat_out.size,
   })
 }
 
@@ -25,9 +34,12 @@ export mutation check_in(user: User, edit db: State, id: Text, guest_id: Text) {
   db.guests.put((id, guest_id), Guest { ..guest, presence: :here })
 }
 
+// Before a guest's first round, this undoes their check-in.
 export mutation check_out(user: User, edit db: State, id: Text, guest_id: Text) {
   guest = access.guest_at_door(db, user, id, guest_id)
-  db.guests.put((id, guest_id), Guest { ..guest, presence: :expected })
+  has_taken_part = db.chat_count(id, guest_id) > 0 or not guest.sat_out.is_empty()
+  presence: Presence = if has_taken_part { :left } else { :expected }
+  db.guests.put((id, guest_id), Guest { ..guest, presence })
 }
 
 // Frees the place of someone who hasn't come.

@@ -1,5 +1,5 @@
 // What the scenes share.
-import calls { ExportCall }
+import calls { ExportCall, Seen }
 import email { Email }
 import test_tabs { BrowserTab }
 import time
@@ -8,6 +8,7 @@ import ./account { joined }
 import ./door
 import ./people { invited }
 import ./planning
+import ./rounds { Overview, Progress, Round }
 import ./rows { Contact, Details, NameTag, TagName }
 import ./tickets { SignUp }
 
@@ -55,6 +56,15 @@ pub fn Party.arrived(self, name: Str) -> TestClient {
 pub fn Party.id_of(self, name: Str) -> Text {
   guests = @host.send(Server.door.guests(@id))
   guests.first_where(guest => guest.name == name)?.id else panic("not on the list")
+}
+
+pub fn Party.overview(self) -> Overview { @host.send(Server.rounds.overview(@id)) }
+
+pub fn Party.seen(self) -> Seen<Progress> { Seen.of(@overview().progress) }
+
+pub fn Party.next_round(self) -> Round {
+  @host.send(Server.rounds.start(@seen()))
+  @overview().rounds.last() else panic("one has just started")
 }
 
 pub fn Party.open_desk(self) -> BrowserTab { @host.open_tab("/evenings/{@id}/desk") }

@@ -20,12 +20,16 @@ pub fn pair_up(room: Room) -> List<Pair> {
   round_robin_for(room, seated_in(fairest)) else fairest
 }
 
-// Goes down the queue, and promises each guest a seat if that breaks no earlier promise.
-fn fairest_pairs(room: Room) -> List<Pair> {
+// Fills as many tables as possible, with no regard for the queue.
+pub fn fullest_pairs(room: Room) -> List<Pair> {
   var pairs = largest_matching(room.queue.size, room.strangers)
   pairs.truncate(min(pairs.size, room.tables))
+  pairs
+}
 
-  var promised = Set<Int>()
+// Goes down the queue, and promises each guest a seat if that breaks no earlier promise.
+fn fairest_pairs(room: Room) -> List<Pair> {
+  var pairs = fullest_pairs(room), promised = Set<Int>()
   for guest in room.queue {
     if promised.size == 2 * pairs.size { break }
     promised.add(guest)

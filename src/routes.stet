@@ -8,6 +8,7 @@ import ./evenings
 import ./people
 import ./planning
 import ./reset
+import ./rounds
 import ./state { database }
 import ./tickets
 
@@ -26,6 +27,7 @@ pub fn add(edit router: backend.Router) {
   people.add_routes(edit router)
   planning.add_routes(edit router)
   reset.add_routes(edit router)
+  rounds.add_routes(edit router)
   tickets.add_routes(edit router)
   backend.add_sign_out(edit router, database)
   router.background(() => account_mail.send_codes(database))

@@ -3,6 +3,7 @@ import calls
 import email { Email }
 import json { Json }
 import time
+import server/store
 import ../share/stages { Stage }
 
 pub type Title = Text
@@ -31,7 +32,13 @@ pub data Details {
 // The venue's time zone isn't known, so a day has only passed once it's over everywhere.
 pub fn Details.has_passed(self, now: Moment) -> Bool { @date < time.date(now - 12h) }
 
-pub data Evening { host_id: Text, details: Details, stage: Stage = :upcoming }
+pub data Evening {
+  host_id: Text,
+  details: Details,
+  stage: Stage = :upcoming,
+  round: Int = 0,  // the latest one to have started
+  round_ends: Moment? = none,
+}
 
 pub fn Evening.check_not_over(self) {
   if @stage.why_over() is some(reason) { fail calls.invalid(reason) }
@@ -54,4 +61,27 @@ pub Contact is Json
 
 pub type Presence = expected | here | left
 
-pub data Guest { tag: NameTag, presence: Presence = :expected }
+// `sat_out` lists the rounds in which they were here and had no table.
+pub data Guest { tag: NameTag, presence: Presence = :expected, sat_out: List<Int> = [] }
+
+// The ids of the two guests at a table.
+pub data Meeting { first: Text, second: Text } where first != second
+
+pub type MeetingKey = (Text, Int, Int)  // evening, round and table
+
+pub data MeetingIndexes {
+  seat: store.Index<(Text, Text, Int)>,   // evening, guest and round
+  pair: store.Index<(Text, Text, Text)>,  // evening, guest and partner
+}
+
+// The store refuses any change that repeats a unique key. So nobody has two tables in one round,
+// and no two guests are seated together twice.
+pub MeetingIndexes is store.Indexes<MeetingKey, Meeting> {
+  fn add_keys(edit self, key: MeetingKey, meeting: Meeting) {
+    (id, round, _) = key
+    @seat.add_unique((id, meeting.first, round))
+    @seat.add_unique((id, meeting.second, round))
+    @pair.add_unique((id, meeting.first, meeting.second))
+    @pair.add_unique((id, meeting.second, meeting.first))
+  }
+}

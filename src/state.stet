@@ -4,7 +4,7 @@ import server/members
 import server/private_rows { Private }
 import server/saved_state
 import server/store
-import ./rows { Contact, Evening, Guest }
+import ./rows { Contact, Evening, Guest, Meeting, MeetingIndexes, MeetingKey, NameTag }
 import ./roles { Role }
 
 // A form shows the message that follows each `where`.
@@ -19,9 +19,23 @@ pub type State {
   // These two are by evening and user.
   pub guests: store.Table<(Text, Text), Guest> = store.Table(),
   pub contacts: store.Table<(Text, Text), Private<Contact>> = store.Table(),
+
+  pub meetings: store.Table<MeetingKey, Meeting, store.InMemory, MeetingIndexes> = store.Table(),
 }
 
 pub State is store.Tables
+
+pub fn State.have_met(self, id: Str, guest_id: Str, other_id: Str) -> Bool {
+  @meetings.count_by(it => it.pair, (id, guest_id, other_id)) > 0
+}
+
+pub fn State.chat_count(self, id: Str, guest_id: Str) -> Int {
+  @meetings.all_by(it => it.seat).under((id, guest_id)).count()
+}
+
+pub fn State.tag_of(self, id: Str, seated_id: Str) -> NameTag {
+  @guests.get((id, seated_id))?.tag else panic("a guest who has been seated stays on the list")
+}
 
 pub fn State.remove_guest(edit self, id: Str, guest_id: Str) {
   @guests.remove((id, guest_id))
@@ -51,7 +65,7 @@ pub State is saved_state.Stored {
   // nothing is saved.
   fn rules(before: State, after: State, edit tx: saved_state.Tx) {
     // A new table won't compile until it's listed here. Give it a rule, or write `name: _`.
-    State { names, evenings, guests, contacts } = after
+    State { names, evenings, guests, contacts, meetings } = after
 
     only_own_name = names.all_changes(before.names, (member_id, _, _) => member_id == tx.user_id)
     tx.guard_rule(
@@ -94,6 +108,25 @@ pub State is saved_state.Stored {
 
     kept_own_contacts = tx.keeps_rule("only you write your contact details", own_contacts)
     proved require kept_own_contacts
+
+    seating_is_fixed = meetings.all_changes(before.meetings, ((id, round, _), was, _) => {
+      was is none
+        and before.is_run_by(id, tx)
+        and before.evenings.get(id)?.round == round - 1
+        and evenings.get(id)?.round == round
+    })
+
+    kept_seating =
+      tx.keeps_rule("the host seats guests as a round starts, and never again", seating_is_fixed)
+    proved require kept_seating
+
+    only_present = meetings.all_changes(before.meetings, ((id, _, _), _, now) => {
+      meeting = now else return true
+      before.is_here(id, meeting.first) and before.is_here(id, meeting.second)
+    })
+
+    kept_present = tx.keeps_rule("only guests who are checked in are seated", only_present)
+    proved require kept_present
   }
 }
 
@@ -101,4 +134,8 @@ pub State is saved_state.Stored {
 fn State.is_run_by(self, id: Str, tx: saved_state.Tx) -> Bool {
   tx.role >= Role.admin.rank()
     or (tx.role >= Role.host.rank() and @evenings.get(id)?.host_id == tx.user_id)
+}
+
+fn State.is_here(self, id: Str, guest_id: Str) -> Bool {
+  @guests.get((id, guest_id))?.presence == :here
 }

@@ -5,7 +5,7 @@ import ./helpers { spring_mixer }
 import ./rows { NameTag, Presence }
 
 fn hals_evening(stage: Stage) -> Evening {
-  Evening { host_id: "hal", details: spring_mixer(), stage }
+  Evening { host_id: "hal", details: spring_mixer(), stage, round: 1 }
 }
 
 fn guest_who_is(presence: Presence) -> Guest { Guest { tag: NameTag { name: "Sam" }, presence } }
@@ -16,6 +16,12 @@ fn sample_state() -> State {
   db.evenings.insert("now", hals_evening(:under_way))
   db.guests.insert(("now", "ann"), guest_who_is(:expected))
   db.guests.insert(("now", "bo"), guest_who_is(:here))
+  db.guests.insert(("now", "cy"), guest_who_is(:here))
+  db.guests.insert(("now", "di"), guest_who_is(:here))
+  for id in ["past", "now"] {
+    db.meetings.insert((id, 1, 1), Meeting { first: "bo", second: "cy" })
+  }
+
   db.contacts.insert(("now", "ann"), Private("ann", Contact {}))
   db
 }
@@ -81,4 +87,22 @@ test "only the host checks guests in and out" {
     == ["admin", "hal"]
   expect allowed_for(db => db.remove_guest("now", "ann")) == ["admin", "hal", "ann"]
   expect not is_allowed("bo", db => db.remove_guest("now", "bo"))
+}
+
+fn start_round_two(edit db: State, meeting: Meeting) {
+  db.evenings.put("now", Evening { ..hals_evening(:under_way), round: 2 })
+  db.meetings.put(("now", 2, 1), meeting)
+}
+
+test "the host seats guests as a round starts, and never again" {
+  meeting = Meeting { first: "bo", second: "di" }
+  expect allowed_for(db => start_round_two(edit db, meeting)) == ["admin", "hal"]
+  expect allowed_for(db => db.meetings.put(("now", 1, 1), meeting)).is_empty()
+  expect allowed_for(db => db.meetings.put(("now", 2, 1), meeting)).is_empty()
+  expect allowed_for(db => db.meetings.remove(("now", 1, 1))).is_empty()
+}
+
+test "only guests who are checked in are seated" {
+  meeting = each(Meeting { first: "ann", second: "bo" }, Meeting { first: "bo", second: "zed" })
+  expect allowed_for(db => start_round_two(edit db, meeting)).is_empty()
 }

@@ -1,0 +1,102 @@
+// The host starts each round, and sees who sat where.
+import calls { Seen }
+import server/backend { Now, User }
+import ../share/stages { Stage }
+import ./access
+import ./pairing { Pair, Room }
+import ./rows { Evening, Guest, Meeting }
+import ./state { State }
+
+// What the host was looking at when they pressed a button, so that two presses on two devices don't
+// start two rounds.
+pub data Progress { id: Text, stage: Stage, round: Int }
+
+pub data Seating { key table_number: Int, first: Text, second: Text }
+pub data Round { key number: Int, tables: List<Seating>, sitting_out: List<Text> }
+
+// `next_tables` is how many tables a round would fill if it started now.
+pub data Overview { progress: Progress, rounds: List<Round>, here: Int, next_tables: Int }
+
+export query overview(user: User, db: State, id: Text) -> Overview {
+  evening = access.hosted_evening(db, user, id)
+  guests = access.guest_list(db, user, id)
+  room = room_of(db, id, present_ids(db, id), evening.details.tables)
+  Overview {
+    progress: progress_of(id, evening),
+    rounds: List.filled_by(evening.round, i => describe_round(db, id, guests, i + 1)),
+    here: room.queue.size,
+    next_tables: pairing.fullest_pairs(room).size,
+  }
+}
+
+export mutation start(user: User, edit db: State, now: Now, seen: Seen<Progress>) {
+  id = seen.value.id
+  evening = access.evening_to_run(db, user, id)
+  seen.check_unchanged(progress_of(id, evening))
+  present = present_ids(db, id)
+  if present.size < 2 { fail calls.invalid("Check in at least two guests first.") }
+  pairs = pairing.pair_up(room_of(db, id, present, evening.details.tables))
+  if pairs.is_empty() { fail calls.invalid("Everyone who is here has already met.") }
+
+  round = evening.round + 1
+  round_ends = now + 1m * evening.details.chat_minutes
+  db.evenings.put(id, Evening { ..evening, stage: :under_way, round, round_ends })
+  save_seating(edit db, id, round, present, pairs)
+}
+
+fn progress_of(id: Str, evening: Evening) -> Progress {
+  Progress { id, stage: evening.stage, round: evening.round }
+}
+
+fn present_ids(db: State, id: Str) -> List<Text> {
+  claim every guest_id in result { db.guests.get((id, guest_id))?.presence == :here }
+
+  guest_ids = db.guests.all().under(id).map(row => row.key().1)
+  guest_ids.filter(guest_id => db.guests.get((id, guest_id))?.presence == :here)
+}
+
+// A guest's number in the Room is their position in `present`.
+fn room_of(db: State, id: Str, present: [Text], tables: Int) -> Room {
+  var strangers = List<Pair>()
+  for a in 0..present.size {
+    for b in a + 1..present.size {
+      if not db.have_met(id, present[a], present[b]) { strangers.push((a, b)) }
+    }
+  }
+
+  places = present.map(guest_id => place_in_queue(db, id, guest_id))
+  Room { queue: List.filled_by(present.size, i => i).sorted_by(i => places[i]), strangers, tables }
+}
+
+// Whoever has sat out most goes first, then whoever sat out latest, and then whoever has had the
+// fewest chats.
+fn place_in_queue(db: State, id: Str, guest_id: Str) -> (Int, Int, Int) {
+  guest = db.guests.get((id, guest_id)) else panic("they're on the guest list")
+  (-guest.sat_out.size, -(guest.sat_out.last() else 0), db.chat_count(id, guest_id))
+}
+
+fn save_seating(edit db: State, id: Str, round: Int, present: [Text], pairs: [Pair]) {
+  for i, (a, b) in pairs {
+    db.meetings.insert((id, round, i + 1), Meeting { first: present[a], second: present[b] })
+  }
+
+  seated = pairing.seated_in(pairs)
+  for i, guest_id in present {
+    if seated.has(i) { continue }
+    _ = db.guests.update((id, guest_id), guest => guest.sat_out.push(round))
+  }
+}
+
+fn describe_round(db: State, id: Str, guests: [(Text, Guest)], number: Int) -> Round {
+  Round {
+    number,
+    tables: db.meetings.all().under((id, number)).map(row => Seating {
+      table_number: row.key().2,
+      first: db.tag_of(id, row.value().first).name,
+      second: db.tag_of(id, row.value().second).name,
+    }),
+    sitting_out: guests
+      .filter(((_, guest)) => guest.sat_out.has(number))
+      .map(((_, guest)) => Text(guest.tag.name)),
+  }
+}

@@ -1,0 +1,119 @@
+import tasks
+import server/scenarios
+import ./account { signed_in }
+import ./door
+import ./helpers { Party, planned, refusal, spring_mixer }
+import ./main { play }
+import ./planning
+import ./rows { Details }
+
+with scenarios
+
+test "five guests all meet in five rounds, with one table each, and each sits out once" {
+  play(() => {
+    party = planned()
+    names: List<Text> = ["ann", "bo", "cy", "di", "ed"]
+    for name in names { _ = party.arrived(name) }
+    var pairs = Set<(Text, Text)>(), sat_out = List<Text>()
+    for _ in 0..5 {
+      round = party.next_round()
+      expect round.tables.map(it => it.table_number) == [1, 2]
+      expect (round.tables.flat_map(it => [it.first, it.second]) + round.sitting_out).sorted()
+        == names
+      for it in round.tables {
+        pairs.add((min(it.first, it.second), max(it.first, it.second)))
+      }
+
+      sat_out += round.sitting_out
+    }
+
+    expect pairs.size == 10 and sat_out.sorted() == names
+    expect refusal(party.host, Server.rounds.start(party.seen()))
+      == "Everyone who is here has already met."
+  })
+}
+
+test "with one table, four guests take turns" {
+  play(() => {
+    party = planned(Details { ..spring_mixer(), tables: 1 })
+    for name in ["ann", "bo", "cy", "di"] { _ = party.arrived(name) }
+    expect party.next_round().sitting_out == ["cy", "di"]
+    expect party.next_round().sitting_out == ["ann", "bo"]
+
+    // Ed has had no chats, but hasn't sat out either, so he waits for one round.
+    _ = party.arrived("ed")
+    expect party.next_round().sitting_out == ["bo", "di", "ed"]
+    expect party.next_round().sitting_out == ["ann", "cy", "ed"]
+  })
+}
+
+test "the queue goes by rounds sat out, then by the latest of those, and then by fewest chats" {
+  var db = State {}
+  history: List<List<Int>> = [[], [], [1], [3], [1, 2]]
+  present: List<Text> = ["ann", "bo", "cy", "di", "ed"]
+  for i, sat_out in history {
+    db.guests.insert(("e", present[i]), Guest { tag: rows.NameTag { name: "Sam" }, sat_out })
+  }
+
+  db.meetings.insert(("e", 4, 1), Meeting { first: "ann", second: "ed" })
+  expect room_of(db, "e", present, 1).queue == [4, 3, 2, 1, 0]
+}
+
+test "only those who are here are seated, and a round that's missed doesn't count as sat out" {
+  play(() => {
+    party = planned()
+    _ = (party.signed_up("absent"), party.arrived("ann"))
+    expect refusal(party.host, Server.rounds.start(party.seen()))
+      == "Check in at least two guests first."
+
+    _ = (party.arrived("bo"), party.arrived("cy"))
+    expect party.next_round().sitting_out == ["cy"]
+    party.host.send(Server.door.check_out(party.id, party.id_of("ann")))
+    expect party.next_round().tables == [Seating { table_number: 1, first: "bo", second: "cy" }]
+    guests = party.host.send(Server.door.guests(party.id))
+    expect guests.map(it => (it.presence, it.chats, it.sat_out))
+      == [(:expected, 0, 0), (:left, 1, 0), (:here, 2, 0), (:here, 1, 1)]
+
+    // When Ann comes back, it's remembered that she has met Bo.
+    party.host.send(Server.door.check_in(party.id, party.id_of("ann")))
+    expect party.next_round().sitting_out == ["bo"]
+  })
+}
+
+test "a guest can't start a round or see the seating, and it's then too late to cancel" {
+  play(() => {
+    party = planned()
+    (ann, _) = (party.arrived("ann"), party.arrived("bo"))
+    expect refusal(ann, Server.rounds.start(party.seen())) == "That's only for this evening's host."
+    expect refusal(ann, Server.rounds.overview(party.id)) == "That's only for this evening's host."
+    _ = party.next_round()
+    expect refusal(party.host, Server.planning.cancel(party.id))
+      == "The rounds have begun. End the evening instead, so that guests get their matches."
+  })
+}
+
+test "if the host and an admin both press Start, one round starts" {
+  play(() => {
+    party = planned()
+    for name in ["ann", "bo", "cy"] { _ = party.arrived(name) }
+    (hosts, starting) = ([copy party.host, signed_in("admin")], Server.rounds.start(party.seen()))
+    simulate(only: [], () => {
+      replies = tasks.map_index(2, i => hosts[i].post_call(starting))
+      expect replies.count(reply => reply.status() == 200) == 1
+    })
+
+    expect party.overview().rounds.size == 1
+  })
+}
+
+test "a round is saved whole and once, even if the server crashes or its disk fails" {
+  play(() => {
+    party = planned()
+    for name in ["ann", "bo", "cy"] { _ = party.arrived(name) }
+    (same_call, starting) =
+      (party.host.with_header("idempotency-key", "round-1"), Server.rounds.start(party.seen()))
+    _ = simulate(() => same_call.post_call(starting))
+    same_call.send(starting)
+    expect party.overview().rounds.map(it => (it.tables.size, it.sitting_out.size)) == [(1, 1)]
+  })
+}
