@@ -9,7 +9,7 @@
 Who may see and do what:
 - A **visitor** can only join, sign in or reset a password.
 - A **guest** is anyone with an account. They see each evening's details, and sign up for it. Of the other guests, they see only the name tags of those they've been seated with, and the contact details of their matches.
-- A **host** also plans evenings. For their own, they see the guest list and the seating, check guests in and out, start rounds, and end or cancel the evening.
+- A **host** also plans evenings. For their own, they see the guest list and the seating, check guests in and out, start rounds, and end or cancel the evening. They can put the current seating on a screen for the room.
 - An **admin** also gives out roles, sees the address that each account signs in with, and can stand in for any evening's host.
 - No role shows anyone else's cards, notes, matches, or the contact details that they entered.
 
@@ -41,3 +41,4 @@ Cards and contact details:
 - Sitting out means being checked in for a round and getting no table. Rounds that someone misses by coming late or stepping out don't count.
 - Among guests who have sat out equally often, a seat goes to whoever sat out latest, then to whoever has had the fewest chats, and then to the older account.
 - Checking someone out before their first round undoes their check-in. Someone who leaves later keeps their cards and matches, and can be checked in again.
+- A round's countdown is only a guide. Nothing happens when it runs out, and the host is asked to confirm if they move on early.

@@ -10,6 +10,8 @@ pub data Listing {
   key id: Text,
   details: Details,
   stage: Stage,
+  round: Int,
+  round_ends: Moment?,
   host_name: Text,
   may_host: Bool,
   has_passed: Bool,
@@ -35,6 +37,8 @@ fn describe(db: State, user: User, now: Moment, id: Str, evening: Evening) -> Li
     id,
     details: evening.details,
     stage: evening.stage,
+    round: evening.round,
+    round_ends: evening.round_ends,
     host_name: account.name_of(db, evening.host_id),
     may_host: access.may_host(user, evening),
     has_passed: evening.details.has_passed(now),

@@ -1,5 +1,6 @@
 import tasks
-import server/scenarios
+import test_tabs { css }
+import server/scenarios { wait }
 import ./account { signed_in }
 import ./door
 import ./helpers { Party, planned, refusal, spring_mixer }
@@ -115,5 +116,72 @@ test "a round is saved whole and once, even if the server crashes or its disk fa
     _ = simulate(() => same_call.post_call(starting))
     same_call.send(starting)
     expect party.overview().rounds.map(it => (it.tables.size, it.sitting_out.size)) == [(1, 1)]
+  })
+}
+
+// ## Through the page
+
+test "the desk forecasts each round, and shows its tables and each guest's tally" with test_tabs {
+  play(() => {
+    party = planned()
+    for name in ["ann", "bo", "cy"] { _ = party.signed_up(name) }
+    desk = party.open_desk()
+    desk.click("Check in ann")
+    expect desk.is_disabled("Start round 1")
+      and desk.is_visible("Check in at least two guests to start a round.")
+    desk.click("Check in bo")
+    expect desk.is_visible("Next round: 1 table, with a seat for everyone.")
+    desk.click("Check in cy")
+    expect desk.is_visible("Next round: 1 table, with 1 sitting out.")
+
+    desk.click("Start round 1")
+    desk.click("Start round 2")
+    desk.click("Wait")
+    expect desk.texts(css(".floor li > span")) == ["ann", "bo"]
+      and desk.is_visible("Sitting out: cy")
+    desk.click("Start round 2")
+    desk.click("Move on")
+    expect desk.texts(css(".floor li > span")) == ["ann", "cy"]
+      and desk.is_visible("Sitting out: bo")
+    expect desk.texts(css("tbody tr > :nth-child(3)")) == ["2", "1", "1"]
+    expect desk.texts(css("tbody tr > :nth-child(4)")) == ["0", "1", "1"]
+    desk.click("Round 1")
+    expect desk.is_visible("Sitting out: cy")
+
+    desk.click("Start round 3")
+    desk.click("Move on")
+    expect desk.is_disabled("Start round 4")
+      and desk.is_visible("Everyone who is here has already met.")
+  })
+}
+
+test "one press starts one round, whatever the network does" with test_tabs {
+  play(() => {
+    party = planned(Details { ..spring_mixer(), tables: 1 })
+    for name in ["ann", "bo", "cy", "di"] { _ = party.arrived(name) }
+    desk = party.open_desk()
+    expect desk.is_visible("Next round: 1 table, with 2 sitting out.")
+    desk.set_network(each(:lost_request(1), :lost_reply(1), :repeat(5s)))
+    desk.click("Start round 1")
+    wait(45s)
+    expect party.overview().rounds.size == 1 and desk.is_visible("Start round 2")
+  })
+}
+
+test "the room's display follows the rounds, and counts each one down" with test_tabs {
+  play(() => {
+    party = planned(Details { ..spring_mixer(), chat_minutes: 2 })
+    for name in ["ann", "bo", "cy", "di"] { _ = party.arrived(name) }
+    display = party.host.open_tab("/evenings/{party.id}/display")
+    expect display.is_visible("Check in with hal to get a table.")
+    _ = party.next_round()
+    wait(55.5s)
+    expect display.texts(css(".floor li")) == ["ann at table 1 with di", "bo at table 2 with cy"]
+    expect display.is_visible("1:05 left")
+    wait(2m)
+    expect display.is_visible("Time's up")
+    _ = party.next_round()
+    wait(1.5s)
+    expect display.is_visible("Round 2") and display.is_visible("1:59 left")
   })
 }

@@ -5,6 +5,7 @@ import site
 import ./layout { Layout }
 import ./account_screen
 import ./desk_screen
+import ./display_screen
 import ./evening_screen
 import ./home_screen
 import ./people_screen

@@ -5,24 +5,38 @@ import widgets/menus
 import ../../src/door
 import ../../src/evenings { Listing }
 import ../../src/planning
+import ../../src/rounds
 import ./evening_parts { EveningHeader }
 import ./guest_list { GuestList }
 import ./layout { Shell }
+import ./round_controls { RoundControls }
+import ./seating { SeatingHistory }
 
 view DeskScreen(id: Text) at "/evenings/{id}/desk" in Shell {
   live listing = await Server.evenings.one(id)
   live guests = await Server.door.guests(id)
+  live overview = await Server.rounds.overview(id)
 
   <EveningHeader listing={@listing}>
     if not @listing.stage.is_over() { <DeskMenu listing={@listing}/> }
   </EveningHeader>
-  if @listing.stage.why_over() is some(reason) { <p class="alert">{reason}</p> }
-  <GuestList id={id} guests={@guests} is_over={@listing.stage.is_over()}/>
+  if @listing.stage.why_over() is some(reason) {
+    <p class="alert">{reason}</p>
+  } else {
+    <RoundControls listing={@listing} overview={@overview}/>
+  }
+  <div class="with-aside">
+    <GuestList id={id} guests={@guests} is_over={@listing.stage.is_over()}/>
+    <SeatingHistory key={@overview.rounds.size} rounds={@overview.rounds}/>
+  </div>
 }
 
 view DeskMenu(listing: Listing) {
   <menus.Menu>
     view label() { "Manage" <Icon name={icons.chevron_down}/> }
+    <menus.MenuLink href="/evenings/{listing.id}/display" target="_blank">
+      "Open the room display"
+    </menus.MenuLink>
     <menus.MenuLink href="/evenings/{listing.id}">"Open the sign-up page"</menus.MenuLink>
     <menus.MenuLink href="/evenings/{listing.id}/plan">"Change the plan"</menus.MenuLink>
     if listing.stage is :upcoming {

@@ -9,6 +9,8 @@ pub view GuestList(id: Text, guests: List<GuestRow>, is_over: Bool) {
   live columns = [
     data_table.column("name", "Guest", cell_class: "wrap", also_shows: ["full_name"]),
     data_table.column("presence", "Status"),
+    data_table.column("chats", "Chats"),
+    data_table.column("sat_out", "Sat out"),
     data_table.actions_column("Check in or out", width: 170),
   ]
   live table =
