@@ -5,6 +5,7 @@ import widgets/dialog
 import ../../src/door { GuestRow }
 
 pub view GuestList(id: Text, guests: List<GuestRow>, is_over: Bool) {
+  var query = data_table.Query { page_size: 50 }
   live here = guests.count(guest => guest.presence is :here)
   live columns = [
     data_table.column("name", "Guest", cell_class: "wrap", also_shows: ["full_name"]),
@@ -13,20 +14,21 @@ pub view GuestList(id: Text, guests: List<GuestRow>, is_over: Bool) {
     data_table.column("sat_out", "Sat out"),
     data_table.actions_column("Check in or out", width: 170),
   ]
-  live table =
-    data_table.table(guests, guest => guest.id, @columns, default_sort: "name", is_paged: false)
+  live table = data_table.table(
+    guests,
+    guest => guest.id,
+    @columns,
+    @query,
+    default_sort: "name",
+    on.query: @query = value,
+  )
 
   <div class="stack">
     <div class="row">
       <hgroup><h2>"Guests"</h2><p>"{@here} here, of {guests.size} signed up"</p></hgroup>
       <div class="end"><data_table.Search table={@table} label="Find a guest"/></div>
     </div>
-    <data_table.Table
-      table={@table}
-      label="Guests"
-      empty="Nobody has signed up yet."
-      style.max-height="80vh"
-    >
+    <data_table.Table table={@table} label="Guests" empty="Nobody has signed up yet.">
       view cell(guest, field) {
         match field {
           "name" => <Names guest={guest}/>
@@ -36,6 +38,7 @@ pub view GuestList(id: Text, guests: List<GuestRow>, is_over: Bool) {
         }
       }
     </data_table.Table>
+    if @table.page_count > 1 { <data_table.Footer table={@table}/> }
   </div>
 }
 
