@@ -3,7 +3,7 @@
 import calls
 import server/backend { User }
 import server/private_rows { Private }
-import ./rows { Contact, Evening, Guest }
+import ./rows { Card, Contact, Evening, Guest }
 import ./roles { Role }
 import ./state { State }
 
@@ -72,6 +72,32 @@ pub fn attending(db: State, user: User, id: Str) -> Guest {
 pub fn own_contact(db: State, user: User, id: Str) -> Contact {
   stored = db.contacts.get((id, user.id)) else return Contact {}
   own(user, stored) else Contact {}
+}
+
+pub data Seat { round: Int, table_number: Int, partner_id: Text }
+
+// The user's seat in each round that they had one, in order.
+pub fn own_seats(db: State, user: User, id: Str) -> List<Seat> {
+  db.meetings.all_by(it => it.seat).under((id, user.id)).map(row => {
+    (_, round, table_number) = row.key()
+    Seat { round, table_number, partner_id: row.value().partner_of(user.id) }
+  })
+}
+
+// Returns who the user sat with in a round, as long as they may still change that card.
+pub fn partner_on_open_card(db: State, user: User, id: Str, round: Int) -> Text {
+  if any_evening(db, id).stage is :ended {
+    fail calls.invalid("The evening has ended, so your cards can no longer change.")
+  }
+
+  seat = own_seats(db, user, id).first_where(it => it.round == round)
+  if seat is some(found) and db.have_met(id, user.id, found.partner_id) { return found.partner_id }
+  fail calls.not_found("You didn't have a chat in that round.")
+}
+
+pub fn own_card(db: State, user: User, id: Str, partner_id: Str) -> Card {
+  stored = db.cards.get((id, user.id, partner_id)) else return Card {}
+  own(user, stored) else Card {}
 }
 
 // Returns none if the row is someone else's.

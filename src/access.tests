@@ -6,8 +6,9 @@ import ./helpers { Party, entry_for, spring_mixer }
 import ./main { play }
 import ./people { invited }
 import ./planning
-import ./rows { NameTag }
+import ./rows { NameTag, Note }
 import ./tickets
+import ./chats
 
 // This fails if a user can see or change what's another's, or use what's only for staff. It finds
 // each export by itself. What the app is meant to share is listed.
@@ -53,6 +54,9 @@ fn set_up_users(name: Str) -> Customer {
   (seated, _) = (party.arrived("seated-{name}"), party.arrived("partner-{name}"))
   _ = party.arrived("spare-{name}")
   _ = party.next_round()
+  seated.send(party.tick(1, :both))
+  note = Note.of("A note by {name}") else never
+  _ = seated.send(Server.chats.write_note(party.chat(1), calls.Edit.of("", note)))
   Customer {
     people: [host, seated, user],
     staff: [copy admin],

@@ -5,11 +5,12 @@ import test_tabs { BrowserTab }
 import time
 import server/scenarios { TestClient }
 import ./account { joined }
+import ./chats { ChatId }
 import ./door
 import ./people { invited }
 import ./planning
 import ./rounds { Overview, Progress, Round }
-import ./rows { Contact, Details, NameTag, TagName }
+import ./rows { Choice, Contact, Details, NameTag, TagName }
 import ./tickets { SignUp }
 
 // An evening that Hal hosts.
@@ -65,6 +66,12 @@ pub fn Party.seen(self) -> Seen<Progress> { Seen.of(@overview().progress) }
 pub fn Party.next_round(self) -> Round {
   @host.send(Server.rounds.start(@seen()))
   @overview().rounds.last() else panic("one has just started")
+}
+
+pub fn Party.chat(self, round: Int) -> ChatId { ChatId { evening: @id, round } }
+
+pub fn Party.tick(self, round: Int, choice: Choice) -> ExportCall<()> {
+  Server.chats.tick(@chat(round), choice)
 }
 
 pub fn Party.open_desk(self) -> BrowserTab { @host.open_tab("/evenings/{@id}/desk") }

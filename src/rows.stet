@@ -67,6 +67,10 @@ pub data Guest { tag: NameTag, presence: Presence = :expected, sat_out: List<Int
 // The ids of the two guests at a table.
 pub data Meeting { first: Text, second: Text } where first != second
 
+pub fn Meeting.partner_of(self, guest_id: Str) -> Text {
+  if @first == guest_id { @second } else { @first }
+}
+
 pub type MeetingKey = (Text, Int, Int)  // evening, round and table
 
 pub data MeetingIndexes {
@@ -85,3 +89,9 @@ pub MeetingIndexes is store.Indexes<MeetingKey, Meeting> {
     @pair.add_unique((id, meeting.second, meeting.first))
   }
 }
+
+pub type Choice = romance | friendship | both | neither
+pub type Note = Text where it.char_count() <= 300, "Keep the note to 300 characters."
+
+// One guest's card for another. The note is a reminder for themselves.
+pub data Card { choice: Choice? = none, note: Note = "" }

@@ -4,7 +4,7 @@ import server/members
 import server/private_rows { Private }
 import server/saved_state
 import server/store
-import ./rows { Contact, Evening, Guest, Meeting, MeetingIndexes, MeetingKey, NameTag }
+import ./rows { Card, Contact, Evening, Guest, Meeting, MeetingIndexes, MeetingKey, NameTag }
 import ./roles { Role }
 
 // A form shows the message that follows each `where`.
@@ -21,6 +21,9 @@ pub type State {
   pub contacts: store.Table<(Text, Text), Private<Contact>> = store.Table(),
 
   pub meetings: store.Table<MeetingKey, Meeting, store.InMemory, MeetingIndexes> = store.Table(),
+
+  // By evening, author and partner.
+  pub cards: store.Table<(Text, Text, Text), Private<Card>> = store.Table(),
 }
 
 pub State is store.Tables
@@ -65,7 +68,7 @@ pub State is saved_state.Stored {
   // nothing is saved.
   fn rules(before: State, after: State, edit tx: saved_state.Tx) {
     // A new table won't compile until it's listed here. Give it a rule, or write `name: _`.
-    State { names, evenings, guests, contacts, meetings } = after
+    State { names, evenings, guests, contacts, meetings, cards } = after
 
     only_own_name = names.all_changes(before.names, (member_id, _, _) => member_id == tx.user_id)
     tx.guard_rule(
@@ -127,6 +130,22 @@ pub State is saved_state.Stored {
 
     kept_present = tx.keeps_rule("only guests who are checked in are seated", only_present)
     proved require kept_present
+
+    own_cards = cards.all_changes(before.cards, ((id, author_id, partner_id), _, now) => {
+      author_id == tx.user_id
+        and now?.owner == tx.user_id
+        and before.have_met(id, author_id, partner_id)
+    })
+
+    kept_own_cards = tx.keeps_rule("only you fill in your card, for someone you've met", own_cards)
+    proved require kept_own_cards
+
+    cards_in_time = cards.all_changes(
+      before.cards,
+      ((id, _, _), _, _) => before.evenings.get(id)?.stage != :ended,
+    )
+    kept_cards_in_time = tx.keeps_rule("no card changes after the evening ends", cards_in_time)
+    proved require kept_cards_in_time
   }
 }
 

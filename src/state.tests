@@ -106,3 +106,17 @@ test "only guests who are checked in are seated" {
   meeting = each(Meeting { first: "ann", second: "bo" }, Meeting { first: "bo", second: "zed" })
   expect allowed_for(db => start_round_two(edit db, meeting)).is_empty()
 }
+
+fn tick(edit db: State, id: Str, author_id: Str, partner_id: Str) {
+  db.cards.put((id, author_id, partner_id), Private(author_id, Card { choice: :both }))
+}
+
+test "only you fill in your card, for someone you've met" {
+  expect allowed_for(db => tick(edit db, "now", "bo", "cy")) == ["bo"]
+  expect allowed_for(db => tick(edit db, "now", "bo", "di")).is_empty()
+  expect allowed_for(db => db.cards.put(("now", "bo", "cy"), Private("cy", Card {}))).is_empty()
+}
+
+test "no card changes after the evening ends" {
+  expect allowed_for(db => tick(edit db, "past", "bo", "cy")).is_empty()
+}

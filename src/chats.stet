@@ -1,0 +1,42 @@
+// A guest's chats: where each was, who it was with, and their own card for it.
+import calls { Edit }
+import server/backend { User }
+import server/private_rows { Private }
+import ./access
+import ./access { Seat }
+import ./rows { Card, Choice, NameTag, Note }
+import ./state { State }
+
+// A guest has one table in a round, so this says who a card is for without giving out their id.
+pub data ChatId { evening: Text, round: Int }
+
+pub data Chat { id: ChatId, table_number: Int, partner: NameTag, choice: Choice?, note: Note }
+
+export query mine(user: User, db: State, id: Text) -> List<Chat> {
+  access.own_seats(db, user, id).map(seat => describe(db, user, id, seat))
+}
+
+fn describe(db: State, user: User, id: Str, seat: Seat) -> Chat {
+  card = access.own_card(db, user, id, seat.partner_id)
+  Chat {
+    id: ChatId { evening: id, round: seat.round },
+    table_number: seat.table_number,
+    partner: db.tag_of(id, seat.partner_id),
+    choice: card.choice,
+    note: card.note,
+  }
+}
+
+export mutation tick(user: User, edit db: State, chat: ChatId, choice: Choice) {
+  partner_id = access.partner_on_open_card(db, user, chat.evening, chat.round)
+  card = access.own_card(db, user, chat.evening, partner_id)
+  db.cards.put((chat.evening, user.id, partner_id), Private(user.id, Card { ..card, choice }))
+}
+
+export mutation write_note(user: User, edit db: State, chat: ChatId, typed: Edit<Note>) -> Note {
+  partner_id = access.partner_on_open_card(db, user, chat.evening, chat.round)
+  card = access.own_card(db, user, chat.evening, partner_id)
+  note = typed.over(card.note)
+  db.cards.put((chat.evening, user.id, partner_id), Private(user.id, Card { ..card, note }))
+  note
+}
