@@ -6,8 +6,6 @@
   --radius: 0.75rem;
   --font-size: 1rem;
   --font-heading: "Iowan Old Style", "Palatino Linotype", Palatino, Georgia, serif;
-  --romance: light-dark(#b4234f, #ff9db8);
-  --friendship: light-dark(#0b6b66, #6fd6cc);
   --candle: #ffd9a0;
 }
 
@@ -33,6 +31,12 @@ h3, .brand { font-size: 1.25rem }
 @media (min-width: 56rem) {
   .with-aside { grid-template-columns: minmax(0, 1fr) var(--aside-width, 21rem) }
 }
+
+.interest-romance { --interest: light-dark(#b4234f, #ff9db8) }
+.interest-friendship { --interest: light-dark(#0b6b66, #6fd6cc) }
+.interest-both { --interest: light-dark(#6d35a8, #cfaaff) }
+.interest-neither { --interest: var(--muted-foreground) }
+.note { padding-inline-start: 0.75rem; border-inline-start: 3px solid var(--border); font-style: italic; white-space: pre-line; overflow-wrap: anywhere }
 
 .fields { display: grid; gap: 1rem; grid-template-columns: repeat(auto-fit, minmax(10rem, 1fr)) }
 

@@ -1,5 +1,7 @@
-import server/scenarios { kill, start }
+import test_tabs { css }
+import server/scenarios { kill, start, wait }
 import ./account { joined, signed_in }
+import ./door
 import ./helpers { planned, refusal }
 import ./main { play }
 
@@ -50,5 +52,83 @@ test "there's no card for someone who had no table, or for a round that's still 
       expect refusal(other, Server.chats.write_note(party.chat(1), Edit.of("", "Hello"))) == no_chat
       expect other.send(Server.chats.mine(party.id)).is_empty()
     }
+  })
+}
+
+// ## Through the page
+
+test "each guest's phone follows the evening, and shows their own table" with test_tabs {
+  play(() => {
+    party = planned()
+    names = ["ann", "bo", "cy", "di", "ed"]
+    phones = names.map(name => party.signed_up(name).open_tab("/evenings/{party.id}"))
+    expect phones[0].is_visible("You're on the list")
+    for name in names {
+      party.host.send(Server.door.check_in(party.id, party.id_of(name)))
+    }
+
+    wait(3s)
+    expect phones[0].is_visible("You're checked in")
+      and not phones[0].is_visible("Give up my place")
+
+    _ = party.next_round()
+    wait(3s)
+    expect phones.map(phone => phone.texts(css(".right-now :is(h2, .partner)")).join(" ")) == [
+      "Table 1 with di",
+      "Table 2 with cy",
+      "Table 2 with bo",
+      "Table 1 with ann",
+      "You're sitting out round 1",
+    ]
+    expect party.arrived("flo").open_tab("/evenings/{party.id}").is_visible("You're checked in")
+
+    for name in ["ann", "cy", "di", "flo"] {
+      party.host.send(Server.door.check_out(party.id, party.id_of(name)))
+    }
+
+    _ = party.next_round()
+    wait(3s)
+    expect phones[0].is_visible("You've checked out")
+    expect phones[1].texts(css(".right-now .stack > *")) == ["Round 2", "Table 1", "with ed"]
+  })
+}
+
+test "a guest ticks a card, which is face down by the time they meet the next person"
+    with test_tabs {
+  play(() => {
+    party = planned()
+    phone = party.arrived("ann").open_tab("/evenings/{party.id}")
+    _ = (party.arrived("bo"), party.arrived("cy"), party.next_round())
+    wait(3s)
+    phone.click("bo: friendship")
+    phone.click("Note about bo")
+    phone.type("What will remind you of bo?", "Plays the cello")
+    phone.click("Save")
+    ticked = css("[aria-pressed=true]")
+    expect phone.texts(ticked) == ["Friendship"] and phone.is_visible("Plays the cello")
+
+    _ = party.next_round()
+    wait(3s)
+    expect phone.texts(css("article h3")) == ["cy", "bo"]
+      and phone.has_text(css("main"), "1 of 2 filled in.")
+    expect phone.count(ticked) == 0 and not phone.is_visible("Plays the cello")
+    phone.click("cy: neither")
+    phone.click("Show card for bo")
+    expect phone.texts(ticked) == ["Neither", "Friendship"]
+      and phone.has_text(css("main"), "2 of 2 filled in.")
+  })
+}
+
+test "a tick shows at once, and goes back if it can't be saved" with test_tabs {
+  play(() => {
+    party = planned()
+    (ann, _, _) = (party.arrived("ann"), party.arrived("bo"), party.next_round())
+    phone = ann.open_tab("/evenings/{party.id}")
+    phone.set_network(:offline)
+    phone.click("bo: both")
+    expect phone.texts(css("[aria-pressed=true]")) == ["Both"]
+    wait(1m)
+    expect phone.count(css("[aria-pressed=true]")) == 0
+    expect phone.has_text(css("body"), "The server can't be reached")
   })
 }

@@ -6,12 +6,17 @@ import ./access
 import ./rows { Contact, Guest, NameTag, Presence }
 import ./state { State }
 
-pub data Ticket { tag: NameTag, contact: Contact, presence: Presence }
+pub data Ticket { tag: NameTag, contact: Contact, presence: Presence, sat_out: List<Int> }
 pub data SignUp { tag: NameTag, contact: Contact }
 
 export query mine(user: User, db: State, id: Text) -> Ticket? {
   guest = try access.own_place(db, user, id)
-  Ticket { tag: guest.tag, contact: access.own_contact(db, user, id), presence: guest.presence }
+  Ticket {
+    tag: guest.tag,
+    contact: access.own_contact(db, user, id),
+    presence: guest.presence,
+    sat_out: guest.sat_out,
+  }
 }
 
 // allow(mass-assignment): a guest writes all of their own Contact.

@@ -1,14 +1,18 @@
 // One evening, as a guest sees it.
+import ../../src/chats
 import ../../src/evenings { Listing }
 import ../../src/tickets
+import ./cards { Cards }
 import ./evening_parts { EveningHeader }
 import ./layout { Shell }
+import ./right_now { RightNow }
 import ./ticket_forms { SignUpForm }
 import ./ticket_panel { TicketPanel }
 
 view EveningScreen(id: Text) at "/evenings/{id}" in Shell {
   live listing = await Server.evenings.one(id)
   live ticket = await Server.tickets.mine(id)
+  live my_chats = await Server.chats.mine(id)
 
   <EveningHeader listing={@listing}>
     if @listing.may_host {
@@ -17,7 +21,14 @@ view EveningScreen(id: Text) at "/evenings/{id}" in Shell {
   </EveningHeader>
   if @ticket is some(ticket) {
     <div class="with-aside">
-      <About listing={@listing}/>
+      <div class="stack tonight">
+        <RightNow listing={@listing} ticket={ticket} chats={@my_chats}/>
+        if @my_chats.is_empty() {
+          <About listing={@listing}/>
+        } else {
+          <Cards chats={@my_chats} round={@listing.round}/>
+        }
+      </div>
       <TicketPanel id={id} ticket={ticket}/>
     </div>
   } else {

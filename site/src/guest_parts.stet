@@ -1,7 +1,7 @@
 // How a guest is shown, to themselves and to those they've met.
 import avatar { Avatar }
 import icons { Icon }
-import ../../src/rows { Contact, NameTag }
+import ../../src/rows { Choice, Contact, NameTag }
 
 pub view Tag(tag: NameTag) {
   <div class="tag">
@@ -32,4 +32,13 @@ pub view ContactLines(contact: Contact, if_blank: Str) {
       <li><Icon name={icons.message_circle}/>{contact.other}</li>
     }
   </ul>
+}
+
+pub view ChoiceLabel(choice: Choice) {
+  match choice {
+    :romance => { <Icon name={icons.heart}/>"Romance" }
+    :friendship => { <Icon name={icons.coffee}/>"Friendship" }
+    :both => { <Icon name={icons.sparkles}/>"Both" }
+    :neither => { <Icon name={icons.minus}/>"Neither" }
+  }
 }
