@@ -1,5 +1,5 @@
 import server/access_test { Customer }
-import server/scenarios { anonymous }
+import server/scenarios { TestClient, anonymous }
 import server/two_worlds
 import ./account { joined, signed_in }
 import ./helpers { Party, entry_for, spring_mixer }
@@ -38,30 +38,43 @@ test "only an admin can tell what a guest's email address is" with scenarios {
   })
 }
 
-// This is called for each of two users, on one server.
+// This is called for each of two circles of people, on one server.
 fn set_up_users(name: Str) -> Customer {
   (user, signed_out, admin) = (joined(name), joined("old-{name}"), signed_in("admin"))
   expect signed_out.post("/_calls/sign_out", "").status() == 204
   (leaver, leaver_id) = invited("left-{name}", :admin)
-  (host, _) = invited("host-{name}", :host)
-  id = host.send(Server.planning.plan(spring_mixer()))
+  ((host, _), partner) = (invited("host-{name}", :host), joined("partner-{name}"))
+  guests: List<(TestClient, Text)> = [(copy user, name), (copy partner, "partner-{name}")]
+
+  // There's an evening at each stage, so that every export has one to work on.
+  _ = after_one_round(host, guests)
+  after_one_round(host, guests).end()
+  upcoming = host.send(Server.planning.plan(spring_mixer()))
   entry = entry_for(name)
-  user.send(Server.tickets.sign_up(id, entry))
+  user.send(Server.tickets.sign_up(upcoming, entry))
   new_tag = NameTag { ..entry.tag, about: "Keeps bees" }
-  _ = user.send(Server.tickets.change_tag(id, calls.Edit.of(entry.tag, new_tag)))
-  _ = user.send(Server.tickets.change_contact(id, calls.Edit.of(entry.contact, entry.contact)))
-  party = Party { id, host: copy host }
-  (seated, _) = (party.arrived("seated-{name}"), party.arrived("partner-{name}"))
-  _ = party.arrived("spare-{name}")
-  _ = party.next_round()
-  seated.send(party.tick(1, :both))
-  note = Note.of("A note by {name}") else never
-  _ = seated.send(Server.chats.write_note(party.chat(1), calls.Edit.of("", note)))
+  _ = user.send(Server.tickets.change_tag(upcoming, calls.Edit.of(entry.tag, new_tag)))
+  _ = user.send(
+    Server.tickets.change_contact(upcoming, calls.Edit.of(entry.contact, entry.contact))
+  )
   Customer {
-    people: [host, seated, user],
+    people: [host, user, partner],
     staff: [copy admin],
     staff_only: ["/_calls/people/*"],
     refused: [(signed_out, "/_calls/account/my_name")],
     leavers: [(leaver, admin.new_call(Server.people.set_disabled(leaver_id, true)))],
   }
+}
+
+fn after_one_round(host: TestClient, guests: [(TestClient, Text)]) -> Party {
+  party = Party { id: host.send(Server.planning.plan(spring_mixer())), host }
+  for (guest, name) in guests { party.admit(guest, name) }
+  _ = party.next_round()
+  for (guest, name) in guests {
+    guest.send(party.tick(1, :both))
+    note = Note.of("A note by {name}") else never
+    _ = guest.send(Server.chats.write_note(party.chat(1), calls.Edit.of("", note)))
+  }
+
+  party
 }

@@ -1,16 +1,25 @@
-// A guest's chats: where each was, who it was with, and their own card for it.
+// A guest's chats: where each was, who it was with, their own card, and whether it was a match.
 import calls { Edit }
 import server/backend { User }
 import server/private_rows { Private }
 import ./access
 import ./access { Seat }
+import ./matches
+import ./matches { Match }
 import ./rows { Card, Choice, NameTag, Note }
 import ./state { State }
 
 // A guest has one table in a round, so this says who a card is for without giving out their id.
 pub data ChatId { evening: Text, round: Int }
 
-pub data Chat { id: ChatId, table_number: Int, partner: NameTag, choice: Choice?, note: Note }
+pub data Chat {
+  id: ChatId,
+  table_number: Int,
+  partner: NameTag,
+  choice: Choice?,
+  note: Note,
+  matched: Match?,
+}
 
 export query mine(user: User, db: State, id: Text) -> List<Chat> {
   access.own_seats(db, user, id).map(seat => describe(db, user, id, seat))
@@ -24,6 +33,7 @@ fn describe(db: State, user: User, id: Str, seat: Seat) -> Chat {
     partner: db.tag_of(id, seat.partner_id),
     choice: card.choice,
     note: card.note,
+    matched: matches.match_with(db, user, id, seat.partner_id),
   }
 }
 

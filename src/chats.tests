@@ -26,6 +26,7 @@ test "a card keeps its latest tick and its note through a restart, and the partn
         partner: NameTag { name: "bo" },
         choice: :both,
         note: "Plays the cello",
+        matched: none,
       },
     ]
     expect bo.send(Server.chats.mine(party.id)) == [
@@ -35,6 +36,7 @@ test "a card keeps its latest tick and its note through a restart, and the partn
         partner: NameTag { name: "ann" },
         choice: none,
         note: "",
+        matched: none,
       },
     ]
   })

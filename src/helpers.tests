@@ -47,10 +47,15 @@ pub fn Party.signed_up(self, name: Str) -> TestClient {
   guest
 }
 
-// Signs someone up, and checks them in.
-pub fn Party.arrived(self, name: Str) -> TestClient {
-  guest = @signed_up(name)
+// Signs up someone who has an account, and checks them in.
+pub fn Party.admit(self, guest: TestClient, name: Str) {
+  guest.send(Server.tickets.sign_up(@id, entry_for(name)))
   @host.send(Server.door.check_in(@id, @id_of(name)))
+}
+
+pub fn Party.arrived(self, name: Str) -> TestClient {
+  guest = joined(name)
+  @admit(guest, name)
   guest
 }
 
@@ -66,6 +71,11 @@ pub fn Party.seen(self) -> Seen<Progress> { Seen.of(@overview().progress) }
 pub fn Party.next_round(self) -> Round {
   @host.send(Server.rounds.start(@seen()))
   @overview().rounds.last() else panic("one has just started")
+}
+
+pub fn Party.end(self) {
+  @host.send(Server.rounds.last_call(@seen()))
+  @host.send(Server.rounds.end(@seen()))
 }
 
 pub fn Party.chat(self, round: Int) -> ChatId { ChatId { evening: @id, round } }

@@ -13,12 +13,13 @@ import server/http
 import server/private_rows
 import server/saved_state
 import ./access
+import ./matches
 import ./people
 import ./routes
 import ./state { database }
 
 // No other code can look inside a private row.
-claim never uses private_rows.read_as except [access.own]
+claim never uses private_rows.read_as except [access.own, matches.match_with]
 
 fn main() {
   system.private_file_modes()  // so that this machine's other users can't read what it saves

@@ -30,9 +30,7 @@ export query overview(user: User, db: State, id: Text) -> Overview {
 }
 
 export mutation start(user: User, edit db: State, now: Now, seen: Seen<Progress>) {
-  id = seen.value.id
-  evening = access.evening_to_run(db, user, id)
-  seen.check_unchanged(progress_of(id, evening))
+  (id, evening) = (seen.value.id, evening_as_seen(db, user, seen))
   present = present_ids(db, id)
   if present.size < 2 { fail calls.invalid("Check in at least two guests first.") }
   pairs = pairing.pair_up(room_of(db, id, present, evening.details.tables))
@@ -42,6 +40,32 @@ export mutation start(user: User, edit db: State, now: Now, seen: Seen<Progress>
   round_ends = now + 1m * evening.details.chat_minutes
   db.evenings.put(id, Evening { ..evening, stage: :under_way, round, round_ends })
   save_seating(edit db, id, round, present, pairs)
+}
+
+// Asks the guests to finish their cards.
+export mutation last_call(user: User, edit db: State, seen: Seen<Progress>) {
+  evening = evening_as_seen(db, user, seen)
+  if evening.stage is :upcoming {
+    fail calls.invalid("There are no cards to call for until a round has started.")
+  }
+
+  db.evenings.put(seen.value.id, Evening { ..evening, stage: :last_call, round_ends: none })
+}
+
+// Closes the cards, and lets each guest see their matches.
+export mutation end(user: User, edit db: State, seen: Seen<Progress>) {
+  evening = evening_as_seen(db, user, seen)
+  if evening.stage is not :last_call {
+    fail calls.invalid("Make the last call first, so that guests can finish their cards.")
+  }
+
+  db.evenings.put(seen.value.id, Evening { ..evening, stage: :ended })
+}
+
+fn evening_as_seen(db: State, user: User, seen: Seen<Progress>) -> Evening {
+  evening = access.evening_to_run(db, user, seen.value.id)
+  seen.check_unchanged(progress_of(seen.value.id, evening))
+  evening
 }
 
 fn progress_of(id: Str, evening: Evening) -> Progress {

@@ -1,0 +1,134 @@
+import calls { Edit }
+import tasks
+import server/scenarios
+import ./chats
+import ./door
+import ./helpers { Party, entry_for, planned, refusal, spring_mixer }
+import ./main { play }
+import ./rounds
+import ./tickets
+import ./planning
+
+with scenarios
+
+test "two guests match on just what both ticked, and only once the evening has ended" {
+  cases: List<(Choice?, Choice?, Choice?)> = [
+    (:romance, :romance, :romance),
+    (:friendship, :friendship, :friendship),
+    (:both, :both, :both),
+    (:both, :romance, :romance),
+    (:both, :friendship, :friendship),
+    (:romance, :friendship, none),
+    (:both, :neither, none),
+    (:neither, :neither, none),
+    (:both, none, none),
+    (none, none, none),
+  ]
+  (anns, bos, shared) = cases[each(0..cases.size)]
+  play(() => {
+    party = planned()
+    (ann, bo, _) = (party.arrived("ann"), party.arrived("bo"), party.next_round())
+    if anns is some(choice) { ann.send(party.tick(1, choice)) }
+    if bos is some(choice) { bo.send(party.tick(1, choice)) }
+    expect ann.send(Server.chats.mine(party.id))[0].matched is none
+
+    party.end()
+    for (guest, partner) in [(ann, "bo"), (bo, "ann")] {
+      expect guest.send(Server.chats.mine(party.id))[0].matched
+        == shared.map(interest => Match { interest, contact: entry_for(partner).contact })
+    }
+  })
+}
+
+test "a guest who left early still matches, and can later take their details back" {
+  play(() => {
+    party = planned()
+    (ann, bo, _) = (party.arrived("ann"), party.arrived("bo"), party.next_round())
+    party.host.send(Server.door.check_out(party.id, party.id_of("ann")))
+    ann.send(party.tick(1, :romance))
+    bo.send(party.tick(1, :romance))
+    party.end()
+    expect bo.send(Server.chats.mine(party.id))[0].matched?.contact == entry_for("ann").contact
+
+    _ = ann.send(
+      Server.tickets.change_contact(party.id, Edit.of(entry_for("ann").contact, Contact {}))
+    )
+    expect bo.send(Server.chats.mine(party.id))[0].matched?.contact == Contact {}
+  })
+}
+
+test "a card from one evening doesn't count at another" {
+  play(() => {
+    first = planned()
+    (ann, bo, _) = (first.arrived("ann"), first.arrived("bo"), first.next_round())
+    ann.send(first.tick(1, :both))
+    first.end()
+
+    second = Party { ..first, id: first.host.send(Server.planning.plan(spring_mixer())) }
+
+    second.admit(ann, "ann")
+    second.admit(bo, "bo")
+    _ = second.next_round()
+    bo.send(second.tick(1, :both))
+    second.end()
+    for id in [first.id, second.id] { expect bo.send(Server.chats.mine(id))[0].matched is none }
+  })
+}
+
+test "a tick that races the end counts for both guests, or is refused" {
+  play(() => {
+    party = planned()
+    (ann, bo, _) = (party.arrived("ann"), party.arrived("bo"), party.next_round())
+    bo.send(party.tick(1, :both))
+    party.host.send(Server.rounds.last_call(party.seen()))
+    racers = [(copy ann, party.tick(1, :both)), (copy party.host, Server.rounds.end(party.seen()))]
+    simulate(only: [], () => {
+      replies = tasks.map_index(2, i => racers[i].0.post_call(racers[i].1))
+      expect replies[1].status() == 200
+      for guest in [copy ann, copy bo] {
+        expect (guest.send(Server.chats.mine(party.id))[0].matched is not none)
+          == (replies[0].status() == 200)
+      }
+    })
+  })
+}
+
+test "only the host ends an evening, after a round and a last call" {
+  play(() => {
+    party = planned()
+    (ann, _, _) = (party.arrived("ann"), party.arrived("bo"), party.arrived("cy"))
+    expect refusal(party.host, Server.rounds.last_call(party.seen()))
+      == "There are no cards to call for until a round has started."
+    _ = party.next_round()
+    expect refusal(ann, Server.rounds.last_call(party.seen()))
+      == "That's only for this evening's host."
+    party.host.send(Server.rounds.last_call(party.seen()))
+    ending = Server.rounds.end(party.seen())
+    expect refusal(ann, ending) == "That's only for this evening's host."
+
+    // One more round takes back the last call.
+    _ = party.next_round()
+    expect party.host.send(ending) fails e and e.code == "changed_elsewhere"
+    expect refusal(party.host, Server.rounds.end(party.seen()))
+      == "Make the last call first, so that guests can finish their cards."
+  })
+}
+
+test "after the end, cards, the door and the rounds are all closed" {
+  play(() => {
+    party = planned()
+    (ann, _, _) = (party.arrived("ann"), party.arrived("bo"), party.arrived("cy"))
+    _ = party.next_round()
+    party.end()
+    too_late = "The evening has ended, so your cards can no longer change."
+    expect refusal(ann, party.tick(1, :both)) == too_late
+    expect refusal(ann, Server.chats.write_note(party.chat(1), Edit.of("", "Hm"))) == too_late
+    for call in [
+      Server.rounds.start(party.seen()),
+      Server.rounds.last_call(party.seen()),
+      Server.door.check_out(party.id, party.id_of("ann")),
+    ] {
+      expect refusal(party.host, call) == "This evening has ended."
+    }
+  })
+}
