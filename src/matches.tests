@@ -1,6 +1,7 @@
 import calls { Edit }
 import tasks
-import server/scenarios
+import test_tabs { css }
+import server/scenarios { wait }
 import ./chats
 import ./door
 import ./helpers { Party, entry_for, planned, refusal, spring_mixer }
@@ -130,5 +131,46 @@ test "after the end, cards, the door and the rounds are all closed" {
     ] {
       expect refusal(party.host, call) == "This evening has ended."
     }
+  })
+}
+
+// ## Through the page
+
+test "the host makes the last call and ends the evening, and each guest sees their results"
+    with test_tabs {
+  play(() => {
+    party = planned()
+    guests = ["ann", "bo", "cy", "di"].map(name => party.arrived(name))
+    for _ in 0..3 { _ = party.next_round() }
+
+    // Ann meets Di, Cy and Bo, in that order.
+    ticks: List<(Int, Int, Choice)> = [
+      (0, 1, :both), (3, 1, :friendship), (0, 2, :both), (2, 2, :both), (1, 3, :romance),
+    ]
+    for (who, round, choice) in ticks { guests[who].send(party.tick(round, choice)) }
+    (ann, bo) =
+      (guests[0].open_tab("/evenings/{party.id}"), guests[1].open_tab("/evenings/{party.id}"))
+    desk = party.open_desk()
+    desk.click("Make the last call")
+    wait(3s)
+    expect ann.is_visible("You have 1 blank card. A blank card can't be a match.")
+    ann.click("bo: friendship")
+    expect ann.is_visible("Yours are all filled in. Any matches will appear here.")
+    expect not ann.screen().contains("di@")
+
+    desk.click("End the evening")
+    desk.click("End it")
+    wait(3s)
+    expect desk.is_visible("This evening has ended.") and not desk.is_visible("Check out ann")
+    expect ann.is_visible("You have 2 matches") and ann.texts(css(".matches h3")) == ["di", "cy"]
+    expect ann.texts(css(".matches li")) == ["di@shared.example", "cy@shared.example"]
+    expect ann.texts(css(".interest"))
+      == ["You both ticked friendship", "You both ticked romance and friendship"]
+
+    bo.click("Your other cards (3)")
+    expect bo.is_visible("No matches this time") and not bo.screen().contains("ann@")
+    expect bo.texts(css("details b")) == ["cy", "di", "ann"]
+    expect bo.texts(css("details li > span"))
+      == ["You left it blank", "You left it blank", "You ticked romance"]
   })
 }

@@ -4,7 +4,7 @@ import icons { Icon }
 import widgets/dialog
 import ../../src/chats { Chat }
 import ../../src/rows { Choice }
-import ./guest_parts { ChoiceLabel, Tag }
+import ./guest_parts { ChoiceIcon, Tag }
 import ./layout { SaveOrCancel }
 
 pub view Cards(chats: List<Chat>, round: Int) {
@@ -79,10 +79,17 @@ view Choices(name: Str, chosen: Choice?, on.choose: Choice) {
         aria-pressed={chosen == choice}
         on.click={on.choose(choice)}
       >
-        <ChoiceLabel choice={choice}/>
+        <ChoiceIcon choice={choice}/>{label_of(choice)}
       </button>
     }
   </div>
+}
+
+table label_of(choice: Choice) -> Str {
+  :romance    => "Romance"
+  :friendship => "Friendship"
+  :both       => "Both"
+  :neither    => "Neither"
 }
 
 view NoteEditor(chat: Chat, on.close) {

@@ -1,10 +1,11 @@
 // One evening, as a guest sees it.
-import ../../src/chats
+import ../../src/chats { Chat }
 import ../../src/evenings { Listing }
-import ../../src/tickets
+import ../../src/tickets { Ticket }
 import ./cards { Cards }
 import ./evening_parts { EveningHeader }
 import ./layout { Shell }
+import ./results { Results }
 import ./right_now { RightNow }
 import ./ticket_forms { SignUpForm }
 import ./ticket_panel { TicketPanel }
@@ -22,17 +23,25 @@ view EveningScreen(id: Text) at "/evenings/{id}" in Shell {
   if @ticket is some(ticket) {
     <div class="with-aside">
       <div class="stack tonight">
-        <RightNow listing={@listing} ticket={ticket} chats={@my_chats}/>
-        if @my_chats.is_empty() {
-          <About listing={@listing}/>
-        } else {
-          <Cards chats={@my_chats} round={@listing.round}/>
-        }
+        <Tonight listing={@listing} ticket={ticket} my_chats={@my_chats}/>
       </div>
       <TicketPanel id={id} ticket={ticket}/>
     </div>
   } else {
     <Invitation listing={@listing}/>
+  }
+}
+
+view Tonight(listing: Listing, ticket: Ticket, my_chats: List<Chat>) {
+  if listing.stage is :ended {
+    <Results chats={my_chats}/>
+    return
+  }
+  <RightNow listing={listing} ticket={ticket} chats={my_chats}/>
+  if my_chats.is_empty() {
+    <About listing={listing}/>
+  } else {
+    <Cards chats={my_chats} round={listing.round}/>
   }
 }
 

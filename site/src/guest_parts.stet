@@ -34,11 +34,11 @@ pub view ContactLines(contact: Contact, if_blank: Str) {
   </ul>
 }
 
-pub view ChoiceLabel(choice: Choice) {
+pub view ChoiceIcon(choice: Choice) {
   match choice {
-    :romance => { <Icon name={icons.heart}/>"Romance" }
-    :friendship => { <Icon name={icons.coffee}/>"Friendship" }
-    :both => { <Icon name={icons.sparkles}/>"Both" }
-    :neither => { <Icon name={icons.minus}/>"Neither" }
+    :romance => <Icon name={icons.heart}/>
+    :friendship => <Icon name={icons.coffee}/>
+    :both => <Icon name={icons.sparkles}/>
+    :neither => <Icon name={icons.minus}/>
   }
 }

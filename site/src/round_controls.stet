@@ -7,6 +7,7 @@ import ./countdown { Countdown }
 
 pub view RoundControls(listing: Listing, overview: Overview) {
   live round = overview.progress.round
+  live stage = overview.progress.stage
   live decision = calls.deciding_on(overview.progress)
 
   // A round can't be undone, so a press that cuts the last one short has to be confirmed.
@@ -19,18 +20,51 @@ pub view RoundControls(listing: Listing, overview: Overview) {
     await Server.rounds.start(@decision.seen)
   }
 
+  fn end_evening() {
+    detail = "Cards close and guests see their matches. This can't be undone."
+    if await dialog.confirm(
+      "End the evening?",
+      detail: detail,
+      accept: "End it",
+      decline: "Not yet",
+    ) {
+      await Server.rounds.end(@decision.seen)
+    }
+  }
+
   <div class="controls night dark">
     <div class="stack">
       <h2>
-        if @round == 0 { "Doors open" } else { "Round {@round}" }
+        match @stage {
+          :upcoming => "Doors open"
+          :last_call => "Last call"
+          else => "Round {@round}"
+        }
       </h2>
       if listing.round_ends is some(ends) { <p class="time"><Countdown ends={ends}/></p> }
-      <p class="muted">{forecast(overview)}</p>
+      <p class="muted">
+        if @stage is :last_call {
+          "Guests are being reminded of their blank cards. Give them a few minutes."
+        } else {
+          {forecast(overview)}
+        }
+      </p>
     </div>
     <div class="row">
-      <button class="glow" disabled={overview.next_tables == 0} on.click={await start_round()}>
+      <button
+        class.glow={@stage is not :last_call}
+        disabled={overview.next_tables == 0}
+        on.click={await start_round()}
+      >
         "Start round {@round + 1}"
       </button>
+      if @stage is :under_way {
+        <button on.click={await Server.rounds.last_call(@decision.seen)}>
+          "Make the last call"
+        </button>
+      } else if @stage is :last_call {
+        <button class="glow" on.click={await end_evening()}>"End the evening"</button>
+      }
     </div>
   </div>
 }
