@@ -42,5 +42,5 @@ Cards and contact details:
 - Among guests who have sat out equally often, a seat goes to whoever sat out latest, then to whoever has had the fewest chats, and then to the older account.
 - Checking someone out before their first round undoes their check-in. Someone who leaves later keeps their cards and matches, and can be checked in again.
 - A round's countdown is only a guide. Nothing happens when it runs out, and the host is asked to confirm if they move on early.
-- A card has room for a private note. Once a card is filled in, it turns face down at the next round or reload, until its author opens it.
+- A card has room for a private note. At each new round or reload, the current chat's card and any that are filled in are face down until their author opens them.
 - The host has to make a last call before ending the evening. Starting another round takes it back.

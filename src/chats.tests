@@ -92,6 +92,7 @@ test "each guest's phone follows the evening, and shows their own table" with te
     wait(3s)
     expect phones[0].is_visible("You've checked out")
     expect phones[1].texts(css(".right-now .stack > *")) == ["Round 2", "Table 1", "with ed"]
+    expect phones[1].is_visible("cy: both") and not phones[1].is_visible("ed: both")
   })
 }
 
@@ -102,6 +103,8 @@ test "a guest ticks a card, which is face down by the time they meet the next pe
     phone = party.arrived("ann").open_tab("/evenings/{party.id}")
     _ = (party.arrived("bo"), party.arrived("cy"), party.next_round())
     wait(3s)
+    expect not phone.is_visible("bo: friendship")
+    phone.click("Open card for bo")
     phone.click("bo: friendship")
     phone.click("Note about bo")
     phone.type("What will remind you of bo?", "Plays the cello")
@@ -114,8 +117,9 @@ test "a guest ticks a card, which is face down by the time they meet the next pe
     expect phone.texts(css("article h3")) == ["cy", "bo"]
       and phone.has_text(css("main"), "1 of 2 filled in.")
     expect phone.count(ticked) == 0 and not phone.is_visible("Plays the cello")
+    phone.click("Open card for cy")
     phone.click("cy: neither")
-    phone.click("Show card for bo")
+    phone.click("Open card for bo")
     expect phone.texts(ticked) == ["Neither", "Friendship"]
       and phone.has_text(css("main"), "2 of 2 filled in.")
   })
@@ -127,6 +131,7 @@ test "a tick shows at once, and goes back if it can't be saved" with test_tabs {
     (ann, _, _) = (party.arrived("ann"), party.arrived("bo"), party.next_round())
     phone = ann.open_tab("/evenings/{party.id}")
     phone.set_network(:offline)
+    phone.click("Open card for bo")
     phone.click("bo: both")
     expect phone.texts(css("[aria-pressed=true]")) == ["Both"]
     wait(1m)

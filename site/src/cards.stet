@@ -7,19 +7,21 @@ import ../../src/rows { Choice }
 import ./guest_parts { ChoiceIcon, Tag }
 import ./layout { SaveOrCancel }
 
-pub view Cards(chats: List<Chat>, round: Int) {
+pub view Cards(chats: List<Chat>, round: Int, is_last_call: Bool) {
   live filled = chats.count(chat => chat.choice is not none)
 
   <hgroup>
     <h2>"Your cards"</h2>
     <p>"{@filled} of {chats.size} filled in. Nobody else sees them, not even the host."</p>
   </hgroup>
-  for chat in chats.reversed() key chat.id.round { <ChatCard chat={chat} round={round}/> }
+  for chat in chats.reversed() key chat.id.round {
+    <ChatCard chat={chat} round={round} is_last_call={is_last_call}/>
+  }
 }
 
-// A card that's filled in turns face down at each new round, since the next partner may see the
-// phone.
-view ChatCard(chat: Chat, round: Int) {
+// Whoever is across the table may see the phone. So at each round, their card and any that are
+// filled in start face down. That also keeps a new card's buttons from arriving under a finger.
+view ChatCard(chat: Chat, round: Int, is_last_call: Bool) {
   var opened_in: Int? = none
   var is_writing = false
   live name = chat.partner.name
@@ -29,7 +31,8 @@ view ChatCard(chat: Chat, round: Int) {
     chat.choice
   }
 
-  live is_face_up = @choice is none or @opened_in == round
+  live is_overdue = @choice is none and (chat.id.round < round or is_last_call)
+  live is_face_up = @is_overdue or @opened_in == round
 
   <article class="card stack" aria-label="Your card for {@name}">
     <div class="heading">
@@ -52,11 +55,13 @@ view ChatCard(chat: Chat, round: Int) {
         <button class="ghost" aria-label="Note about {@name}" on.click={@is_writing = true}>
           <Icon name={icons.pencil}/>"Note to self"
         </button>
+      } else if @choice is none {
+        <span class="status warning">"For after your chat"</span>
       } else {
         <span class="status success">"Filled in"</span>
       }
-      if @choice is not none {
-        verb = if @is_face_up { "Hide" } else { "Show" }
+      if not @is_overdue {
+        verb = if @is_face_up { "Hide" } else { "Open" }
         <button
           class="ghost end"
           aria-label="{verb} card for {@name}"

@@ -45,7 +45,7 @@ pub view GuestList(id: Text, guests: List<GuestRow>, is_over: Bool) {
 // The name on their account tells two guests with the same name tag apart.
 view Names(guest: GuestRow) {
   <b>{guest.name}</b>
-  if guest.full_name != guest.name { <small class="muted">" · {guest.full_name}"</small> }
+  if guest.full_name != guest.name { <small class="muted">{guest.full_name}</small> }
 }
 
 view Status(guest: GuestRow) {

@@ -1,5 +1,5 @@
 /* Sizes are in em, so that the same plan fills the room's display. */
-.floor { display: grid; grid-template-columns: repeat(auto-fill, minmax(min(15em, 100%), 1fr)); gap: 0.5em; padding: 0 }
+.floor { display: grid; grid-template-columns: repeat(auto-fill, minmax(min(18em, 100%), 1fr)); gap: 0.5em; padding: 0 }
 .floor li {
   display: grid;
   grid-template-columns: 1fr auto 1fr;
@@ -23,3 +23,6 @@
   font-size: 1.2em;
 }
 .bench { margin-top: 1em; text-align: center }
+
+.stack :global([role=tablist]) { flex-wrap: wrap; gap: 0 }
+.stack :global([role=tab]) { justify-content: center; min-width: 2.25rem }

@@ -8,16 +8,18 @@ pub view SeatingHistory(rounds: List<Round>) {
   var number: Int = rounds.size
 
   <div class="stack">
-    <h2>"Seating"</h2>
+    <h2>
+      if rounds.is_empty() { "Seating" } else { "Seating in round {@number}" }
+    </h2>
     if rounds.get(@number - 1) is some(round) {
       <tabs.Tabs
         id="rounds"
         aria-label="Rounds"
-        items={rounds.map(it => it.number).reversed()}
+        items={rounds.map(it => it.number)}
         selected={@number}
         on.select={@number = value}
       >
-        view label(tab) { "Round {tab}" }
+        view label(tab) { <span class="sr-only">"Round "</span>"{tab}" }
       </tabs.Tabs>
       <tabs.Panel id="rounds"><FloorPlan round={round}/></tabs.Panel>
     } else {

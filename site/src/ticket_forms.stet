@@ -15,7 +15,12 @@ pub view SignUpForm(id: Text) {
     data-never-store=""
     on.submit={await Server.tickets.sign_up(id, form)}
   >
-    <hgroup><h2>"Your name tag"</h2><p>"The host and the people you sit with see this."</p></hgroup>
+    <hgroup>
+      <h2>"Your name tag"</h2>
+      <p>
+        "The host and those you sit with see this, and the name may go up on the room's seating plan."
+      </p>
+    </hgroup>
     <TagFields tag={edit @draft.tag}/>
     <hgroup>
       <h2>"For your matches"</h2>
