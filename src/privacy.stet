@@ -1,0 +1,124 @@
+// Proofs that a guest's chats give nothing away. Each function asks for the chats, changes a
+// secret, asks again, and is proved to get the same reply. Nothing calls them.
+import server/backend { User }
+import server/private_rows { Private }
+import ./access
+import ./chats
+import ./matches
+import ./rows { Card, Choice, Contact }
+import ./state { State }
+
+type Reply = sent(List<chats.Chat>) | refused(Text)
+
+fn reply(user: User, db: State, id: Text) -> Reply {
+  :sent(chats.mine(user, db, id) catch error { return :refused("{error}") })
+}
+
+// These restate the brief, and share nothing with matches.stet.
+fn ticks_romance(choice: Choice?) -> Bool { choice == :romance or choice == :both }
+fn ticks_friendship(choice: Choice?) -> Bool { choice == :friendship or choice == :both }
+
+// Whether the user may know of a mutual romance, and of a mutual friendship, if `theirs` is what
+// the other guest ticked for them.
+fn may_know(db: State, user: User, id: Str, other_id: Str, theirs: Choice?) -> (Bool, Bool) {
+  mine = access.own_card(db, user, id, other_id).choice
+  is_revealed = db.evenings.get(id)?.stage == :ended and db.have_met(id, user.id, other_id)
+  (
+    is_revealed and ticks_romance(mine) and ticks_romance(theirs),
+    is_revealed and ticks_friendship(mine) and ticks_friendship(theirs),
+  )
+}
+
+// A card that doesn't make a match with the user looks just like no card at all.
+pub fn refusal_looks_like_no_card(
+  edit db: State,
+  user: User,
+  asked: Text,
+  key: (Text, Text, Text),
+  card: Card,
+) -> Bool fails nothing {
+  claim result
+
+  (id, author_id, about_id) = key
+  if author_id == user.id { return true }
+  if about_id == user.id and may_know(db, user, id, author_id, card.choice) != (false, false) {
+    return true
+  }
+
+  db.cards.remove(key)
+  without = reply(user, db, asked)
+  db.cards.put(key, Private(author_id, card))
+  without == reply(user, db, asked)
+}
+
+// Two cards that have the same interests in common with the user's look alike, whatever else is
+// ticked or written on them.
+pub fn only_shared_interest_shows(
+  edit db: State,
+  user: User,
+  id: Text,
+  author_id: Text,
+  one: Card,
+  other: Card,
+) -> Bool fails nothing {
+  claim result
+
+  if author_id == user.id { return true }
+  if may_know(db, user, id, author_id, one.choice)
+      != may_know(db, user, id, author_id, other.choice) {
+    return true
+  }
+
+  db.cards.put((id, author_id, user.id), Private(author_id, one))
+  with_one = reply(user, db, id)
+  spec first = db
+  db.cards.put((id, author_id, user.id), Private(author_id, other))
+  prove matches.match_with(first, user, id, author_id)
+    == matches.match_with(db, user, id, author_id)
+  with_one == reply(user, db, id)
+}
+
+// Someone's contact details make no difference to a user who isn't their match.
+pub fn contact_needs_a_match(
+  edit db: State,
+  user: User,
+  asked: Text,
+  key: (Text, Text),
+  their_card: Card?,
+  contact: Contact,
+) -> Bool fails nothing {
+  claim result
+
+  (id, owner_id) = key
+  if owner_id == user.id { return true }
+  if may_know(db, user, id, owner_id, their_card?.choice) != (false, false) { return true }
+
+  db.cards.remove((id, owner_id, user.id))
+  if their_card is some(card) {
+    db.cards.put((id, owner_id, user.id), Private(owner_id, card))
+  }
+
+  before = reply(user, db, asked)
+  db.contacts.put(key, Private(owner_id, contact))
+  before == reply(user, db, asked)
+}
+
+// Showing nobody anything would pass those three. So a mutual interest is always a match, of just
+// the kinds that both ticked, and with the other guest's own details.
+pub fn mutual_interest_is_a_match(
+  edit db: State,
+  user: User,
+  id: Text,
+  other_id: Text,
+  card: Card,
+  contact: Contact,
+) -> Bool fails nothing {
+  claim result
+
+  db.cards.put((id, other_id, user.id), Private(other_id, card))
+  db.contacts.put((id, other_id), Private(other_id, contact))
+  shared = may_know(db, user, id, other_id, card.choice)
+  found = matches.match_with(db, user, id, other_id) else return shared == (false, false)
+  shared == (ticks_romance(found.interest), ticks_friendship(found.interest))
+    and found.contact == contact
+}
