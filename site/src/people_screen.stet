@@ -1,5 +1,7 @@
 // The admins' list of accounts. For anyone else the query is refused, and they get the error page.
-import ../../src/account
+import icons { Icon }
+import extra/data_table { DataTable }
+import widgets/menus
 import ../../src/people { Person }
 import ../../src/roles { Role }
 import ./layout { Field, Shell }
@@ -9,10 +11,58 @@ view PeopleScreen() at "/people" in Shell {
 
   <title>"People"</title>
   <h1>"People"</h1>
-  <ul class="list">
-    for person in @everyone { <PersonRow person={person}/> }
-  </ul>
-  <h2>"Invite someone"</h2>
+  <div class="with-aside">
+    <PeopleTable everyone={@everyone}/>
+    <InviteForm/>
+  </div>
+}
+
+view PeopleTable(everyone: List<Person>) {
+  live columns = [
+    data_table.column("name", "Name", cell_class: "wrap"),
+    data_table.column("email", "Email", cell_class: "wrap"),
+    data_table.column("role", "Role", filter: true),
+    data_table.actions_column("Change"),
+  ]
+  live table = data_table.table(everyone, person => person.id, @columns, default_sort: "name")
+
+  <div>
+    <DataTable table={@table} label="Accounts">
+      view cell(person, field) {
+        match field {
+          "role" => <div class="row">
+            {@table.cell_text(person, field)}
+            if person.is_invited { <span class="badge">"Invited"</span> }
+            if person.is_disabled { <span class="badge danger">"Disabled"</span> }
+          </div>
+          "actions" => if person.may_change { <PersonMenu person={person}/> }
+          else => "{@table.cell_text(person, field)}"
+        }
+      }
+    </DataTable>
+  </div>
+}
+
+view PersonMenu(person: Person) {
+  <menus.Menu class="ghost icon" aria-label="Change {person.email}">
+    view label() { <Icon name={icons.ellipsis}/> }
+    for role in Role.all.filter(it => it != person.role) key role {
+      <menus.MenuItem on.click={Server.people.set_role(person.id, role)}>
+        "Make {role.name}"
+      </menus.MenuItem>
+    }
+    <menus.MenuItem on.click={Server.people.set_disabled(person.id, not person.is_disabled)}>
+      if person.is_disabled { "Enable" } else { "Disable" }
+    </menus.MenuItem>
+    if person.is_invited {
+      <menus.MenuItem on.click={Server.people.withdraw(person.id)}>
+        "Withdraw the invitation"
+      </menus.MenuItem>
+    }
+  </menus.Menu>
+}
+
+view InviteForm() {
   <form
     class="card"
     on.submit={
@@ -20,6 +70,7 @@ view PeopleScreen() at "/people" in Shell {
       form.reset()
     }
   >
+    <h2>"Invite someone"</h2>
     <Field label="Their name" name="name" required autocomplete="off"/>
     <Field label="Their email" name="email" type="email" required autocomplete="off"/>
     <label>
@@ -35,41 +86,4 @@ view PeopleScreen() at "/people" in Shell {
     </p>
     <button class="primary">"Invite"</button>
   </form>
-}
-
-view PersonRow(person: Person) {
-  <li tabindex="-1">
-    <div>
-      "{person.name} ({person.email})"
-      <small>
-        {person.role.name}
-        if person.is_invited { ", invited" }
-      </small>
-    </div>
-    if person.may_change {
-      for role in Role.all.filter(it => it != person.role) key role {
-        <button
-          aria-label="Make {person.email} {role.name}"
-          on.click={await Server.people.set_role(person.id, role)}
-        >
-          "Make {role.name}"
-        </button>
-      }
-      verb = if person.is_disabled { "Enable" } else { "Disable" }
-      <button
-        aria-label="{verb} {person.email}"
-        on.click={await Server.people.set_disabled(person.id, not person.is_disabled)}
-      >
-        {verb}
-      </button>
-      if person.is_invited {
-        <button
-          aria-label="Delete {person.email}"
-          on.click={await Server.people.withdraw(person.id)}
-        >
-          "Delete"
-        </button>
-      }
-    }
-  </li>
 }
