@@ -1,0 +1,88 @@
+// What each of the rules in `State.rules` means. They don't use access.stet, so that they'd catch a
+// mistake there. They are inline so that a proof can follow them through the loops that seat a
+// round.
+part of state
+
+fn State.is_run_by(self, id: Str, tx: Tx) -> Bool {
+  tx.role >= Role.admin.rank()
+    or (tx.role >= Role.host.rank() and @evenings.get(id)?.host_id == tx.user_id)
+}
+
+fn State.is_here(self, id: Str, guest_id: Str) -> Bool {
+  @guests.get((id, guest_id))?.presence == :here
+}
+
+inline fn only_own_name(before: State, after: State, tx: Tx) -> Bool {
+  tx.role >= Role.admin.rank()
+    or after.names.all_changes(before.names, (user_id, _, _) => user_id == tx.user_id)
+}
+
+// ## Evenings
+
+inline fn stays_over(before: State, after: State) -> Bool {
+  after.evenings.all_old_rows(before.evenings, was => not was.stage.is_over())
+}
+
+inline fn only_host_plans(before: State, after: State, tx: Tx) -> Bool {
+  after.evenings.all_changes(before.evenings, (id, was, _) => {
+    after.is_run_by(id, tx) and (was is none or before.is_run_by(id, tx))
+  })
+}
+
+// ## Guests
+
+inline fn only_own_tag(before: State, after: State, tx: Tx) -> Bool {
+  after.guests.all_changes(before.guests, ((_, guest_id), was, now) => {
+    now is none or now?.tag == was?.tag or (guest_id == tx.user_id and now?.presence == :expected)
+  })
+}
+
+inline fn only_host_checks_in(before: State, after: State, tx: Tx) -> Bool {
+  after.guests.all_changes(before.guests, ((id, guest_id), was, now) => {
+    is_unchecked =
+      (was is none or was?.presence == :expected) and (now is none or now?.presence == :expected)
+    before.is_run_by(id, tx) or (guest_id == tx.user_id and is_unchecked)
+  })
+}
+
+inline fn only_own_contact(before: State, after: State, tx: Tx) -> Bool {
+  after.contacts.all_changes(before.contacts, (key, _, now) => match now {
+    some(contact) => key.1 == tx.user_id and contact.owner == tx.user_id
+    none => not after.guests.has(key)
+  })
+}
+
+// ## Seating
+// The unique keys of MeetingIndexes rule out a second table in a round, and a second meeting.
+
+inline fn seating_is_fixed(before: State, after: State, tx: Tx) -> Bool {
+  after.meetings.all_changes(before.meetings, ((id, round, _), was, _) => {
+    was is none
+      and before.is_run_by(id, tx)
+      and before.evenings.get(id)?.round == round - 1
+      and after.evenings.get(id)?.round == round
+  })
+}
+
+inline fn only_present_sit(before: State, after: State) -> Bool {
+  after.meetings.all_changes(before.meetings, ((id, _, _), _, now) => {
+    meeting = now else return true
+    before.is_here(id, meeting.first) and before.is_here(id, meeting.second)
+  })
+}
+
+// ## Cards
+
+inline fn only_own_card(before: State, after: State, tx: Tx) -> Bool {
+  after.cards.all_changes(before.cards, ((id, author_id, partner_id), _, now) => {
+    author_id == tx.user_id
+      and now?.owner == tx.user_id
+      and before.have_met(id, author_id, partner_id)
+  })
+}
+
+inline fn cards_in_time(before: State, after: State) -> Bool {
+  after.cards.all_changes(before.cards, ((id, _, _), _, _) => {
+    before.evenings.get(id)?.stage != :ended
+  })
+}
