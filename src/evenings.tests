@@ -1,6 +1,6 @@
 import test_tabs { css, open_tab }
 import server/scenarios { anonymous }
-import ./account { join_by_form, joined }
+import ./account { join_by_form, joined, signed_in }
 import ./helpers { day, planned, spring_mixer }
 import ./main { play }
 import ./planning
@@ -26,5 +26,17 @@ test "the soonest evening comes first, and a host also sees their past ones"
     expect guest.texts(css("h3")) == ["Spring Mixer", "May Ball"]
     expect not guest.is_visible("Plan an evening")
     expect host.texts(css("#past h3")) == ["Picnic"] and host.is_visible("Canceled")
+  })
+}
+
+test "the first admin can host under their own name" with scenarios, test_tabs {
+  play(() => {
+    admin = signed_in("admin")
+    (id, tab) = (admin.send(Server.planning.plan(spring_mixer())), admin.open_tab("/account"))
+    tab.type("Your name", "Rosa")
+    tab.click("Change name")
+    expect joined("ann")
+      .open_tab("/evenings/{id}")
+      .is_visible("Your host, Rosa, checks you in at the door.")
   })
 }

@@ -1,13 +1,43 @@
 // A user's own account.
-import ../../src/account
+import editing { Draft }
+import widgets/toasts
+import ../../src/account { UserName }
 import ./layout { Field, Shell }
 
 view AccountScreen() at "/account" in Shell {
   live name = await Server.account.my_name()
-  var is_changed = false
 
   <title>"Your account"</title>
-  <hgroup><h1>"Your account"</h1><p>"Signed in as {@name}"</p></hgroup>
+  <h1>"Your account"</h1>
+  <div class="stack form-width">
+    <NameForm saved={@name}/>
+    <PasswordForm/>
+  </div>
+}
+
+view NameForm(saved: UserName) {
+  var draft = Draft.of(saved)
+
+  <form
+    class="card"
+    edits={edit @draft}
+    key={1}
+    on.submit={
+      await Server.account.rename(form)
+      toasts.show("Your name has been changed.", kind: :success)
+    }
+  >
+    <Field label="Your name" value={edit @draft} required autocomplete="name"/>
+    <p class="muted">
+      "Your hosts see this, and so does anyone you host. Other guests see only your name tag."
+    </p>
+    <button class="primary">"Change name"</button>
+  </form>
+}
+
+view PasswordForm() {
+  var is_changed = false
+
   <form
     class="card"
     on.submit={
