@@ -92,6 +92,7 @@ test "each guest's phone follows the evening, and shows their own table" with te
     wait(3s)
     expect phones[0].is_visible("You've checked out")
     expect phones[1].texts(css(".right-now .stack > *")) == ["Round 2", "Table 1", "with ed"]
+    expect phones[1].is_visible("Round 2 has started. Go to table 1.")
     expect phones[1].is_visible("cy: both") and not phones[1].is_visible("ed: both")
   })
 }

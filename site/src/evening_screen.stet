@@ -37,7 +37,7 @@ view Tonight(listing: Listing, ticket: Ticket, my_chats: List<Chat>) {
     <Results chats={my_chats}/>
     return
   }
-  <RightNow listing={listing} ticket={ticket} chats={my_chats}/>
+  <RightNow key={listing.id} listing={listing} ticket={ticket} chats={my_chats}/>
   if my_chats.is_empty() {
     <About listing={listing}/>
   } else {

@@ -1,4 +1,5 @@
 // Tells a guest what to do right now. Above all, that's which table to go to.
+import widgets/toasts
 import ../../src/chats { Chat }
 import ../../src/evenings { Listing }
 import ../../src/tickets { Ticket }
@@ -6,6 +7,17 @@ import ./countdown { Countdown }
 
 pub view RightNow(listing: Listing, ticket: Ticket, chats: List<Chat>) {
   live current = chats.first_where(chat => chat.id.round == listing.round)
+  var announced_round = listing.round
+
+  // They may have scrolled down to their cards when the next round starts.
+  task announce {
+    restart on @current
+
+    if @current is some(chat) and chat.id.round > @announced_round {
+      @announced_round = chat.id.round
+      toasts.show("Round {chat.id.round} has started. Go to table {chat.table_number}.")
+    }
+  }
 
   <div class="right-now night dark">
     <div class="stack" role="status">
