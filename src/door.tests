@@ -1,6 +1,6 @@
 import calls { Edit }
 import test_tabs { css }
-import server/scenarios { wait }
+import server/scenarios
 import ./helpers { entry_for, planned, refusal }
 import ./main { play }
 import ./people { invited }
@@ -62,5 +62,16 @@ test "a guest who has just given up their place can't be checked in" {
     ann.send(Server.tickets.give_up(party.id))
     expect refusal(party.host, Server.door.check_in(party.id, ann_id))
       == "That guest is no longer on the list."
+  })
+}
+
+test "a guest who has only sat out has still taken part, and stays on the list when they leave" {
+  play(() => {
+    party = planned()
+    for name in ["ann", "bo", "cy"] { _ = party.arrived(name) }
+    expect party.next_round().sitting_out == ["cy"]
+    party.host.send(Server.door.check_out(party.id, party.id_of("cy")))
+    expect refusal(party.host, Server.door.remove(party.id, party.id_of("cy")))
+      == "cy has been checked in, so they stay on the list."
   })
 }

@@ -1,5 +1,5 @@
 import test_tabs { css, open_tab }
-import server/scenarios { anonymous }
+import server/scenarios { anonymous, wait }
 import ./account { join_by_form, joined, signed_in }
 import ./helpers { day, planned, spring_mixer }
 import ./main { play }
@@ -38,5 +38,19 @@ test "the first admin can host under their own name" with scenarios, test_tabs {
     expect joined("ann")
       .open_tab("/evenings/{id}")
       .is_visible("Your host, Rosa, checks you in at the door.")
+  })
+}
+
+test "a guest's evening stays at the top until it ends, however late that is"
+    with scenarios, test_tabs {
+  play(() => {
+    party = planned()
+    (ann, _, _) = (party.arrived("ann"), party.arrived("bo"), party.next_round())
+    wait(48h)
+    tab = ann.open_tab("/")
+    expect tab.texts(css("#coming .badge")) == ["Under way", "You're going"]
+    party.end()
+    wait(3s)
+    expect tab.texts(css("#past .badge")) == ["Ended"] and tab.count(css("#coming")) == 0
   })
 }

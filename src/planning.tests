@@ -1,4 +1,4 @@
-import test_tabs { css }
+import test_tabs
 import server/scenarios { wait }
 import ./account { joined, signed_in }
 import ./evenings

@@ -3,7 +3,7 @@ import test_tabs { css }
 import server/scenarios { wait }
 import ./account { signed_in }
 import ./door
-import ./helpers { Party, planned, refusal, spring_mixer }
+import ./helpers { planned, refusal, spring_mixer }
 import ./main { play }
 import ./planning
 import ./rows { Details }
