@@ -28,6 +28,7 @@ h3, .brand { font-size: 1.25rem }
 
 /* A main column with a narrower one beside it, which goes underneath on a phone. */
 .with-aside { display: grid; grid-template-columns: minmax(0, 1fr); gap: 2rem; align-items: start }
+.night + .with-aside { padding-top: 1rem }
 @media (min-width: 56rem) {
   .with-aside { grid-template-columns: minmax(0, 1fr) var(--aside-width, 21rem) }
 }

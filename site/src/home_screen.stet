@@ -27,7 +27,7 @@ view HomeScreen() at "/" in Shell {
     <Listings listings={@coming} id="coming"/>
   }
   if not @past.is_empty() {
-    <h2>"Past evenings"</h2>
+    <h2>"Past and canceled"</h2>
     <Listings listings={@past} id="past"/>
   }
 }

@@ -1,4 +1,4 @@
-.controls { display: flex; flex-wrap: wrap; align-items: center; justify-content: space-between; gap: 1.25rem; margin-bottom: 1rem }
+.controls { display: flex; flex-wrap: wrap; align-items: center; justify-content: space-between; gap: 1.25rem }
 .stack { --gap: 0.25rem }
 h2 { font-size: 2.25rem }
 .time { font-size: 1.5rem }
