@@ -4,11 +4,12 @@
 - **Should romance limit who is paired?** The brief pairs "those present with someone new", so anyone may meet anyone. The app doesn't ask for a gender or an orientation.
 - **May the host see who has filled in their cards?** We chose no, not even as a count, since in a small room that tells a refusal from a missing card. The host makes a last call instead, and each guest is reminded of their own blank cards.
 - **What if a guest leaves in the middle of a round?** The two still count as having met. Both keep the card, and the one who was left alone isn't counted as having sat out.
+- **May an admin be a guest?** They can, at an evening that someone else hosts. They never see cards, but they do see its guest list and every account's sign-in address, so give the role sparingly.
 
 ## Rules that always hold
 Who may see and do what:
 - A **visitor** can only join, sign in or reset a password.
-- A **guest** is anyone with an account. They see each evening's details, and sign up for it. Of the other guests, they see only the name tags of those they've been seated with, and the contact details of their matches.
+- A **guest** is anyone with an account. They see each evening's details, and sign up for it. Of the other guests, their own screen shows only the name tags of those they've been seated with, and the contact details of their matches.
 - A **host** also plans evenings. For their own, they see the guest list and the seating, check guests in and out, start rounds, and end or cancel the evening. They can put the current seating on a screen for the room.
 - An **admin** also gives out roles, sees the address that each account signs in with, and can stand in for any evening's host.
 - No role shows anyone else's cards, notes, matches, or the contact details that they entered.
@@ -44,3 +45,5 @@ Cards and contact details:
 - A round's countdown is only a guide. Nothing happens when it runs out, and the host is asked to confirm if they move on early.
 - A card has room for a private note. At each new round or reload, the current chat's card and any that are filled in are face down until their author opens them.
 - The host has to make a last call before ending the evening. Starting another round takes it back.
+- An evening has at most 200 places and 100 tables. Two guests who have met can be seated together again at another evening, where their old cards don't count.
+- The app mails only account codes and links. It doesn't mail results, changes of plan or cancellations.
