@@ -26,7 +26,7 @@ NOTES.md has the rules and the open questions. The proofs trust Stet's store and
 - Someone's contact details make no difference to the reply unless they're your match.
 - The function that it asks finds every mutual interest, with the right person's details.
 
-Those proofs share two lookups with the code, which are only tested: whether two guests have met, and what's on your own card. That the reply lists each of your chats is only tested too. The compiler checks that just two functions can look inside a saved card or contact, and one of them is proved to open only your own. That the other routes give nothing away is tested, by playing an evening with and without a secret. Nothing covers how long a reply takes, and whoever can read the server's disk can read every card.
+Those proofs share two lookups with the code, which are only tested: whether two guests have met, and what's on your own card. That the reply lists each of your chats is only tested too. The compiler checks that just two functions can look inside a saved card or contact, and one of them is proved to open only your own. That the other routes give nothing away is tested, by playing an evening with and without a secret, though those tests report a few writes that they could not try. Nothing covers how long a reply takes, and whoever can read the server's disk can read every card.
 
 **Checked on every save,** by the store's unique keys (src/rows.stet): no two guests are seated together twice in an evening, and nobody has two tables in one round.
 
