@@ -2,11 +2,11 @@ import server/access_test { Customer }
 import server/scenarios { TestClient, anonymous }
 import server/two_worlds
 import ./account { joined, signed_in }
-import ./helpers { Party, entry_for, spring_mixer }
+import ./helpers { Party, entry_for, planned, spring_mixer }
 import ./main { play }
 import ./people { invited }
 import ./planning
-import ./rows { NameTag, Note }
+import ./rows { Details, NameTag, Note }
 import ./tickets
 import ./chats
 
@@ -28,13 +28,17 @@ test "each route keeps users apart" with scenarios {
 test "only an admin can tell what a guest's email address is" with scenarios {
   set_time_limit(5m)
   two_worlds.run(play, worlds => {
-    (admin, (bo, _)) = (signed_in("admin"), invited("bo"))
+    (admin, (bo, _), party) = (signed_in("admin"), invited("bo"), planned())
     _ = worlds.secretly_either(
       owner: admin,
-      outsiders: [bo, anonymous()],
+      outsiders: [copy bo, copy party.host, anonymous()],
       () => admin.post_call(Server.people.invite("Ann", "ann@example.com", :guest)),
       () => admin.post_call(Server.people.invite("Ann", "amy@example.com", :guest)),
     )
+
+    party.sequel().try_ticket_writes(bo)
+    one_table = calls.Edit.of(spring_mixer(), Details { ..spring_mixer(), tables: 1 })
+    _ = party.host.send(Server.planning.change(party.id, one_table))
   })
 }
 

@@ -1,5 +1,5 @@
 // What the scenes share.
-import calls { ExportCall, Seen }
+import calls { Edit, ExportCall, Seen }
 import email { Email }
 import test_tabs { BrowserTab }
 import time
@@ -31,6 +31,11 @@ pub fn spring_mixer() -> Details {
 pub fn planned(details: Details = spring_mixer()) -> Party {
   (host, _) = invited("hal", :host)
   Party { id: host.send(Server.planning.plan(details)), host }
+}
+
+// Another evening with the same host.
+pub fn Party.sequel(self) -> Party {
+  Party { ..self, id: @host.send(Server.planning.plan(spring_mixer())) }
 }
 
 // The address that they share isn't the one that they sign in with.
@@ -82,6 +87,16 @@ pub fn Party.chat(self, round: Int) -> ChatId { ChatId { evening: @id, round } }
 
 pub fn Party.tick(self, round: Int, choice: Choice) -> ExportCall<()> {
   Server.chats.tick(@chat(round), choice)
+}
+
+// Sends the writes to a ticket that two_worlds can't make up, so that their replies are compared too.
+pub fn Party.try_ticket_writes(self, outsider: TestClient) {
+  (entry, other) = (entry_for("sam"), entry_for("max"))
+  outsider.send(Server.tickets.sign_up(@id, entry))
+  outsider.send(Server.tickets.give_up(@id))
+  outsider.send(Server.tickets.sign_up(@id, entry))
+  _ = outsider.send(Server.tickets.change_tag(@id, Edit.of(entry.tag, other.tag)))
+  _ = outsider.send(Server.tickets.change_contact(@id, Edit.of(entry.contact, other.contact)))
 }
 
 pub fn Party.open_desk(self) -> BrowserTab { @host.open_tab("/evenings/{@id}/desk") }

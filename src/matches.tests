@@ -4,11 +4,10 @@ import test_tabs { css }
 import server/scenarios { wait }
 import ./chats
 import ./door
-import ./helpers { Party, entry_for, planned, refusal, spring_mixer }
+import ./helpers { entry_for, planned, refusal }
 import ./main { play }
 import ./rounds
 import ./tickets
-import ./planning
 
 with scenarios
 
@@ -65,8 +64,7 @@ test "a card from one evening doesn't count at another" {
     ann.send(first.tick(1, :both))
     first.end()
 
-    second = Party { ..first, id: first.host.send(Server.planning.plan(spring_mixer())) }
-
+    second = first.sequel()
     second.admit(ann, "ann")
     second.admit(bo, "bo")
     _ = second.next_round()

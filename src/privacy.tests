@@ -37,6 +37,49 @@ test "nobody can tell that a match is coming before the evening ends" with scena
       () => bo.post_call(party.tick(1, :both)),
     )
     ann.send(party.tick(1, :both))
+    _ = ann.send(Server.chats.write_note(party.chat(1), Edit.of("", "Keeps bees")))
+  })
+}
+
+test "a match on one kind of interest doesn't tell that the other was ticked too" with scenarios {
+  set_time_limit(5m)
+  mutual: Choice = each(:friendship, :romance)
+  two_worlds.run(play, worlds => {
+    party = planned()
+    (ann, bo, _) = (party.arrived("ann"), party.arrived("bo"), party.next_round())
+    _ = worlds.secretly_either(
+      owner: bo,
+      outsiders: [copy ann, copy party.host, signed_in("admin")],
+      () => bo.post_call(party.tick(1, :both)),
+      () => bo.post_call(party.tick(1, mutual)),
+    )
+
+    // Had Ann ticked both, she'd have the right to know.
+    ann.send(party.tick(1, mutual))
+    party.end()
+    expect ann.send(Server.chats.mine(party.id))[0].matched?.interest == mutual
+  })
+}
+
+test "nobody can tell that a card has a note, not even a match who guesses it" with scenarios {
+  set_time_limit(5m)
+  two_worlds.run(play, worlds => {
+    party = planned()
+    (ann, bo, _) = (party.arrived("ann"), party.arrived("bo"), party.next_round())
+    bo.send(party.tick(1, :both))
+    _ = worlds.secretly(
+      owner: bo,
+      outsiders: [copy ann, copy party.host, signed_in("admin")],
+      () => bo.post_call(Server.chats.write_note(party.chat(1), Edit.of("", "Talks a lot"))),
+    )
+
+    // An edit is refused unless it starts from what's saved, so it can test a guess.
+    _ = ann.post_call(Server.chats.write_note(party.chat(1), Edit.of("Talks a lot", "")))
+    _ = ann.send(Server.chats.write_note(party.chat(1), Edit.of("", "Talks a lot")))
+    ann.send(party.tick(1, :both))
+    _ = ann.send(Server.chats.mine(party.id))
+    party.end()
+    expect ann.send(Server.chats.mine(party.id))[0].matched?.interest == :both
   })
 }
 
@@ -54,9 +97,13 @@ test "only a match can tell what a guest's contact details are" with scenarios {
     with_phone = Edit.of(entry_for("ann").contact, Contact { phone: "555 0100" })
     _ = worlds.secretly(
       owner: ann,
-      outsiders: [bo, copy party.host, signed_in("admin")],
+      outsiders: [copy bo, copy party.host, signed_in("admin")],
       () => ann.post_call(Server.tickets.change_contact(party.id, with_phone)),
     )
+
+    guess = Edit.of(Contact { phone: "555 0100" }, Contact {})
+    _ = bo.post_call(Server.tickets.change_contact(party.id, guess))
+    party.sequel().try_ticket_writes(bo)
     party.end()
   })
 }
