@@ -76,11 +76,28 @@ pub fn own_contact(db: State, user: User, id: Str) -> Contact {
 
 pub data Seat { round: Int, table_number: Int, partner_id: Text }
 
+pub spec fn Seat.is_saved(self, db: State, id: Str, guest_id: Str) -> Bool {
+  db.meetings.row((id, @round, @table_number)) is some(meeting)
+    and meeting.is_between(guest_id, @partner_id)
+}
+
 // The user's seat in each round that they had one, in order.
 pub fn own_seats(db: State, user: User, id: Str) -> List<Seat> {
-  db.meetings.all_by(it => it.seat).under((id, user.id)).map(row => {
-    (_, round, table_number) = row.key()
-    Seat { round, table_number, partner_id: row.value().partner_of(user.id) }
+  claim every seat in result { seat.is_saved(db, id, user.id) }
+  claim every seat: Seat {
+    if seat.is_saved(db, id, user.id) { result.has(seat) }
+  }
+
+  found = db.meetings.all_by(it => it.seat).under((id, user.id)).to_list()
+  prove every round: Int, table_number: Int {
+    if db.meetings.row((id, round, table_number)) is some(meeting)
+        and (meeting.first == user.id or meeting.second == user.id) {
+      found.map(row => row.0).has((id, round, table_number))
+    }
+  }
+
+  found.map((((_, round, table_number), meeting)) => {
+    Seat { round, table_number, partner_id: meeting.partner_of(user.id) }
   })
 }
 
@@ -96,6 +113,10 @@ pub fn partner_on_open_card(db: State, user: User, id: Str, round: Int) -> Text 
 }
 
 pub fn own_card(db: State, user: User, id: Str, partner_id: Str) -> Card {
+  // The privacy proofs rely on this being just what the user saved, or else blank.
+  spec saved = db.cards.row((id, user.id, partner_id))
+  claim if saved?.owner == user.id { saved == Private(user.id, result) } else { result == Card {} }
+
   stored = db.cards.get((id, user.id, partner_id)) else return Card {}
   own(user, stored) else Card {}
 }

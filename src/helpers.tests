@@ -89,7 +89,7 @@ pub fn Party.tick(self, round: Int, choice: Choice) -> ExportCall<()> {
   Server.chats.tick(@chat(round), choice)
 }
 
-// Sends the writes to a ticket that two_worlds can't make up, so that their replies are compared too.
+// Sends the writes that two_worlds can't make up, so that their replies are compared too.
 pub fn Party.try_ticket_writes(self, outsider: TestClient) {
   (entry, other) = (entry_for("sam"), entry_for("max"))
   outsider.send(Server.tickets.sign_up(@id, entry))

@@ -1,11 +1,11 @@
-// Proofs that a guest's chats give nothing away. Each function asks for the chats, changes a
-// secret, asks again, and is proved to get the same reply. Nothing calls them.
+// Proofs about the reply that lists a guest's chats. The first three ask for it, change a secret,
+// ask again, and get the same reply. The rest show that it's right. Nothing calls them.
 import server/backend { User }
 import server/private_rows { Private }
-import ./access
-import ./chats
-import ./matches
-import ./rows { Card, Choice, Contact }
+import ./access { Seat }
+import ./chats { Chat, ChatId }
+import ./matches { Match }
+import ./rows { Card, Choice, Contact, MeetingKey }
 import ./state { State }
 
 type Reply = sent(List<chats.Chat>) | refused(Text)
@@ -14,7 +14,8 @@ fn reply(user: User, db: State, id: Text) -> Reply {
   :sent(chats.mine(user, db, id) catch error { return :refused("{error}") })
 }
 
-// These restate the brief, and share nothing with matches.stet.
+// These restate the brief. They share only `own_card` and `have_met` with matches.stet, and each of
+// those has a claim that ties it to the saved rows.
 fn ticks_romance(choice: Choice?) -> Bool { choice == :romance or choice == :both }
 fn ticks_friendship(choice: Choice?) -> Bool { choice == :friendship or choice == :both }
 
@@ -121,4 +122,74 @@ pub fn mutual_interest_is_a_match(
   found = matches.match_with(db, user, id, other_id) else return shared == (false, false)
   shared == (ticks_romance(found.interest), ticks_friendship(found.interest))
     and found.contact == contact
+}
+
+// That match reaches the guest. Each table that they sat at is in their reply, with the right name
+// tag and their own card, and with the match once the evening has ended.
+pub fn reply_has_each_chat(
+  edit db: State,
+  user: User,
+  key: MeetingKey,
+  other_id: Text,
+  mine: Card,
+  theirs: Card,
+  contact: Contact,
+) -> Bool fails nothing {
+  claim result
+
+  (id, round, table_number) = key
+  if sat_opposite(db, user, key) != other_id { return true }
+  db.cards.put((id, user.id, other_id), Private(user.id, mine))
+  db.cards.put((id, other_id, user.id), Private(other_id, theirs))
+  db.contacts.put((id, other_id), Private(other_id, contact))
+
+  has_ended = db.evenings.get(id)?.stage == :ended
+  shared = interest_in(
+    has_ended and ticks_romance(mine.choice) and ticks_romance(theirs.choice),
+    has_ended and ticks_friendship(mine.choice) and ticks_friendship(theirs.choice),
+  )
+  matched = shared.map(interest => Match { interest, contact })
+  partner = db.guests.get((id, other_id))?.tag else return true
+
+  // These steps lead the prover through the two halves of the reply.
+  (found, seats) = (matches.match_with(db, user, id, other_id), access.own_seats(db, user, id))
+  seat = Seat { round, table_number, partner_id: other_id }
+  prove found == matched
+  prove seat.is_saved(db, id, user.id)
+  prove seats.has(seat)
+
+  :sent(listed) = reply(user, db, id) else return false
+  listed.has(Chat {
+    id: ChatId { evening: id, round },
+    table_number,
+    partner,
+    choice: mine.choice,
+    note: mine.note,
+    matched,
+  })
+}
+
+// Nor are they sent to a table that isn't theirs, or shown anyone else's name tag.
+pub fn reply_has_no_other_chat(db: State, user: User, id: Text) -> Bool fails nothing {
+  claim result
+
+  :sent(listed) = reply(user, db, id) else return false
+  listed.all(chat => {
+    other_id = sat_opposite(db, user, (id, chat.id.round, chat.table_number)) else return false
+    db.guests.get((id, other_id))?.tag == chat.partner
+  })
+}
+
+fn sat_opposite(db: State, user: User, key: MeetingKey) -> Text? {
+  meeting = try db.meetings.get(key)
+  if meeting.first == user.id { return meeting.second }
+  if meeting.second == user.id { return meeting.first }
+  none
+}
+
+table interest_in(romance: Bool, friendship: Bool) -> Choice? {
+  true  | true  => :both
+  true  | false => :romance
+  false | true  => :friendship
+  false | false => none
 }

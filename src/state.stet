@@ -31,6 +31,11 @@ pub type State {
 pub State is store.Tables
 
 pub fn State.have_met(self, id: Str, guest_id: Str, other_id: Str) -> Bool {
+  // The rules and the privacy proofs rely on this, so it's tied to the rows and not to the index.
+  claim result == any key: MeetingKey {
+    key.0 == id and @meetings.row(key) is some(meeting) and meeting.is_between(guest_id, other_id)
+  }
+
   @meetings.count_by(it => it.pair, (id, guest_id, other_id)) > 0
 }
 
