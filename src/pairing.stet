@@ -10,12 +10,64 @@ pub type Pair = (Int, Int)
 pub data Room {
   queue: List<Int>,       // every guest, starting with the one who most deserves a seat
   strangers: List<Pair>,  // those who haven't met
-  tables: Int,
+  tables: Size,
 }
 
 // Fills as many tables as possible. A guest is only left out if seating them would cost the seat of
 // someone who is ahead of them in the queue.
 pub fn pair_up(room: Room) -> List<Pair> {
+  claim room.allows(result) and room.wastes_no_table(result)
+
+  settle(room, best_pairs(room))
+}
+
+// Only strangers share a table, nobody has two, and there are enough tables.
+pub spec fn Room.allows(self, pairs: [Pair]) -> Bool {
+  pairs.size <= @tables
+    and every pair in pairs { @strangers.has(pair) }
+    and every i in 0..pairs.size {
+      every j in 0..i { not share_a_guest(pairs[i], pairs[j]) }
+    }
+}
+
+// Two strangers never both sit out beside an empty table.
+pub spec fn Room.wastes_no_table(self, pairs: [Pair]) -> Bool {
+  pairs.size == @tables or every waiting in @strangers {
+    any pair in pairs { share_a_guest(waiting, pair) }
+  }
+}
+
+pub spec fn share_a_guest(one: Pair, other: Pair) -> Bool {
+  one.0 == other.0 or one.0 == other.1 or one.1 == other.0 or one.1 == other.1
+}
+
+// The graph library promises nothing about its matching, so the search only proposes. This keeps
+// the pairs that are allowed, and fills any table that's left, so that the round can always start.
+fn settle(room: Room, proposed: [Pair]) -> List<Pair> {
+  claim room.allows(result) and room.wastes_no_table(result)
+
+  candidates = proposed.filter(pair => room.strangers.has(pair)) + room.strangers
+  var pairs = List<Pair>(), seated = Set<Int>()
+  for at, (a, b) in candidates {
+    invariant room.allows(pairs)
+    invariant every pair in pairs { seated.has(pair.0) and seated.has(pair.1) }
+    invariant every guest in seated {
+      any pair in pairs { pair.0 == guest or pair.1 == guest }
+    }
+
+    invariant every i in 0..at { seated.has(candidates[i].0) or seated.has(candidates[i].1) }
+
+    if pairs.size == room.tables { return pairs }
+    if seated.has(a) or seated.has(b) { continue }
+    pairs.push((a, b))
+    seated.add(a)
+    seated.add(b)
+  }
+
+  pairs
+}
+
+fn best_pairs(room: Room) -> List<Pair> {
   fairest = fairest_pairs(room)
   round_robin_for(room, seated_in(fairest)) else fairest
 }

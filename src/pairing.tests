@@ -47,7 +47,17 @@ test "a seating is allowed, and no other is fuller or fairer" (seed: u32) {
     expect pairs.all(pair => room.strangers.has(pair))
     expect room.queue.count(guest => is_in(pairs, guest)) == 2 * pairs.size
     expect score(room, pairs) == best_score(room, [], 0)
+
+    // Otherwise `settle` could be hiding a mistake in the search.
+    expect best_pairs(room) == pairs
   }
+}
+
+test "a bad proposal is mended, so that the round can still start" {
+  room = Room { queue: [0, 1, 2, 3, 4, 5], strangers: [(0, 1), (0, 2), (1, 3), (4, 5)], tables: 2 }
+  expect settle(room, [(2, 3), (0, 2), (0, 1)]) == [(0, 2), (1, 3)]
+  expect settle(room, [(4, 5), (1, 3), (0, 2)]) == [(4, 5), (1, 3)]
+  expect settle(room, []) == [(0, 1), (4, 5)]
 }
 
 test "the first two in the queue aren't paired if that would strand two others" {
