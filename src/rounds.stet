@@ -40,6 +40,7 @@ export mutation start(user: User, edit db: State, now: Now, seen: Seen<Progress>
   round_ends = now + 1m * evening.details.chat_minutes
   db.evenings.put(id, Evening { ..evening, stage: :under_way, round, round_ends })
   save_seating(edit db, id, round, present, pairs)
+  count_who_sits_out(edit db, id, round, present)
 }
 
 // Asks the guests to finish their cards.
@@ -74,13 +75,19 @@ fn progress_of(id: Str, evening: Evening) -> Progress {
 
 fn present_ids(db: State, id: Str) -> List<Text> {
   claim every guest_id in result { db.guests.get((id, guest_id))?.presence == :here }
+  claim every guest_id: Text {
+    if db.guests.row((id, guest_id))?.presence == :here { result.has(guest_id) }
+  }
 
-  guest_ids = db.guests.all().under(id).map(row => row.key().1)
+  claim result.all_distinct(guest_id => guest_id)
+
+  guest_ids = db.guests.keys_in(:under(id)).map(key => key.1)
+  prove guest_ids.all_distinct(guest_id => guest_id)
   guest_ids.filter(guest_id => db.guests.get((id, guest_id))?.presence == :here)
 }
 
 // A guest's number in the Room is their position in `present`.
-fn room_of(db: State, id: Str, present: [Text], tables: Int) -> Room {
+fn room_of(db: State, id: Str, present: [Text], tables: Size) -> Room {
   var strangers = List<Pair>()
   for a in 0..present.size {
     for b in a + 1..present.size {
@@ -103,12 +110,37 @@ fn save_seating(edit db: State, id: Str, round: Int, present: [Text], pairs: [Pa
   for i, (a, b) in pairs {
     db.meetings.insert((id, round, i + 1), Meeting { first: present[a], second: present[b] })
   }
+}
 
-  seated = pairing.seated_in(pairs)
-  for i, guest_id in present {
-    if seated.has(i) { continue }
+fn count_who_sits_out(edit db: State, id: Str, round: Int, present: [Text]) {
+  proved require present.all_distinct(guest_id => guest_id)
+  claim has_counted(old db, db, id, round, present)
+
+  for at, guest_id in present {
+    invariant has_counted(old db, db, id, round, present[..at])
+
+    if db.has_seat(id, guest_id, round) { continue }
     _ = db.guests.update((id, guest_id), guest => guest.sat_out.push(round))
   }
+}
+
+// Those of `present` who have no table have sat out this round, and no other guest has changed.
+spec fn has_counted(before: State, after: State, id: Str, round: Int, present: [Text]) -> Bool {
+  every key: (Text, Text) {
+    if key.0 == id and present.has(key.1) and not after.is_seated(id, key.1, round) {
+      has_one_more_round(before.guests.row(key), after.guests.row(key), round)
+    } else {
+      identical(after.guests.row(key), before.guests.row(key))
+    }
+  }
+}
+
+spec fn has_one_more_round(before: Guest?, after: Guest?, round: Int) -> Bool {
+  was = before else return after is none
+  after is some(now)
+    and now.tag == was.tag
+    and now.presence == was.presence
+    and now.sat_out == was.sat_out + [round]
 }
 
 fn describe_round(db: State, id: Str, guests: [(Text, Guest)], number: Int) -> Round {

@@ -71,6 +71,8 @@ pub fn Meeting.partner_of(self, guest_id: Str) -> Text {
   if @first == guest_id { @second } else { @first }
 }
 
+pub spec fn Meeting.has(self, guest_id: Str) -> Bool { @first == guest_id or @second == guest_id }
+
 pub spec fn Meeting.is_between(self, one_id: Str, other_id: Str) -> Bool {
   (@first == one_id and @second == other_id) or (@first == other_id and @second == one_id)
 }

@@ -39,6 +39,18 @@ pub fn State.have_met(self, id: Str, guest_id: Str, other_id: Str) -> Bool {
   @meetings.count_by(it => it.pair, (id, guest_id, other_id)) > 0
 }
 
+pub spec fn State.is_seated(self, id: Str, guest_id: Str, round: Int) -> Bool {
+  any key: MeetingKey {
+    key.0 == id and key.1 == round and @meetings.row(key) is some(meeting) and meeting.has(guest_id)
+  }
+}
+
+pub fn State.has_seat(self, id: Str, guest_id: Str, round: Int) -> Bool {
+  claim result == @is_seated(id, guest_id, round)
+
+  @meetings.count_by(it => it.seat, (id, guest_id, round)) > 0
+}
+
 pub fn State.chat_count(self, id: Str, guest_id: Str) -> Int {
   @meetings.all_by(it => it.seat).under((id, guest_id)).count()
 }
@@ -112,6 +124,25 @@ pub State is saved_state.Stored {
     kept_present =
       tx.keeps_rule("only guests who are checked in are seated", only_present_sit(before, after))
     proved require kept_present
+
+    kept_order = tx.keeps_rule("rounds start one at a time", rounds_in_order(before, after))
+    proved require kept_order
+
+    kept_tables =
+      tx.keeps_rule("a round keeps to the evening's tables", within_tables(before, after))
+    proved require kept_tables
+
+    kept_counted = tx.keeps_rule(
+      "whoever is here and gets no table has sat out",
+      sitting_out_counts(before, after),
+    )
+    proved require kept_counted
+
+    kept_tally = tx.keeps_rule(
+      "nothing else changes a guest's rounds sat out",
+      only_sitting_out_counts(before, after),
+    )
+    proved require kept_tally
 
     kept_cards = tx.keeps_rule(
       "only you fill in your card, for someone you met",

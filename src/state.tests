@@ -17,7 +17,7 @@ fn sample_state() -> State {
   db.guests.insert(("now", "ann"), guest_who_is(:expected))
   db.guests.insert(("now", "bo"), guest_who_is(:here))
   db.guests.insert(("now", "cy"), guest_who_is(:here))
-  db.guests.insert(("now", "di"), guest_who_is(:here))
+  db.guests.insert(("now", "di"), Guest { ..guest_who_is(:here), sat_out: [1] })
   for id in ["past", "now"] {
     db.meetings.insert((id, 1, 1), Meeting { first: "bo", second: "cy" })
   }
@@ -32,14 +32,18 @@ table role_of(user_id: Str) -> Role {
   else           => :guest
 }
 
-// Returns whether the rules let `user_id` make this edit to the sample.
-fn is_allowed(user_id: Str, make_edit: fn(edit State)) -> Bool {
+// The rule that stops `user_id` from making this edit to the sample, if any.
+fn broken_by(user_id: Str, make_edit: fn(edit State)) -> Text? {
   before = sample_state()
   var after = copy before
   var tx = saved_state.fake_tx(user_id, Moment.epoch(), role_of(user_id).rank())
   make_edit(edit after)
   saved_state.run_rules(before, after, edit tx)
-  tx.broken_rule is none
+  tx.broken_rule.map(rule => "{rule}")
+}
+
+fn is_allowed(user_id: Str, make_edit: fn(edit State)) -> Bool {
+  broken_by(user_id, make_edit) is none
 }
 
 // Everyone whom the rules let make this edit.
@@ -58,13 +62,15 @@ test "an evening that's over never changes" {
 }
 
 test "only its host plans or changes an evening" {
-  id = each("now", "new")
-  expect allowed_for(db => db.evenings.put(id, hals_evening(:last_call))) == ["admin", "hal"]
+  (id, round) = each(("now", 1), ("new", 0))
+  changed = Evening { ..hals_evening(:last_call), round }
+  expect allowed_for(db => db.evenings.put(id, changed)) == ["admin", "hal"]
   taken_over = Evening { ..hals_evening(:under_way), host_id: "ivy" }
   expect allowed_for(db => db.evenings.put("now", taken_over)) == ["admin"]
   expect not is_allowed("ann", db => db.evenings.put("new", Evening {
     ..taken_over,
     host_id: "ann",
+    round: 0,
   }))
 }
 
@@ -89,9 +95,22 @@ test "only the host checks guests in and out" {
   expect not is_allowed("bo", db => db.remove_guest("now", "bo"))
 }
 
-fn start_round_two(edit db: State, meeting: Meeting) {
+fn start_round_two(edit db: State, meeting: Meeting, table_number: Int = 1) {
   db.evenings.put("now", Evening { ..hals_evening(:under_way), round: 2 })
-  db.meetings.put(("now", 2, 1), meeting)
+  db.meetings.put(("now", 2, table_number), meeting)
+  for guest_id in ["bo", "cy", "di"] {
+    if guest_id != meeting.first and guest_id != meeting.second {
+      set_sat_out(edit db, guest_id, db.sat_out(guest_id) + [2])
+    }
+  }
+}
+
+fn State.sat_out(self, guest_id: Str) -> List<Int> {
+  @guests.get(("now", guest_id))?.sat_out else []
+}
+
+fn set_sat_out(edit db: State, guest_id: Str, rounds: List<Int>) {
+  expect db.guests.update(("now", guest_id), guest => { guest.sat_out = rounds })
 }
 
 test "the host seats guests as a round starts, and never again" {
@@ -105,6 +124,40 @@ test "the host seats guests as a round starts, and never again" {
 test "only guests who are checked in are seated" {
   meeting = each(Meeting { first: "ann", second: "bo" }, Meeting { first: "bo", second: "zed" })
   expect allowed_for(db => start_round_two(edit db, meeting)).is_empty()
+}
+
+const bo_with_di = Meeting { first: "bo", second: "di" }
+
+test "rounds start one at a time" {
+  (id, round) = each(("now", 0), ("now", 3), ("new", 1))
+  expect broken_by("hal", db => db.evenings.put(id, Evening { ..hals_evening(:under_way), round }))
+    == "rounds start one at a time"
+}
+
+test "a round keeps to the evening's twelve tables" {
+  expect is_allowed("hal", db => start_round_two(edit db, bo_with_di, table_number: 12))
+  table_number = each(0, 13)
+  expect broken_by("hal", db => start_round_two(edit db, bo_with_di, table_number))
+    == "a round keeps to the evening's tables"
+}
+
+fn broken_by_tally(guest_id: Str, sat_out: List<Int>) -> Text? {
+  broken_by("hal", db => {
+    start_round_two(edit db, bo_with_di)
+    set_sat_out(edit db, guest_id, sat_out)
+  })
+}
+
+test "a round counts as sat out, once, for just those who are here with no table" {
+  expect broken_by_tally("cy", [2]) is none
+  expect broken_by_tally("cy", []) == "whoever is here and gets no table has sat out"
+
+  unearned = "nothing else changes a guest's rounds sat out"
+  expect broken_by_tally("cy", [2, 2]) == unearned
+  expect broken_by_tally("bo", [2]) == unearned   // He has a table.
+  expect broken_by_tally("ann", [2]) == unearned  // She hasn't come.
+  expect broken_by("hal", db => set_sat_out(edit db, "cy", [2])) == unearned
+  expect broken_by("hal", db => db.guests.put(("now", "di"), guest_who_is(:left))) == unearned
 }
 
 fn tick(edit db: State, id: Str, author_id: Str, partner_id: Str) {

@@ -71,6 +71,51 @@ inline fn only_present_sit(before: State, after: State) -> Bool {
   })
 }
 
+inline fn rounds_in_order(before: State, after: State) -> Bool {
+  after.evenings.all_changes(before.evenings, (_, was, now) => {
+    latest = was?.round else return now?.round == 0
+    now?.round == latest or now?.round == latest + 1
+  })
+}
+
+// The host may take tables away later, so this is only about the round that's starting.
+inline fn within_tables(before: State, after: State) -> Bool {
+  after.meetings.all_changes(before.meetings, ((id, _, table_number), _, _) => {
+    after.evenings.get(id) is some(evening) and 1 <= table_number <= evening.details.tables
+  })
+}
+
+// ## Sitting out
+
+// The round of this evening that the change starts, if any.
+fn started_round(before: State, after: State, id: Str) -> Int? {
+  (was, now) = (try before.evenings.get(id), try after.evenings.get(id))
+  if now.round == was.round { none } else { now.round }
+}
+
+inline fn sitting_out_counts(before: State, after: State) -> Bool {
+  after.evenings.all_changes(before.evenings, (id, _, _) => {
+    round = started_round(before, after, id) else return true
+    before.guests.keys_in(:under(id)).all(((_, guest_id)) => {
+      not before.is_here(id, guest_id)
+        or after.has_seat(id, guest_id, round)
+        or after.guests.get((id, guest_id))?.sat_out.last() == round
+    })
+  })
+}
+
+inline fn only_sitting_out_counts(before: State, after: State) -> Bool {
+  after.guests.all_changes(before.guests, ((id, guest_id), was, now) => {
+    sat_out = now?.sat_out else return true
+    earlier = was?.sat_out else []
+    if sat_out == earlier { return true }
+    round = started_round(before, after, id) else return false
+    sat_out == earlier + [round]
+      and before.is_here(id, guest_id)
+      and not after.has_seat(id, guest_id, round)
+  })
+}
+
 // ## Cards
 
 inline fn only_own_card(before: State, after: State, tx: Tx) -> Bool {
