@@ -4,7 +4,8 @@ import server/backend { Now, User }
 import ../share/stages { Stage }
 import ./access
 import ./pairing { Pair, Room }
-import ./rows { Evening, Guest, Meeting }
+import ./roles { Role }
+import ./rows { Evening, Guest, Meeting, MeetingKey, TableCount }
 import ./state { State }
 
 // What the host was looking at when they pressed a button, so that two presses on two devices don't
@@ -30,17 +31,37 @@ export query overview(user: User, db: State, id: Text) -> Overview {
 }
 
 export mutation start(user: User, edit db: State, now: Now, seen: Seen<Progress>) {
+  claim succeeds == can_start(old db, user, seen.value)
+
   (id, evening) = (seen.value.id, evening_as_seen(db, user, seen))
   present = present_ids(db, id)
   if present.size < 2 { fail calls.invalid("Check in at least two guests first.") }
-  pairs = pairing.pair_up(room_of(db, id, present, evening.details.tables))
-  if pairs.is_empty() { fail calls.invalid("Everyone who is here has already met.") }
+  meetings = choose_meetings(db, id, present, evening.details.tables)
+  if meetings.is_empty() { fail calls.invalid("Everyone who is here has already met.") }
+  prove could_meet(db, id, meetings[0].first, meetings[0].second)
 
   round = evening.round + 1
   round_ends = now + 1m * evening.details.chat_minutes
   db.evenings.put(id, Evening { ..evening, stage: :under_way, round, round_ends })
-  save_seating(edit db, id, round, present, pairs)
+  save_seating(edit db, id, round, meetings)
   count_who_sits_out(edit db, id, round, present)
+}
+
+// Its host or an admin is looking at an open evening as it stands, and two strangers are there.
+spec fn can_start(db: State, user: User, seen: Progress) -> Bool {
+  evening = db.evenings.row(seen.id) else return false
+  (user.role >= Role.admin.rank() or (user.role >= Role.host.rank() and user.id == evening.host_id))
+    and evening.stage is :upcoming | :under_way | :last_call
+    and evening.stage == seen.stage
+    and evening.round == seen.round
+    and any one: Text, other: Text { could_meet(db, seen.id, one, other) }
+}
+
+spec fn could_meet(db: State, id: Str, one: Str, other: Str) -> Bool {
+  one != other
+    and db.guests.row((id, one))?.presence == :here
+    and db.guests.row((id, other))?.presence == :here
+    and not db.sat_together(id, one, other)
 }
 
 // Asks the guests to finish their cards.
@@ -86,8 +107,48 @@ fn present_ids(db: State, id: Str) -> List<Text> {
   guest_ids.filter(guest_id => db.guests.get((id, guest_id))?.presence == :here)
 }
 
+fn choose_meetings(db: State, id: Str, present: [Text], tables: TableCount) -> List<Meeting> {
+  proved require present.all_distinct(guest_id => guest_id)
+  claim result.size <= tables
+  claim every it in result {
+    present.has(it.first)
+      and present.has(it.second)
+      and not db.sat_together(id, it.first, it.second)
+  }
+
+  claim every i in 0..result.size {
+    every j in 0..i { result[i].is_apart_from(result[j]) }
+  }
+
+  claim if result.is_empty() {
+    every one in present {
+      every other in present { one == other or db.sat_together(id, one, other) }
+    }
+  }
+
+  pairs = pairing.pair_up(room_of(db, id, present, tables))
+  pairs.map(((a, b)) => Meeting { first: present[a], second: present[b] })
+}
+
 // A guest's number in the Room is their position in `present`.
 fn room_of(db: State, id: Str, present: [Text], tables: Size) -> Room {
+  claim result.tables == tables
+  claim result.queue.size == present.size and every i in 0..present.size { result.queue.has(i) }
+  claim every i in 1..result.queue.size {
+    times_sat_out(db, id, present[result.queue[i - 1]])
+      >= times_sat_out(db, id, present[result.queue[i]])
+  }
+
+  claim every (a, b) in result.strangers {
+    0 <= a < b < present.size and not db.sat_together(id, present[a], present[b])
+  }
+
+  claim every a in 0..present.size {
+    every b in a + 1..present.size {
+      db.sat_together(id, present[a], present[b]) or result.strangers.has((a, b))
+    }
+  }
+
   var strangers = List<Pair>()
   for a in 0..present.size {
     for b in a + 1..present.size {
@@ -99,6 +160,10 @@ fn room_of(db: State, id: Str, present: [Text], tables: Size) -> Room {
   Room { queue: List.filled_by(present.size, i => i).sorted_by(i => places[i]), strangers, tables }
 }
 
+spec fn times_sat_out(db: State, id: Str, guest_id: Str) -> Int {
+  db.guests.row((id, guest_id))?.sat_out.size else 0
+}
+
 // Whoever has sat out most goes first, then whoever sat out latest, and then whoever has had the
 // fewest chats.
 fn place_in_queue(db: State, id: Str, guest_id: Str) -> (Int, Int, Int) {
@@ -106,9 +171,24 @@ fn place_in_queue(db: State, id: Str, guest_id: Str) -> (Int, Int, Int) {
   (-guest.sat_out.size, -(guest.sat_out.last() else 0), db.chat_count(id, guest_id))
 }
 
-fn save_seating(edit db: State, id: Str, round: Int, present: [Text], pairs: [Pair]) {
-  for i, (a, b) in pairs {
-    db.meetings.insert((id, round, i + 1), Meeting { first: present[a], second: present[b] })
+fn save_seating(edit db: State, id: Str, round: Int, meetings: [Meeting]) {
+  claim has_added(old db, db, id, round, meetings)
+
+  for at, meeting in meetings {
+    invariant has_added(old db, db, id, round, meetings[..at])
+
+    db.meetings.insert((id, round, at + 1), meeting)
+  }
+}
+
+// These meetings are at the round's tables, counting from 1, and no other table has changed.
+spec fn has_added(before: State, after: State, id: Str, round: Int, meetings: [Meeting]) -> Bool {
+  every key: MeetingKey {
+    if key.0 == id and key.1 == round and 1 <= key.2 <= meetings.size {
+      before.meetings.row(key) is none and after.meetings.row(key) == meetings[key.2 - 1]
+    } else {
+      identical(after.meetings.row(key), before.meetings.row(key))
+    }
   }
 }
 

@@ -73,6 +73,10 @@ pub fn Meeting.partner_of(self, guest_id: Str) -> Text {
 
 pub spec fn Meeting.has(self, guest_id: Str) -> Bool { @first == guest_id or @second == guest_id }
 
+pub spec fn Meeting.is_apart_from(self, other: Meeting) -> Bool {
+  not @has(other.first) and not @has(other.second)
+}
+
 pub spec fn Meeting.is_between(self, one_id: Str, other_id: Str) -> Bool {
   (@first == one_id and @second == other_id) or (@first == other_id and @second == one_id)
 }

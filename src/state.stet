@@ -30,11 +30,15 @@ pub type State {
 
 pub State is store.Tables
 
-pub fn State.have_met(self, id: Str, guest_id: Str, other_id: Str) -> Bool {
-  // The rules and the privacy proofs rely on this, so it's tied to the rows and not to the index.
-  claim result == any key: MeetingKey {
+// The rules and the proofs rely on the next two lookups, so each is tied to the rows by a claim.
+pub spec fn State.sat_together(self, id: Str, guest_id: Str, other_id: Str) -> Bool {
+  any key: MeetingKey {
     key.0 == id and @meetings.row(key) is some(meeting) and meeting.is_between(guest_id, other_id)
   }
+}
+
+pub fn State.have_met(self, id: Str, guest_id: Str, other_id: Str) -> Bool {
+  claim result == @sat_together(id, guest_id, other_id)
 
   @meetings.count_by(it => it.pair, (id, guest_id, other_id)) > 0
 }
@@ -124,6 +128,17 @@ pub State is saved_state.Stored {
     kept_present =
       tx.keeps_rule("only guests who are checked in are seated", only_present_sit(before, after))
     proved require kept_present
+
+    kept_strangers = tx.keeps_rule(
+      "only guests who haven't met are seated together",
+      only_strangers_sit(before, after),
+    )
+    proved require kept_strangers
+
+    // A unique key guards this one, and the proof shows that it never has to stop a round.
+    if not tx.skips_proof {
+      proved require new_tables_are_apart(before, after)
+    }
 
     kept_order = tx.keeps_rule("rounds start one at a time", rounds_in_order(before, after))
     proved require kept_order

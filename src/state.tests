@@ -126,6 +126,12 @@ test "only guests who are checked in are seated" {
   expect allowed_for(db => start_round_two(edit db, meeting)).is_empty()
 }
 
+test "only guests who haven't met are seated together" {
+  meeting = each(Meeting { first: "bo", second: "cy" }, Meeting { first: "cy", second: "bo" })
+  expect broken_by("hal", db => start_round_two(edit db, meeting))
+    == "only guests who haven't met are seated together"
+}
+
 const bo_with_di = Meeting { first: "bo", second: "di" }
 
 test "rounds start one at a time" {

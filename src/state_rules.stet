@@ -71,6 +71,26 @@ inline fn only_present_sit(before: State, after: State) -> Bool {
   })
 }
 
+inline fn only_strangers_sit(before: State, after: State) -> Bool {
+  after.meetings.all_changes(before.meetings, ((id, _, _), _, now) => {
+    meeting = now else return true
+    not before.have_met(id, meeting.first, meeting.second)
+  })
+}
+
+// No guest is at two of the tables that a change adds.
+pub spec fn new_tables_are_apart(before: State, after: State) -> Bool {
+  every one: MeetingKey, other: MeetingKey {
+    if one != other
+        and before.meetings.row(one) is none
+        and before.meetings.row(other) is none
+        and after.meetings.row(one) is some(here)
+        and after.meetings.row(other) is some(there) {
+      here.is_apart_from(there)
+    }
+  }
+}
+
 inline fn rounds_in_order(before: State, after: State) -> Bool {
   after.evenings.all_changes(before.evenings, (_, was, now) => {
     latest = was?.round else return now?.round == 0
