@@ -115,6 +115,12 @@ pub State is saved_state.Stored {
     )
     proved require kept_door
 
+    kept_places =
+      tx.keeps_rule("an evening has no more guests than places", within_places(before, after))
+    proved require kept_places
+
+    tx.guard_rule("a guest who has taken part stays on the list", participants_stay(before, after))
+
     kept_contacts =
       tx.keeps_rule("only you write your contact details", only_own_contact(before, after, tx))
     proved require kept_contacts

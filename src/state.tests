@@ -2,7 +2,7 @@
 // would notice if a rule were weakened or removed.
 import ../share/stages { Stage }
 import ./helpers { spring_mixer }
-import ./rows { NameTag, Presence }
+import ./rows { Details, NameTag, Places, Presence }
 
 fn hals_evening(stage: Stage) -> Evening {
   Evening { host_id: "hal", details: spring_mixer(), stage, round: 1 }
@@ -20,6 +20,12 @@ fn sample_state() -> State {
   db.guests.insert(("now", "di"), Guest { ..guest_who_is(:here), sat_out: [1] })
   for id in ["past", "now"] {
     db.meetings.insert((id, 1, 1), Meeting { first: "bo", second: "cy" })
+  }
+
+  two_places = Details { ..spring_mixer(), places: 2 }
+  db.evenings.insert("full", Evening { host_id: "hal", details: two_places })
+  for guest_id in ["ann", "bo"] {
+    db.guests.insert(("full", guest_id), guest_who_is(:expected))
   }
 
   db.contacts.insert(("now", "ann"), Private("ann", Contact {}))
@@ -92,7 +98,27 @@ test "only the host checks guests in and out" {
   expect allowed_for(db => db.guests.put(("now", guest_id), guest_who_is(:left)))
     == ["admin", "hal"]
   expect allowed_for(db => db.remove_guest("now", "ann")) == ["admin", "hal", "ann"]
-  expect not is_allowed("bo", db => db.remove_guest("now", "bo"))
+  expect broken_by("bo", db => db.remove_guest("now", "bo"))
+    == "only the host checks guests in and out"
+}
+
+fn set_places(edit db: State, places: Places) {
+  expect db.evenings.update("now", evening => { evening.details.places = places })
+}
+
+test "an evening has no more guests than places" {
+  overfull = "an evening has no more guests than places"
+  expect is_allowed("hal", db => set_places(edit db, 4))
+  expect broken_by("hal", db => set_places(edit db, 3)) == overfull
+  expect is_allowed("ivy", db => db.guests.insert(("now", "ivy"), guest_who_is(:expected)))
+  expect broken_by("ivy", db => db.guests.insert(("full", "ivy"), guest_who_is(:expected)))
+    == overfull
+}
+
+test "a guest who has had a chat, or has sat out, stays on the list" {
+  (guest_id, stays) = (each("bo", "di"), "a guest who has taken part stays on the list")
+  expect broken_by("hal", db => db.remove_guest("now", guest_id)) == stays
+  expect broken_by("hal", db => db.guests.put(("now", guest_id), guest_who_is(:expected))) == stays
 }
 
 fn start_round_two(edit db: State, meeting: Meeting, table_number: Int = 1) {

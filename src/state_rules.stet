@@ -45,6 +45,28 @@ inline fn only_host_checks_in(before: State, after: State, tx: Tx) -> Bool {
   })
 }
 
+inline fn within_places(before: State, after: State) -> Bool {
+  after.guests.all_changes(
+    before.guests,
+    ((id, _), was, _) => was is not none or after.has_places_for_all(id),
+  )
+    and after.evenings.all_changes(before.evenings, (id, was, now) => {
+      was is none or was?.details.places == now?.details.places or after.has_places_for_all(id)
+    })
+}
+
+fn State.has_places_for_all(self, id: Str) -> Bool {
+  @evenings.get(id) is some(evening) and @guests.count_under(id) <= evening.details.places
+}
+
+// They can't go back to being expected either, since they could then give up their place.
+inline fn participants_stay(before: State, after: State) -> Bool {
+  after.guests.all_changes(before.guests, ((id, guest_id), was, now) => {
+    has_taken_part = after.chat_count(id, guest_id) > 0 or was?.sat_out.is_empty() == false
+    not has_taken_part or (now is some(guest) and guest.presence is not :expected)
+  })
+}
+
 inline fn only_own_contact(before: State, after: State, tx: Tx) -> Bool {
   after.contacts.all_changes(before.contacts, (key, _, now) => match now {
     some(contact) => key.1 == tx.user_id and contact.owner == tx.user_id
