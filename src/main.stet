@@ -14,6 +14,7 @@ import server/private_rows
 import server/saved_state
 import ./access
 import ./matches
+import ./other_queries  // so that its claim is proved
 import ./people
 import ./privacy  // so that its claims are proved
 import ./routes

@@ -1,0 +1,62 @@
+// Proves that the other queries about an evening tell nobody anything of a card, or of someone
+// else's contact details. That goes for the host and an admin too. Nothing calls this.
+import server/backend { Now, User }
+import server/private_rows { Private }
+import ./door
+import ./evenings
+import ./planning
+import ./rounds
+import ./rows { Card, Contact, Details }
+import ./state { State }
+import ./tickets
+
+// Add a case for each new query.
+pub type Query = evening_list | evening | plan | ticket | guest_list | overview
+
+pub type PrivateRow = card(about_id: Text, card: Card) | contact(Contact)
+
+type Reply =
+  | evening_list(List<evenings.Listing>)
+  | evening(evenings.Listing)
+  | plan(Details)
+  | ticket(tickets.Ticket?)
+  | guest_list(List<door.GuestRow>)
+  | overview(rounds.Overview)
+  | refused(Text)
+
+fn ask(user: User, db: State, now: Now, asked: Query, id: Text) -> Reply {
+  match asked {
+    :evening_list => :evening_list(evenings.list(user, db, now))
+    :evening => :evening(evenings.one(user, db, now, id))
+    :plan => :plan(planning.current(user, db, id))
+    :ticket => :ticket(tickets.mine(user, db, id))
+    :guest_list => :guest_list(door.guests(user, db, id))
+    :overview => :overview(rounds.overview(user, db, id))
+  }
+}
+
+fn reply(user: User, db: State, now: Now, asked: Query, id: Text) -> Reply {
+  ask(user, db, now, asked, id) catch error { :refused("{error}") }
+}
+
+pub fn secret_changes_no_reply(
+  edit db: State,
+  user: User,
+  now: Now,
+  asked: Query,
+  asked_id: Text,
+  id: Text,
+  owner_id: Text,
+  secret: PrivateRow,
+) -> Bool fails nothing {
+  claim result
+
+  if owner_id == user.id { return true }
+  before = reply(user, db, now, asked, asked_id)
+  match secret {
+    :card(about_id, card) => db.cards.put((id, owner_id, about_id), Private(owner_id, card))
+    :contact(contact) => db.contacts.put((id, owner_id), Private(owner_id, contact))
+  }
+
+  before == reply(user, db, now, asked, asked_id)
+}
