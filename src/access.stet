@@ -25,6 +25,12 @@ pub fn may_host(user: User, evening: Evening) -> Bool {
   (evening.host_id == user.id and may_plan(user)) or user.role >= Role.admin.rank()
 }
 
+// The same rule for claims, which mustn't share a mistake in `may_host`.
+pub spec fn is_in_charge(db: State, user: User, id: Str) -> Bool {
+  evening = db.evenings.row(id) else return false
+  user.role >= Role.admin.rank() or (user.role >= Role.host.rank() and user.id == evening.host_id)
+}
+
 pub fn hosted_evening(db: State, user: User, id: Str) -> Evening {
   evening = any_evening(db, id)
   if not may_host(user, evening) { fail calls.forbidden("That's only for this evening's host.") }

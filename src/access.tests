@@ -78,6 +78,7 @@ fn after_one_round(host: TestClient, guests: [(TestClient, Text)]) -> Party {
     guest.send(party.tick(1, :both))
     note = Note.of("A note by {name}") else never
     _ = guest.send(Server.chats.write_note(party.chat(1), calls.Edit.of("", note)))
+    _ = guest.send(Server.chats.mine(party.id))
   }
 
   party

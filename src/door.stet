@@ -19,6 +19,8 @@ pub data GuestRow {
 pub GuestRow is fields.Fields
 
 export query guests(user: User, db: State, id: Text) -> List<GuestRow> {
+  claim succeeds == access.is_in_charge(db, user, id)
+
   access.guest_list(db, user, id).map(((guest_id, guest)) => GuestRow {
     id: guest_id,
     name: guest.tag.name,

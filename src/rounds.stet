@@ -4,7 +4,6 @@ import server/backend { Now, User }
 import ../share/stages { Stage }
 import ./access
 import ./pairing { Pair, Room }
-import ./roles { Role }
 import ./rows { Evening, Guest, Meeting, MeetingKey, TableCount }
 import ./state { State }
 
@@ -19,6 +18,8 @@ pub data Round { key number: Int, tables: List<Seating>, sitting_out: List<Text>
 pub data Overview { progress: Progress, rounds: List<Round>, here: Int, next_tables: Int }
 
 export query overview(user: User, db: State, id: Text) -> Overview {
+  claim succeeds == access.is_in_charge(db, user, id)
+
   evening = access.hosted_evening(db, user, id)
   guests = access.guest_list(db, user, id)
   room = room_of(db, id, present_ids(db, id), evening.details.tables)
@@ -50,7 +51,7 @@ export mutation start(user: User, edit db: State, now: Now, seen: Seen<Progress>
 // Its host or an admin is looking at an open evening as it stands, and two strangers are there.
 spec fn can_start(db: State, user: User, seen: Progress) -> Bool {
   evening = db.evenings.row(seen.id) else return false
-  (user.role >= Role.admin.rank() or (user.role >= Role.host.rank() and user.id == evening.host_id))
+  access.is_in_charge(db, user, seen.id)
     and evening.stage is :upcoming | :under_way | :last_call
     and evening.stage == seen.stage
     and evening.round == seen.round
