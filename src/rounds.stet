@@ -33,6 +33,9 @@ export query overview(user: User, db: State, id: Text) -> Overview {
 
 export mutation start(user: User, edit db: State, now: Now, seen: Seen<Progress>) {
   claim succeeds == can_start(old db, user, seen.value)
+  claim if succeeds {
+    has_filled_round(old db, db, seen.value.id, seen.value.round + 1)
+  }
 
   (id, evening) = (seen.value.id, evening_as_seen(db, user, seen))
   present = present_ids(db, id)
@@ -56,6 +59,18 @@ spec fn can_start(db: State, user: User, seen: Progress) -> Bool {
     and evening.stage == seen.stage
     and evening.round == seen.round
     and any one: Text, other: Text { could_meet(db, seen.id, one, other) }
+}
+
+// The round is under way, and two strangers only both sit out if the last table is taken.
+spec fn has_filled_round(before: State, after: State, id: Str, round: Int) -> Bool {
+  evening = after.evenings.row(id) else return false
+  if evening.round != round or evening.stage is not :under_way { return false }
+  after.meetings.row((id, evening.round, evening.details.tables)) is not none
+    or every one: Text, other: Text {
+      if could_meet(before, id, one, other) {
+        after.is_seated(id, one, round) or after.is_seated(id, other, round)
+      }
+    }
 }
 
 spec fn could_meet(db: State, id: Str, one: Str, other: Str) -> Bool {
@@ -121,9 +136,13 @@ fn choose_meetings(db: State, id: Str, present: [Text], tables: TableCount) -> L
     every j in 0..i { result[i].is_apart_from(result[j]) }
   }
 
-  claim if result.is_empty() {
+  claim if result.size < tables {
     every one in present {
-      every other in present { one == other or db.sat_together(id, one, other) }
+      every other in present {
+        one == other
+          or db.sat_together(id, one, other)
+          or any it in result { it.has(one) or it.has(other) }
+      }
     }
   }
 
@@ -174,12 +193,17 @@ fn place_in_queue(db: State, id: Str, guest_id: Str) -> (Int, Int, Int) {
 
 fn save_seating(edit db: State, id: Str, round: Int, meetings: [Meeting]) {
   claim has_added(old db, db, id, round, meetings)
+  claim every it in meetings {
+    db.is_seated(id, it.first, round) and db.is_seated(id, it.second, round)
+  }
 
   for at, meeting in meetings {
     invariant has_added(old db, db, id, round, meetings[..at])
 
     db.meetings.insert((id, round, at + 1), meeting)
   }
+
+  prove every i in 0..meetings.size { db.meetings.row((id, round, i + 1)) == meetings[i] }
 }
 
 // These meetings are at the round's tables, counting from 1, and no other table has changed.

@@ -30,7 +30,7 @@ pub type State {
 
 pub State is store.Tables
 
-// The rules and the proofs rely on the next two lookups, so each is tied to the rows by a claim.
+// The proofs rely on `have_met` and `has_seat`, so each claims to agree with the rows themselves.
 pub spec fn State.sat_together(self, id: Str, guest_id: Str, other_id: Str) -> Bool {
   any key: MeetingKey {
     key.0 == id and @meetings.row(key) is some(meeting) and meeting.is_between(guest_id, other_id)

@@ -46,13 +46,13 @@ inline fn only_host_checks_in(before: State, after: State, tx: Tx) -> Bool {
 }
 
 inline fn within_places(before: State, after: State) -> Bool {
-  after.guests.all_changes(
-    before.guests,
-    ((id, _), was, _) => was is not none or after.has_places_for_all(id),
-  )
-    and after.evenings.all_changes(before.evenings, (id, was, now) => {
-      was is none or was?.details.places == now?.details.places or after.has_places_for_all(id)
-    })
+  sign_ups_fit = after.guests.all_changes(before.guests, ((id, _), was, _) => {
+    was is not none or after.has_places_for_all(id)
+  })
+
+  sign_ups_fit and after.evenings.all_changes(before.evenings, (id, was, now) => {
+    was is none or was?.details.places == now?.details.places or after.has_places_for_all(id)
+  })
 }
 
 fn State.has_places_for_all(self, id: Str) -> Bool {
