@@ -18,8 +18,8 @@ Seating:
 1. No two guests are seated together twice in an evening.
 2. Nobody has two tables in one round, and a table has exactly two guests.
 3. Only guests who are checked in are seated.
-4. A round fills as many tables as it can, and favors whoever has sat out most.
-5. A round's seating never changes once it has started.
+4. A round fills as many of the evening's tables as it can, and no more, and favors whoever has sat out most.
+5. Rounds start one at a time, and a round's seating never changes once it has started.
 6. Only the evening's host, or an admin, changes an evening, checks guests in and out, or seats them.
 
 Cards and contact details:
@@ -31,6 +31,12 @@ Cards and contact details:
 11. Only you can write your name tag and your contact details.
 12. An evening that has ended is never reopened, so nobody can change a card to find out what the other person ticked.
 
+The guest list:
+
+13. A guest has sat out just the rounds in which they were checked in and got no table. Rounds that they miss by coming late or stepping out don't count.
+14. A guest who has had a chat or has sat out stays on the list.
+15. An evening has no more guests than places.
+
 ## Other rules
 - An evening's date and time are the venue's own, with no time zone. A date counts as passed at noon UTC on the next day. An evening can't be planned for such a date, and is then listed only for its host and its guests.
 - An evening can be canceled until its first round. After that it can only be ended.
@@ -39,7 +45,6 @@ Cards and contact details:
 - Until they're checked in, a guest can change their name tag or give up their place.
 - Contact details are entered for each evening, and may all be blank. The address that someone signs in with is never filled in for them. They can change or clear the details at any time, and their matches then see the new ones.
 - The host sees each guest's name tag and the name on their account, and can remove a guest who hasn't been checked in. That guest can sign up again.
-- Sitting out means being checked in for a round and getting no table. Rounds that someone misses by coming late or stepping out don't count.
 - Among guests who have sat out equally often, a seat goes to whoever sat out latest, then to whoever has had the fewest chats, and then to the older account.
 - Checking someone out before their first round undoes their check-in. Someone who leaves later keeps their cards and matches, and can be checked in again.
 - A round's countdown is only a guide. Nothing happens when it runs out, and the host is asked to confirm if they move on early.

@@ -12,27 +12,47 @@ It needs Node 22.15 or later.
 3. Run the night from the evening's desk. Its Manage menu has a display of the seating, for a projector.
 
 ## What's proved, and what's only tested
-NOTES.md has the rules and the open questions. The proofs trust Stet's store and its sign-in.
+NOTES.md has the rules and the open questions.
 
 **Proved for every mutation** (src/state.stet):
 - Only an evening's host or an admin changes it, checks guests in and out, or seats them.
-- Only guests who are checked in are seated, and a round's tables never change once it has started.
-- Only you write your name tag, your contact details and your cards.
+- Only guests who are checked in and haven't met are seated together, and nobody is given two tables.
+- Rounds start one at a time. Each keeps to the tables that the evening has then, and its seating never changes.
+- A round counts as sat out for just those who are checked in and get no table. Nothing else changes that count for a guest on the list.
+- No sign-up or change of plan leaves an evening with more guests than places.
+- Only you write your name tag, your contact details and your cards, and a card is only for someone you've met.
 - No card changes after the evening ends, and an evening that has ended is never reopened.
 
-**Proved of the query that gives a guest their chats and matches** (src/privacy.stet):
+**Proved of running the rounds** (src/rounds.stet, src/pairing.stet and src/door.stet):
+- The host or an admin is never refused a round, as long as the evening isn't over, their screen is up to date, and two guests who are there haven't met.
+- The round is then under way, and two strangers never both sit out beside an empty table. That holds whatever the pairing's search proposes, since a last step drops any bad pair and fills the gaps.
+- The queue that the pairing is given has everyone who is there, with those who have sat out most at the front.
+- The host and the admins can see the guest list and the seating, and everyone else is refused.
+
+**Proved of what people are told** (src/privacy.stet and src/other_queries.stet):
+- A guest's list of chats has each table that they sat at and no other, with their partner's name tag and their own card.
+- Once the evening has ended, it has every mutual interest as a match, with that partner's contact details.
 - A refusal gets exactly the same reply as a missing card. Until the evening ends, so does any card.
 - A match shows nothing of the other card but the interest that both ticked.
-- Someone's contact details make no difference to the reply unless they're your match.
-- The function that it asks finds every mutual interest, with the right person's details.
+- Someone's contact details make no difference to the list unless they're your match.
+- The other six queries about an evening give the same reply whatever is on someone else's card or in their contact details, even to the host or an admin. A new query has to be added to that proof by hand.
 
-Those proofs share two lookups with the code, which are only tested: whether two guests have met, and what's on your own card. That the reply lists each of your chats is only tested too. The compiler checks that just two functions can look inside a saved card or contact, and one of them is proved to open only your own. That the other routes give nothing away is tested, by playing an evening with and without a secret, though those tests report a few writes that they could not try. Nothing covers how long a reply takes, and whoever can read the server's disk can read every card.
+These proofs use three of the code's lookups: whether two guests have met, whether one has a seat, and what's on your own card. Each is proved to agree with the saved rows. The compiler checks that just two functions can look inside a saved card or contact, and one of them is proved to open only your own.
 
-**Checked on every save,** by the store's unique keys (src/rows.stet): no two guests are seated together twice in an evening, and nobody has two tables in one round.
+**Where the proofs stop:**
+- They trust Stet's store and its sign-in, and don't cover the page.
+- They're about calls that return. That nothing panics, in the pairing's search or elsewhere, is only tested.
+- The store's rules are about this release's changes, and don't look again at rows that an older one saved.
+- Nothing covers how long a reply takes or when a live update is sent, and whoever can read the server's disk can read every card.
+
+**Checked on every save:**
+- All that's proved for every mutation, above. The store's unique keys (src/rows.stet) refuse a repeated pair or a second table.
+- These, which aren't proved: a guest who has had a chat or sat out stays on the list, a table has two different guests, and only an admin sets someone else's name.
 
 **Only tested:**
-- A round fills as many tables as it can, and favors whoever has sat out most. The pairing is compared with a search of every seating, in rooms of up to nine.
-- Who may see the guest list and the seating, and the limit on places.
+- That a round fills the most tables that any seating could, and seats guests in the queue's order, and how ties in the queue are broken. The pairing is compared with a search of every seating, in rooms of up to nine.
+- Whole evenings of up to seven guests, drawn at random and compared with a model (src/whole_evening.tests). Guests come late, leave and return, the number of tables changes, and the server restarts. This also covers the desk's figures, and that a guest's chats come once each and in order.
+- That the mutations and the account routes give nothing away. An evening is played with and without a secret: a refusal, a match that's still to come, a second kind of interest, a note, contact details or a sign-in address.
 - All that the screens show, and what happens with races, lost replies and crashes.
 - An evening of 200 guests, which is the most allowed, on the built server (test/full_house.py).
 
