@@ -1,10 +1,12 @@
 import calls { Edit }
 import test_tabs { css }
 import server/scenarios
+import ./account { signed_in }
 import ./helpers { entry_for, planned, refusal }
 import ./main { play }
 import ./people { invited }
 import ./tickets
+import ./chats
 
 with scenarios
 
@@ -38,6 +40,22 @@ test "neither a guest nor another host can see the list or work the door" {
       expect refusal(outsider, Server.door.check_out(party.id, ann_id)) == only_host
       expect refusal(outsider, Server.door.remove(party.id, ann_id)) == only_host
     }
+  })
+}
+
+// An admin sees each account's address, and the guest list says whose account a name tag is.
+test "a guest who is made an admin can't look up someone who refused them" {
+  play(() => {
+    party = planned()
+    (ann, bo, _) = (party.arrived("ann"), party.arrived("bo"), party.next_round())
+    bo.send(party.tick(1, :neither))
+    party.end()
+    signed_in("admin").send(Server.people.set_role(party.id_of("ann"), :admin))
+    expect refusal(ann, Server.door.guests(party.id)) == "That's only for this evening's host."
+
+    // She keeps her own results, and can stand in at any other evening.
+    expect ann.send(Server.chats.mine(party.id)).size == 1
+    expect refusal(ann, Server.door.guests(party.sequel().id)) is none
   })
 }
 

@@ -1,7 +1,7 @@
 import tasks
 import test_tabs { css }
 import server/scenarios { wait }
-import ./account { joined }
+import ./account { joined, signed_in }
 import ./evenings
 import ./helpers { entry_for, planned, refusal, spring_mixer }
 import ./main { play }
@@ -40,6 +40,13 @@ test "nobody signs up twice, as the host, for a canceled evening or after the da
 
     // Those who had signed up can still see what became of it.
     expect ann.send(Server.evenings.list()).map(it => it.stage) == [:canceled]
+  })
+}
+
+test "an admin can't sign up, since they could look up whoever refused them" {
+  play(() => {
+    expect refusal(signed_in("admin"), Server.tickets.sign_up(planned().id, entry_for("al")))
+      == "An admin sees everyone's email address, so can't be a guest."
   })
 }
 
