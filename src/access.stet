@@ -32,6 +32,9 @@ pub spec fn is_in_charge(db: State, user: User, id: Str) -> Bool {
 }
 
 pub fn hosted_evening(db: State, user: User, id: Str) -> Evening {
+  // All that only a host may see or do starts here. None of it is for one of the evening's guests.
+  claim if succeeds { db.guests.row((id, user.id)) is none }
+
   evening = any_evening(db, id)
   if not may_host(user, evening) { fail calls.forbidden("That's only for this evening's host.") }
   evening

@@ -115,6 +115,10 @@ pub State is saved_state.Stored {
     )
     proved require kept_door
 
+    kept_apart =
+      tx.keeps_rule("whoever could run an evening can't join it", no_host_joins(before, after, tx))
+    proved require kept_apart
+
     kept_places =
       tx.keeps_rule("an evening has no more guests than places", within_places(before, after))
     proved require kept_places

@@ -102,6 +102,15 @@ test "only the host checks guests in and out" {
     == "only the host checks guests in and out"
 }
 
+test "neither an evening's host nor an admin can join it, though another host can" {
+  for user_id in ["admin", "hal"] {
+    expect broken_by(user_id, db => db.guests.insert(("now", user_id), guest_who_is(:expected)))
+      == "whoever could run an evening can't join it"
+  }
+
+  expect is_allowed("ivy", db => db.guests.insert(("now", "ivy"), guest_who_is(:expected)))
+}
+
 fn set_places(edit db: State, places: Places) {
   expect db.evenings.update("now", evening => { evening.details.places = places })
 }

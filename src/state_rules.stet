@@ -45,6 +45,12 @@ inline fn only_host_checks_in(before: State, after: State, tx: Tx) -> Bool {
   })
 }
 
+inline fn no_host_joins(before: State, after: State, tx: Tx) -> Bool {
+  after.guests.all_changes(before.guests, ((id, _), was, _) => {
+    was is not none or not before.is_run_by(id, tx)
+  })
+}
+
 inline fn within_places(before: State, after: State) -> Bool {
   sign_ups_fit = after.guests.all_changes(before.guests, ((id, _), was, _) => {
     was is not none or after.has_places_for_all(id)
