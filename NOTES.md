@@ -4,14 +4,14 @@
 - **Should romance limit who is paired?** The brief pairs "those present with someone new", so anyone may meet anyone. The app doesn't ask for a gender or an orientation.
 - **May the host see who has filled in their cards?** We chose no, not even as a count, since in a small room that tells a refusal from a missing card. The host makes a last call instead, and each guest is reminded of their own blank cards.
 - **What if a guest leaves in the middle of a round?** The two still count as having met. Both keep the card, and the one who was left alone isn't counted as having sat out.
-- **May an admin be a guest?** They can, at an evening that someone else hosts. They never see cards, but they do see its guest list and every account's sign-in address, so give the role sparingly.
+- **May an admin be a guest?** We chose no. An admin sees every account's sign-in address, so they could write to someone who refused them. The app can't stop an admin from coming under a second account, or a guest who is later made one from guessing by first names, so give the role sparingly. To close that too, People would have to hide guests' addresses.
 
 ## Rules that always hold
 Who may see and do what:
 - A **visitor** can only join, sign in or reset a password.
 - A **guest** is anyone with an account. They see each evening's details, and sign up for it. Of the other guests, their own screen shows only the name tags of those they've been seated with, and the contact details of their matches.
 - A **host** also plans evenings. For their own, they see the guest list and the seating, check guests in and out, start rounds, and end or cancel the evening. They can put the current seating on a screen for the room.
-- An **admin** also gives out roles, sees the address that each account signs in with, and can stand in for any evening's host.
+- An **admin** also gives out roles, sees the address that each account signs in with, and can stand in for an evening's host. They can't sign up. If they did so before they had the role, they keep their place, and are only a guest at that evening.
 - No role shows anyone else's cards, notes, matches, or the contact details that they entered.
 
 Seating:

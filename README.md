@@ -7,7 +7,7 @@ It needs Node 22.15 or later.
 
     ADMIN_EMAIL=you@example.com ADMIN_PASSWORD=… stet run --watch
 
-1. Open http://127.0.0.1:8081, sign in, and plan an evening. An admin can host, and makes others hosts under People.
+1. Open http://127.0.0.1:8081, sign in, and plan an evening. An admin can host but can't be a guest, and makes others hosts under People.
 2. Guests create an account and sign up. `stet run` prints the codes that it would mail them.
 3. Run the night from the evening's desk. Its Manage menu has a display of the seating, for a projector.
 
@@ -15,7 +15,7 @@ It needs Node 22.15 or later.
 NOTES.md has the rules and the open questions.
 
 **Proved for every mutation** (src/state.stet):
-- Only an evening's host or an admin changes it, checks guests in and out, or seats them.
+- Only an evening's host or an admin changes it, checks guests in and out, or seats them. Neither can sign up for it.
 - Only guests who are checked in and haven't met are seated together, and nobody is given two tables.
 - Rounds start one at a time. Each keeps to the tables that the evening has then, and its seating never changes.
 - A round counts as sat out for just those who are checked in and get no table. Nothing else changes that count for a guest on the list.
@@ -24,10 +24,10 @@ NOTES.md has the rules and the open questions.
 - No card changes after the evening ends, and an evening that has ended is never reopened.
 
 **Proved of running the rounds** (src/rounds.stet, src/pairing.stet and src/door.stet):
-- The host or an admin is never refused a round, as long as the evening isn't over, their screen is up to date, and two guests who are there haven't met.
+- The host or an admin is never refused a round, as long as they aren't on its guest list, the evening isn't over, their screen is up to date, and two guests who are there haven't met.
 - The round is then under way, and two strangers never both sit out beside an empty table. That holds whatever the pairing's search proposes, since a last step drops any bad pair and fills the gaps.
 - The queue that the pairing is given has everyone who is there, with those who have sat out most at the front.
-- The host and the admins can see the guest list and the seating, and everyone else is refused.
+- The host and the admins can see the guest list and the seating, and everyone else is refused. So is a guest of that evening who has since been made an admin.
 
 **Proved of what people are told** (src/privacy.stet and src/other_queries.stet):
 - A guest's list of chats has each table that they sat at and no other, with their partner's name tag and their own card.

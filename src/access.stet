@@ -20,14 +20,19 @@ pub fn check_may_plan(user: User) {
   if not may_plan(user) { fail calls.forbidden("Only a host can plan an evening.") }
 }
 
-// An admin can stand in, since guests would never get their matches if a host went missing.
-pub fn may_host(user: User, evening: Evening) -> Bool {
-  (evening.host_id == user.id and may_plan(user)) or user.role >= Role.admin.rank()
+fn is_admin(user: User) -> Bool { user.role >= Role.admin.rank() }
+
+// An admin can stand in, since guests would never get their matches if a host went missing. One who
+// signed up before they had the role is only a guest here.
+pub fn may_host(db: State, user: User, id: Str, evening: Evening) -> Bool {
+  if db.guests.has((id, user.id)) { return false }
+  (evening.host_id == user.id and may_plan(user)) or is_admin(user)
 }
 
 // The same rule for claims, which mustn't share a mistake in `may_host`.
 pub spec fn is_in_charge(db: State, user: User, id: Str) -> Bool {
   evening = db.evenings.row(id) else return false
+  if db.guests.row((id, user.id)) is not none { return false }
   user.role >= Role.admin.rank() or (user.role >= Role.host.rank() and user.id == evening.host_id)
 }
 
@@ -36,7 +41,10 @@ pub fn hosted_evening(db: State, user: User, id: Str) -> Evening {
   claim if succeeds { db.guests.row((id, user.id)) is none }
 
   evening = any_evening(db, id)
-  if not may_host(user, evening) { fail calls.forbidden("That's only for this evening's host.") }
+  if not may_host(db, user, id, evening) {
+    fail calls.forbidden("That's only for this evening's host.")
+  }
+
   evening
 }
 
@@ -67,6 +75,10 @@ pub fn sign_up_refusal(db: State, user: User, id: Str, evening: Evening, now: Mo
   if evening.stage.why_over() is some(reason) { return reason }
   if evening.host_id == user.id { return "You're the host, so you can't be a guest too." }
   if db.guests.has((id, user.id)) { return "You've already signed up." }
+  if is_admin(user) {
+    return "An admin sees everyone's email address, so can't be a guest."
+  }
+
   if evening.details.has_passed(now) { return "This evening's date has passed." }
   if db.guests.count_under(id) >= evening.details.places { return "This evening is full." }
   none

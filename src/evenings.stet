@@ -40,7 +40,7 @@ fn describe(db: State, user: User, now: Moment, id: Str, evening: Evening) -> Li
     round: evening.round,
     round_ends: evening.round_ends,
     host_name: account.name_of(db, evening.host_id),
-    may_host: access.may_host(user, evening),
+    may_host: access.may_host(db, user, id, evening),
     has_passed: evening.details.has_passed(now),
     is_attending: access.own_place(db, user, id) is not none,
     places_left: evening.details.places - db.guests.count_under(id),

@@ -82,7 +82,7 @@ view InviteForm() {
       </select>
     </label>
     <p class="muted">
-      "Hosts plan and run evenings. An admin can also demote or disable any other admin, including you."
+      "Hosts plan and run evenings. An admin can also demote or disable any other admin, including you. An admin can't be a guest."
     </p>
     <button class="primary">"Invite"</button>
   </form>
