@@ -4,6 +4,7 @@ import ./account { joined, signed_in }
 import ./door
 import ./helpers { planned, refusal }
 import ./main { play }
+import ./rounds
 
 with scenarios
 
@@ -138,5 +139,17 @@ test "a tick shows at once, and goes back if it can't be saved" with test_tabs {
     wait(1m)
     expect phone.count(css("[aria-pressed=true]")) == 0
     expect phone.has_text(css("body"), "The server can't be reached")
+  })
+}
+
+test "the last call doesn't show a guest's note to the person across the table" with test_tabs {
+  play(() => {
+    party = planned()
+    (ann, _, _) = (party.arrived("ann"), party.arrived("bo"), party.next_round())
+    _ = ann.send(Server.chats.write_note(party.chat(1), Edit.of("", "Talks a lot")))
+    phone = ann.open_tab("/evenings/{party.id}")
+    party.host.send(Server.rounds.last_call(party.seen()))
+    wait(3s)
+    expect phone.is_visible("Last call for cards") and not phone.is_visible("Talks a lot")
   })
 }
