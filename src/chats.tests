@@ -153,3 +153,38 @@ test "the last call doesn't show a guest's note to the person across the table" 
     expect phone.is_visible("Last call for cards") and not phone.is_visible("Talks a lot")
   })
 }
+
+type Interruption = next_round | last_call | reload
+
+test "whatever is on a card stays hidden until its author opens it" with test_tabs {
+  choice: Choice? = each(none, :neither)
+  note: Note = each("", "Talks a lot")
+  (first, second) = each(
+    (Interruption.next_round, Interruption.reload),
+    (Interruption.last_call, Interruption.next_round),
+    (Interruption.reload, Interruption.last_call),
+  )
+  play(() => {
+    party = planned()
+    (ann, _, _) = (party.arrived("ann"), party.arrived("bo"), party.arrived("cy"))
+    _ = party.next_round()
+    if choice is some(ticked) { ann.send(party.tick(1, ticked)) }
+    _ = ann.send(Server.chats.write_note(party.chat(1), Edit.of("", note)))
+    (phone, secrets) = (ann.open_tab("/evenings/{party.id}"), css("[aria-pressed=true], .note"))
+    for interruption in [first, second] {
+      match interruption {
+        :next_round => _ = party.next_round()
+        :last_call => party.host.send(Server.rounds.last_call(party.seen()))
+        :reload => phone.reload()
+      }
+
+      wait(3s)
+      expect phone.count(secrets) == 0 and not phone.screen().contains("Talks a lot")
+    }
+
+    // An empty card has nothing to hide, so by now it's face up, ready to be ticked.
+    written = [choice is not none, note != ""].count(is_written => is_written)
+    if written > 0 { phone.click("Open card for bo") }
+    expect phone.is_visible("bo: both") and phone.count(secrets) == written
+  })
+}
