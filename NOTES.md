@@ -48,7 +48,7 @@ The guest list:
 - Among guests who have sat out equally often, a seat goes to whoever sat out latest, then to whoever has had the fewest chats, and then to the older account.
 - Checking someone out before their first round undoes their check-in. Someone who leaves later keeps their cards and matches, and can be checked in again.
 - A round's countdown is only a guide. Nothing happens when it runs out, and the host is asked to confirm if they move on early.
-- A card has room for a private note. At each new round or reload, the current chat's card and any that are filled in are face down until their author opens them.
+- A card has room for a private note. At each new round or reload, the current chat's card and any with a tick or a note are face down until their author opens them. The last call turns up only an empty card.
 - The host has to make a last call before ending the evening. Starting another round takes it back.
 - An evening has at most 200 places and 100 tables. Two guests who have met can be seated together again at another evening, where their old cards don't count.
 - The app mails only account codes and links. It doesn't mail results, changes of plan or cancellations.

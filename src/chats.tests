@@ -151,6 +151,7 @@ test "the last call doesn't show a guest's note to the person across the table" 
     party.host.send(Server.rounds.last_call(party.seen()))
     wait(3s)
     expect phone.is_visible("Last call for cards") and not phone.is_visible("Talks a lot")
+    expect phone.is_visible("Not ticked yet")
   })
 }
 

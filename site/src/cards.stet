@@ -19,8 +19,8 @@ pub view Cards(chats: List<Chat>, round: Int, is_last_call: Bool) {
   }
 }
 
-// Whoever is across the table may see the phone. So at each round, their card and any that are
-// filled in start face down. That also keeps a new card's buttons from arriving under a finger.
+// Whoever is across the table may see the phone. So at each round, their card and any with a tick
+// or a note start face down. That also keeps a new card's buttons from arriving under a finger.
 view ChatCard(chat: Chat, round: Int, is_last_call: Bool) {
   var opened_in: Int? = none
   var is_writing = false
@@ -31,8 +31,9 @@ view ChatCard(chat: Chat, round: Int, is_last_call: Bool) {
     chat.choice
   }
 
-  live is_overdue = @choice is none and (chat.id.round < round or is_last_call)
-  live is_face_up = @is_overdue or @opened_in == round
+  live is_due = chat.id.round < round or is_last_call
+  live stays_face_up = @is_due and @choice is none and chat.note.is_blank()
+  live is_face_up = @stays_face_up or @opened_in == round
 
   <article class="card stack" aria-label="Your card for {@name}">
     <div class="heading">
@@ -52,15 +53,24 @@ view ChatCard(chat: Chat, round: Int, is_last_call: Bool) {
     }
     <div class="row">
       if @is_face_up {
-        <button class="ghost" aria-label="Note about {@name}" on.click={@is_writing = true}>
+        <button
+          class="ghost"
+          aria-label="Note about {@name}"
+          on.click={
+            @opened_in = round
+            @is_writing = true
+          }
+        >
           <Icon name={icons.pencil}/>"Note to self"
         </button>
       } else if @choice is none {
-        <span class="status warning">"For after your chat"</span>
+        <span class="status warning">
+          if @is_due { "Not ticked yet" } else { "For after your chat" }
+        </span>
       } else {
         <span class="status success">"Filled in"</span>
       }
-      if not @is_overdue {
+      if not @stays_face_up {
         verb = if @is_face_up { "Hide" } else { "Open" }
         <button
           class="ghost end"
