@@ -1,7 +1,8 @@
 import calls { Edit }
 import tasks
-import test_tabs { css }
+import test_tabs { BrowserTab, css }
 import server/scenarios { wait }
+import ./account { joined }
 import ./chats
 import ./door
 import ./helpers { entry_for, planned, refusal }
@@ -170,5 +171,34 @@ test "the host makes the last call and ends the evening, and each guest sees the
     expect bo.texts(css("details b")) == ["cy", "di", "ann"]
     expect bo.texts(css("details li > span"))
       == ["You left it blank", "You left it blank", "You ticked romance"]
+  })
+}
+
+// Ann meets three guests with the same name tag and ticks romance for each. Only those in the
+// chosen rounds tick it too. Returns her results.
+fn results_among_sams(mutual_rounds: [Int]) -> BrowserTab {
+  party = planned()
+  (ann, sams) = (party.signed_up("ann"), ["bo", "cy", "di"].map(name => joined(name)))
+  for sam in sams { sam.send(Server.tickets.sign_up(party.id, entry_for("Sam"))) }
+  for guest in party.host.send(Server.door.guests(party.id)) {
+    party.host.send(Server.door.check_in(party.id, guest.id))
+  }
+
+  for round in 1..=3 {
+    _ = party.next_round()
+    ann.send(party.tick(round, :romance))
+  }
+
+  for round in mutual_rounds {
+    for sam in sams { sam.send(party.tick(round, :romance)) }
+  }
+
+  party.end()
+  ann.open_tab("/evenings/{party.id}")
+}
+
+test "a guest who met three Sams is told which one is their match" with test_tabs {
+  play(() => {
+    expect results_among_sams([2]).has_text(css(".matches"), "Round 2")
   })
 }
