@@ -202,3 +202,17 @@ test "a guest who met three Sams is told which one is their match" with test_tab
     expect results_among_sams([2]).has_text(css(".matches"), "Round 2")
   })
 }
+
+test "each result says which chat it's from, whichever of them were mutual" with test_tabs {
+  is_mutual = [each(false, true), each(false, true), each(false, true)]
+  play(() => {
+    mutual = [1, 2, 3].filter(round => is_mutual[round - 1])
+    phone = results_among_sams(mutual)
+    if mutual.size < 3 { phone.click("Your other cards ({3 - mutual.size})") }
+    for round in 1..=3 {
+      chat: Text = "Round {round}, table 1"
+      listed = [".matches article", "details li"].map(it => phone.count(css(it), showing: chat))
+      expect listed == if mutual.has(round) { [1, 0] } else { [0, 1] }
+    }
+  })
+}
