@@ -52,6 +52,7 @@ view MatchCard(chat: Chat, matched: Match) {
       }
     </p>
     <Tag tag={chat.partner}/>
+    <WhereYouMet chat={chat}/>
     <ContactLines
       contact={matched.contact}
       if_blank="{chat.partner.name} hasn't shared any contact details."
@@ -64,10 +65,16 @@ view OtherCard(chat: Chat) {
   <li>
     <div>
       <b>{chat.partner.name}</b>
+      <WhereYouMet chat={chat}/>
       if not chat.note.is_blank() { <small class="note">{chat.note}</small> }
     </div>
     <span class="muted">
       if chat.choice is some(choice) { "You ticked {choice.name}" } else { "You left it blank" }
     </span>
   </li>
+}
+
+// This tells two guests with the same name tag apart.
+view WhereYouMet(chat: Chat) {
+  <small class="muted">"Round {chat.id.round}, table {chat.table_number}"</small>
 }
