@@ -1,5 +1,5 @@
 import tasks
-import test_tabs { css }
+import test_tabs { BrowserTab, css }
 import server/scenarios { wait }
 import ./account { signed_in }
 import ./door
@@ -183,5 +183,24 @@ test "the room's display follows the rounds, and counts each one down" with test
     _ = party.next_round()
     wait(1.5s)
     expect display.is_visible("Round 2") and display.is_visible("1:59 left")
+  })
+}
+
+// How far down the screen the seating reaches, in pixels.
+fn lowest_edge(display: BrowserTab) -> F64 {
+  boxes = display.bounding_boxes(css(".floor li, .bench"))
+  last = boxes.last() else panic("a round has a table")
+  last.y + last.height
+}
+
+test "an evening of the usual size fits on a projector" with test_tabs {
+  play(() => {
+    party = planned()
+    for number in 0..23 { _ = party.arrived("guest{number}") }
+    _ = party.next_round()
+    display = party.host.open_tab("/evenings/{party.id}/display")
+    display.resize(1920, 1080)
+    wait(1s)
+    expect lowest_edge(display) <= 1080.0
   })
 }
