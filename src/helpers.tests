@@ -10,7 +10,7 @@ import ./door
 import ./people { invited }
 import ./planning
 import ./rounds { Overview, Progress, Round }
-import ./rows { Choice, Contact, Details, NameTag, TagName }
+import ./rows { Choice, Contact, Details, NameTag, TableCount, TagName }
 import ./tickets { SignUp }
 
 // An evening that Hal hosts.
@@ -67,6 +67,11 @@ pub fn Party.arrived(self, name: Str) -> TestClient {
 pub fn Party.id_of(self, name: Str) -> Text {
   guests = @host.send(Server.door.guests(@id))
   guests.first_where(guest => guest.name == name)?.id else panic("not on the list")
+}
+
+pub fn Party.set_tables(self, tables: TableCount) {
+  details = @host.send(Server.planning.current(@id))
+  _ = @host.send(Server.planning.change(@id, Edit.of(details, Details { ..details, tables })))
 }
 
 pub fn Party.overview(self) -> Overview { @host.send(Server.rounds.overview(@id)) }

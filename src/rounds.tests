@@ -1,7 +1,7 @@
 import tasks
 import test_tabs { BrowserTab, css }
 import server/scenarios { wait }
-import ./account { signed_in }
+import ./account { joined, signed_in }
 import ./door
 import ./helpers { planned, refusal, spring_mixer }
 import ./main { play }
@@ -202,5 +202,26 @@ test "an evening of the usual size fits on a projector" with test_tabs {
     display.resize(1920, 1080)
     wait(1s)
     expect lowest_edge(display) <= 1080.0
+  })
+}
+
+test "any seating fits on the display and uses most of it, as the rounds and the screen change"
+    with test_tabs {
+  set_time_limit(5m)
+  (guests, name) = each((200, "Jo"), (40, "Wilhelmina-Maximiliane WWW "))
+  play(() => {
+    party = planned(Details { ..spring_mixer(), places: 200 })
+    for number in 0..guests { party.admit(joined("guest{number}"), "{name}{number}") }
+    display = party.host.open_tab("/evenings/{party.id}/display")
+    for tables in [100, 1, 15] {
+      party.set_tables(tables)
+      _ = party.next_round()
+      for (width, height) in [(1024, 768), (1920, 1080), (1280, 600), (1024, 768)] {
+        display.resize(width, height)
+        wait(3s)
+        expect 0.7 * F64(height) <= lowest_edge(display) <= F64(height)
+        expect not display.overflows_horizontally(css("html"))
+      }
+    }
   })
 }

@@ -1,6 +1,5 @@
 // Plays drawn evenings on the server, in which guests come late, leave and return, and compares all
 // that the host and the guests are told with a model of NOTES.md.
-import calls { Edit }
 import server/scenarios { TestClient, kill, start }
 import ./account { joined }
 import ./chats { Chat }
@@ -8,9 +7,8 @@ import ./door
 import ./helpers { Party, entry_for, planned, refusal }
 import ./main { play }
 import ./matches { Match }
-import ./planning
 import ./rounds { Round }
-import ./rows { Choice, Details, Presence }
+import ./rows { Choice, Presence }
 import ./tickets
 
 // A guest's number is their position here, which is also the order of their accounts.
@@ -95,12 +93,6 @@ fn Night.work_the_door(edit self, is_away: [Bool]) {
   }
 }
 
-fn Night.set_tables(self, tables: FewTables) {
-  details = @party.host.send(Server.planning.current(@party.id))
-  change = Edit.of(details, Details { ..details, tables })
-  _ = @party.host.send(Server.planning.change(@party.id, change))
-}
-
 fn Night.try_round(edit self, turn: Turn) {
   (here, should_sit) = (@model.queue().sorted(), @model.who_should_sit(turn.tables))
   forecast = @party.overview()
@@ -167,7 +159,7 @@ test "an evening agrees with the model, whoever comes and goes" (turns: Turns) w
     var night = Night { party: planned(), guests: names.map(name => joined(name)), model }
     for turn in turns {
       night.work_the_door(turn.is_away)
-      night.set_tables(turn.tables)
+      night.party.set_tables(turn.tables)
       night.try_round(turn)
       match turn.then {
         :nothing => {}
