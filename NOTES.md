@@ -47,6 +47,7 @@ The guest list:
 - The host sees each guest's name tag and the name on their account, and can remove a guest who hasn't been checked in. That guest can sign up again.
 - Among guests who have sat out equally often, a seat goes to whoever sat out latest, then to whoever has had the fewest chats, and then to the older account.
 - Checking someone out before their first round undoes their check-in. Someone who leaves later keeps their cards and matches, and can be checked in again.
+- The room's display shrinks the seating until all of it fits the screen.
 - A round's countdown is only a guide. Nothing happens when it runs out, and the host is asked to confirm if they move on early.
 - A card has room for a private note. At each new round or reload, the current chat's card and any with a tick or a note are face down until their author opens them. The last call turns up only an empty card.
 - The host has to make a last call before ending the evening. Starting another round takes it back.

@@ -1,6 +1,7 @@
 // The current round, large enough for a projector. It helps guests whose phones have died, too.
+import browser
 import ../../src/evenings
-import ../../src/rounds
+import ../../src/rounds { Round }
 import ./countdown { Countdown }
 import ./layout { Layout }
 import ./seating { FloorPlan }
@@ -20,7 +21,7 @@ view DisplayScreen(id: Text) at "/evenings/{id}/display" in Layout {
           <h1>"Round {round.number}"</h1>
           if @listing.round_ends is some(ends) { <Countdown ends={ends}/> }
         </div>
-        <FloorPlan round={round}/>
+        <FittedFloorPlan round={round}/>
       }
       :upcoming => <Announcement
         title="Welcome"
@@ -34,6 +35,28 @@ view DisplayScreen(id: Text) at "/evenings/{id}/display" in Layout {
       :canceled => <Announcement title="Canceled" text="This evening isn't going ahead."/>
     }
   </main>
+}
+
+// Nobody can scroll a projector, so the plan shrinks until it fits. It has to be measured, since
+// its height depends on how the names wrap.
+view FittedFloorPlan(round: Round) {
+  var percent = 100
+
+  task fit {
+    restart on round
+
+    loop {
+      for step in reverse 10..=50 {
+        @percent = 2 * step
+        await next_draw()
+        if document.element("main").offset_height <= Window.size().1 { break }
+      }
+
+      await Window.wait_for(["resize"])
+    }
+  }
+
+  <div style.font-size="{@percent}%"><FloorPlan round={round}/></div>
 }
 
 view Announcement(title: Str, text: Str) {
