@@ -29,6 +29,10 @@ NOTES.md has the rules and the open questions.
 - The queue that the pairing is given has everyone who is there, with those who have sat out most at the front.
 - The host and the admins can see the guest list and the seating, and everyone else is refused. So is a guest of that evening who has since been made an admin.
 
+**Proved of what a guest saves** (src/chats.stet):
+- Until the evening ends, a tick for any chat that you had is accepted, and replaces your last one.
+- A tick or a note goes on your card for whoever you sat with in that round, and changes nothing else on that card or on any other.
+
 **Proved of what people are told** (src/privacy.stet and src/other_queries.stet):
 - A guest's list of chats has each table that they sat at and no other, with their partner's name tag and their own card.
 - Once the evening has ended, it has every mutual interest as a match, with that partner's contact details.

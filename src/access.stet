@@ -122,8 +122,26 @@ pub fn own_seats(db: State, user: User, id: Str) -> List<Seat> {
   })
 }
 
+pub spec fn sat_with(db: State, user: User, id: Str, round: Int, partner_id: Str) -> Bool {
+  any table_number: Int {
+    db.meetings.row((id, round, table_number)) is some(meeting)
+      and meeting.is_between(user.id, partner_id)
+  }
+}
+
+pub spec fn has_open_card(db: State, user: User, id: Str, round: Int) -> Bool {
+  evening = db.evenings.row(id) else return false
+  evening.stage is not :ended
+    and any seat: Seat { seat.round == round and seat.is_saved(db, id, user.id) }
+}
+
 // Returns who the user sat with in a round, as long as they may still change that card.
 pub fn partner_on_open_card(db: State, user: User, id: Str, round: Int) -> Text {
+  claim succeeds == has_open_card(db, user, id, round)
+  claim if succeeds {
+    sat_with(db, user, id, round, result) and db.sat_together(id, user.id, result)
+  }
+
   if any_evening(db, id).stage is :ended {
     fail calls.invalid("The evening has ended, so your cards can no longer change.")
   }

@@ -41,6 +41,17 @@ test "two guests match on just what both ticked, and only once the evening has e
   })
 }
 
+test "a guest who changes their tick to neither shares nothing" {
+  play(() => {
+    party = planned()
+    (ann, bo, _) = (party.arrived("ann"), party.arrived("bo"), party.next_round())
+    for guest in [copy ann, copy bo] { guest.send(party.tick(1, :both)) }
+    ann.send(party.tick(1, :neither))
+    party.end()
+    expect bo.send(Server.chats.mine(party.id))[0].matched is none
+  })
+}
+
 test "a guest who left early still matches, and can later take their details back" {
   play(() => {
     party = planned()
