@@ -36,6 +36,7 @@ The guest list:
 13. A guest has sat out just the rounds in which they were checked in and got no table. Rounds that they miss by coming late or stepping out don't count.
 14. A guest who has had a chat or has sat out stays on the list.
 15. An evening has no more guests than places.
+16. A guest's contact details are deleted along with their place.
 
 ## Other rules
 - An evening's date and time are the venue's own, with no time zone. A date counts as passed at noon UTC on the next day. An evening can't be planned for such a date, and is then listed only for its host and its guests.

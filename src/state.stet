@@ -129,6 +129,10 @@ pub State is saved_state.Stored {
       tx.keeps_rule("only you write your contact details", only_own_contact(before, after, tx))
     proved require kept_contacts
 
+    kept_erased =
+      tx.keeps_rule("a guest's contact details go with their place", contacts_go_too(before, after))
+    proved require kept_erased
+
     kept_seating = tx.keeps_rule(
       "the host seats a round once, as it starts",
       seating_is_fixed(before, after, tx),

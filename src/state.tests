@@ -93,6 +93,11 @@ test "only you write your contact details" {
   expect allowed_for(db => db.contacts.remove(("now", "ann"))).is_empty()
 }
 
+test "a guest's contact details go with their place" {
+  expect broken_by(each("ann", "hal"), db => db.guests.remove(("now", "ann")))
+    == "a guest's contact details go with their place"
+}
+
 test "only the host checks guests in and out" {
   guest_id = each("ann", "bo")
   expect allowed_for(db => db.guests.put(("now", guest_id), guest_who_is(:left)))

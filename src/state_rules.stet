@@ -80,6 +80,12 @@ inline fn only_own_contact(before: State, after: State, tx: Tx) -> Bool {
   })
 }
 
+inline fn contacts_go_too(before: State, after: State) -> Bool {
+  after.guests.all_changes(before.guests, (key, _, now) => {
+    now is not none or not after.contacts.has(key)
+  })
+}
+
 // ## Seating
 // The unique keys of MeetingIndexes rule out a second table in a round, and a second meeting.
 
