@@ -22,6 +22,7 @@ NOTES.md has the rules and the open questions.
 - No sign-up or change of plan leaves an evening with more guests than places.
 - Only you write your name tag, your contact details and your cards, and a card is only for someone you've met.
 - A guest who gives up their place, or is taken off the list, has their contact details for that evening deleted.
+- Once its rounds have begun, an evening can't be canceled, and only ends after a last call.
 - No card changes after the evening ends, and an evening that has ended is never reopened.
 
 **Proved of running the rounds** (src/rounds.stet, src/pairing.stet and src/door.stet):

@@ -99,6 +99,12 @@ pub State is saved_state.Stored {
     kept_over = tx.keeps_rule("an evening that's over never changes", stays_over(before, after))
     proved require kept_over
 
+    kept_stages = tx.keeps_rule(
+      "once the rounds begin, only a last call leads to the end",
+      stages_in_order(before, after),
+    )
+    proved require kept_stages
+
     kept_plans =
       tx.keeps_rule("only its host plans or changes an evening", only_host_plans(before, after, tx))
     proved require kept_plans

@@ -14,6 +14,7 @@ fn sample_state() -> State {
   var db = State {}
   db.evenings.insert("past", hals_evening(:ended))
   db.evenings.insert("now", hals_evening(:under_way))
+  db.evenings.insert("closing", hals_evening(:last_call))
   db.guests.insert(("now", "ann"), guest_who_is(:expected))
   db.guests.insert(("now", "bo"), guest_who_is(:here))
   db.guests.insert(("now", "cy"), guest_who_is(:here))
@@ -65,6 +66,14 @@ test "only an admin can set someone else's name" {
 test "an evening that's over never changes" {
   expect allowed_for(db => db.evenings.put("past", hals_evening(:under_way))).is_empty()
   expect allowed_for(db => db.evenings.remove("past")).is_empty()
+}
+
+test "once the rounds begin, only a last call leads to the end" {
+  stage: Stage = each(:upcoming, :canceled, :ended)
+  expect broken_by("hal", db => db.evenings.put("now", hals_evening(stage)))
+    == "once the rounds begin, only a last call leads to the end"
+  expect is_allowed("hal", db => db.evenings.put("closing", hals_evening(stage)))
+    == (stage is :ended)
 }
 
 test "only its host plans or changes an evening" {

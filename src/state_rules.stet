@@ -23,6 +23,20 @@ inline fn stays_over(before: State, after: State) -> Bool {
   after.evenings.all_old_rows(before.evenings, was => not was.stage.is_over())
 }
 
+// Guests would lose their matches if it were canceled, or ended with no time to finish their cards.
+inline fn stages_in_order(before: State, after: State) -> Bool {
+  after.evenings.all_changes(before.evenings, (_, was, now) => {
+    earlier = was?.stage else return true
+    later = now?.stage else return false
+    match later {
+      :upcoming | :canceled => earlier is :upcoming and now?.round == was?.round
+      :under_way => true
+      :last_call => earlier is :under_way | :last_call
+      :ended => earlier is :last_call and now?.round == was?.round
+    }
+  })
+}
+
 inline fn only_host_plans(before: State, after: State, tx: Tx) -> Bool {
   after.evenings.all_changes(before.evenings, (id, was, _) => {
     after.is_run_by(id, tx) and (was is none or before.is_run_by(id, tx))
