@@ -49,7 +49,8 @@ These proofs use three of the code's lookups: whether two guests have met, wheth
 - They trust Stet's store and its sign-in, and don't cover the page.
 - They're about calls that return. That nothing panics, in the pairing's search or elsewhere, is only tested.
 - The store's rules are about this release's changes, and don't look again at rows that an older one saved.
-- Nothing covers how long a reply takes or when a live update is sent, and whoever can read the server's disk can read every card.
+- Nothing covers how long a reply takes.
+- Whoever can read the server's disk can read every card. Its log shows which account saved a card and when, though not what's on it.
 
 **Checked on every save:**
 - All that's proved for every mutation, above. The store's unique keys (src/rows.stet) refuse a repeated pair or a second table.
@@ -59,6 +60,8 @@ These proofs use three of the code's lookups: whether two guests have met, wheth
 - That a round fills the most tables that any seating could, and seats guests in the queue's order, and how ties in the queue are broken. The pairing is compared with a search of every seating, in rooms of up to nine.
 - Whole evenings of up to seven guests, drawn at random and compared with a model (src/whole_evening.tests). Guests come late, leave and return, the number of tables changes, and the server restarts. This also covers the desk's figures, and that a guest's chats come once each and in order.
 - That the mutations and the account routes give nothing away. An evening is played with and without a secret: a refusal, a match that's still to come, a second kind of interest, a note, contact details or a sign-in address.
+- That a refusal sends no live update to the other guest or to the host.
+- That name tags, notes and contact details are saved as they were typed.
 - All that the screens show, and what happens with races, lost replies and crashes.
 - An evening of 200 guests, which is the most allowed, on the built server (test/full_house.py).
 

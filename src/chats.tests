@@ -189,3 +189,21 @@ test "whatever is on a card stays hidden until its author opens it" with test_ta
     expect phone.is_visible("bo: both") and phone.count(secrets) == written
   })
 }
+
+test "a refusal sends nothing to the other guest's phone, or to the desk" with test_tabs {
+  play(() => {
+    party = planned()
+    (ann, bo, _) = (party.arrived("ann"), party.arrived("bo"), party.next_round())
+    tabs = [ann.open_tab("/evenings/{party.id}"), party.open_desk()]
+    wait(3s)
+    before = tabs.map(tab => tab.received_text())
+    bo.send(party.tick(1, :neither))
+    wait(5s)
+    expect tabs.map(tab => tab.received_text()) == before
+
+    // Both were listening all along.
+    party.host.send(Server.rounds.last_call(party.seen()))
+    wait(5s)
+    expect tabs[0].is_visible("Last call for cards") and tabs[1].is_visible("End the evening")
+  })
+}
