@@ -3,7 +3,10 @@
 ## Open questions
 - **Should romance limit who is paired?** The brief pairs "those present with someone new", so anyone may meet anyone. The app doesn't ask for a gender or an orientation.
 - **May the host see who has filled in their cards?** We chose no, not even as a count, since in a small room that tells a refusal from a missing card. The host makes a last call instead, and each guest is reminded of their own blank cards.
-- **What if a guest leaves in the middle of a round?** The two still count as having met. Both keep the card, and the one who was left alone isn't counted as having sat out.
+- **What if a guest leaves in the middle of a round?** The two still count as having met. Both keep the card, and the one who was left alone isn't counted as having sat out. The same goes for a guest who is seated after slipping out unnoticed.
+- **Should a latecomer have to catch up on sitting out?** They do, since the brief favors "whoever has sat out most". With too few tables that's harsh: someone who joins 20 guests at 5 tables after round 8 waits 8 rounds for a chat. They could start level with the others instead.
+- **May two guests have the same name tag?** They may. Cards and results tell them apart by round and table, but the room's display can't. The app could refuse a name that's taken, which would tell anyone who is coming.
+- **Should disabling an account take that guest out of their evenings?** It doesn't. They're seated until the host checks them out, and their matches still see their details, which they can't sign in to clear.
 - **May an admin be a guest?** We chose no. An admin sees every account's sign-in address, so they could write to someone who refused them. The app can't stop an admin from coming under a second account, or a guest who is later made one from guessing by first names, so give the role sparingly. To close that too, People would have to hide guests' addresses.
 
 ## Rules that always hold
@@ -39,10 +42,10 @@ The guest list:
 16. A guest's contact details are deleted along with their place.
 
 ## Other rules
-- An evening's date and time are the venue's own, with no time zone. A date counts as passed at noon UTC on the next day. An evening can't be planned for such a date, and is then listed only for its host and its guests.
+- An evening's date and time are the venue's own, with no time zone. A date counts as passed at noon UTC on the next day. An evening can't be planned for such a date, and is then listed only for its host, its guests and the admins.
 - An evening can be canceled until its first round. After that it can only be ended.
 - A host who loses the role can no longer run their evenings.
-- Sign-ups stay open during the rounds, for walk-ins, until the places are gone. A host can't sign up for their own evening, or cut its places below the number who have signed up.
+- Sign-ups stay open during the rounds, for walk-ins, until the places are gone or the date has passed. So a host who runs an evening on a later day has to change its date. A host can't sign up for their own evening, or cut its places below the number who have signed up.
 - Until they're checked in, a guest can change their name tag or give up their place.
 - Contact details are entered for each evening, and may all be blank. The address that someone signs in with is never filled in for them. They can change or clear the details at any time, and their matches then see the new ones.
 - The host sees each guest's name tag and the name on their account, and can remove a guest who hasn't been checked in. That guest can sign up again.
