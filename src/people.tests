@@ -1,6 +1,6 @@
 import test_tabs { open_tab }
 import server/scenarios { TestClient, anonymous, checkpoint }
-import ./account { mailed_code, signed_in }
+import ./account { joined, mailed_code, signed_in }
 import ./main { play }
 import ./people
 import ./reset
@@ -58,5 +58,17 @@ test "an admin can disable another, even the first, but not themselves" with sce
     ann.send(Server.people.set_disabled(id_of(ann, "admin"), true))
     expect first.send(Server.people.list()) fails e and e.kind is :signed_out
     expect ann.send(Server.people.set_disabled(ann_id, true)) fails e and e.kind is :forbidden
+  })
+}
+
+test "People is never sent Zoe's address, even once she's a host" with scenarios, test_tabs {
+  play(() => {
+    (_, admin) = (joined("zoe"), signed_in("admin"))
+    office = admin.open_tab("/people")
+    expect office.is_visible("zoe") and not office.received_text().contains("zoe@")
+    admin.send(Server.people.set_role(id_of(admin, "zoe"), :host))
+    office.reload()
+    expect not office.received_text().contains("zoe@")
+    expect office.received_text().contains("admin@example.com")
   })
 }
