@@ -1,11 +1,13 @@
 import server/access_test { Customer }
-import server/scenarios { TestClient, anonymous }
+import server/scenarios { TestClient, anonymous, checkpoint }
 import server/two_worlds
-import ./account { joined, signed_in }
+import ./account { joined, mailed_code, signed_in }
 import ./helpers { Party, entry_for, planned, spring_mixer }
 import ./main { play }
 import ./people { invited }
 import ./planning
+import ./reset
+import ./roles { Role }
 import ./rows { Details, NameTag, Note }
 import ./tickets
 import ./chats
@@ -25,7 +27,7 @@ test "each route keeps users apart" with scenarios {
 
 // The test above lets a `:shared` route send anything. This one plays a scene twice, changing only
 // a secret, and fails if any route then sends an outsider something different.
-test "only an admin can tell what a guest's email address is" with scenarios {
+test "only an admin can tell what an invitation's address is" with scenarios {
   set_time_limit(5m)
   two_worlds.run(play, worlds => {
     (admin, (bo, _), party) = (signed_in("admin"), invited("bo"), planned())
@@ -39,6 +41,32 @@ test "only an admin can tell what a guest's email address is" with scenarios {
     party.sequel().try_ticket_writes(bo)
     one_table = calls.Edit.of(spring_mixer(), Details { ..spring_mixer(), tables: 1 })
     _ = party.host.send(Server.planning.change(party.id, one_table))
+  })
+}
+
+// An admin may confirm a guess, in any letter case. So the two addresses differ only in their case,
+// and a route that sends either one is caught.
+test "nobody is sent the address that someone else signs in with, whatever their roles"
+    with scenarios {
+  set_time_limit(5m)
+  role: Role = each(:guest, :host, :admin)
+  two_worlds.run(play, worlds => {
+    (inviter, (al, _), (bo, _)) = (signed_in("admin"), invited("al", :admin), invited("bo"))
+    (party, since) = (planned(), checkpoint())
+    _ = worlds.secretly_either(
+      owner: inviter,
+      outsiders: [al, copy bo, copy party.host],
+      () => inviter.post_call(Server.people.invite("Zoe", "zoe@example.com", role)),
+      () => inviter.post_call(Server.people.invite("Zoe", "zoe@Example.com", role)),
+    )
+    _ = inviter.send(Server.people.list())
+    anonymous().send(Server.reset.set_password(mailed_code("zoe", since), "a-password"))
+
+    zoe = signed_in("zoe")
+    if role is not :guest { _ = zoe.send(Server.planning.plan(spring_mixer())) }
+    if role is not :admin {
+      after_one_round(party.host, [(zoe, "zoe"), (bo, "bo")]).end()
+    }
   })
 }
 
