@@ -7,15 +7,15 @@
 - **Should a latecomer have to catch up on sitting out?** They do, since the brief favors "whoever has sat out most". With too few tables that's harsh: someone who joins 20 guests at 5 tables after round 8 waits 8 rounds for a chat. They could start level with the others instead.
 - **May two guests have the same name tag?** They may. Cards and results tell them apart by round and table, but the room's display can't. The app could refuse a name that's taken, which would tell anyone who is coming.
 - **Should disabling an account take that guest out of their evenings?** It doesn't. They're seated until the host checks them out, and their matches still see their details, which they can't sign in to clear.
-- **May an admin be a guest?** We chose no. An admin sees every account's sign-in address, so they could write to someone who refused them. The app can't stop an admin from coming under a second account, or a guest who is later made one from guessing by first names, so give the role sparingly. To close that too, People would have to hide guests' addresses.
 
 ## Rules that always hold
 Who may see and do what:
 - A **visitor** can only join, sign in or reset a password.
 - A **guest** is anyone with an account. They see each evening's details, and sign up for it. Of the other guests, their own screen shows only the name tags of those they've been seated with, and the contact details of their matches.
 - A **host** also plans evenings. For their own, they see the guest list and the seating, check guests in and out, start rounds, and end or cancel the evening. They can put the current seating on a screen for the room.
-- An **admin** also gives out roles, sees the address that each account signs in with, and can stand in for an evening's host. They can't sign up. If they did so before they had the role, they keep their place, and are only a guest at that evening.
+- An **admin** also gives out roles, finds an account by typing its whole address in any letter case, and can stand in for an evening's host. They can't sign up. If they did so before they had the role, they keep their place, and are only a guest at that evening.
 - No role shows anyone else's cards, notes, matches, or the contact details that they entered.
+- Nobody, in any role, is told the address that someone else signs in with, unless they typed it or a match chose to share it. An admin is sent only their own, and those of invitations not yet accepted, whichever admin sent them.
 
 Seating:
 1. No two guests are seated together twice in an evening.

@@ -11,6 +11,8 @@ It needs Node 22.15 or later.
 2. Guests create an account and sign up. `stet run` prints the codes that it would mail them.
 3. Run the night from the evening's desk. Its Manage menu has a display of the seating, for a projector.
 
+People shows an admin no address but their own and those of invitations not yet accepted. To find an account, they type its whole address. So an admin can still confirm a guess at someone's address.
+
 ## What's proved, and what's only tested
 NOTES.md has the rules and the open questions.
 
@@ -60,6 +62,7 @@ These proofs use three of the code's lookups: whether two guests have met, wheth
 - That a round fills the most tables that any seating could, and seats guests in the queue's order, and how ties in the queue are broken. The pairing is compared with a search of every seating, in rooms of up to nine.
 - Whole evenings of up to seven guests, drawn at random and compared with a model (src/whole_evening.tests). Guests come late, leave and return, the number of tables changes, and the server restarts. This also covers the desk's figures, and that a guest's chats come once each and in order.
 - That the mutations and the account routes give nothing away. An evening is played with and without a secret: a refusal, a match that's still to come, a second kind of interest, a note, contact details or a sign-in address.
+- That no route sends anyone, even an admin, the address that someone else signs in with.
 - That a refusal sends no live update to the other guest or to the host.
 - That name tags, notes and contact details are saved as they were typed.
 - All that the screens show, and what happens with races, lost replies and crashes.

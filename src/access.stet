@@ -1,11 +1,20 @@
 // Who may see and do what. Queries and mutations get their rows from these functions, and don't
 // test the user themselves.
 import calls
-import server/backend { User }
+import server/backend { Staff, User }
+import server/members
 import server/private_rows { Private }
 import ./rows { Card, Contact, Evening, Guest }
 import ./roles { Role }
 import ./state { State }
+
+// ## Accounts
+
+// An admin may have come as a guest under a second account, and could write to whoever refused
+// them.
+pub fn visible_address(staff: Staff, member: members.Member) -> Text? {
+  if member.id == staff.id or member.invited { member.name } else { none }
+}
 
 // ## Evenings
 
@@ -75,9 +84,7 @@ pub fn sign_up_refusal(db: State, user: User, id: Str, evening: Evening, now: Mo
   if evening.stage.why_over() is some(reason) { return reason }
   if evening.host_id == user.id { return "You're the host, so you can't be a guest too." }
   if db.guests.has((id, user.id)) { return "You've already signed up." }
-  if is_admin(user) {
-    return "An admin sees everyone's email address, so can't be a guest."
-  }
+  if is_admin(user) { return "An admin can look up accounts, so can't be a guest." }
 
   if evening.details.has_passed(now) { return "This evening's date has passed." }
   if db.guests.count_under(id) >= evening.details.places { return "This evening is full." }

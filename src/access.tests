@@ -4,13 +4,14 @@ import server/two_worlds
 import ./account { joined, mailed_code, signed_in }
 import ./helpers { Party, entry_for, planned, spring_mixer }
 import ./main { play }
-import ./people { invited }
+import ./people { id_of, invited }
 import ./planning
 import ./reset
 import ./roles { Role }
 import ./rows { Details, NameTag, Note }
 import ./tickets
 import ./chats
+import ./door
 
 // This fails if a user can see or change what's another's, or use what's only for staff. It finds
 // each export by itself. What the app is meant to share is listed.
@@ -39,6 +40,7 @@ test "only an admin can tell what an invitation's address is" with scenarios {
     )
 
     party.sequel().try_ticket_writes(bo)
+    invite_and_withdraw(admin)
     one_table = calls.Edit.of(spring_mixer(), Details { ..spring_mixer(), tables: 1 })
     _ = party.host.send(Server.planning.change(party.id, one_table))
   })
@@ -55,7 +57,7 @@ test "nobody is sent the address that someone else signs in with, whatever their
     (party, since) = (planned(), checkpoint())
     _ = worlds.secretly_either(
       owner: inviter,
-      outsiders: [al, copy bo, copy party.host],
+      outsiders: [copy al, copy bo, copy party.host],
       () => inviter.post_call(Server.people.invite("Zoe", "zoe@example.com", role)),
       () => inviter.post_call(Server.people.invite("Zoe", "zoe@Example.com", role)),
     )
@@ -64,10 +66,29 @@ test "nobody is sent the address that someone else signs in with, whatever their
 
     zoe = signed_in("zoe")
     if role is not :guest { _ = zoe.send(Server.planning.plan(spring_mixer())) }
-    if role is not :admin {
-      after_one_round(party.host, [(zoe, "zoe"), (bo, "bo")]).end()
+    partner = if role is :admin { joined("cy") } else { copy zoe }
+    after_one_round(party.host, [(partner, "zoe"), (bo, "bo")]).end()
+
+    // These are the writes that two_worlds can't make up.
+    invite_and_withdraw(al)
+    next = party.sequel()
+    next.try_ticket_writes(bo)
+    _ = zoe.post_call(Server.tickets.sign_up(next.id, entry_for("zoe")))
+    zoe_id = id_of(al, "zoe")
+    for call in [
+      Server.door.check_in(next.id, zoe_id),
+      Server.door.check_out(next.id, zoe_id),
+      Server.door.remove(next.id, zoe_id),
+      Server.people.withdraw(zoe_id),
+    ] {
+      _ = al.post_call(call)
     }
   })
+}
+
+fn invite_and_withdraw(admin: TestClient) {
+  admin.send(Server.people.invite("Kim", "kim@example.com", :guest))
+  admin.send(Server.people.withdraw(id_of(admin, "kim")))
 }
 
 // This is called for each of two circles of people, on one server.

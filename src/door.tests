@@ -43,7 +43,7 @@ test "neither a guest nor another host can see the list or work the door" {
   })
 }
 
-// An admin sees each account's address, and the guest list says whose account a name tag is.
+// An admin can test a guess at an address, and the guest list says whose account a name tag is.
 test "a guest who is made an admin can't look up someone who refused them" {
   play(() => {
     party = planned()

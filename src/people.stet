@@ -7,6 +7,7 @@ import fields
 import server/backend { After, Staff, Tx }
 import server/members
 import server/password_reset
+import ./access
 import ./account
 import ./account { UserName }
 import ./account_mail
@@ -29,7 +30,7 @@ pub fn add_first_admin() {
 pub data Person {
   key id: Text,
   name: Text,
-  email: Text,
+  email: Text?,
   role: Role,
   is_invited: Bool,
   is_disabled: Bool,
@@ -39,15 +40,22 @@ pub data Person {
 pub Person is fields.Fields
 
 export query list(staff: Staff) -> List<Person> {
-  database.members().list().items.map(member => Person {
+  database.members().list().items.map(member => describe(staff, member))
+}
+
+// Returns the id of the account that has this whole address, in any letter case.
+export query find(_: Staff, email: Text) -> Text? { database.members().by_name(email.trim())?.id }
+
+fn describe(staff: Staff, member: members.Member) -> Person {
+  Person {
     id: member.id,
     name: account.name_of(database.state(), member.id),
-    email: member.name,
+    email: access.visible_address(staff, member),
     role: roles.with_rank(member.role),
     is_invited: member.invited,
     is_disabled: member.disabled,
     may_change: member.id != staff.id,
-  })
+  }
 }
 
 // Adds a member, and mails them a link. Until they've used it, inviting them again sends a new one.

@@ -84,7 +84,7 @@ pub State is saved_state.Stored {
   keeps_members = true
   keeps_jobs = true
 
-  // The staff see every account's address. Hosts mustn't, since one may be a guest another night.
+  // The staff can look up any account. Hosts mustn't, since one may be a guest another night.
   staff_role = Role.admin.rank()
 
   // This runs after every change, whichever mutation, job or sign-up made it. If a rule is broken,

@@ -46,7 +46,7 @@ test "nobody signs up twice, as the host, for a canceled evening or after the da
 test "an admin can't sign up, since they could look up whoever refused them" {
   play(() => {
     expect refusal(signed_in("admin"), Server.tickets.sign_up(planned().id, entry_for("al")))
-      == "An admin sees everyone's email address, so can't be a guest."
+      == "An admin can look up accounts, so can't be a guest."
   })
 }
 

@@ -12,19 +12,45 @@ view PeopleScreen() at "/people" in Shell {
   <title>"People"</title>
   <h1>"People"</h1>
   <div class="with-aside">
-    <PeopleTable everyone={@everyone}/>
+    <Accounts everyone={@everyone}/>
     <InviteForm/>
   </div>
 }
 
-view PeopleTable(everyone: List<Person>) {
+type Lookup = not_asked | nobody | found(id: Text)
+
+// The page isn't sent the addresses, so it has to ask the server whose one is.
+view Accounts(everyone: List<Person>) {
+  var lookup = Lookup.not_asked
+
+  fn find(email: Text) {
+    @lookup = if await Server.people.find(email) is some(id) { :found(id) } else { :nobody }
+  }
+
+  <div class="stack">
+    <form class="row lookup" data-never-store="" on.submit={await find(form)}>
+      <Field label="Find by whole address" name="email" inputmode="email" required autocomplete="off"/>
+      <button>"Find"</button>
+      if @lookup is not :not_asked {
+        <button type="button" class="ghost" on.click={@lookup = :not_asked}>"Show everyone"</button>
+      }
+    </form>
+    match @lookup {
+      :not_asked => <PeopleTable shown={everyone}/>
+      :nobody => <p class="empty" role="status">"No account has that address."</p>
+      :found(id) => <PeopleTable key={id} shown={everyone.filter(person => person.id == id)}/>
+    }
+  </div>
+}
+
+view PeopleTable(shown: List<Person>) {
   live columns = [
     data_table.column("name", "Name", cell_class: "wrap"),
-    data_table.column("email", "Email", cell_class: "wrap"),
+    data_table.column("email", "Email", cell_class: "wrap", searchable: false),
     data_table.column("role", "Role", filter: true),
     data_table.actions_column("Change"),
   ]
-  live table = data_table.table(everyone, person => person.id, @columns, default_sort: "name")
+  live table = data_table.table(shown, person => person.id, @columns, default_sort: "name")
 
   <div>
     <DataTable table={@table} label="Accounts">
@@ -44,7 +70,7 @@ view PeopleTable(everyone: List<Person>) {
 }
 
 view PersonMenu(person: Person) {
-  <menus.Menu class="ghost icon" aria-label="Change {person.email}">
+  <menus.Menu class="ghost icon" aria-label="Change {person.email else person.name}">
     view label() { <Icon name={icons.ellipsis}/> }
     for role in Role.all.filter(it => it != person.role) key role {
       <menus.MenuItem on.click={Server.people.set_role(person.id, role)}>
