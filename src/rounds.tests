@@ -1,12 +1,15 @@
 import tasks
 import test_tabs { BrowserTab, css }
-import server/scenarios { wait }
+import server/scenarios
+import server/scenarios { kill, wait }
 import ./account { joined, signed_in }
 import ./door
 import ./helpers { planned, refusal, spring_mixer }
 import ./main { play }
 import ./planning
 import ./rows { Details }
+import ./tickets
+import ./chats
 
 with scenarios
 
@@ -45,6 +48,39 @@ test "with one table, four guests take turns" {
     _ = party.arrived("ed")
     expect party.next_round().sitting_out == ["bo", "di", "ed"]
     expect party.next_round().sitting_out == ["ann", "cy", "ed"]
+  })
+}
+
+test "Ed comes after four rounds, starts level with the room, and has a chat in round 6"
+    with test_tabs {
+  play(() => {
+    party = planned(Details { ..spring_mixer(), tables: 1 })
+    for name in ["ann", "bo", "cy", "di"] { _ = party.arrived(name) }
+    for _ in 1..=4 { _ = party.next_round() }
+    ed = party.arrived("ed")
+    for _ in 5..=6 { _ = party.next_round() }
+    expect party.overview().rounds.map(it => "{it.tables[0].first} {it.tables[0].second}")
+      == ["ann bo", "cy di", "ann cy", "bo di", "ann di", "bo ed"]
+    expect party.open_desk().texts(css("tbody tr > :nth-child(4)")) == ["3", "3", "4", "3", "1"]
+    expect ed.send(Server.tickets.mine(party.id))?.sat_out == [5]
+  })
+}
+
+test "someone who joins 20 guests at 5 tables after round 8 has a table by round 10" {
+  restarts = each(false, true)
+  play(() => {
+    party = planned(Details { ..spring_mixer(), tables: 5 })
+    for number in 0..20 { _ = party.arrived("guest{number}") }
+    for _ in 1..=8 { _ = party.next_round() }
+    expect party.host.send(Server.door.guests(party.id)).all(guest => guest.sat_out == 4)
+    (late, _) = (party.arrived("late"), party.next_round())
+    if restarts {
+      kill()
+      scenarios.start([])
+    }
+
+    _ = party.next_round()
+    expect late.send(Server.chats.mine(party.id)).size == 1
   })
 }
 
