@@ -25,18 +25,34 @@ type Turns = List<Turn> where 4 <= it.size <= 12
 // ## The model, which shares no code with the server
 
 data Sitting { round: Int, table_number: Int, partner: Int, choice: Choice? }
-data Diary { is_here: Bool = false, sittings: List<Sitting> = [], sat_out: List<Int> = [] }
+
+data Diary {
+  is_here: Bool = false,
+  was_here: Bool = false,  // when the latest round started
+  standing: Int = 0,
+  sittings: List<Sitting> = [],
+  sat_out: List<Int> = [],
+}
+
 data Model { diaries: List<Diary>, rounds: List<Round> = [] }
 
 fn Model.have_met(self, guest: Int, other: Int) -> Bool {
   @diaries[guest].sittings.any(it => it.partner == other)
 }
 
+// What a guest's standing would be if a round started now.
+fn Model.next_standing(self, guest: Int) -> Int {
+  diary = @diaries[guest]
+  if diary.was_here or not diary.is_here { return diary.standing }
+  stayers = @diaries.filter(it => it.is_here and it.was_here)
+  max(diary.standing, stayers.map(it => it.standing).min() else 0)
+}
+
 // Those who are here, starting with whoever most deserves a seat.
 fn Model.queue(self) -> List<Int> {
   List.filled_by(names.size, i => i).filter(i => @diaries[i].is_here).sorted_by(i => {
     diary = @diaries[i]
-    (-diary.sat_out.size, -(diary.sat_out.max() else 0), diary.sittings.size, i)
+    (-@next_standing(i), -(diary.sat_out.max() else 0), diary.sittings.size, i)
   })
 }
 
@@ -113,6 +129,12 @@ fn Night.try_round(edit self, turn: Turn) {
   left_out = here.filter(guest => not should_sit.has(guest))
   expect round.number == @model.rounds.size + 1
   expect seated.sorted() == should_sit and round.sitting_out.map(it => number_of(it)) == left_out
+
+  standings = List.filled_by(names.size, guest => @model.next_standing(guest))
+  for guest, standing in standings {
+    @model.diaries[guest].standing = if left_out.has(guest) { standing + 1 } else { standing }
+    @model.diaries[guest].was_here = here.has(guest)
+  }
 
   for guest in left_out { @model.diaries[guest].sat_out.push(round.number) }
   for i, seating in round.tables {
