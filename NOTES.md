@@ -4,7 +4,6 @@
 - **Should romance limit who is paired?** The brief pairs "those present with someone new", so anyone may meet anyone. The app doesn't ask for a gender or an orientation.
 - **May the host see who has filled in their cards?** We chose no, not even as a count, since in a small room that tells a refusal from a missing card. The host makes a last call instead, and each guest is reminded of their own blank cards.
 - **What if a guest leaves in the middle of a round?** The two still count as having met. Both keep the card, and the one who was left alone isn't counted as having sat out. The same goes for a guest who is seated after slipping out unnoticed.
-- **Should a latecomer have to catch up on sitting out?** They do, since the brief favors "whoever has sat out most". With too few tables that's harsh: someone who joins 20 guests at 5 tables after round 8 waits 8 rounds for a chat. They could start level with the others instead.
 - **May two guests have the same name tag?** They may. Cards and results tell them apart by round and table, but the room's display can't. The app could refuse a name that's taken, which would tell anyone who is coming.
 - **Should disabling an account take that guest out of their evenings?** It doesn't. They're seated until the host checks them out, and their matches still see their details, which they can't sign in to clear.
 
@@ -21,7 +20,7 @@ Seating:
 1. No two guests are seated together twice in an evening.
 2. Nobody has two tables in one round, and a table has exactly two guests.
 3. Only guests who are checked in are seated.
-4. A round fills as many of the evening's tables as it can, and no more, and favors whoever has sat out most.
+4. A round fills as many of the evening's tables as it can, and no more, and favors whoever has the highest standing. That's the rounds that they've sat out, plus any raises.
 5. Rounds start one at a time, and a round's seating never changes once it has started.
 6. Only the evening's host, or an admin, changes an evening, checks guests in and out, or seats them.
 
@@ -49,7 +48,8 @@ The guest list:
 - Until they're checked in, a guest can change their name tag or give up their place.
 - Contact details are entered for each evening, and may all be blank. The address that someone signs in with is never filled in for them. They can change or clear the details at any time, and their matches then see the new ones.
 - The host sees each guest's name tag and the name on their account, and can remove a guest who hasn't been checked in. That guest can sign up again.
-- Among guests who have sat out equally often, a seat goes to whoever sat out latest, then to whoever has had the fewest chats, and then to the older account.
+- When a round starts, each checked-in guest who wasn't checked in when the previous round started is raised to the lowest standing among the checked-in guests who were. Nobody is lowered, and if no such guest remains, nobody is raised. A raise lasts for that evening. Screens count only the rounds really sat out.
+- Among guests of equal standing, a seat goes to whoever sat out latest, then to whoever has had the fewest chats, and then to the older account.
 - Checking someone out before their first round undoes their check-in. Someone who leaves later keeps their cards and matches, and can be checked in again.
 - The room's display shrinks the seating until all of it fits the screen.
 - A round's countdown is only a guide. Nothing happens when it runs out, and the host is asked to confirm if they move on early.

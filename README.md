@@ -30,7 +30,7 @@ NOTES.md has the rules and the open questions.
 **Proved of running the rounds** (src/rounds.stet, src/pairing.stet and src/door.stet):
 - The host or an admin is never refused a round, as long as they aren't on its guest list, the evening isn't over, their screen is up to date, and two guests who are there haven't met.
 - The round is then under way, and two strangers never both sit out beside an empty table. That holds whatever the pairing's search proposes, since a last step drops any bad pair and fills the gaps.
-- The queue that the pairing is given has everyone who is there, with those who have sat out most at the front.
+- The queue that the pairing is given has everyone who is there, in order of standing: their rounds sat out, plus any raises.
 - The host and the admins can see the guest list and the seating, and everyone else is refused. So is a guest of that evening who has since been made an admin.
 
 **Proved of what a guest saves** (src/chats.stet):

@@ -40,6 +40,7 @@ export mutation start(user: User, edit db: State, now: Now, seen: Seen<Progress>
   (id, evening) = (seen.value.id, evening_as_seen(db, user, seen))
   present = present_ids(db, id)
   if present.size < 2 { fail calls.invalid("Check in at least two guests first.") }
+  raise_newcomers(edit db, id, evening.round, present)
   meetings = choose_meetings(db, id, present, evening.details.tables)
   if meetings.is_empty() { fail calls.invalid("Everyone who is here has already met.") }
   prove could_meet(db, id, meetings[0].first, meetings[0].second)
@@ -155,8 +156,8 @@ fn room_of(db: State, id: Str, present: [Text], tables: Size) -> Room {
   claim result.tables == tables
   claim result.queue.size == present.size and every i in 0..present.size { result.queue.has(i) }
   claim every i in 1..result.queue.size {
-    times_sat_out(db, id, present[result.queue[i - 1]])
-      >= times_sat_out(db, id, present[result.queue[i]])
+    standing_of(db, id, present[result.queue[i - 1]])
+      >= standing_of(db, id, present[result.queue[i]])
   }
 
   claim every (a, b) in result.strangers {
@@ -180,15 +181,37 @@ fn room_of(db: State, id: Str, present: [Text], tables: Size) -> Room {
   Room { queue: List.filled_by(present.size, i => i).sorted_by(i => places[i]), strangers, tables }
 }
 
-spec fn times_sat_out(db: State, id: Str, guest_id: Str) -> Int {
-  db.guests.row((id, guest_id))?.sat_out.size else 0
+spec fn standing_of(db: State, id: Str, guest_id: Str) -> Int {
+  guest = db.guests.row((id, guest_id)) else return 0
+  guest.sat_out.size + guest.raised_by
 }
 
-// Whoever has sat out most goes first, then whoever sat out latest, and then whoever has had the
-// fewest chats.
+// Whoever has the highest standing goes first, then whoever sat out latest, and then whoever has
+// had the fewest chats.
 fn place_in_queue(db: State, id: Str, guest_id: Str) -> (Int, Int, Int) {
-  guest = db.guests.get((id, guest_id)) else panic("they're on the guest list")
-  (-guest.sat_out.size, -(guest.sat_out.last() else 0), db.chat_count(id, guest_id))
+  guest = listed_guest(db, id, guest_id)
+  (-guest.standing(), -(guest.sat_out.last() else 0), db.chat_count(id, guest_id))
+}
+
+fn listed_guest(db: State, id: Str, guest_id: Str) -> Guest {
+  db.guests.get((id, guest_id)) else panic("they're on the guest list")
+}
+
+// Whoever missed the previous round starts level with the lowest of those who didn't.
+fn raise_newcomers(edit db: State, id: Str, previous: Int, present: [Text]) {
+  stayers = present.filter(guest_id => was_here_for(db, id, guest_id, previous))
+  level = stayers.map(guest_id => listed_guest(db, id, guest_id).standing()).min() else return
+  for guest_id in present {
+    // No stayer is below the level, so this leaves them as they are.
+    guest = listed_guest(db, id, guest_id)
+    if guest.standing() >= level { continue }
+    db.guests.put((id, guest_id), Guest { ..guest, raised_by: level - guest.sat_out.size })
+  }
+}
+
+// Everyone who is checked in as a round starts either gets a table or sits it out.
+fn was_here_for(db: State, id: Str, guest_id: Str, round: Int) -> Bool {
+  db.has_seat(id, guest_id, round) or listed_guest(db, id, guest_id).sat_out.has(round)
 }
 
 fn save_seating(edit db: State, id: Str, round: Int, meetings: [Meeting]) {
@@ -245,6 +268,7 @@ spec fn has_one_more_round(before: Guest?, after: Guest?, round: Int) -> Bool {
   after is some(now)
     and now.tag == was.tag
     and now.presence == was.presence
+    and now.raised_by == was.raised_by
     and now.sat_out == was.sat_out + [round]
 }
 

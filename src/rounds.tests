@@ -44,10 +44,10 @@ test "with one table, four guests take turns" {
     expect party.next_round().sitting_out == ["cy", "di"]
     expect party.next_round().sitting_out == ["ann", "bo"]
 
-    // Ed has had no chats, but hasn't sat out either, so he waits for one round.
+    // Ed starts level with the others, who have sat out more lately, so he waits for one round.
     _ = party.arrived("ed")
     expect party.next_round().sitting_out == ["bo", "di", "ed"]
-    expect party.next_round().sitting_out == ["ann", "cy", "ed"]
+    expect party.next_round().sitting_out == ["ann", "cy", "di"]
   })
 }
 
@@ -84,7 +84,7 @@ test "someone who joins 20 guests at 5 tables after round 8 has a table by round
   })
 }
 
-test "the queue goes by rounds sat out, then by the latest of those, and then by fewest chats" {
+test "the queue goes by standing, then by the latest round sat out, and then by fewest chats" {
   var db = State {}
   history: List<List<Int>> = [[], [], [1], [3], [1, 2]]
   present: List<Text> = ["ann", "bo", "cy", "di", "ed"]
@@ -94,6 +94,32 @@ test "the queue goes by rounds sat out, then by the latest of those, and then by
 
   db.meetings.insert(("e", 4, 1), Meeting { first: "ann", second: "ed" })
   expect room_of(db, "e", present, 1).queue == [4, 3, 2, 1, 0]
+  expect db.guests.update(("e", "bo"), guest => { guest.raised_by = 2 })
+  expect room_of(db, "e", present, 1).queue == [4, 1, 3, 2, 0]
+}
+
+// Ann and Bo were here for round 5, and the others weren't.
+fn standings_for_round_six(present: List<Text>) -> List<Int> {
+  var db = State {}
+  history: List<(Text, List<Int>, Int)> = [
+    ("ann", [5], 0),
+    ("bo", [4, 5], 1),
+    ("cy", [1, 2, 3, 4], 0),
+    ("di", [2], 1),
+    ("ed", [], 0),
+  ]
+  for (name, sat_out, raised_by) in history {
+    db.guests.insert(("e", name), Guest { tag: rows.NameTag { name: "Sam" }, sat_out, raised_by })
+  }
+
+  raise_newcomers(edit db, "e", 5, present)
+  present.map(name => listed_guest(db, "e", name).standing())
+}
+
+test "a raise is to the lowest of those who stayed, if any did, and lowers nobody" {
+  expect standings_for_round_six(["ann", "bo", "cy", "di", "ed"]) == [1, 3, 4, 2, 1]
+  expect standings_for_round_six(["bo", "cy", "di", "ed"]) == [3, 4, 3, 3]
+  expect standings_for_round_six(["cy", "di", "ed"]) == [4, 2, 0]
 }
 
 test "only those who are here are seated, and a round that's missed doesn't count as sat out" {

@@ -61,8 +61,15 @@ pub Contact is Json
 
 pub type Presence = expected | here | left
 
-// `sat_out` lists the rounds in which they were here and had no table.
-pub data Guest { tag: NameTag, presence: Presence = :expected, sat_out: List<Int> = [] }
+pub data Guest {
+  tag: NameTag,
+  presence: Presence = :expected,
+  sat_out: List<Int> = [],  // the rounds in which they were here and had no table
+  raised_by: Int = 0,  // in all, to bring them level with the room after rounds that they missed
+}
+
+// The higher this is, the sooner they get a table.
+pub fn Guest.standing(self) -> Int { @sat_out.size + @raised_by }
 
 // The ids of the two guests at a table.
 pub data Meeting { first: Text, second: Text } where first != second
