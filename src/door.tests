@@ -1,10 +1,10 @@
 import calls { Edit }
 import test_tabs { css }
-import server/scenarios
-import ./account { signed_in }
-import ./helpers { entry_for, planned, refusal }
+import server/scenarios { TestClient, wait }
+import ./account { joined, signed_in }
+import ./helpers { Party, entry_for, planned, refusal }
 import ./main { play }
-import ./people { invited }
+import ./people { id_of, invited }
 import ./tickets
 import ./chats
 
@@ -91,5 +91,71 @@ test "a guest who has only sat out has still taken part, and stays on the list w
     party.host.send(Server.door.check_out(party.id, party.id_of("cy")))
     expect refusal(party.host, Server.door.remove(party.id, party.id_of("cy")))
       == "cy has been checked in, so they stay on the list."
+  })
+}
+
+// ## Guests with the same name
+
+// Signs up a new account under that name tag, and checks them in. Also returns their id.
+fn arrive_as(party: Party, account_name: Str, typed: Str) -> (TestClient, Text) {
+  (guest, guest_id) = (joined(account_name), id_of(signed_in("admin"), account_name))
+  guest.send(Server.tickets.sign_up(party.id, entry_for(typed)))
+  party.host.send(Server.door.check_in(party.id, guest_id))
+  (guest, guest_id)
+}
+
+test "three Sams are told apart on every screen, and one who leaves keeps his name" with test_tabs {
+  play(() => {
+    party = planned()
+    sams = [("a", "Sam"), ("b", "sam"), ("c", "Sam 2")].map(it => arrive_as(party, it.0, it.1))
+    shown: List<Text> = ["Sam", "sam 2", "Sam 2 2"]
+    (desk, phones) = (party.open_desk(), sams.map(sam => sam.0.open_tab("/evenings/{party.id}")))
+    expect desk.texts(css("tbody b")) == shown
+    expect phones.flat_map(phone => phone.texts(css("aside h3"))) == shown
+    expect phones.map(phone => phone.texts(css(".right-now b"))) == [[], ["sam 2"], ["Sam 2 2"]]
+
+    _ = party.next_round()
+    display = party.host.open_tab("/evenings/{party.id}/display")
+    wait(3s)
+    expect display.texts(css(".floor li > span")) == ["Sam", "sam 2"]
+    expect display.is_visible("Sitting out: Sam 2 2")
+    expect phones[0].is_visible("with sam 2") and phones[0].texts(css("article h3")) == ["sam 2"]
+
+    desk.click("Check out Sam")
+    _ = arrive_as(party, "d", "Sam")
+    party.host.send(Server.door.check_in(party.id, sams[0].1))
+    expect party.host.send(Server.door.guests(party.id)).map(it => it.name) == shown + ["Sam 3"]
+
+    for (sam, _) in sams[..2] { sam.send(party.tick(1, :romance)) }
+    party.end()
+    wait(3s)
+    expect phones.flat_map(phone => phone.texts(css(".matches h3"))) == ["sam 2", "Sam"]
+  })
+}
+
+test "undoing a check-in takes the number back, and leaves what was typed" with test_tabs {
+  play(() => {
+    party = planned()
+    (_, (second, _)) = (arrive_as(party, "a", "Sam"), arrive_as(party, "b", "Sam"))
+    desk = party.open_desk()
+    desk.click("Check out Sam 2")
+    phone = second.open_tab("/evenings/{party.id}")
+    expect not phone.screen().contains("Sam 2")
+    phone.click("Change name tag")
+    expect phone.value("First name or nickname") == "Sam"
+    phone.type("First name or nickname", "Samuel")
+    phone.click("Save")
+    wait(3s)
+    desk.click("Check in Samuel")
+    expect desk.texts(css("tbody b")) == ["Sam", "Samuel"]
+  })
+}
+
+test "a name of the greatest length still gets its number" {
+  play(() => {
+    (party, name) = (planned(), "é".repeat(30))
+    ((first, _), _) = (arrive_as(party, "a", name), arrive_as(party, "b", name))
+    _ = party.next_round()
+    expect first.send(Server.chats.mine(party.id))[0].partner.name == "{name} 2"
   })
 }
