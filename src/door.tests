@@ -159,3 +159,67 @@ test "a name of the greatest length still gets its number" {
     expect first.send(Server.chats.mine(party.id))[0].partner.name == "{name} 2"
   })
 }
+
+// What a guest might type, and how that reads on a screen.
+table Spelling | typed: Str   | reads: Str {
+  plain        | "Sam"        | "sam"
+  shouted      | "SAM"        | "sam"
+  padded       | " sam "      | "sam"
+  numbered     | "Sam 2"      | "sam 2"
+  spaced       | "Sam  3"     | "sam 3"
+  accented     | "Zoë"        | "zoë"
+  combined     | "ZOE\u{308}" | "zoë"
+}
+
+type OneOfSix = Int where 0 <= it < 6
+
+type DoorStep = everyone_in | check_in(OneOfSix) | check_out(OneOfSix) | round
+
+type DoorSteps = List<DoorStep> where 6 <= it.size <= 16
+
+data Arrival { id: Text, spelling: Spelling, has_come: Bool = false, suffix: Text = "" }
+
+fn Arrival.reads(self) -> Text { "{@spelling.reads}{@suffix}" }
+
+test "whoever comes and goes, no two read alike, and each keeps the lowest number that was free" (
+  spellings: [Spelling; 6],
+  steps: DoorSteps,
+) {
+  set_time_limit(5m)
+  play(() => {
+    party = planned()
+    for i, spelling in spellings {
+      joined("guest{i}").send(Server.tickets.sign_up(party.id, entry_for(spelling.typed)))
+    }
+
+    listed = party.host.send(Server.door.guests(party.id))
+    var model = List.filled_by(6, i => Arrival { id: listed[i].id, spelling: spellings[i] })
+    for step in steps {
+      match step {
+        :everyone_in => for it in model { party.host.send(Server.door.check_in(party.id, it.id)) }
+        :check_in(i) => party.host.send(Server.door.check_in(party.id, model[i].id))
+        :check_out(i) => party.host.send(Server.door.check_out(party.id, model[i].id))
+        :round => if party.overview().next_tables > 0 { _ = party.next_round() }
+      }
+
+      for i, row in party.host.send(Server.door.guests(party.id)) {
+        if row.presence is :expected {
+          model[i] = Arrival { id: row.id, spelling: spellings[i] }
+        } else if not model[i].has_come {
+          for number in 2..=7 {
+            if not model.any(other => other.has_come and other.reads() == model[i].reads()) {
+              break
+            }
+
+            model[i].suffix = " {number}"
+          }
+
+          model[i].has_come = true
+        }
+
+        (typed, suffix) = (spellings[i].typed, model[i].suffix)
+        expect row.name == if suffix == "" { Text(typed) } else { "{typed.trim()}{suffix}" }
+      }
+    }
+  })
+}
