@@ -4,7 +4,6 @@
 - **Should romance limit who is paired?** The brief pairs "those present with someone new", so anyone may meet anyone. The app doesn't ask for a gender or an orientation.
 - **May the host see who has filled in their cards?** We chose no, not even as a count, since in a small room that tells a refusal from a missing card. The host makes a last call instead, and each guest is reminded of their own blank cards.
 - **What if a guest leaves in the middle of a round?** The two still count as having met. Both keep the card, and the one who was left alone isn't counted as having sat out. The same goes for a guest who is seated after slipping out unnoticed.
-- **May two guests have the same name tag?** They may. Cards and results tell them apart by round and table, but the room's display can't. The app could refuse a name that's taken, which would tell anyone who is coming.
 - **Should disabling an account take that guest out of their evenings?** It doesn't. They're seated until the host checks them out, and their matches still see their details, which they can't sign in to clear.
 
 ## Rules that always hold
@@ -39,6 +38,7 @@ The guest list:
 14. A guest who has had a chat or has sat out stays on the list.
 15. An evening has no more guests than places.
 16. A guest's contact details are deleted along with their place.
+17. No guest arrives under a name that's shown for another who is checked in or has left. Namesakes who were checked in before names were numbered stay as they are, even if they leave and return.
 
 ## Other rules
 - An evening's date and time are the venue's own, with no time zone. A date counts as passed at noon UTC on the next day. An evening can't be planned for such a date, and is then listed only for its host, its guests and the admins.
@@ -46,6 +46,7 @@ The guest list:
 - A host who loses the role can no longer run their evenings.
 - Sign-ups stay open during the rounds, for walk-ins, until the places are gone or the date has passed. So a host who runs an evening on a later day has to change its date. A host can't sign up for their own evening, or cut its places below the number who have signed up.
 - Until they're checked in, a guest can change their name tag or give up their place.
+- A name that's taken at check-in is shown everywhere with the lowest number from 2 that makes it free, as in "Sam 2", and that guest's screen tells them. Names are compared without letter case or spaces at either end, and a run of spaces counts as one, since that's how it's drawn. A guest keeps the name for the evening, unless their check-in is undone. What they typed doesn't change, and signing up says nothing of who else is coming.
 - Contact details are entered for each evening, and may all be blank. The address that someone signs in with is never filled in for them. They can change or clear the details at any time, and their matches then see the new ones.
 - The host sees each guest's name tag and the name on their account, and can remove a guest who hasn't been checked in. That guest can sign up again.
 - When a round starts, each checked-in guest who wasn't checked in when the previous round started is raised to the lowest standing among the checked-in guests who were. Nobody is lowered, and if no such guest remains, nobody is raised. A raise lasts for that evening. Screens count only the rounds really sat out.

@@ -6,7 +6,7 @@ import ./access
 import ./access { Seat }
 import ./matches
 import ./matches { Match }
-import ./rows { Card, Choice, NameTag, Note }
+import ./rows { Card, Choice, Note, ShownTag }
 import ./state { State }
 
 // A guest has one table in a round, so this says who a card is for without giving out their id.
@@ -15,7 +15,7 @@ pub data ChatId { evening: Text, round: Int }
 pub data Chat {
   id: ChatId,
   table_number: Int,
-  partner: NameTag,
+  partner: ShownTag,
   choice: Choice?,
   note: Note,
   matched: Match?,

@@ -24,7 +24,7 @@ test "a card keeps its latest tick and its note through a restart, and the partn
       Chat {
         id: party.chat(1),
         table_number: 1,
-        partner: NameTag { name: "bo" },
+        partner: ShownTag { name: "bo" },
         choice: :both,
         note: "Plays the cello",
         matched: none,
@@ -34,7 +34,7 @@ test "a card keeps its latest tick and its note through a restart, and the partn
       Chat {
         id: party.chat(1),
         table_number: 1,
-        partner: NameTag { name: "ann" },
+        partner: ShownTag { name: "ann" },
         choice: none,
         note: "",
         matched: none,

@@ -1,10 +1,11 @@
 // The host's guest list, where guests are checked in and out.
 import calls
 import fields
+import unicode
 import server/backend { User }
 import ./access
 import ./account
-import ./rows { Guest, Presence }
+import ./rows { Guest, Presence, name_key }
 import ./state { State }
 
 pub data GuestRow {
@@ -23,7 +24,7 @@ export query guests(user: User, db: State, id: Text) -> List<GuestRow> {
 
   access.guest_list(db, user, id).map(((guest_id, guest)) => GuestRow {
     id: guest_id,
-    name: guest.tag.name,
+    name: guest.shown_tag().name,
     full_name: account.name_of(db, guest_id),
     presence: guest.presence,
     chats: db.chat_count(id, guest_id),
@@ -33,22 +34,54 @@ export query guests(user: User, db: State, id: Text) -> List<GuestRow> {
 
 export mutation check_in(user: User, edit db: State, id: Text, guest_id: Text) {
   guest = access.guest_at_door(db, user, id, guest_id)
-  db.guests.put((id, guest_id), Guest { ..guest, presence: :here })
+  numbered_name = if guest.presence is :expected {
+    number_if_taken(guest.tag.name, taken_names(db, id))
+  } else {
+    guest.numbered_name
+  }
+
+  db.guests.put((id, guest_id), Guest { ..guest, presence: :here, numbered_name })
+}
+
+// The keys of the names that are shown for those who are here or have left.
+fn taken_names(db: State, id: Str) -> List<Text> {
+  db.guests.all()
+    .under(id)
+    .values()
+    .filter(guest => guest.presence is not :expected)
+    .map(guest => name_key(guest.shown_tag().name))
+}
+
+// Returns the name with the lowest number that makes it free, or none if it's free as it is.
+fn number_if_taken(name: Str, taken: [Text]) -> Text? {
+  if not taken.has(name_key(name)) { return none }
+  var number = 2
+  loop {
+    numbered: Text = "{unicode.trim(name)} {number}"
+    if not taken.has(name_key(numbered)) { return numbered }
+    number += 1
+  }
 }
 
 // Before a guest's first round, this undoes their check-in.
 export mutation check_out(user: User, edit db: State, id: Text, guest_id: Text) {
   guest = access.guest_at_door(db, user, id, guest_id)
   has_taken_part = db.chat_count(id, guest_id) > 0 or not guest.sat_out.is_empty()
-  presence: Presence = if has_taken_part { :left } else { :expected }
-  db.guests.put((id, guest_id), Guest { ..guest, presence })
+  db.guests.put(
+    (id, guest_id),
+    if has_taken_part {
+      Guest { ..guest, presence: :left }
+    } else {
+      Guest { ..guest, presence: :expected, numbered_name: none }
+    },
+  )
 }
 
 // Frees the place of someone who hasn't come.
 export mutation remove(user: User, edit db: State, id: Text, guest_id: Text) {
   guest = access.guest_at_door(db, user, id, guest_id)
   if guest.presence is not :expected {
-    fail calls.invalid("{guest.tag.name} has been checked in, so they stay on the list.")
+    fail calls.invalid("{guest.shown_tag().name} has been checked in, so they stay on the list.")
   }
 
   db.remove_guest(id, guest_id)

@@ -149,7 +149,7 @@ pub fn reply_has_each_chat(
     has_ended and ticks_friendship(mine.choice) and ticks_friendship(theirs.choice),
   )
   matched = shared.map(interest => Match { interest, contact })
-  partner = db.guests.get((id, other_id))?.tag else return true
+  partner = db.guests.get((id, other_id))?.shown_tag() else return true
 
   // These steps lead the prover through the two halves of the reply.
   (found, seats) = (matches.match_with(db, user, id, other_id), access.own_seats(db, user, id))
@@ -176,7 +176,7 @@ pub fn reply_has_no_other_chat(db: State, user: User, id: Text) -> Bool fails no
   :sent(listed) = reply(user, db, id) else return false
   listed.all(chat => {
     other_id = sat_opposite(db, user, (id, chat.id.round, chat.table_number)) else return false
-    db.guests.get((id, other_id))?.tag == chat.partner
+    db.guests.get((id, other_id))?.shown_tag() == chat.partner
   })
 }
 

@@ -282,6 +282,6 @@ fn describe_round(db: State, id: Str, guests: [(Text, Guest)], number: Int) -> R
     }),
     sitting_out: guests
       .filter(((_, guest)) => guest.sat_out.has(number))
-      .map(((_, guest)) => Text(guest.tag.name)),
+      .map(((_, guest)) => guest.shown_tag().name),
   }
 }

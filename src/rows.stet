@@ -3,6 +3,7 @@ import calls
 import email { Email }
 import json { Json }
 import time
+import unicode
 import server/store
 import ../share/stages { Stage }
 
@@ -50,8 +51,14 @@ pub type TagName = Text
 pub type Line = Text where it.char_count() <= 120, "Keep this to 120 characters."
 pub type Phone = Text where it.char_count() <= 30, "Keep the number to 30 characters."
 
-// What a guest shows to each person they're seated with.
+// What a guest types, for each person they're seated with to see.
 pub data NameTag { name: TagName, about: Line = "" }
+
+// A name tag as it's shown. A number may make its name too long for a TagName.
+pub data ShownTag { name: Text, about: Line = "" }
+
+// Two names read alike if they have the same key. A browser draws a run of spaces as one.
+pub fn name_key(name: Str) -> Text { unicode.name_key(name).words().list().join(" ") }
 
 // What a guest shares with their matches. They may leave all of it blank.
 pub data Contact { email: Email? = none, phone: Phone = "", other: Line = "" }
@@ -66,6 +73,11 @@ pub data Guest {
   presence: Presence = :expected,
   sat_out: List<Int> = [],  // the rounds in which they were here and had no table
   raised_by: Int = 0,  // in all, to bring them level with the room after rounds that they missed
+  numbered_name: Text? = none,  // such as "Sam 2", if their name was taken when they arrived
+}
+
+pub fn Guest.shown_tag(self) -> ShownTag {
+  ShownTag { name: @numbered_name else @tag.name, about: @tag.about }
 }
 
 // The higher this is, the sooner they get a table.

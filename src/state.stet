@@ -6,7 +6,7 @@ import server/members
 import server/private_rows { Private }
 import server/saved_state { Tx }
 import server/store
-import ./rows { Card, Contact, Evening, Guest, Meeting, MeetingIndexes, MeetingKey, NameTag }
+import ./rows { Card, Contact, Evening, Guest, Meeting, MeetingIndexes, MeetingKey, ShownTag }
 import ./roles { Role }
 
 // A form shows the message that follows each `where`.
@@ -59,8 +59,9 @@ pub fn State.chat_count(self, id: Str, guest_id: Str) -> Int {
   @meetings.all_by(it => it.seat).under((id, guest_id)).count()
 }
 
-pub fn State.tag_of(self, id: Str, seated_id: Str) -> NameTag {
-  @guests.get((id, seated_id))?.tag else panic("a guest who has been seated stays on the list")
+pub fn State.tag_of(self, id: Str, seated_id: Str) -> ShownTag {
+  guest = @guests.get((id, seated_id)) else panic("a guest who has been seated stays on the list")
+  guest.shown_tag()
 }
 
 pub fn State.remove_guest(edit self, id: Str, guest_id: Str) {

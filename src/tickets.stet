@@ -3,16 +3,24 @@ import calls { Edit }
 import server/backend { Now, User }
 import server/private_rows { Private }
 import ./access
-import ./rows { Contact, Guest, NameTag, Presence }
+import ./rows { Contact, Guest, NameTag, Presence, ShownTag }
 import ./state { State }
 
-pub data Ticket { tag: NameTag, contact: Contact, presence: Presence, sat_out: List<Int> }
+pub data Ticket {
+  tag: NameTag,
+  shown_tag: ShownTag,
+  contact: Contact,
+  presence: Presence,
+  sat_out: List<Int>,
+}
+
 pub data SignUp { tag: NameTag, contact: Contact }
 
 export query mine(user: User, db: State, id: Text) -> Ticket? {
   guest = try access.own_place(db, user, id)
   Ticket {
     tag: guest.tag,
+    shown_tag: guest.shown_tag(),
     contact: access.own_contact(db, user, id),
     presence: guest.presence,
     sat_out: guest.sat_out,

@@ -8,7 +8,7 @@ import ./helpers { Party, entry_for, planned, refusal }
 import ./main { play }
 import ./matches { Match }
 import ./rounds { Round }
-import ./rows { Choice, Presence }
+import ./rows { Choice, Presence, ShownTag }
 import ./tickets
 
 // A guest's number is their position here, which is also the order of their accounts.
@@ -166,7 +166,7 @@ fn Night.check_phones(self, has_ended: Bool) {
     expect @guests[guest].send(Server.chats.mine(@party.id)) == diary.sittings.map(sitting => Chat {
       id: @party.chat(sitting.round),
       table_number: sitting.table_number,
-      partner: entry_for(names[sitting.partner]).tag,
+      partner: ShownTag { name: names[sitting.partner] },
       choice: sitting.choice,
       note: "",
       matched: if has_ended { @model.match_for(guest, sitting) } else { none },

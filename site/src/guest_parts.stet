@@ -1,9 +1,9 @@
 // How a guest is shown, to themselves and to those they've met.
 import avatar { Avatar }
 import icons { Icon }
-import ../../src/rows { Choice, Contact, NameTag }
+import ../../src/rows { Choice, Contact, ShownTag }
 
-pub view Tag(tag: NameTag) {
+pub view Tag(tag: ShownTag) {
   <div class="tag">
     <Avatar name={tag.name} class="portrait"/>
     <div>

@@ -74,7 +74,7 @@ view OtherCard(chat: Chat) {
   </li>
 }
 
-// This tells two guests with the same name tag apart.
+// This helps a guest recall which of two namesakes is which.
 view WhereYouMet(chat: Chat) {
   <small class="muted">"Round {chat.id.round}, table {chat.table_number}"</small>
 }

@@ -1,6 +1,7 @@
 .right-now { display: grid; gap: 0.5rem; text-align: center }
 .stack { --gap: 0.75rem }
 p { margin-inline: auto }
+b { overflow-wrap: anywhere }
 h2 { font-size: 2rem; line-height: 1.15 }
 .partner { font: 600 1.75rem/1.2 var(--font-heading); overflow-wrap: anywhere }
 

@@ -11,7 +11,7 @@ pub view TicketPanel(id: Text, ticket: Ticket) {
 
   <aside class="card stack" aria-label="Your details">
     <h2 class="eyebrow muted">"Your name tag"</h2>
-    <Tag tag={ticket.tag}/>
+    <Tag tag={ticket.shown_tag}/>
     if ticket.presence is :expected {
       <button on.click={@editor = :tag}>"Change name tag"</button>
     }
