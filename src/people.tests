@@ -1,12 +1,20 @@
 import calls
+import tasks
 import test_tabs { css, open_tab }
 import server/scenarios { TestClient, anonymous, checkpoint, wait }
 import ./account { joined, mailed_code, signed_in }
+import ./chats
+import ./door
+import ./helpers { entry_for, planned, refusal }
 import ./main { play }
+import ./matches { Match }
 import ./people
 import ./planning
 import ./reset
 import ./roles { Role }
+import ./rounds { Seating }
+import ./rows { Contact }
+import ./tickets
 
 // Returns someone whom the admin has invited, and their account's id.
 pub fn invited(name: Str, role: Role = :guest) -> (TestClient, Text) {
@@ -120,5 +128,84 @@ test "an invitation shows its address until it's accepted" with scenarios, test_
     anonymous().send(Server.reset.send_link("kim@example.com"))
     later = admin.open_tab("/people", browser: "another")
     expect later.is_visible("Kim") and not later.received_text().contains("kim@")
+  })
+}
+
+// ## A disabled guest
+
+test "Bo gets no table while he's disabled, and his match doesn't see his number"
+    with scenarios, test_tabs {
+  play(() => {
+    (party, admin) = (planned(), signed_in("admin"))
+    (ann, bo, _) = (party.arrived("ann"), party.arrived("bo"), party.next_round())
+    for guest in [copy ann, copy bo] { guest.send(party.tick(1, :romance)) }
+    with_phone = calls.Edit.of(entry_for("bo").contact, Contact { phone: "555 0100" })
+    _ = bo.send(Server.tickets.change_contact(party.id, with_phone))
+
+    (desk, bo_id) = (party.open_desk(), party.id_of("bo"))
+    admin.send(Server.people.set_disabled(bo_id, true))
+    wait(3s)
+    expect desk.texts(css("td .status")) == ["Here", "Left"]
+    desk.click("Check in bo")
+    expect desk.has_text(css("body"), "bo's account is disabled, so they can't be checked in.")
+    _ = party.arrived("cy")
+    round = party.next_round()
+    expect round.tables == [Seating { table_number: 1, first: "ann", second: "cy" }]
+    expect round.sitting_out.is_empty()
+
+    party.end()
+    phone = ann.open_tab("/evenings/{party.id}")
+    expect ann.send(Server.chats.mine(party.id))[0].matched
+      == Match { interest: :romance, contact: Contact {} }
+    expect phone.is_visible("bo hasn't shared any contact details.")
+    admin.send(Server.people.set_disabled(bo_id, false))
+    wait(3s)
+    expect phone.is_visible("555 0100")
+  })
+}
+
+test "disabling checks a guest out of each evening that isn't over, and enabling checks nobody in"
+    with scenarios {
+  play(() => {
+    (ended, admin, ann, bo) = (planned(), signed_in("admin"), joined("ann"), joined("bo"))
+    (canceled, upcoming, live, closing) =
+      (ended.sequel(), ended.sequel(), ended.sequel(), ended.sequel())
+    parties = [copy ended, copy canceled, upcoming, copy live, copy closing]
+    for party in parties {
+      party.admit(ann, "ann")
+      party.admit(bo, "bo")
+    }
+
+    _ = (ended.next_round(), live.next_round(), closing.next_round())
+    for guest in [copy ann, bo] { guest.send(ended.tick(1, :both)) }
+    ended.end()
+    canceled.host.send(Server.planning.cancel(canceled.id))
+    closing.host.send(Server.rounds.last_call(closing.seen()))
+
+    for is_disabled in [true, true, false] {
+      admin.send(Server.people.set_disabled(id_of(admin, "bo"), is_disabled))
+      lists = parties.map(party => party.host.send(Server.door.guests(party.id)))
+      expect lists.all(guests => guests[0].presence is :here)
+      expect lists.map(guests => guests[1].presence) == [:here, :here, :expected, :left, :left]
+      expect ann.send(Server.chats.mine(ended.id))[0].matched?.contact
+        == if is_disabled { Contact {} } else { entry_for("bo").contact }
+    }
+  })
+}
+
+test "a check-in that races the disabling never leaves the guest checked in" with scenarios {
+  play(() => {
+    party = planned()
+    (_, bo_id) = (party.signed_up("bo"), party.id_of("bo"))
+    racers = [
+      (signed_in("admin"), Server.people.set_disabled(bo_id, true)),
+      (copy party.host, Server.door.check_in(party.id, bo_id)),
+    ]
+    simulate(only: [], () => {
+      replies = tasks.map_index(2, i => racers[i].0.post_call(racers[i].1))
+      expect replies[0].status() == 200
+      expect replies[1].status() == 200 or replies[1].contains("account is disabled")
+      expect party.host.send(Server.door.guests(party.id))[0].presence is :expected
+    })
   })
 }
