@@ -1,21 +1,23 @@
 // Plays drawn evenings on the server, in which guests come late, leave and return, and compares all
 // that the host and the guests are told with a model of NOTES.md.
 import server/scenarios { TestClient, kill, start }
-import ./account { joined }
+import ./account { joined, signed_in }
 import ./chats { Chat }
 import ./door
 import ./helpers { Party, entry_for, planned, refusal }
 import ./main { play }
 import ./matches { Match }
+import ./people { id_of }
 import ./rounds { Round }
-import ./rows { Choice, Presence, ShownTag }
+import ./rows { Choice, Contact, Presence, ShownTag }
 import ./tickets
 
 // A guest's number is their position here, which is also the order of their accounts.
 const names: List<Text> = ["gus", "ann", "flo", "bo", "ed", "cy", "di"]
 
 type FewTables = Int where 1 <= it <= 4
-type Interlude = nothing | last_call | restart
+type GuestNumber = Int where 0 <= it < 7
+type Interlude = nothing | last_call | restart | disable_or_enable(GuestNumber)
 
 // One try at starting a round. Whoever gets a table then ticks their choice, if they have one.
 data Turn { is_away: [Bool; 7], tables: FewTables, choices: [Choice?; 7], then: Interlude }
@@ -30,6 +32,7 @@ data Diary {
   is_here: Bool = false,
   was_here: Bool = false,  // when the latest round started
   standing: Int = 0,
+  is_disabled: Bool = false,
   sittings: List<Sitting> = [],
   sat_out: List<Int> = [],
 }
@@ -85,6 +88,7 @@ fn Model.match_for(self, guest: Int, sitting: Sitting) -> Match? {
   theirs = try @diaries[sitting.partner].sittings.first_where(it => it.partner == guest)?.choice
   interest = if mine is :both { theirs } else { mine }
   if interest is :neither or (theirs != interest and theirs is not :both) { return none }
+  if @diaries[sitting.partner].is_disabled { return Match { interest, contact: Contact {} } }
   Match { interest, contact: entry_for(names[sitting.partner]).contact }
 }
 
@@ -98,6 +102,12 @@ fn number_of(name: Str) -> Int { names.find_where(it => it == name) else panic("
 fn Night.work_the_door(edit self, is_away: [Bool]) {
   for guest, name in names {
     if @model.diaries[guest].is_here != is_away[guest] { continue }
+    if @model.diaries[guest].is_disabled {
+      checking_in = Server.door.check_in(@party.id, id_of(signed_in("admin"), name))
+      expect refusal(@party.host, checking_in) is not none
+      continue
+    }
+
     @model.diaries[guest].is_here = not is_away[guest]
     if is_away[guest] {
       @party.host.send(Server.door.check_out(@party.id, @party.id_of(name)))
@@ -107,6 +117,14 @@ fn Night.work_the_door(edit self, is_away: [Bool]) {
       @party.host.send(Server.door.check_in(@party.id, @party.id_of(name)))
     }
   }
+}
+
+fn Night.disable_or_enable(edit self, guest: Int) {
+  (admin, is_disabled) = (signed_in("admin"), not @model.diaries[guest].is_disabled)
+  admin.send(Server.people.set_disabled(id_of(admin, names[guest]), is_disabled))
+  @model.diaries[guest].is_disabled = is_disabled
+  @model.diaries[guest].is_here = false
+  if not is_disabled { @guests[guest] = signed_in(names[guest]) }
 }
 
 fn Night.try_round(edit self, turn: Turn) {
@@ -162,6 +180,7 @@ fn Night.check_desk(self) {
 
 fn Night.check_phones(self, has_ended: Bool) {
   for guest, diary in @model.diaries {
+    if diary.is_disabled { continue }  // They're signed out.
     expect (@guests[guest].send(Server.tickets.mine(@party.id))?.sat_out else []) == diary.sat_out
     expect @guests[guest].send(Server.chats.mine(@party.id)) == diary.sittings.map(sitting => Chat {
       id: @party.chat(sitting.round),
@@ -185,6 +204,7 @@ test "an evening agrees with the model, whoever comes and goes" (turns: Turns) w
       night.try_round(turn)
       match turn.then {
         :nothing => {}
+        :disable_or_enable(guest) => night.disable_or_enable(guest)
         :last_call => {
           calling = Server.rounds.last_call(night.party.seen())
           expect (refusal(night.party.host, calling) is none) == (night.model.rounds.size > 0)
@@ -202,6 +222,11 @@ test "an evening agrees with the model, whoever comes and goes" (turns: Turns) w
     if night.model.rounds.is_empty() { return }
     night.party.end()
     night.check_desk()
+    night.check_phones(has_ended: true)
+    for guest in 0..names.size {
+      if night.model.diaries[guest].is_disabled { night.disable_or_enable(guest) }
+    }
+
     night.check_phones(has_ended: true)
   })
 }
