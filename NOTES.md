@@ -4,7 +4,6 @@
 - **Should romance limit who is paired?** The brief pairs "those present with someone new", so anyone may meet anyone. The app doesn't ask for a gender or an orientation.
 - **May the host see who has filled in their cards?** We chose no, not even as a count, since in a small room that tells a refusal from a missing card. The host makes a last call instead, and each guest is reminded of their own blank cards.
 - **What if a guest leaves in the middle of a round?** The two still count as having met. Both keep the card, and the one who was left alone isn't counted as having sat out. The same goes for a guest who is seated after slipping out unnoticed.
-- **Should disabling an account take that guest out of their evenings?** It doesn't. They're seated until the host checks them out, and their matches still see their details, which they can't sign in to clear.
 
 ## Rules that always hold
 Who may see and do what:
@@ -39,6 +38,7 @@ The guest list:
 15. An evening has no more guests than places.
 16. A guest's contact details are deleted along with their place.
 17. No guest arrives under a name that's shown for another who is checked in or has left. Namesakes who were checked in before names were numbered stay as they are, even if they leave and return.
+18. A disabled account is never given a table, and its contact details are never shown.
 
 ## Other rules
 - An evening's date and time are the venue's own, with no time zone. A date counts as passed at noon UTC on the next day. An evening can't be planned for such a date, and is then listed only for its host, its guests and the admins.
@@ -52,6 +52,7 @@ The guest list:
 - When a round starts, each checked-in guest who wasn't checked in when the previous round started is raised to the lowest standing among the checked-in guests who were. Nobody is lowered, and if no such guest remains, nobody is raised. A raise lasts for that evening. Screens count only the rounds really sat out.
 - Among guests of equal standing, a seat goes to whoever sat out latest, then to whoever has had the fewest chats, and then to the older account.
 - Checking someone out before their first round undoes their check-in. Someone who leaves later keeps their cards and matches, and can be checked in again.
+- Disabling an account checks that guest out of every evening that isn't over, as the host would. They keep their place, and can't be checked in until they're enabled. Enabling checks nobody in. Meanwhile their matches at any evening see just what they would if the contact details were blank.
 - The room's display shrinks the seating until all of it fits the screen.
 - A round's countdown is only a guide. Nothing happens when it runs out, and the host is asked to confirm if they move on early.
 - A card has room for a private note. At each new round or reload, the current chat's card and any with a tick or a note are face down until their author opens them. The last call turns up only an empty card.

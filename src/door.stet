@@ -34,6 +34,10 @@ export query guests(user: User, db: State, id: Text) -> List<GuestRow> {
 
 export mutation check_in(user: User, edit db: State, id: Text, guest_id: Text) {
   guest = access.guest_at_door(db, user, id, guest_id)
+  if db.disabled.has(guest_id) {
+    fail calls.invalid("{guest.shown_tag().name}'s account is disabled, so they can't be checked in.")
+  }
+
   numbered_name = if guest.presence is :expected {
     number_if_taken(guest.tag.name, taken_names(db, id))
   } else {
@@ -63,18 +67,9 @@ fn number_if_taken(name: Str, taken: [Text]) -> Text? {
   }
 }
 
-// Before a guest's first round, this undoes their check-in.
 export mutation check_out(user: User, edit db: State, id: Text, guest_id: Text) {
-  guest = access.guest_at_door(db, user, id, guest_id)
-  has_taken_part = db.chat_count(id, guest_id) > 0 or not guest.sat_out.is_empty()
-  db.guests.put(
-    (id, guest_id),
-    if has_taken_part {
-      Guest { ..guest, presence: :left }
-    } else {
-      Guest { ..guest, presence: :expected, numbered_name: none }
-    },
-  )
+  _ = access.guest_at_door(db, user, id, guest_id)
+  db.check_out(id, guest_id)
 }
 
 // Frees the place of someone who hasn't come.

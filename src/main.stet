@@ -10,6 +10,7 @@ import server/compression
 import server/config
 import server/earlier_pages
 import server/http
+import server/members
 import server/private_rows
 import server/saved_state
 import ./access
@@ -22,6 +23,10 @@ import ./state { database }
 
 // No other code can look inside a private row.
 claim never uses private_rows.read_as except [access.own, matches.match_with]
+
+// No other code can leave `State.disabled` out of date.
+claim never uses members.disable except [people.set_disabled]
+claim never uses members.enable except [people.set_disabled]
 
 fn main() {
   system.private_file_modes()  // so that this machine's other users can't read what it saves

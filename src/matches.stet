@@ -21,6 +21,8 @@ pub fn match_with(db: State, user: User, id: Str, partner_id: Str) -> Match? {
   interest = in_common(mine, theirs)
   if interest is :neither { return none }
 
+  // They can't sign in to take their details back.
+  if db.disabled.has(partner_id) { return Match { interest, contact: Contact {} } }
   shared = db.contacts.get((id, partner_id)) else return Match { interest, contact: Contact {} }
   Match { interest, contact: shared.read(partner) else Contact {} }
 }

@@ -80,6 +80,7 @@ Invitation is backend.Change {
 export mutation withdraw(staff: Staff, edit db: State, edit tx: Tx, id: Text) {
   members.withdraw_invitation(edit tx, id, members.as_staff(staff), database)
   db.names.remove(id)
+  db.disabled.remove(id)
 }
 
 export mutation set_role(staff: Staff, edit _db: State, edit tx: Tx, id: Text, role: Role) {
@@ -89,14 +90,24 @@ export mutation set_role(staff: Staff, edit _db: State, edit tx: Tx, id: Text, r
 // For someone who has left. They're signed out and can't sign in, and their rows stay.
 export mutation set_disabled(
   staff: Staff,
-  edit _db: State,
+  edit db: State,
   edit tx: Tx,
   id: Text,
   is_disabled: Bool,
 ) {
   if is_disabled {
     members.disable(edit tx, id, members.as_staff(staff), database)
+    shut_out(edit db, id)
   } else {
     members.enable(edit tx, id, members.as_staff(staff), database)
+    db.disabled.remove(id)
+  }
+}
+
+// Lists an account as disabled, and checks them out of every evening that isn't over.
+fn shut_out(edit db: State, user_id: Str) {
+  db.disabled.put(user_id, ())
+  for (id, guest_id) in db.guests.keys_in(:all) {
+    if guest_id == user_id and db.is_in_the_room(id, guest_id) { db.check_out(id, guest_id) }
   }
 }

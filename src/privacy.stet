@@ -105,7 +105,7 @@ pub fn contact_needs_a_match(
 }
 
 // Showing nobody anything would pass those three. So a mutual interest is always a match, of just
-// the kinds that both ticked, and with the other guest's own details.
+// the kinds that both ticked, and with the other guest's own details unless they're disabled.
 pub fn mutual_interest_is_a_match(
   edit db: State,
   user: User,
@@ -121,7 +121,7 @@ pub fn mutual_interest_is_a_match(
   shared = may_know(db, user, id, other_id, card.choice)
   found = matches.match_with(db, user, id, other_id) else return shared == (false, false)
   shared == (ticks_romance(found.interest), ticks_friendship(found.interest))
-    and found.contact == contact
+    and found.contact == while_enabled(db, other_id, contact)
 }
 
 // That match reaches the guest. Each table that they sat at is in their reply, with the right name
@@ -148,7 +148,7 @@ pub fn reply_has_each_chat(
     has_ended and ticks_romance(mine.choice) and ticks_romance(theirs.choice),
     has_ended and ticks_friendship(mine.choice) and ticks_friendship(theirs.choice),
   )
-  matched = shared.map(interest => Match { interest, contact })
+  matched = shared.map(interest => Match { interest, contact: while_enabled(db, other_id, contact) })
   partner = db.guests.get((id, other_id))?.shown_tag() else return true
 
   // These steps lead the prover through the two halves of the reply.
@@ -178,6 +178,10 @@ pub fn reply_has_no_other_chat(db: State, user: User, id: Text) -> Bool fails no
     other_id = sat_opposite(db, user, (id, chat.id.round, chat.table_number)) else return false
     db.guests.get((id, other_id))?.shown_tag() == chat.partner
   })
+}
+
+fn while_enabled(db: State, owner_id: Str, contact: Contact) -> Contact {
+  if db.disabled.has(owner_id) { Contact {} } else { contact }
 }
 
 fn sat_opposite(db: State, user: User, key: MeetingKey) -> Text? {

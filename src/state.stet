@@ -16,6 +16,11 @@ pub type UserName = Text
 pub type State {
   // By user id. Show these to others, and not email addresses.
   pub names: store.Table<Text, UserName> = store.Table(),
+
+  // The ids of the disabled accounts. Sign-in knows that too, but a query of the State can't ask
+  // it.
+  pub disabled: store.Table<Text, ()> = store.Table(),
+
   pub evenings: store.Table<Text, Evening> = store.Table(),  // by id
 
   // These two are by evening and user.
@@ -64,6 +69,24 @@ pub fn State.tag_of(self, id: Str, seated_id: Str) -> ShownTag {
   guest.shown_tag()
 }
 
+// Whether they're checked in to an evening that isn't over.
+pub fn State.is_in_the_room(self, id: Str, guest_id: Str) -> Bool {
+  @is_here(id, guest_id) and @evenings.get(id)?.stage.is_over() != true
+}
+
+// Before a guest's first round, this undoes their check-in.
+pub fn State.check_out(edit self, id: Str, guest_id: Str) {
+  var guest = @guests.get((id, guest_id)) else panic("they're on the guest list")
+  if @chat_count(id, guest_id) > 0 or not guest.sat_out.is_empty() {
+    guest.presence = :left
+  } else {
+    guest.presence = :expected
+    guest.numbered_name = none
+  }
+
+  @guests.put((id, guest_id), guest)
+}
+
 pub fn State.remove_guest(edit self, id: Str, guest_id: Str) {
   @guests.remove((id, guest_id))
   @contacts.remove((id, guest_id))
@@ -92,9 +115,14 @@ pub State is saved_state.Stored {
   // nothing is saved.
   fn rules(before: State, after: State, edit tx: Tx) {
     // A new table won't compile until it's listed here, as a reminder to give it rules.
-    State { names: _, evenings: _, guests: _, contacts: _, meetings: _, cards: _ } = after
+    State { names: _, disabled: _, evenings: _, guests: _, contacts: _, meetings: _, cards: _ } =
+      after
 
     tx.guard_rule("only an admin can set someone else's name", only_own_name(before, after, tx))
+    tx.guard_rule(
+      "the list of disabled accounts follows sign-in's",
+      follows_sign_in(before, after, tx),
+    )
 
     // `proved require` has it proved that no mutation can break the rule.
     kept_over = tx.keeps_rule("an evening that's over never changes", stays_over(before, after))

@@ -63,6 +63,11 @@ test "only an admin can set someone else's name" {
   expect allowed_for(db => db.names.put("ann", "Ann")) == ["admin", "ann"]
 }
 
+test "the list of disabled accounts follows sign-in's" {
+  expect broken_by("admin", db => db.disabled.put("ann", ()))
+    == "the list of disabled accounts follows sign-in's"
+}
+
 test "an evening that's over never changes" {
   expect allowed_for(db => db.evenings.put("past", hals_evening(:under_way))).is_empty()
   expect allowed_for(db => db.evenings.remove("past")).is_empty()

@@ -17,6 +17,12 @@ inline fn only_own_name(before: State, after: State, tx: Tx) -> Bool {
     or after.names.all_changes(before.names, (user_id, _, _) => user_id == tx.user_id)
 }
 
+inline fn follows_sign_in(before: State, after: State, tx: Tx) -> Bool {
+  after.disabled.all_changes(before.disabled, (user_id, _, now) => {
+    (now is not none) == (tx.members.get(user_id)?.disabled == true)
+  })
+}
+
 // ## Evenings
 
 inline fn stays_over(before: State, after: State) -> Bool {
