@@ -52,7 +52,7 @@ The guest list:
 - When a round starts, each checked-in guest who wasn't checked in when the previous round started is raised to the lowest standing among the checked-in guests who were. Nobody is lowered, and if no such guest remains, nobody is raised. A raise lasts for that evening. Screens count only the rounds really sat out.
 - Among guests of equal standing, a seat goes to whoever sat out latest, then to whoever has had the fewest chats, and then to the older account.
 - Checking someone out before their first round undoes their check-in. Someone who leaves later keeps their cards and matches, and can be checked in again.
-- Disabling an account checks that guest out of every evening that isn't over, as the host would. They keep their place, and can't be checked in until they're enabled. Enabling checks nobody in. Meanwhile their matches at any evening see just what they would if the contact details were blank.
+- Disabling an account checks that guest out of every evening that isn't over, as the host would. They keep their place, and can't be checked in until they're enabled. Enabling checks nobody in. Meanwhile their matches at any evening see just what they would if the contact details were blank. That covers accounts that were disabled before this rule, too.
 - The room's display shrinks the seating until all of it fits the screen.
 - A round's countdown is only a guide. Nothing happens when it runs out, and the host is asked to confirm if they move on early.
 - A card has room for a private note. At each new round or reload, the current chat's card and any with a tick or a note are face down until their author opens them. The last call turns up only an empty card.

@@ -7,6 +7,7 @@ import fields
 import server/backend { After, Staff, Tx }
 import server/members
 import server/password_reset
+import server/rules
 import ./access
 import ./account
 import ./account { UserName }
@@ -102,6 +103,15 @@ export mutation set_disabled(
     members.enable(edit tx, id, members.as_staff(staff), database)
     db.disabled.remove(id)
   }
+}
+
+// Earlier releases disabled an account only for signing in.
+pub fn catch_up_on_disabled() {
+  database.change(rules.no_caller(), (db, tx) => {
+    for member in tx.members.list().items {
+      if member.disabled and not db.disabled.has(member.id) { shut_out(edit db, member.id) }
+    }
+  })
 }
 
 // Lists an account as disabled, and checks them out of every evening that isn't over.

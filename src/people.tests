@@ -1,7 +1,7 @@
 import calls
 import tasks
 import test_tabs { css, open_tab }
-import server/scenarios { TestClient, anonymous, checkpoint, wait }
+import server/scenarios { TestClient, anonymous, checkpoint, kill, run_command, start, wait }
 import ./account { joined, mailed_code, signed_in }
 import ./chats
 import ./door
@@ -207,5 +207,32 @@ test "a check-in that races the disabling never leaves the guest checked in" wit
       expect replies[1].status() == 200 or replies[1].contains("account is disabled")
       expect party.host.send(Server.door.guests(party.id))[0].presence is :expected
     })
+  })
+}
+
+test "a guest whom an earlier release disabled is shut out when this one starts" with scenarios {
+  play(() => {
+    party = planned()
+    (ann, bo, _) = (party.arrived("ann"), party.arrived("bo"), party.next_round())
+    for guest in [copy ann, bo] { guest.send(party.tick(1, :both)) }
+    kill()
+    expect run_command("", program: "earlier-release").exit_code == 0
+    start([])
+
+    expect party.host.send(Server.door.guests(party.id)).map(it => it.presence) == [:here, :left]
+    expect refusal(party.host, Server.door.check_in(party.id, party.id_of("bo")))
+      == "bo's account is disabled, so they can't be checked in."
+    party.end()
+    expect ann.send(Server.chats.mine(party.id))[0].matched?.contact == Contact {}
+  })
+}
+
+test "an invitation that was disabled can still be withdrawn" with scenarios {
+  play(() => {
+    admin = signed_in("admin")
+    admin.send(Server.people.invite("Kim", "kim@example.com", :guest))
+    admin.send(Server.people.set_disabled(id_of(admin, "kim"), true))
+    admin.send(Server.people.withdraw(id_of(admin, "kim")))
+    expect scenarios.stored_rows("disabled").is_empty()
   })
 }

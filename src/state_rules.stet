@@ -61,7 +61,13 @@ inline fn only_host_checks_in(before: State, after: State, tx: Tx) -> Bool {
   after.guests.all_changes(before.guests, ((id, guest_id), was, now) => {
     is_unchecked =
       (was is none or was?.presence == :expected) and (now is none or now?.presence == :expected)
-    before.is_run_by(id, tx) or (guest_id == tx.user_id and is_unchecked)
+
+    // As it starts, the server checks out anyone whom an earlier release disabled.
+    is_shut_out = after.disabled.has(guest_id)
+      and not before.disabled.has(guest_id)
+      and was?.presence == :here
+      and (now?.presence == :left or now?.presence == :expected)
+    before.is_run_by(id, tx) or (guest_id == tx.user_id and is_unchecked) or is_shut_out
   })
 }
 
