@@ -185,6 +185,27 @@ test "the host makes the last call and ends the evening, and each guest sees the
   })
 }
 
+test "a phone number is shown as typed, and its link keeps a plus and drops spaces" with test_tabs {
+  play(() => {
+    party = planned()
+    (ann, bo, _) = (party.arrived("ann"), party.arrived("bo"), party.next_round())
+    for guest in [copy ann, copy bo] { guest.send(party.tick(1, :both)) }
+    party.end()
+    tab = ann.open_tab("/evenings/{party.id}")
+    numbers: List<(rows.Phone, Text?)> = [
+      ("+44 7700 900123", "tel:+447700900123"),
+      ("020 7946 0000", "tel:02079460000"),
+    ]
+    var saved = entry_for("bo").contact
+    for (phone, link) in numbers {
+      saved = bo.send(Server.tickets.change_contact(party.id, Edit.of(saved, Contact { phone })))
+      wait(3s)
+      expect tab.texts(css(".matches li")) == [phone]
+      expect tab.attribute(css(".matches li a"), "href") == link
+    }
+  })
+}
+
 // Ann meets three guests with the same name tag and ticks romance for each. Only those in the
 // chosen rounds tick it too. Returns her results.
 fn results_among_sams(mutual_rounds: [Int]) -> BrowserTab {
