@@ -48,6 +48,7 @@ The guest list:
 - Until they're checked in, a guest can change their name tag or give up their place.
 - A name that's taken at check-in is shown everywhere with the lowest number from 2 that makes it free, as in "Sam 2", and that guest's screen tells them. Names are compared without letter case or spaces at either end, and a run of spaces counts as one, since that's how it's drawn. A guest keeps the name for the evening, unless their check-in is undone. What they typed doesn't change, and signing up says nothing of who else is coming.
 - Contact details are entered for each evening, and may all be blank. The address that someone signs in with is never filled in for them. They can change or clear the details at any time, and their matches then see the new ones.
+- A phone number is shown as typed. Its link keeps a leading plus, and drops spaces, dashes, dots and parentheses. One with anything else in it, such as an extension, isn't a link, since that could dial the wrong number.
 - The host sees each guest's name tag and the name on their account, and can remove a guest who hasn't been checked in. That guest can sign up again.
 - When a round starts, each checked-in guest who wasn't checked in when the previous round started is raised to the lowest standing among the checked-in guests who were. Nobody is lowered, and if no such guest remains, nobody is raised. A raise lasts for that evening. Screens count only the rounds really sat out.
 - Among guests of equal standing, a seat goes to whoever sat out latest, then to whoever has had the fewest chats, and then to the older account.

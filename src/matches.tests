@@ -195,6 +195,8 @@ test "a phone number is shown as typed, and its link keeps a plus and drops spac
     numbers: List<(rows.Phone, Text?)> = [
       ("+44 7700 900123", "tel:+447700900123"),
       ("020 7946 0000", "tel:02079460000"),
+      ("+1 (555) 010-0199", "tel:+15550100199"),
+      ("555 0100 after 6", none),
     ]
     var saved = entry_for("bo").contact
     for (phone, link) in numbers {
