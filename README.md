@@ -43,7 +43,7 @@ NOTES.md has the rules and the open questions.
 - A refusal gets exactly the same reply as a missing card. Until the evening ends, so does any card.
 - A match shows nothing of the other card but the interest that both ticked.
 - Someone's contact details make no difference to the list unless they're your match.
-- The other six queries about an evening give the same reply whatever is on someone else's card or in their contact details, even to the host or an admin. A new query has to be added to that proof by hand.
+- Every other query, apart from the two under People, gives the same reply whatever is on someone else's card or in their contact details, even to the host or an admin. A test compares that proof's list with the server's routes, and fails if a new query is missing from it.
 
 These proofs use three of the code's lookups: whether two guests have met, whether one has a seat, and what's on your own card. Each is proved to agree with the saved rows. The compiler checks that just two functions can look inside a saved card or contact, and one of them is proved to open only your own.
 

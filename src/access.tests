@@ -40,7 +40,6 @@ test "only an admin can tell what an invitation's address is" with scenarios {
     )
 
     party.sequel().try_ticket_writes(bo)
-    invite_and_withdraw(admin)
     one_table = calls.Edit.of(spring_mixer(), Details { ..spring_mixer(), tables: 1 })
     _ = party.host.send(Server.planning.change(party.id, one_table))
   })
@@ -70,7 +69,8 @@ test "nobody is sent the address that someone else signs in with, whatever their
     after_one_round(party.host, [(partner, "zoe"), (bo, "bo")]).end()
 
     // These are the writes that two_worlds can't make up.
-    invite_and_withdraw(al)
+    al.send(Server.people.invite("Kim", "kim@example.com", :guest))
+    al.send(Server.people.withdraw(id_of(al, "kim")))
     next = party.sequel()
     next.try_ticket_writes(bo)
     _ = zoe.post_call(Server.tickets.sign_up(next.id, entry_for("zoe")))
@@ -84,11 +84,6 @@ test "nobody is sent the address that someone else signs in with, whatever their
       _ = al.post_call(call)
     }
   })
-}
-
-fn invite_and_withdraw(admin: TestClient) {
-  admin.send(Server.people.invite("Kim", "kim@example.com", :guest))
-  admin.send(Server.people.withdraw(id_of(admin, "kim")))
 }
 
 // This is called for each of two circles of people, on one server.

@@ -1,7 +1,8 @@
-// Proves that the other queries about an evening tell nobody anything of a card, or of someone
+// Proves that the other queries tell nobody anything of a card, or of someone
 // else's contact details. That goes for the host and an admin too. Nothing calls this.
 import server/backend { Now, User }
 import server/private_rows { Private }
+import ./account
 import ./door
 import ./evenings
 import ./planning
@@ -10,8 +11,18 @@ import ./rows { Card, Contact, Details }
 import ./state { State }
 import ./tickets
 
-// Add a case for each new query.
-pub type Query = evening_list | evening | plan | ticket | guest_list | overview
+// other_queries.tests fails if the server has a query that's missing here.
+pub table Query | route: Str {
+  evening_list  | "evenings/list"
+  evening       | "evenings/one"
+  plan          | "planning/current"
+  may_plan      | "planning/may_plan"
+  ticket        | "tickets/mine"
+  guest_list    | "door/guests"
+  overview      | "rounds/overview"
+  my_name       | "account/my_name"
+  is_admin      | "account/is_admin"
+}
 
 pub type PrivateRow = card(about_id: Text, card: Card) | contact(Contact)
 
@@ -22,6 +33,8 @@ type Reply =
   | ticket(tickets.Ticket?)
   | guest_list(List<door.GuestRow>)
   | overview(rounds.Overview)
+  | name(Text)
+  | answer(Bool)
   | refused(Text)
 
 fn ask(user: User, db: State, now: Now, asked: Query, id: Text) -> Reply {
@@ -29,9 +42,12 @@ fn ask(user: User, db: State, now: Now, asked: Query, id: Text) -> Reply {
     :evening_list => :evening_list(evenings.list(user, db, now))
     :evening => :evening(evenings.one(user, db, now, id))
     :plan => :plan(planning.current(user, db, id))
+    :may_plan => :answer(planning.may_plan(user))
     :ticket => :ticket(tickets.mine(user, db, id))
     :guest_list => :guest_list(door.guests(user, db, id))
     :overview => :overview(rounds.overview(user, db, id))
+    :my_name => :name(account.my_name(user, db))
+    :is_admin => :answer(account.is_admin(user))
   }
 }
 

@@ -24,8 +24,10 @@ pub fn invited(name: Str, role: Role = :guest) -> (TestClient, Text) {
   (signed_in(name), id_of(admin, name))
 }
 
+// This reads the whole list, since that's where two_worlds finds the ids to try.
 pub fn id_of(staff: TestClient, name: Str) -> Text {
-  staff.send(Server.people.find("{name}@example.com")) else panic("no such account")
+  everyone = staff.send(Server.people.list())
+  everyone.first_where(it => it.name.lower_ascii() == name)?.id else panic("not listed")
 }
 
 test "an admin invites another admin, demotes them, and disables them" with scenarios, test_tabs {

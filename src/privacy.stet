@@ -148,7 +148,8 @@ pub fn reply_has_each_chat(
     has_ended and ticks_romance(mine.choice) and ticks_romance(theirs.choice),
     has_ended and ticks_friendship(mine.choice) and ticks_friendship(theirs.choice),
   )
-  matched = shared.map(interest => Match { interest, contact: while_enabled(db, other_id, contact) })
+  matched =
+    shared.map(interest => Match { interest, contact: while_enabled(db, other_id, contact) })
   partner = db.guests.get((id, other_id))?.shown_tag() else return true
 
   // These steps lead the prover through the two halves of the reply.

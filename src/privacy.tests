@@ -4,25 +4,42 @@
 import calls { Edit }
 import server/scenarios
 import server/two_worlds
+import ../share/stages { Stage }
 import ./account { signed_in }
 import ./helpers { entry_for, planned }
 import ./main { play }
+import ./rounds
 import ./tickets
 
 test "nobody can tell a refusal from a missing card, not even the host or an admin" with scenarios {
   set_time_limit(5m)
-  refusal: Choice = each(:neither, :friendship)
+  cases: List<(Choice?, Choice, Stage)> = [
+    (:romance, :neither, :ended),
+    (:romance, :friendship, :ended),
+    (none, :neither, :under_way),
+    (none, :neither, :last_call),
+    (none, :neither, :ended),
+  ]
+  (anns, refusal, stage) = cases[each(0..cases.size)]
   two_worlds.run(play, worlds => {
     party = planned()
     (ann, bo, _) = (party.arrived("ann"), party.arrived("bo"), party.next_round())
-    ann.send(party.tick(1, :romance))
+    if anns is some(choice) { ann.send(party.tick(1, choice)) }
     _ = worlds.secretly(
       owner: bo,
       outsiders: [copy ann, copy party.host, signed_in("admin")],
       () => bo.post_call(party.tick(1, refusal)),
     )
+
+    // two_worlds needs a note to copy. Ann's is at another evening, since a note saves a card.
+    sequel = party.sequel()
+    for (guest, name) in [(copy ann, "ann"), (copy bo, "bo")] { sequel.admit(guest, name) }
+    _ = sequel.next_round()
+    _ = ann.send(Server.chats.write_note(sequel.chat(1), Edit.of("", "Keeps bees")))
+
     _ = ann.send(Server.chats.mine(party.id))
-    party.end()
+    if stage is :last_call { party.host.send(Server.rounds.last_call(party.seen())) }
+    if stage is :ended { party.end() }
   })
 }
 
