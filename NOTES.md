@@ -1,9 +1,7 @@
 # Notes
 
 ## Open questions
-- **Should romance limit who is paired?** The brief pairs "those present with someone new", so anyone may meet anyone. The app doesn't ask for a gender or an orientation.
-- **May the host see who has filled in their cards?** We chose no, not even as a count, since in a small room that tells a refusal from a missing card. The host makes a last call instead, and each guest is reminded of their own blank cards.
-- **What if a guest leaves in the middle of a round?** The two still count as having met. Both keep the card, and the one who was left alone isn't counted as having sat out. The same goes for a guest who is seated after slipping out unnoticed.
+- **Should names that only look alike be numbered too?** They aren't. A guest who adds an invisible character to "Sam", or spells it with a Cyrillic "а", gets no number. The host can see the name on their account at the door.
 
 ## Rules that always hold
 Who may see and do what:
@@ -12,6 +10,7 @@ Who may see and do what:
 - A **host** also plans evenings. For their own, they see the guest list and the seating, check guests in and out, start rounds, and end or cancel the evening. They can put the current seating on a screen for the room.
 - An **admin** also gives out roles, finds an account by typing its whole address in any letter case, and can stand in for an evening's host. They can't sign up. If they did so before they had the role, they keep their place, and are only a guest at that evening.
 - No role shows anyone else's cards, notes, matches, or the contact details that they entered.
+- The host sees no count of cards, and nor does anyone else, since in a small room that tells a refusal from a missing card. Each guest is reminded of their own blank cards at the last call.
 - Nobody, in any role, is told the address that someone else signs in with, unless they typed it or a match chose to share it. An admin is sent only their own, and those of invitations not yet accepted, whichever admin sent them.
 
 Seating:
@@ -50,6 +49,8 @@ The guest list:
 - Contact details are entered for each evening, and may all be blank. The address that someone signs in with is never filled in for them. They can change or clear the details at any time, and their matches then see the new ones.
 - A phone number is shown as typed. Its link keeps a leading plus, and drops spaces, dashes, dots and parentheses. One with anything else in it, such as an extension, isn't a link, since that could dial the wrong number.
 - The host sees each guest's name tag and the name on their account, and can remove a guest who hasn't been checked in. That guest can sign up again.
+- For now, anyone may be paired with anyone. The app doesn't ask for a gender or an orientation.
+- Two guests who were seated count as having met, and neither as sitting out, even if one slipped away. Both keep the card.
 - When a round starts, each checked-in guest who wasn't checked in when the previous round started is raised to the lowest standing among the checked-in guests who were. Nobody is lowered, and if no such guest remains, nobody is raised. A raise lasts for that evening. Screens count only the rounds really sat out.
 - Among guests of equal standing, a seat goes to whoever sat out latest, then to whoever has had the fewest chats, and then to the older account.
 - Checking someone out before their first round undoes their check-in. Someone who leaves later keeps their cards and matches, and can be checked in again.
