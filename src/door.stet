@@ -35,7 +35,9 @@ export query guests(user: User, db: State, id: Text) -> List<GuestRow> {
 export mutation check_in(user: User, edit db: State, id: Text, guest_id: Text) {
   guest = access.guest_at_door(db, user, id, guest_id)
   if db.disabled.has(guest_id) {
-    fail calls.invalid("{guest.shown_tag().name}'s account is disabled, so they can't be checked in.")
+    fail calls.invalid(
+      "{guest.shown_tag().name}'s account is disabled, so they can't be checked in."
+    )
   }
 
   numbered_name = if guest.presence is :expected {

@@ -14,7 +14,12 @@ pub fn play(scene: fn()) {
     "SITE_URL=https://app.example",
   ]
 
-  scenarios.run(main, settings: settings, other_programs: _ => disable_as_before() catch error { panic("{error}") }, scene)
+  scenarios.run(
+    main,
+    settings: settings,
+    other_programs: _ => disable_as_before() catch error { panic("{error}") },
+    scene,
+  )
 }
 
 // Stands in for an earlier release, and disables Bo as that would, which is only for signing in.

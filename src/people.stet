@@ -107,11 +107,11 @@ export mutation set_disabled(
 
 // Earlier releases disabled an account only for signing in.
 pub fn catch_up_on_disabled() {
-  database.change(rules.no_caller(), (db, tx) => {
-    for member in tx.members.list().items {
-      if member.disabled and not db.disabled.has(member.id) { shut_out(edit db, member.id) }
-    }
-  })
+  for member in database.members().list().items.filter(it => it.disabled) {
+    database.change(rules.no_caller(), (db, _) => {
+      if not db.disabled.has(member.id) { shut_out(edit db, member.id) }
+    })
+  }
 }
 
 // Lists an account as disabled, and checks them out of every evening that isn't over.

@@ -199,13 +199,56 @@ fn listed_guest(db: State, id: Str, guest_id: Str) -> Guest {
 
 // Whoever missed the previous round starts level with the lowest of those who didn't.
 fn raise_newcomers(edit db: State, id: Str, previous: Int, present: [Text]) {
-  stayers = present.filter(guest_id => was_here_for(db, id, guest_id, previous))
-  level = stayers.map(guest_id => listed_guest(db, id, guest_id).standing()).min() else return
-  for guest_id in present {
-    // No stayer is below the level, so this leaves them as they are.
+  claim has_raised(old db, db, id, present, room_level(old db, id, previous, present))
+
+  level = room_level(db, id, previous, present) else return
+  for at, guest_id in present {
+    invariant has_raised(old db, db, id, present[..at], level)
+
+    // Nobody who stayed is below the level, so this leaves them as they are.
     guest = listed_guest(db, id, guest_id)
     if guest.standing() >= level { continue }
     db.guests.put((id, guest_id), Guest { ..guest, raised_by: level - guest.sat_out.size })
+  }
+}
+
+fn room_level(db: State, id: Str, previous: Int, present: [Text]) -> Int? {
+  claim is_level(db, id, previous, present, result)
+
+  stayers = present.filter(guest_id => was_here_for(db, id, guest_id, previous))
+  lowest = try stayers.min_by(guest_id => listed_guest(db, id, guest_id).standing())
+  listed_guest(db, id, lowest).standing()
+}
+
+// `level` is the lowest standing among those who were here for that round, or none if nobody was.
+spec fn is_level(db: State, id: Str, round: Int, present: [Text], level: Int?) -> Bool {
+  lowest = level else return every it in present { not took_part(db, id, it, round) }
+  any it in present {
+    took_part(db, id, it, round) and standing_of(db, id, it) == lowest
+  }
+    and every it in present {
+      not took_part(db, id, it, round) or standing_of(db, id, it) >= lowest
+    }
+}
+
+spec fn took_part(db: State, id: Str, guest_id: Str, round: Int) -> Bool {
+  db.is_seated(id, guest_id, round) or db.guests.row((id, guest_id))?.sat_out.has(round) == true
+}
+
+// Those of `present` who were below the level are now at it, and nothing else has changed.
+spec fn has_raised(before: State, after: State, id: Str, present: [Text], level: Int?) -> Bool {
+  every key: (Text, Text) {
+    if key.0 == id
+        and present.has(key.1)
+        and before.guests.row(key) is some(was)
+        and level is some(lowest)
+        and was.sat_out.size + was.raised_by < lowest {
+      after.guests.row(key) is some(now)
+        and now.sat_out.size + now.raised_by == lowest
+        and identical(now, Guest { ..was, raised_by: now.raised_by })
+    } else {
+      identical(after.guests.row(key), before.guests.row(key))
+    }
   }
 }
 
@@ -267,6 +310,7 @@ spec fn has_one_more_round(before: Guest?, after: Guest?, round: Int) -> Bool {
   was = before else return after is none
   after is some(now)
     and now.tag == was.tag
+    and now.numbered_name == was.numbered_name
     and now.presence == was.presence
     and now.raised_by == was.raised_by
     and now.sat_out == was.sat_out + [round]

@@ -29,7 +29,13 @@ view Accounts(everyone: List<Person>) {
 
   <div class="stack">
     <form class="row lookup" data-never-store="" on.submit={await find(form)}>
-      <Field label="Find by whole address" name="email" inputmode="email" required autocomplete="off"/>
+      <Field
+        label="Find by whole address"
+        name="email"
+        inputmode="email"
+        required
+        autocomplete="off"
+      />
       <button>"Find"</button>
       if @lookup is not :not_asked {
         <button type="button" class="ghost" on.click={@lookup = :not_asked}>"Show everyone"</button>

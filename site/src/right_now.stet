@@ -49,8 +49,12 @@ pub view RightNow(listing: Listing, ticket: Ticket, chats: List<Chat>) {
       } else {
         <Message title="You're checked in" text="Keep this page open for the next round."/>
       }
-      if ticket.presence is :here and not listing.stage.is_over() and ticket.shown_tag.name != ticket.tag.name {
-        <p class="muted">"Your name was taken, so tonight you're " <b>{ticket.shown_tag.name}</b>"."</p>
+      if ticket.presence is :here
+          and not listing.stage.is_over()
+          and ticket.shown_tag.name != ticket.tag.name {
+        <p class="muted">
+          "Your name was taken, so tonight you're " <b>{ticket.shown_tag.name}</b>"."
+        </p>
       }
     </div>
     if listing.stage is :under_way
