@@ -21,6 +21,8 @@ NOTES.md has the rules and the open questions.
 - Only guests who are checked in and haven't met are seated together, and nobody is given two tables.
 - Rounds start one at a time. Each keeps to the tables that the evening has then, and its seating never changes.
 - A round counts as sat out for just those who are checked in and get no table. Nothing else changes that count for a guest on the list.
+- A raise only comes as a round starts, and is never taken back from a guest on the list.
+- No guest arrives under a name that's shown for another who is here or has left. They keep that name unless their check-in is undone.
 - No sign-up or change of plan leaves an evening with more guests than places.
 - Only you write your name tag, your contact details and your cards, and a card is only for someone you've met.
 - A guest who gives up their place, or is taken off the list, has their contact details for that evening deleted.
@@ -31,6 +33,7 @@ NOTES.md has the rules and the open questions.
 - The host or an admin is never refused a round, as long as they aren't on its guest list, the evening isn't over, their screen is up to date, and two guests who are there haven't met.
 - The round is then under way, and two strangers never both sit out beside an empty table. That holds whatever the pairing's search proposes, since a last step drops any bad pair and fills the gaps.
 - The queue that the pairing is given has everyone who is there, in order of standing: their rounds sat out, plus any raises.
+- Before that, whoever missed the previous round is raised to the lowest standing among those there who didn't, if that's higher. Nobody else is raised.
 - The host and the admins can see the guest list and the seating, and everyone else is refused. So is a guest of that evening who has since been made an admin.
 
 **Proved of what a guest saves** (src/chats.stet):

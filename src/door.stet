@@ -51,6 +51,12 @@ export mutation check_in(user: User, edit db: State, id: Text, guest_id: Text) {
 
 // The keys of the names that are shown for those who are here or have left.
 fn taken_names(db: State, id: Str) -> List<Text> {
+  claim every guest_id: Text {
+    if db.guests.row((id, guest_id)) is some(guest) and guest.presence is not :expected {
+      result.has(name_key(guest.shown_tag().name))
+    }
+  }
+
   db.guests.all()
     .under(id)
     .values()
@@ -60,6 +66,8 @@ fn taken_names(db: State, id: Str) -> List<Text> {
 
 // Returns the name with the lowest number that makes it free, or none if it's free as it is.
 fn number_if_taken(name: Str, taken: [Text]) -> Text? {
+  claim not taken.has(name_key(result else name))
+
   if not taken.has(name_key(name)) { return none }
   var number = 2
   loop {

@@ -37,6 +37,8 @@ export mutation start(user: User, edit db: State, now: Now, seen: Seen<Progress>
     has_filled_round(old db, db, seen.value.id, seen.value.round + 1)
   }
 
+  claim before choose_meetings(_, _, _, _) { raise_newcomers(previous: seen.value.round) called }
+
   (id, evening) = (seen.value.id, evening_as_seen(db, user, seen))
   present = present_ids(db, id)
   if present.size < 2 { fail calls.invalid("Check in at least two guests first.") }

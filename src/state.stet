@@ -6,7 +6,9 @@ import server/members
 import server/private_rows { Private }
 import server/saved_state { Tx }
 import server/store
-import ./rows { Card, Contact, Evening, Guest, Meeting, MeetingIndexes, MeetingKey, ShownTag }
+import ./rows {
+  Card, Contact, Evening, Guest, Meeting, MeetingIndexes, MeetingKey, ShownTag, name_key,
+}
 import ./roles { Role }
 
 // A form shows the message that follows each `where`.
@@ -77,6 +79,7 @@ pub fn State.is_in_the_room(self, id: Str, guest_id: Str) -> Bool {
 // Before a guest's first round, this undoes their check-in.
 pub fn State.check_out(edit self, id: Str, guest_id: Str) {
   var guest = @guests.get((id, guest_id)) else panic("they're on the guest list")
+  if guest.presence is not :here { return }
   if @chat_count(id, guest_id) > 0 or not guest.sat_out.is_empty() {
     guest.presence = :left
   } else {
@@ -144,6 +147,16 @@ pub State is saved_state.Stored {
     )
     proved require kept_tags
 
+    kept_names = tx.keeps_rule(
+      "a guest arrives under a name that's free",
+      arrives_under_free_name(before, after),
+    )
+    proved require kept_names
+
+    kept_shown =
+      tx.keeps_rule("a guest keeps the name that they arrived under", keeps_name(before, after))
+    proved require kept_shown
+
     kept_door = tx.keeps_rule(
       "only the host checks guests in and out",
       only_host_checks_in(before, after, tx),
@@ -207,6 +220,10 @@ pub State is saved_state.Stored {
       only_sitting_out_counts(before, after),
     )
     proved require kept_tally
+
+    kept_raises =
+      tx.keeps_rule("a raise comes as a round starts, and lasts", raises_last(before, after))
+    proved require kept_raises
 
     kept_cards = tx.keeps_rule(
       "only you fill in your card, for someone you met",

@@ -15,10 +15,10 @@ fn sample_state() -> State {
   db.evenings.insert("past", hals_evening(:ended))
   db.evenings.insert("now", hals_evening(:under_way))
   db.evenings.insert("closing", hals_evening(:last_call))
-  db.guests.insert(("now", "ann"), guest_who_is(:expected))
+  db.guests.insert(("now", "ann"), Guest { tag: NameTag { name: "Ann" } })
   db.guests.insert(("now", "bo"), guest_who_is(:here))
   db.guests.insert(("now", "cy"), guest_who_is(:here))
-  db.guests.insert(("now", "di"), Guest { ..guest_who_is(:here), sat_out: [1] })
+  db.guests.insert(("now", "di"), Guest { ..guest_who_is(:here), sat_out: [1], raised_by: 1 })
   for id in ["past", "now"] {
     db.meetings.insert((id, 1, 1), Meeting { first: "bo", second: "cy" })
   }
@@ -112,10 +112,22 @@ test "a guest's contact details go with their place" {
     == "a guest's contact details go with their place"
 }
 
+fn set_presence(edit db: State, guest_id: Str, presence: Presence, numbered_name: Text? = none) {
+  guest = db.guests.get(("now", guest_id)) else panic("not in the sample")
+  db.guests.put(("now", guest_id), Guest { ..guest, presence, numbered_name })
+}
+
+test "a guest arrives under a name that's free, and keeps it" {
+  expect is_allowed("hal", db => set_presence(edit db, "ann", :here, numbered_name: "Sam 2"))
+  expect broken_by("hal", db => set_presence(edit db, "ann", :here, numbered_name: " sam"))
+    == "a guest arrives under a name that's free"
+  expect broken_by("hal", db => set_presence(edit db, "bo", :left, numbered_name: "Sam 2"))
+    == "a guest keeps the name that they arrived under"
+}
+
 test "only the host checks guests in and out" {
   guest_id = each("ann", "bo")
-  expect allowed_for(db => db.guests.put(("now", guest_id), guest_who_is(:left)))
-    == ["admin", "hal"]
+  expect allowed_for(db => set_presence(edit db, guest_id, :left)) == ["admin", "hal"]
   expect allowed_for(db => db.remove_guest("now", "ann")) == ["admin", "hal", "ann"]
   expect broken_by("bo", db => db.remove_guest("now", "bo"))
     == "only the host checks guests in and out"
@@ -218,6 +230,24 @@ test "a round counts as sat out, once, for just those who are here with no table
   expect broken_by_tally("ann", [2]) == unearned  // She hasn't come.
   expect broken_by("hal", db => set_sat_out(edit db, "cy", [2])) == unearned
   expect broken_by("hal", db => db.guests.put(("now", "di"), guest_who_is(:left))) == unearned
+}
+
+fn set_raise(edit db: State, raised_by: Int) {
+  expect db.guests.update(("now", "di"), guest => { guest.raised_by = raised_by })
+}
+
+test "a raise comes as a round starts, and lasts" {
+  (raised_by, starts_round) = (each(0, 2), each(false, true))
+  broken = broken_by("hal", db => {
+    if starts_round { start_round_two(edit db, bo_with_di) }
+    set_raise(edit db, raised_by)
+  })
+
+  if raised_by == 2 and starts_round {
+    expect broken is none
+  } else {
+    expect broken == "a raise comes as a round starts, and lasts"
+  }
 }
 
 fn tick(edit db: State, id: Str, author_id: Str, partner_id: Str) {

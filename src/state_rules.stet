@@ -57,6 +57,31 @@ inline fn only_own_tag(before: State, after: State, tx: Tx) -> Bool {
   })
 }
 
+// The name that a guest is shown under, if they're here or have left.
+fn name_since_arriving(listed: Guest?) -> Text? {
+  guest = try listed
+  if guest.presence is :expected { none } else { guest.shown_tag().name }
+}
+
+// This is about arrivals, since an earlier release let two guests in under one name.
+inline fn arrives_under_free_name(before: State, after: State) -> Bool {
+  after.guests.all_changes(before.guests, (key, was, now) => {
+    name = name_since_arriving(now) else return true
+    name_since_arriving(was) is not none or after.guests.keys_in(:under(key.0)).all(other => {
+      theirs = name_since_arriving(after.guests.get(other)) else return true
+      other == key or name_key(theirs) != name_key(name)
+    })
+  })
+}
+
+inline fn keeps_name(before: State, after: State) -> Bool {
+  after.guests.all_changes(before.guests, (_, was, now) => {
+    earlier = name_since_arriving(was) else return true
+    later = name_since_arriving(now) else return true
+    later == earlier
+  })
+}
+
 inline fn only_host_checks_in(before: State, after: State, tx: Tx) -> Bool {
   after.guests.all_changes(before.guests, ((id, guest_id), was, now) => {
     is_unchecked =
@@ -193,6 +218,13 @@ inline fn only_sitting_out_counts(before: State, after: State) -> Bool {
     sat_out == earlier + [round]
       and before.is_here(id, guest_id)
       and not after.has_seat(id, guest_id, round)
+  })
+}
+
+inline fn raises_last(before: State, after: State) -> Bool {
+  after.guests.all_changes(before.guests, ((id, _), was, now) => {
+    (earlier, later) = (was?.raised_by else 0, now?.raised_by else return true)
+    later == earlier or (later > earlier and started_round(before, after, id) is not none)
   })
 }
 
