@@ -17,8 +17,9 @@ People shows an admin no address but their own and those of invitations not yet 
 NOTES.md has the rules and the open questions.
 
 **Proved for every mutation** (src/state.stet):
-- Only an evening's host or an admin changes it, checks guests in and out, or seats them. Neither can sign up for it.
+- Only an evening's host or an admin changes it, checks guests in and out, or seats them. Neither can sign up for it. The one exception is that the server, as it starts, checks out anyone whom an earlier release disabled.
 - Only guests who are checked in and haven't met are seated together, and nobody is given two tables.
+- An account that's listed as disabled is never given a table, or left checked in to an evening that isn't over.
 - Rounds start one at a time. Each keeps to the tables that the evening has then, and its seating never changes.
 - A round counts as sat out for just those who are checked in and get no table. Nothing else changes that count for a guest on the list.
 - A raise only comes as a round starts, and is never taken back from a guest on the list.
@@ -42,10 +43,10 @@ NOTES.md has the rules and the open questions.
 
 **Proved of what people are told** (src/privacy.stet and src/other_queries.stet):
 - A guest's list of chats has each table that they sat at and no other, with their partner's name tag and their own card.
-- Once the evening has ended, it has every mutual interest as a match, with that partner's contact details.
+- Once the evening has ended, it has every mutual interest as a match, with that partner's contact details unless their account is disabled.
 - A refusal gets exactly the same reply as a missing card. Until the evening ends, so does any card.
 - A match shows nothing of the other card but the interest that both ticked.
-- Someone's contact details make no difference to the list unless they're your match.
+- Someone's contact details make no difference to the list unless they're your match. While their account is listed as disabled, the list is just as it would be if their details were blank.
 - Every other query, apart from the two under People, gives the same reply whatever is on someone else's card or in their contact details, even to the host or an admin. A test compares that proof's list with the server's routes, and fails if a new query is missing from it.
 
 These proofs use three of the code's lookups: whether two guests have met, whether one has a seat, and what's on your own card. Each is proved to agree with the saved rows. The compiler checks that just two functions can look inside a saved card or contact, and one of them is proved to open only your own.
@@ -54,19 +55,21 @@ These proofs use three of the code's lookups: whether two guests have met, wheth
 - They trust Stet's store and its sign-in, and don't cover the page.
 - They're about calls that return. That nothing panics, in the pairing's search or elsewhere, is only tested.
 - The store's rules are about this release's changes, and don't look again at rows that an older one saved.
+- They go by the app's own list of disabled accounts. The compiler checks that only one function can disable or enable an account. That it keeps the list complete, and that the server's start adds those from earlier releases, is only tested.
 - Nothing covers how long a reply takes.
 - Whoever can read the server's disk can read every card. Its log shows which account saved a card and when, though not what's on it.
 
 **Checked on every save:**
 - All that's proved for every mutation, above. The store's unique keys (src/rows.stet) refuse a repeated pair or a second table.
-- These, which aren't proved: a guest who has had a chat or sat out stays on the list, a table has two different guests, and only an admin sets someone else's name.
+- These, which aren't proved: a guest who has had a chat or sat out stays on the list, a table has two different guests, a change to the list of disabled accounts agrees with sign-in, and only an admin sets someone else's name.
 
 **Only tested:**
 - That a round fills the most tables that any seating could, and seats guests in the queue's order, and how ties in the queue are broken. The pairing is compared with a search of every seating, in rooms of up to nine.
-- Whole evenings of up to seven guests, drawn at random and compared with a model (src/whole_evening.tests). Guests come late, leave and return, the number of tables changes, and the server restarts. This also covers the desk's figures, and that a guest's chats come once each and in order.
+- Whole evenings of up to seven guests, drawn at random and compared with a model (src/whole_evening.tests). Guests come late, leave and return, are disabled and enabled, the number of tables changes, and the server restarts. This also covers the desk's figures, and that a guest's chats come once each and in order.
 - That the mutations and the account routes give nothing away. An evening is played with and without a secret: a refusal, a match that's still to come, a second kind of interest, a note, contact details or a sign-in address.
 - That no route sends anyone, even an admin, the address that someone else signs in with.
 - That a refusal sends no live update to the other guest or to the host.
+- Which names count as the same, that a guest gets the lowest free number, and that the desk and the display use it.
 - That name tags, notes and contact details are saved as they were typed.
 - All that the screens show, and what happens with races, lost replies and crashes.
 - An evening of 200 guests, which is the most allowed, on the built server (test/full_house.py).

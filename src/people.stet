@@ -117,7 +117,16 @@ pub fn catch_up_on_disabled() {
 // Lists an account as disabled, and checks them out of every evening that isn't over.
 fn shut_out(edit db: State, user_id: Str) {
   db.disabled.put(user_id, ())
-  for (id, guest_id) in db.guests.keys_in(:all) {
+  places = db.guests.keys_in(:all)
+  for at, (id, guest_id) in places {
+    invariant every key: (Text, Text) {
+      if db.guests.row(key)?.presence == :here { (old db).guests.row(key)?.presence == :here }
+    }
+
+    invariant every i in 0..at {
+      places[i].1 != user_id or not db.is_in_the_room(places[i].0, user_id)
+    }
+
     if guest_id == user_id and db.is_in_the_room(id, guest_id) { db.check_out(id, guest_id) }
   }
 }

@@ -1,4 +1,4 @@
-// Proofs about the reply that lists a guest's chats. The first three ask for it, change a secret,
+// Proofs about the reply that lists a guest's chats. The first four ask for it, change a secret,
 // ask again, and get the same reply. The rest show that it's right. Nothing calls them.
 import server/backend { User }
 import server/private_rows { Private }
@@ -104,7 +104,25 @@ pub fn contact_needs_a_match(
   before == reply(user, db, asked)
 }
 
-// Showing nobody anything would pass those three. So a mutual interest is always a match, of just
+// A disabled account's contact details look just like blank ones, even to a match.
+pub fn disabled_contact_looks_blank(
+  edit db: State,
+  user: User,
+  id: Text,
+  owner_id: Text,
+  contact: Contact,
+) -> Bool fails nothing {
+  claim result
+
+  db.disabled.remove(owner_id)
+  db.contacts.put((id, owner_id), Private(owner_id, Contact {}))
+  if_blank = reply(user, db, id)
+  db.disabled.put(owner_id, ())
+  db.contacts.put((id, owner_id), Private(owner_id, contact))
+  if_blank == reply(user, db, id)
+}
+
+// Showing nobody anything would pass those four. So a mutual interest is always a match, of just
 // the kinds that both ticked, and with the other guest's own details unless they're disabled.
 pub fn mutual_interest_is_a_match(
   edit db: State,

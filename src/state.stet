@@ -191,6 +191,13 @@ pub State is saved_state.Stored {
       tx.keeps_rule("only guests who are checked in are seated", only_present_sit(before, after))
     proved require kept_present
 
+    none_disabled = no_disabled_guest_sits(before, after)
+    tx.guard_rule("a disabled account is never given a table", none_disabled)
+    if not tx.skips_proof {
+      proved require if before.keeps_disabled_out() { after.keeps_disabled_out() }
+      proved require if before.keeps_disabled_out() { none_disabled }
+    }
+
     kept_strangers = tx.keeps_rule(
       "only guests who haven't met are seated together",
       only_strangers_sit(before, after),

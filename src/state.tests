@@ -29,6 +29,8 @@ fn sample_state() -> State {
     db.guests.insert(("full", guest_id), guest_who_is(:expected))
   }
 
+  for guest_id in ["bo", "zoe"] { db.guests.insert(("closing", guest_id), guest_who_is(:here)) }
+  db.disabled.insert("zoe", ())
   db.contacts.insert(("now", "ann"), Private("ann", Contact {}))
   db
 }
@@ -190,6 +192,16 @@ test "the host seats guests as a round starts, and never again" {
 test "only guests who are checked in are seated" {
   meeting = each(Meeting { first: "ann", second: "bo" }, Meeting { first: "bo", second: "zed" })
   expect allowed_for(db => start_round_two(edit db, meeting)).is_empty()
+}
+
+test "a disabled account is never given a table" {
+  meeting = each(Meeting { first: "bo", second: "zoe" }, Meeting { first: "zoe", second: "bo" })
+  broken = broken_by("hal", db => {
+    db.evenings.put("closing", Evening { ..hals_evening(:under_way), round: 2 })
+    db.meetings.put(("closing", 2, 1), meeting)
+  })
+
+  expect broken == "a disabled account is never given a table"
 }
 
 test "only guests who haven't met are seated together" {

@@ -156,6 +156,29 @@ inline fn only_present_sit(before: State, after: State) -> Bool {
   })
 }
 
+inline fn no_disabled_guest_sits(before: State, after: State) -> Bool {
+  after.meetings.all_changes(before.meetings, (_, _, now) => {
+    meeting = now else return true
+    not after.disabled.has(meeting.first) and not after.disabled.has(meeting.second)
+  })
+}
+
+// A disabled account can only be checked in to an evening that's over. Every change keeps this
+// true.
+pub spec fn State.keeps_disabled_out(self) -> Bool {
+  every key: (Text, Text) {
+    if @disabled.row(key.1) is not none and @guests.row(key)?.presence == :here {
+      @evenings.row(key.0) is some(evening) and evening.stage is :ended | :canceled
+    }
+  }
+}
+
+// A new server lists no account as disabled, and nor does an earlier release's data.
+pub proof fn disabled_start_out(db: State) {
+  require every user_id: Text { db.disabled.row(user_id) is none }
+  claim db.keeps_disabled_out()
+}
+
 inline fn only_strangers_sit(before: State, after: State) -> Bool {
   after.meetings.all_changes(before.meetings, ((id, _, _), _, now) => {
     meeting = now else return true
