@@ -69,10 +69,10 @@ These proofs use three of the code's lookups: whether two guests have met, wheth
 - That the mutations and the account routes give nothing away. An evening is played with and without a secret: a refusal, a match that's still to come, a second kind of interest, a note, contact details or a sign-in address.
 - That no route sends anyone, even an admin, the address that someone else signs in with.
 - That a refusal sends no live update to the other guest or to the host.
-- Which names count as the same, that a guest gets the lowest free number, and that the desk and the display use it.
+- Which names count as the same, that a guest gets the lowest free number, and that every screen shows it. The proofs about names use the code's own `name_key` and `shown_tag`.
 - That name tags, notes and contact details are saved as they were typed.
 - All that the screens show, and what happens with races, lost replies and crashes.
-- An evening of 200 guests, which is the most allowed, on the built server (test/full_house.py).
+- An evening of 200 guests, which is the most allowed, on the built server, and another at which all 200 have one name (test/full_house.py).
 
 To run it all, use `stet prove --thorough` and then `stet test --thorough --scripts`. The tests also need Python 3 and Chromium.
 

@@ -109,11 +109,34 @@ def check_results(guest, evening, expected_chats, cards):
             assert match is None
 
 
+def play_namesakes(admin, details, guests):
+    """Everyone has the same name, half of them come late, and some are disabled."""
+    evening, name = admin.call("planning/plan", details=details | {"tables": 25}), "S" * 30
+    entry = {"tag": {"name": name}, "contact": {}}
+    all_at_once(lambda guest: guest.call("tickets/sign_up", id=evening, entry=entry), guests)
+    ids = [admin.call("people/find", email=guest.login["email"].upper()) for guest in guests]
+
+    def check_in(guest_id):
+        admin.call("door/check_in", id=evening, guest_id=guest_id)
+
+    for arrivals in ids[: GUESTS // 2], ids[GUESTS // 2 :]:
+        all_at_once(check_in, arrivals)
+        for _ in range(2):
+            move_on(admin, evening, "rounds/start")
+    for guest_id in ids[::10]:
+        admin.call("people/set_disabled", id=guest_id, is_disabled=True)
+
+    rows = admin.call("door/guests", id=evening)
+    assert {row["name"] for row in rows} == {name} | {f"{name} {n}" for n in range(2, GUESTS + 1)}
+    assert {row["id"] for row in rows if row["presence"] == "left"} == set(ids[::10])
+
+
 def play_evening():
     host = Person("admin")
     host.call("account/sign_in", **host.login)
     details = {"title": "Full House", "venue": "The Hall", "date": "2999-01-01", "starts": "19:30"}
-    evening = host.call("planning/plan", details=details | {"places": GUESTS})
+    details["places"] = GUESTS
+    evening = host.call("planning/plan", details=details)
     guests = fill_the_room(host, evening)
     chats = play_rounds(host, evening)
 
@@ -129,6 +152,7 @@ def play_evening():
     all_at_once(tick_cards, guests)
     move_on(host, evening, "rounds/end")
     all_at_once(lambda guest: check_results(guest, evening, chats[guest.name], cards), guests)
+    play_namesakes(host, details, guests)
 
 
 settings = {"SMTP": "log", "ADMIN_EMAIL": "admin@example.com", "ADMIN_PASSWORD": "a-password"}
