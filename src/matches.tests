@@ -203,7 +203,11 @@ test "a phone number is shown as typed, and its link keeps a plus and drops spac
       saved = bo.send(Server.tickets.change_contact(party.id, Edit.of(saved, Contact { phone })))
       wait(3s)
       expect tab.texts(css(".matches li")) == [phone]
-      expect tab.attribute(css(".matches li a"), "href") == link
+      if link is none {
+        expect tab.count(css(".matches li a")) == 0
+      } else {
+        expect tab.attribute(css(".matches li a"), "href") == link
+      }
     }
   })
 }

@@ -26,7 +26,14 @@ pub view ContactLines(contact: Contact, if_blank: Str) {
       </li>
     }
     if not contact.phone.is_blank() {
-      <li><Icon name={icons.phone}/><a href={Href.tel(contact.phone)}>{contact.phone}</a></li>
+      <li>
+        <Icon name={icons.phone}/>
+        if Href.tel(contact.phone) is some(link) {
+          <a href={link}>{contact.phone}</a>
+        } else {
+          {contact.phone}
+        }
+      </li>
     }
     if not contact.other.is_blank() {
       <li><Icon name={icons.message_circle}/>{contact.other}</li>
