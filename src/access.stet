@@ -76,6 +76,12 @@ pub fn guest_at_door(db: State, user: User, id: Str, guest_id: Str) -> Guest {
   db.guests.get((id, guest_id)) else fail calls.not_found("That guest is no longer on the list.")
 }
 
+// Returns the ids of each two guests who are kept apart, until the evening is over.
+pub fn kept_apart(db: State, user: User, id: Str) -> List<(Text, Text)> {
+  if hosted_evening(db, user, id).stage.is_over() { return [] }
+  db.kept_apart.keys_in(:under(id)).map(key => (key.1, key.2))
+}
+
 // ## A guest's own rows
 
 // Returns why the user can't sign up, or none if they can. The page shows this in place of the

@@ -2,6 +2,7 @@ import server/access_test { Customer }
 import server/scenarios { TestClient, anonymous, checkpoint }
 import server/two_worlds
 import ./account { joined, mailed_code, signed_in }
+import ./apart
 import ./helpers { Party, entry_for, planned, spring_mixer }
 import ./main { play }
 import ./people { id_of, invited }
@@ -95,7 +96,8 @@ fn set_up_users(name: Str) -> Customer {
   guests: List<(TestClient, Text)> = [(copy user, name), (copy partner, "partner-{name}")]
 
   // There's an evening at each stage, so that every export has one to work on.
-  _ = after_one_round(host, guests)
+  under_way = after_one_round(host, guests)
+  host.send(under_way.keep_apart(name, "partner-{name}"))
   after_one_round(host, guests).end()
   upcoming = host.send(Server.planning.plan(spring_mixer()))
   entry = entry_for(name)

@@ -5,6 +5,7 @@ import test_tabs { BrowserTab }
 import time
 import server/scenarios { TestClient }
 import ./account { joined }
+import ./apart
 import ./chats { ChatId }
 import ./door
 import ./people { invited }
@@ -74,6 +75,14 @@ pub fn Party.set_tables(self, tables: TableCount) {
   _ = @host.send(Server.planning.change(@id, Edit.of(details, Details { ..details, tables })))
 }
 
+pub fn Party.keep_apart(self, name: Str, other: Str) -> ExportCall<()> {
+  Server.apart.keep(@id, @id_of(name), @id_of(other))
+}
+
+pub fn Party.lift(self, name: Str, other: Str) -> ExportCall<()> {
+  Server.apart.lift(@id, @id_of(name), @id_of(other))
+}
+
 pub fn Party.overview(self) -> Overview { @host.send(Server.rounds.overview(@id)) }
 
 pub fn Party.seen(self) -> Seen<Progress> { Seen.of(@overview().progress) }
@@ -81,6 +90,16 @@ pub fn Party.seen(self) -> Seen<Progress> { Seen.of(@overview().progress) }
 pub fn Party.next_round(self) -> Round {
   @host.send(Server.rounds.start(@seen()))
   @overview().rounds.last() else panic("one has just started")
+}
+
+// Starts a round, and returns the two names at each table, as in "ann bo".
+pub fn Party.next_tables(self) -> List<Text> {
+  @next_round().tables.map(it => "{it.first} {it.second}").sorted()
+}
+
+pub fn Party.has_no_new_pairs(self) -> Bool {
+  @overview().next_tables == 0
+    and refusal(@host, Server.rounds.start(@seen())) == "There are no new pairs to seat."
 }
 
 pub fn Party.end(self) {

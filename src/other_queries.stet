@@ -3,6 +3,7 @@
 import server/backend { Now, User }
 import server/private_rows { Private }
 import ./account
+import ./apart
 import ./door
 import ./evenings
 import ./planning
@@ -19,6 +20,7 @@ pub table Query | route: Str {
   may_plan      | "planning/may_plan"
   ticket        | "tickets/mine"
   guest_list    | "door/guests"
+  kept_apart    | "apart/pairs"
   overview      | "rounds/overview"
   my_name       | "account/my_name"
   is_admin      | "account/is_admin"
@@ -32,6 +34,7 @@ type Reply =
   | plan(Details)
   | ticket(tickets.Ticket?)
   | guest_list(List<door.GuestRow>)
+  | kept_apart(List<apart.KeptApart>)
   | overview(rounds.Overview)
   | name(Text)
   | answer(Bool)
@@ -45,6 +48,7 @@ fn ask(user: User, db: State, now: Now, asked: Query, id: Text) -> Reply {
     :may_plan => :answer(planning.may_plan(user))
     :ticket => :ticket(tickets.mine(user, db, id))
     :guest_list => :guest_list(door.guests(user, db, id))
+    :kept_apart => :kept_apart(apart.pairs(user, db, id))
     :overview => :overview(rounds.overview(user, db, id))
     :my_name => :name(account.my_name(user, db))
     :is_admin => :answer(account.is_admin(user))

@@ -8,6 +8,7 @@ const queries_checked_elsewhere: List<Text> = ["chats/mine", "people/list", "peo
 // A route doesn't say which kind it is. Never list a query here: give it a case of Query.
 const mutations: List<Text> = [
   "account/join", "account/sign_in", "account/rename", "account/change_password",
+  "apart/keep", "apart/lift",
   "chats/tick", "chats/write_note",
   "door/check_in", "door/check_out", "door/remove",
   "people/invite", "people/withdraw", "people/set_role", "people/set_disabled",

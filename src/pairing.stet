@@ -9,7 +9,7 @@ pub type Pair = (Int, Int)
 
 pub data Room {
   queue: List<Int>,       // every guest, starting with the one who most deserves a seat
-  strangers: List<Pair>,  // those who haven't met
+  strangers: List<Pair>,  // those who haven't met, and may share a table
   tables: Size,
 }
 

@@ -44,7 +44,7 @@ export mutation start(user: User, edit db: State, now: Now, seen: Seen<Progress>
   if present.size < 2 { fail calls.invalid("Check in at least two guests first.") }
   raise_newcomers(edit db, id, evening.round, present)
   meetings = choose_meetings(db, id, present, evening.details.tables)
-  if meetings.is_empty() { fail calls.invalid("Everyone who is here has already met.") }
+  if meetings.is_empty() { fail calls.invalid("There are no new pairs to seat.") }
   prove could_meet(db, id, meetings[0].first, meetings[0].second)
 
   round = evening.round + 1
@@ -175,7 +175,8 @@ fn room_of(db: State, id: Str, present: [Text], tables: Size) -> Room {
   var strangers = List<Pair>()
   for a in 0..present.size {
     for b in a + 1..present.size {
-      if not db.have_met(id, present[a], present[b]) { strangers.push((a, b)) }
+      if db.have_met(id, present[a], present[b]) { continue }
+      if not db.are_kept_apart(id, present[a], present[b]) { strangers.push((a, b)) }
     }
   }
 

@@ -33,7 +33,7 @@ test "five guests all meet in five rounds, with one table each, and each sits ou
 
     expect pairs.size == 10 and sat_out.sorted() == names
     expect refusal(party.host, Server.rounds.start(party.seen()))
-      == "Everyone who is here has already met."
+      == "There are no new pairs to seat."
   })
 }
 
@@ -212,8 +212,7 @@ test "the desk forecasts each round, and shows its tables and each guest's tally
 
     desk.click("Start round 3")
     desk.click("Move on")
-    expect desk.is_disabled("Start round 4")
-      and desk.is_visible("Everyone who is here has already met.")
+    expect desk.is_disabled("Start round 4") and desk.is_visible("There are no new pairs to seat.")
   })
 }
 

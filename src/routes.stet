@@ -3,6 +3,7 @@ import server/backend
 import server/http
 import ./account
 import ./account_mail
+import ./apart
 import ./chats
 import ./door
 import ./evenings
@@ -23,6 +24,7 @@ pub fn config() -> http.Config {
 // A file's add_routes serves its queries and mutations.
 pub fn add(edit router: backend.Router) {
   account.add_routes(edit router)
+  apart.add_routes(edit router)
   chats.add_routes(edit router)
   door.add_routes(edit router)
   evenings.add_routes(edit router)

@@ -29,6 +29,9 @@ pub type State {
   pub guests: store.Table<(Text, Text), Guest> = store.Table(),
   pub contacts: store.Table<(Text, Text), Private<Contact>> = store.Table(),
 
+  // By evening and two guests, with the lower id first. A pair outlasts either one's place.
+  pub kept_apart: store.Table<(Text, Text, Text), ()> = store.Table(),
+
   pub meetings: store.Table<MeetingKey, Meeting, store.InMemory, MeetingIndexes> = store.Table(),
 
   // By evening, author and partner.
@@ -60,6 +63,10 @@ pub fn State.has_seat(self, id: Str, guest_id: Str, round: Int) -> Bool {
   claim result == @is_seated(id, guest_id, round)
 
   @meetings.count_by(it => it.seat, (id, guest_id, round)) > 0
+}
+
+pub fn State.are_kept_apart(self, id: Str, guest_id: Str, other_id: Str) -> Bool {
+  @kept_apart.has((id, guest_id, other_id)) or @kept_apart.has((id, other_id, guest_id))
 }
 
 pub fn State.chat_count(self, id: Str, guest_id: Str) -> Int {
@@ -118,8 +125,16 @@ pub State is saved_state.Stored {
   // nothing is saved.
   fn rules(before: State, after: State, edit tx: Tx) {
     // A new table won't compile until it's listed here, as a reminder to give it rules.
-    State { names: _, disabled: _, evenings: _, guests: _, contacts: _, meetings: _, cards: _ } =
-      after
+    State {
+      names: _,
+      disabled: _,
+      evenings: _,
+      guests: _,
+      contacts: _,
+      kept_apart: _,
+      meetings: _,
+      cards: _,
+    } = after
 
     tx.guard_rule("only an admin can set someone else's name", only_own_name(before, after, tx))
     tx.guard_rule(
@@ -203,6 +218,18 @@ pub State is saved_state.Stored {
       only_strangers_sit(before, after),
     )
     proved require kept_strangers
+
+    kept_pairs = tx.keeps_rule(
+      "only the host keeps two guests apart, or lifts that",
+      only_host_keeps_apart(before, after, tx),
+    )
+    proved require kept_pairs
+
+    kept_separate = tx.keeps_rule(
+      "guests who are kept apart aren't seated together",
+      none_kept_apart_sit(before, after),
+    )
+    proved require kept_separate
 
     // A unique key guards this one, and the proof shows that it never has to stop a round.
     if not tx.skips_proof {

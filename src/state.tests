@@ -31,6 +31,7 @@ fn sample_state() -> State {
 
   for guest_id in ["bo", "zoe"] { db.guests.insert(("closing", guest_id), guest_who_is(:here)) }
   db.disabled.insert("zoe", ())
+  db.kept_apart.insert(("now", "cy", "di"), ())
   db.contacts.insert(("now", "ann"), Private("ann", Contact {}))
   db
 }
@@ -208,6 +209,19 @@ test "only guests who haven't met are seated together" {
   meeting = each(Meeting { first: "bo", second: "cy" }, Meeting { first: "cy", second: "bo" })
   expect broken_by("hal", db => start_round_two(edit db, meeting))
     == "only guests who haven't met are seated together"
+}
+
+test "only the host keeps two guests apart, or lifts that" {
+  expect allowed_for(db => db.kept_apart.put(("now", "ann", "bo"), ())) == ["admin", "hal"]
+  expect allowed_for(db => db.kept_apart.remove(("now", "cy", "di"))) == ["admin", "hal"]
+  other_id = each("ann", "zed")
+  expect allowed_for(db => db.kept_apart.put(("now", "ann", other_id), ())).is_empty()
+}
+
+test "guests who are kept apart aren't seated together" {
+  meeting = each(Meeting { first: "cy", second: "di" }, Meeting { first: "di", second: "cy" })
+  expect broken_by("hal", db => start_round_two(edit db, meeting))
+    == "guests who are kept apart aren't seated together"
 }
 
 const bo_with_di = Meeting { first: "bo", second: "di" }

@@ -213,6 +213,27 @@ inline fn within_tables(before: State, after: State) -> Bool {
   })
 }
 
+// ## Keeping apart
+
+// A guest who gives up their place mustn't take their pairs with them.
+inline fn only_host_keeps_apart(before: State, after: State, tx: Tx) -> Bool {
+  after.kept_apart.all_changes(before.kept_apart, ((id, first, second), _, now) => {
+    are_listed =
+      first != second and after.guests.has((id, first)) and after.guests.has((id, second))
+    before.is_run_by(id, tx)
+      and before.evenings.get(id)?.stage.is_over() == false
+      and (now is none or are_listed)
+  })
+}
+
+inline fn none_kept_apart_sit(before: State, after: State) -> Bool {
+  after.meetings.all_changes(before.meetings, ((id, _, _), _, now) => {
+    meeting = now else return true
+    not before.kept_apart.has((id, meeting.first, meeting.second))
+      and not before.kept_apart.has((id, meeting.second, meeting.first))
+  })
+}
+
 // ## Sitting out
 
 // The round of this evening that the change starts, if any.

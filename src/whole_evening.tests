@@ -136,7 +136,7 @@ fn Night.try_round(edit self, turn: Turn) {
       == if here.size < 2 {
         "Check in at least two guests first."
       } else {
-        "Everyone who is here has already met."
+        "There are no new pairs to seat."
       }
 
     return

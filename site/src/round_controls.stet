@@ -71,7 +71,7 @@ pub view RoundControls(listing: Listing, overview: Overview) {
 
 fn forecast(overview: Overview) -> Text {
   if overview.here < 2 { return "Check in at least two guests to start a round." }
-  if overview.next_tables == 0 { return "Everyone who is here has already met." }
+  if overview.next_tables == 0 { return "There are no new pairs to seat." }
   tables = overview.next_tables.with_noun("table", "tables")
   spare = overview.here - 2 * overview.next_tables
   if spare == 0 {

@@ -1,0 +1,110 @@
+import tasks
+import server/scenarios { kill, start }
+import ./account { signed_in }
+import ./chats
+import ./door
+import ./helpers { entry_for, planned, refusal }
+import ./main { play }
+import ./people { invited }
+import ./rounds
+import ./tickets
+
+with scenarios
+
+test "Ann and Bo stay apart through a new sign-up and a restart, until the host lifts it" {
+  play(() => {
+    party = planned()
+    (_, bo) = (party.arrived("ann"), party.signed_up("bo"))
+    party.host.send(party.keep_apart("ann", "bo"))
+    bo.send(Server.tickets.give_up(party.id))
+    party.admit(bo, "bo")
+    kill()
+    start([])
+
+    _ = (party.arrived("cy"), party.arrived("di"))
+    expect party.next_tables() == ["ann di", "bo cy"]
+    expect party.next_tables() == ["ann cy", "bo di"]
+    expect party.overview().next_tables == 1 and party.next_tables() == ["cy di"]
+    expect party.has_no_new_pairs()
+    party.host.send(party.lift("bo", "ann"))
+    expect party.next_tables() == ["ann bo"]
+  })
+}
+
+test "a pair is two different guests on the list, in either order, and only for that evening" {
+  play(() => {
+    party = planned()
+    (ann, bo, (_, stranger_id)) = (party.arrived("ann"), party.arrived("bo"), invited("cy"))
+    expect refusal(party.host, party.keep_apart("ann", "ann")) == "Choose two different guests."
+    for (one, other) in [
+      (party.id_of("ann"), copy stranger_id),
+      (stranger_id, party.id_of("ann")),
+    ] {
+      expect refusal(party.host, Server.apart.keep(party.id, one, other))
+        == "That guest is no longer on the list."
+    }
+
+    party.host.send(party.keep_apart("bo", "ann"))
+    party.host.send(party.keep_apart("ann", "bo"))
+    expect party.host.send(Server.apart.pairs(party.id)).size == 1 and party.has_no_new_pairs()
+
+    sequel = party.sequel()
+    for (guest, name) in [(ann, "ann"), (bo, "bo")] { sequel.admit(guest, name) }
+    expect sequel.next_tables() == ["ann bo"]
+  })
+}
+
+test "neither a guest nor another host can see, add or lift a pair, and an admin can" {
+  play(() => {
+    (party, admin) = (planned(), signed_in("admin"))
+    outsiders = [party.signed_up("ann"), party.signed_up("bo"), invited("ivy", :host).0]
+    admin.send(party.keep_apart("ann", "bo"))
+    only_host = "That's only for this evening's host."
+    for outsider in outsiders {
+      expect refusal(outsider, Server.apart.pairs(party.id)) == only_host
+      expect refusal(outsider, party.keep_apart("ann", "bo")) == only_host
+      expect refusal(outsider, party.lift("ann", "bo")) == only_host
+    }
+
+    // A guest who is made an admin is still only a guest here.
+    admin.send(Server.people.set_role(party.id_of("bo"), :admin))
+    expect refusal(outsiders[1], Server.apart.pairs(party.id)) == only_host
+    expect admin.send(Server.apart.pairs(party.id)).size == 1
+    admin.send(party.lift("ann", "bo"))
+    expect party.host.send(Server.apart.pairs(party.id)).is_empty()
+  })
+}
+
+test "keeping two guests apart changes no card or match, and ends with the evening" {
+  play(() => {
+    party = planned()
+    (ann, bo, _) = (party.arrived("ann"), party.arrived("bo"), party.next_round())
+    ann.send(party.tick(1, :both))
+    party.host.send(party.keep_apart("ann", "bo"))
+    bo.send(party.tick(1, :both))
+    party.end()
+    expect ann.send(Server.chats.mine(party.id))[0].matched?.contact == entry_for("bo").contact
+    expect party.host.send(Server.apart.pairs(party.id)).is_empty()
+    for call in [party.keep_apart("ann", "bo"), party.lift("ann", "bo")] {
+      expect refusal(party.host, call) == "This evening has ended."
+    }
+  })
+}
+
+test "a round that races a new pair either seats them first, or is refused" {
+  play(() => {
+    party = planned()
+    _ = (party.arrived("ann"), party.arrived("bo"))
+    racers = [
+      (signed_in("admin"), party.keep_apart("ann", "bo")),
+      (copy party.host, Server.rounds.start(party.seen())),
+    ]
+    simulate(only: [], () => {
+      replies = tasks.map_index(2, i => racers[i].0.post_call(racers[i].1))
+      has_started = replies[1].status() == 200
+      expect replies[0].status() == 200
+      expect has_started or replies[1].contains("There are no new pairs to seat.")
+      expect party.overview().rounds.size == if has_started { 1 } else { 0 }
+    })
+  })
+}
