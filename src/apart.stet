@@ -1,29 +1,32 @@
 // The host keeps two guests from being seated together. No guest is told.
 import calls
+import fields
 import server/backend { User }
+import ../share/names { both_names }
 import ./access
 import ./account
 import ./state { State }
 
-// `name` is none while they have no place at the evening.
-pub data Named { id: Text, name: Text?, full_name: Text }
-pub data KeptApart { first: Named, second: Named }
+pub data KeptApart { first_id: Text, first: Text, second_id: Text, second: Text }
+
+pub KeptApart is fields.Fields
 
 export query pairs(user: User, db: State, id: Text) -> List<KeptApart> {
   claim succeeds == access.is_in_charge(db, user, id)
 
   access.kept_apart(db, user, id).map(((first_id, second_id)) => KeptApart {
-    first: describe(db, id, first_id),
-    second: describe(db, id, second_id),
+    first_id,
+    first: label_of(db, id, first_id),
+    second_id,
+    second: label_of(db, id, second_id),
   })
 }
 
-fn describe(db: State, id: Str, guest_id: Str) -> Named {
-  Named {
-    id: guest_id,
-    name: db.guests.get((id, guest_id))?.shown_tag().name,
-    full_name: account.name_of(db, guest_id),
-  }
+// A name tag is deleted with its place, which leaves only the name on the account.
+fn label_of(db: State, id: Str, guest_id: Str) -> Text {
+  full_name = account.name_of(db, guest_id)
+  guest = db.guests.get((id, guest_id)) else return "{full_name} (not signed up)"
+  both_names(guest.shown_tag().name, full_name)
 }
 
 export mutation keep(user: User, edit db: State, id: Text, guest_id: Text, other_id: Text) {

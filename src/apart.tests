@@ -1,6 +1,7 @@
 import tasks
-import server/scenarios { kill, start }
-import ./account { signed_in }
+import test_tabs { css }
+import server/scenarios { kill, start, wait }
+import ./account { joined, signed_in }
 import ./chats
 import ./door
 import ./helpers { entry_for, planned, refusal }
@@ -106,5 +107,63 @@ test "a round that races a new pair either seats them first, or is refused" {
       expect has_started or replies[1].contains("There are no new pairs to seat.")
       expect party.overview().rounds.size == if has_started { 1 } else { 0 }
     })
+  })
+}
+
+// ## Through the page
+
+test "the desk adds a pair, shows it while one has no place, and lifts it" with test_tabs {
+  play(() => {
+    party = planned()
+    (_, _, bo) = (party.arrived("ann"), party.arrived("cy"), joined("bo"))
+    bo.send(Server.tickets.sign_up(party.id, entry_for("Bobby")))
+    (desk, names) = (party.open_desk(), css("#apart td.wrap"))
+    for (one, other) in [("ann", "Bobby (bo)"), ("cy", "ann"), ("cy", "cy")] {
+      desk.type("Keep", one)
+      desk.type("Apart from", other)
+      desk.click("Keep apart")
+    }
+
+    expect desk.is_visible("Choose two different guests.")
+    expect desk.texts(names) == ["ann", "cy", "ann", "Bobby (bo)"]
+    expect desk.is_visible("There are no new pairs to seat.") and desk.is_disabled("Start round 1")
+
+    bo.send(Server.tickets.give_up(party.id))
+    wait(3s)
+    desk.click("Lift ann and bo (not signed up)")
+    desk.click("Lift it")
+    expect desk.texts(names) == ["ann", "cy"]
+    desk.click("Lift ann and cy")
+    desk.click("Lift it")
+    expect desk.count(names) == 0
+    expect desk.is_visible("Next round: 1 table, with a seat for everyone.")
+
+    _ = party.next_round()
+    party.end()
+    wait(3s)
+    expect not desk.is_visible("Keep apart")
+  })
+}
+
+test "the host can pick either of two guests whose names are all alike" with test_tabs {
+  play(() => {
+    party = planned()
+    _ = party.signed_up("ann")
+    for name in ["a", "b"] {
+      sam = joined(name)
+      _ = sam.send(
+        Server.account.rename(calls.Edit.of(account.UserName.of(name) else never, "Sam"))
+      )
+      sam.send(Server.tickets.sign_up(party.id, entry_for("Sam")))
+    }
+
+    (desk, which) = (party.open_desk(), each(0, 1))
+    desk.type("Keep", "ann")
+    desk.type("Apart from", "Sa")
+    for _ in 0..=which { desk.press("down") }
+    desk.press("enter")
+    desk.click("Keep apart")
+    expect party.host.send(Server.apart.pairs(party.id)).map(it => it.second_id)
+      == [party.host.send(Server.door.guests(party.id))[1 + which].id]
   })
 }

@@ -2,10 +2,12 @@
 import icons { Icon }
 import widgets/dialog
 import widgets/menus
+import ../../src/apart
 import ../../src/door
 import ../../src/evenings { Listing }
 import ../../src/planning
 import ../../src/rounds
+import ./apart_panel { ApartPanel }
 import ./evening_parts { EveningHeader }
 import ./guest_list { GuestList }
 import ./layout { Shell }
@@ -15,6 +17,7 @@ import ./seating { SeatingHistory }
 view DeskScreen(id: Text) at "/evenings/{id}/desk" in Shell {
   live listing = await Server.evenings.one(id)
   live guests = await Server.door.guests(id)
+  live pairs = await Server.apart.pairs(id)
   live overview = await Server.rounds.overview(id)
 
   <EveningHeader listing={@listing}>
@@ -26,7 +29,10 @@ view DeskScreen(id: Text) at "/evenings/{id}/desk" in Shell {
     <RoundControls listing={@listing} overview={@overview}/>
   }
   <div class="with-aside">
-    <GuestList id={id} guests={@guests} is_over={@listing.stage.is_over()}/>
+    <div class="stack">
+      <GuestList id={id} guests={@guests} is_over={@listing.stage.is_over()}/>
+      if not @listing.stage.is_over() { <ApartPanel id={id} guests={@guests} pairs={@pairs}/> }
+    </div>
     <SeatingHistory key={@overview.rounds.size} rounds={@overview.rounds}/>
   </div>
 }

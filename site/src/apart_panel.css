@@ -1,0 +1,3 @@
+section { margin-top: 1.5rem }
+form > button { align-self: end }
+.guest-field { flex: 1 1 12rem }
