@@ -4,6 +4,7 @@ import calls
 import server/backend { Staff, User }
 import server/members
 import server/private_rows { Private }
+import ../share/genders { Gender, Wishes }
 import ./rows { Card, Contact, Evening, Guest }
 import ./roles { Role }
 import ./state { State }
@@ -106,6 +107,14 @@ pub fn attending(db: State, user: User, id: Str) -> Guest {
 pub fn own_contact(db: State, user: User, id: Str) -> Contact {
   stored = db.contacts.get((id, user.id)) else return Contact {}
   own(user, stored) else Contact {}
+}
+
+// These two are none unless the evening is by preference.
+pub fn own_gender(db: State, user: User, id: Str) -> Gender? { db.genders.get((id, user.id)) }
+
+pub fn own_wishes(db: State, user: User, id: Str) -> Wishes? {
+  stored = try db.wishes.get((id, user.id))
+  own(user, stored)
 }
 
 pub data Seat { round: Int, table_number: Int, partner_id: Text }

@@ -3,7 +3,7 @@ import server/scenarios { TestClient, anonymous, checkpoint }
 import server/two_worlds
 import ./account { joined, mailed_code, signed_in }
 import ./apart
-import ./helpers { Party, entry_for, planned, spring_mixer }
+import ./helpers { Party, by_preference, entry_as, entry_for, planned, spring_mixer }
 import ./main { play }
 import ./people { id_of, invited }
 import ./planning
@@ -107,6 +107,10 @@ fn set_up_users(name: Str) -> Customer {
   _ = user.send(
     Server.tickets.change_contact(upcoming, calls.Edit.of(entry.contact, entry.contact))
   )
+  asking = under_way.sequel(by_preference())
+  user.send(Server.tickets.sign_up(asking.id, entry_as(name, :man)))
+  _ = user.send(asking.change_gender(:man, :non_binary))
+  _ = user.send(asking.change_wishes([:woman], [:man]))
   Customer {
     people: [host, user, partner],
     staff: [copy admin],

@@ -4,6 +4,7 @@ import email { Email }
 import test_tabs { BrowserTab }
 import time
 import server/scenarios { TestClient }
+import ../share/genders { Gender, Wishes }
 import ./account { joined }
 import ./apart
 import ./chats { ChatId }
@@ -29,14 +30,16 @@ pub fn spring_mixer() -> Details {
   }
 }
 
+pub fn by_preference() -> Details { Details { ..spring_mixer(), who_meets: :by_preference } }
+
 pub fn planned(details: Details = spring_mixer()) -> Party {
   (host, _) = invited("hal", :host)
   Party { id: host.send(Server.planning.plan(details)), host }
 }
 
 // Another evening with the same host.
-pub fn Party.sequel(self) -> Party {
-  Party { ..self, id: @host.send(Server.planning.plan(spring_mixer())) }
+pub fn Party.sequel(self, details: Details = spring_mixer()) -> Party {
+  Party { ..self, id: @host.send(Server.planning.plan(details)) }
 }
 
 // The address that they share isn't the one that they sign in with.
@@ -63,6 +66,40 @@ pub fn Party.arrived(self, name: Str) -> TestClient {
   guest = joined(name)
   @admit(guest, name)
   guest
+}
+
+pub fn wishes_for(genders: [Gender]) -> Wishes {
+  Wishes { women: genders.has(:woman), men: genders.has(:man), non_binary: genders.has(:non_binary) }
+}
+
+// Unless `wants` says otherwise, a man wants women, and anyone else wants men.
+pub fn entry_as(name: Str, gender: Gender, wants: [Gender] = []) -> SignUp {
+  usual = Wishes { women: gender is :man, men: gender is not :man }
+  SignUp { ..entry_for(name), gender, wishes: if wants.is_empty() { usual } else { wishes_for(wants) } }
+}
+
+pub fn Party.signed_up_as(self, name: Str, gender: Gender, wants: [Gender] = []) -> TestClient {
+  guest = joined(name)
+  guest.send(Server.tickets.sign_up(@id, entry_as(name, gender, wants)))
+  guest
+}
+
+pub fn Party.arrived_as(self, name: Str, gender: Gender, wants: [Gender] = []) -> TestClient {
+  guest = @signed_up_as(name, gender, wants)
+  @host.send(Server.door.check_in(@id, @id_of(name)))
+  guest
+}
+
+pub fn Party.change_gender(self, was: Gender, now: Gender) -> ExportCall<Gender> {
+  Server.tickets.change_gender(@id, Edit.of(was, now))
+}
+
+pub fn Party.change_wishes(self, was: [Gender], now: [Gender]) -> ExportCall<Wishes> {
+  Server.tickets.change_wishes(@id, Edit.of(wishes_for(was), wishes_for(now)))
+}
+
+pub fn Party.change_plan(self, details: Details) -> ExportCall<Details> {
+  Server.planning.change(@id, Edit.of(@host.send(Server.planning.current(@id)), details))
 }
 
 pub fn Party.id_of(self, name: Str) -> Text {
@@ -121,6 +158,11 @@ pub fn Party.try_ticket_writes(self, outsider: TestClient) {
   outsider.send(Server.tickets.sign_up(@id, entry))
   _ = outsider.send(Server.tickets.change_tag(@id, Edit.of(entry.tag, other.tag)))
   _ = outsider.send(Server.tickets.change_contact(@id, Edit.of(entry.contact, other.contact)))
+
+  asking = @sequel(by_preference())
+  outsider.send(Server.tickets.sign_up(asking.id, entry_as("sam", :man)))
+  _ = outsider.send(asking.change_gender(:man, :non_binary))
+  _ = outsider.send(asking.change_wishes([:woman], [:man]))
 }
 
 pub fn Party.open_desk(self) -> BrowserTab { @host.open_tab("/evenings/{@id}/desk") }

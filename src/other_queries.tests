@@ -16,6 +16,7 @@ const mutations: List<Text> = [
   "reset/send_link", "reset/set_password",
   "rounds/start", "rounds/last_call", "rounds/end",
   "tickets/sign_up", "tickets/change_tag", "tickets/change_contact", "tickets/give_up",
+  "tickets/change_gender", "tickets/change_wishes",
 ]
 
 const built_in: List<Text> = ["session", "sign_out", "live"]

@@ -35,6 +35,10 @@ export mutation change(
     fail calls.invalid("{signed_up} guests have already signed up.", field: "places")
   }
 
+  if details.who_meets != evening.details.who_meets and signed_up > 0 {
+    fail calls.invalid("This can't change while anyone is signed up.", field: "who_meets")
+  }
+
   db.evenings.put(id, Evening { ..evening, details })
   details
 }

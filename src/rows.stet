@@ -18,6 +18,8 @@ pub type Places = Int where 2 <= it <= 200, "Choose from 2 to 200 places."
 pub type TableCount = Int where 1 <= it <= 100, "Choose from 1 to 100 tables."
 pub type Minutes = Int where 1 <= it <= 60, "Choose from 1 to 60 minutes."
 
+pub type WhoMeets = everyone | by_preference
+
 // What the host plans, which any guest may see. The date and the time are the venue's own.
 pub data Details {
   title: Title,
@@ -28,6 +30,7 @@ pub data Details {
   places: Places = 24,
   tables: TableCount = 12,
   chat_minutes: Minutes = 5,
+  who_meets: WhoMeets = :everyone,
 }
 
 // The venue's time zone isn't known, so a day has only passed once it's over everywhere.

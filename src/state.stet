@@ -6,6 +6,7 @@ import server/members
 import server/private_rows { Private }
 import server/saved_state { Tx }
 import server/store
+import ../share/genders { Gender, Wishes }
 import ./rows {
   Card, Contact, Evening, Guest, Meeting, MeetingIndexes, MeetingKey, ShownTag, name_key,
 }
@@ -28,6 +29,11 @@ pub type State {
   // These two are by evening and user.
   pub guests: store.Table<(Text, Text), Guest> = store.Table(),
   pub contacts: store.Table<(Text, Text), Private<Contact>> = store.Table(),
+
+  // So are these, at an evening that's by preference. They're apart from `guests`, which many
+  // replies read, so that a proof can tell which replies they reach.
+  pub genders: store.Table<(Text, Text), Gender> = store.Table(),
+  pub wishes: store.Table<(Text, Text), Private<Wishes>> = store.Table(),
 
   // By evening and two guests, with the lower id first. A pair outlasts either one's place.
   pub kept_apart: store.Table<(Text, Text, Text), ()> = store.Table(),
@@ -100,6 +106,8 @@ pub fn State.check_out(edit self, id: Str, guest_id: Str) {
 pub fn State.remove_guest(edit self, id: Str, guest_id: Str) {
   @guests.remove((id, guest_id))
   @contacts.remove((id, guest_id))
+  @genders.remove((id, guest_id))
+  @wishes.remove((id, guest_id))
 }
 
 pub const database = saved_state.Database<State>.new()
@@ -131,6 +139,8 @@ pub State is saved_state.Stored {
       evenings: _,
       guests: _,
       contacts: _,
+      genders: _,
+      wishes: _,
       kept_apart: _,
       meetings: _,
       cards: _,
@@ -195,6 +205,30 @@ pub State is saved_state.Stored {
     kept_erased =
       tx.keeps_rule("a guest's contact details go with their place", contacts_go_too(before, after))
     proved require kept_erased
+
+    kept_kind = tx.keeps_rule(
+      "who meets whom is fixed while anyone is signed up",
+      kind_is_fixed(before, after),
+    )
+    proved require kept_kind
+
+    kept_genders = tx.keeps_rule(
+      "only you write your gender, before check-in",
+      only_own_gender(before, after, tx),
+    )
+    proved require kept_genders
+
+    kept_wishes = tx.keeps_rule(
+      "only you write your wishes, until the evening is over",
+      only_own_wishes(before, after, tx),
+    )
+    proved require kept_wishes
+
+    kept_answers = tx.keeps_rule(
+      "answers come and go with a place at an evening by preference",
+      answers_go_with_place(before, after),
+    )
+    proved require kept_answers
 
     kept_seating = tx.keeps_rule(
       "the host seats a round once, as it starts",

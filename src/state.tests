@@ -1,7 +1,7 @@
 // These tests break each rule in `State.rules` on purpose. The mutations never do, so nothing else
 // would notice if a rule were weakened or removed.
 import ../share/stages { Stage }
-import ./helpers { spring_mixer }
+import ./helpers { by_preference, spring_mixer }
 import ./rows { Details, NameTag, Places, Presence }
 
 fn hals_evening(stage: Stage) -> Evening {
@@ -9,6 +9,13 @@ fn hals_evening(stage: Stage) -> Evening {
 }
 
 fn guest_who_is(presence: Presence) -> Guest { Guest { tag: NameTag { name: "Sam" }, presence } }
+
+// Gives them a place at the evening that's by preference, where they'd like to meet men.
+fn answer_as(edit db: State, guest_id: Str, gender: Gender, presence: Presence) {
+  db.guests.insert(("asking", guest_id), guest_who_is(presence))
+  db.genders.insert(("asking", guest_id), gender)
+  db.wishes.insert(("asking", guest_id), Private(guest_id, Wishes { men: true }))
+}
 
 fn sample_state() -> State {
   var db = State {}
@@ -31,6 +38,9 @@ fn sample_state() -> State {
 
   for guest_id in ["bo", "zoe"] { db.guests.insert(("closing", guest_id), guest_who_is(:here)) }
   db.disabled.insert("zoe", ())
+  db.evenings.insert("asking", Evening { host_id: "hal", details: by_preference() })
+  answer_as(edit db, "ann", :woman, :expected)
+  answer_as(edit db, "bo", :man, :here)
   db.kept_apart.insert(("now", "cy", "di"), ())
   db.contacts.insert(("now", "ann"), Private("ann", Contact {}))
   db
@@ -113,6 +123,40 @@ test "only you write your contact details" {
 test "a guest's contact details go with their place" {
   expect broken_by(each("ann", "hal"), db => db.guests.remove(("now", "ann")))
     == "a guest's contact details go with their place"
+}
+
+test "who meets whom is fixed while anyone is signed up" {
+  (id, details) = each(("full", by_preference()), ("asking", spring_mixer()))
+  expect broken_by("hal", db => db.evenings.put(id, Evening { host_id: "hal", details }))
+    == "who meets whom is fixed while anyone is signed up"
+}
+
+test "only you write your gender, and only before check-in" {
+  expect allowed_for(db => db.genders.put(("asking", "ann"), :non_binary)) == ["ann"]
+  expect allowed_for(db => db.genders.put(("asking", "bo"), :non_binary)).is_empty()
+  expect allowed_for(db => db.genders.remove(("asking", "ann"))).is_empty()
+}
+
+test "only you write your wishes, and only until the evening is over" {
+  key: (Text, Text) = ("asking", "bo")
+  wishes = Wishes { women: true }
+  expect allowed_for(db => db.wishes.put(key, Private("bo", wishes))) == ["bo"]
+  expect allowed_for(db => db.wishes.put(key, Private("ann", wishes))).is_empty()
+  expect allowed_for(db => db.wishes.remove(key)).is_empty()
+  expect broken_by("bo", db => db.wishes.put(("past", "bo"), Private("bo", wishes)))
+    == "only you write your wishes, until the evening is over"
+}
+
+test "answers come and go with a place at an evening by preference" {
+  rule = "answers come and go with a place at an evening by preference"
+  expect is_allowed("ivy", db => answer_as(edit db, "ivy", :woman, :expected))
+  expect is_allowed("ann", db => db.remove_guest("asking", "ann"))
+  expect broken_by("ivy", db => db.guests.insert(("asking", "ivy"), guest_who_is(:expected)))
+    == rule
+  expect broken_by("ann", db => db.guests.remove(("asking", "ann"))) == rule
+  expect broken_by("ann", db => db.genders.put(("now", "ann"), :woman)) == rule
+  expect broken_by("ann", db => db.wishes.put(("now", "ann"), Private("ann", Wishes { men: true })))
+    == rule
 }
 
 fn set_presence(edit db: State, guest_id: Str, presence: Presence, numbered_name: Text? = none) {

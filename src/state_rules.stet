@@ -137,6 +137,50 @@ inline fn contacts_go_too(before: State, after: State) -> Bool {
   })
 }
 
+// ## Genders and wishes
+
+inline fn kind_is_fixed(before: State, after: State) -> Bool {
+  after.evenings.all_changes(before.evenings, (id, was, now) => {
+    was is none
+      or was?.details.who_meets == now?.details.who_meets
+      or after.guests.count_under(id) == 0
+  })
+}
+
+inline fn only_own_gender(before: State, after: State, tx: Tx) -> Bool {
+  after.genders.all_changes(before.genders, (key, _, now) => match now {
+    some(_) => key.1 == tx.user_id and after.guests.get(key)?.presence == :expected
+    none => not after.guests.has(key)
+  })
+}
+
+inline fn only_own_wishes(before: State, after: State, tx: Tx) -> Bool {
+  after.wishes.all_changes(before.wishes, (key, _, now) => match now {
+    some(wishes) => key.1 == tx.user_id
+      and wishes.owner == tx.user_id
+      and before.evenings.get(key.0)?.stage.is_over() == false
+    none => not after.guests.has(key)
+  })
+}
+
+// The seating goes by the answers alone, so a guest who had none could be seated with anyone.
+inline fn answers_go_with_place(before: State, after: State) -> Bool {
+  after.guests.all_changes(before.guests, (key, was, now) => {
+    (was is none) == (now is none) or after.has_answers_if_asked(key)
+  })
+    and after.genders.all_changes(before.genders, (key, was, _) => {
+      was is not none or after.has_answers_if_asked(key)
+    })
+    and after.wishes.all_changes(before.wishes, (key, was, _) => {
+      was is not none or after.has_answers_if_asked(key)
+    })
+}
+
+fn State.has_answers_if_asked(self, key: (Text, Text)) -> Bool {
+  is_asked = @guests.has(key) and @evenings.get(key.0)?.details.who_meets == :by_preference
+  @genders.has(key) == is_asked and @wishes.has(key) == is_asked
+}
+
 // ## Seating
 // The unique keys of MeetingIndexes rule out a second table in a round, and a second meeting.
 

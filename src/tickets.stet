@@ -1,7 +1,8 @@
-// A guest's own place at an evening, with their name tag and the contact details that they share.
+// A guest's own place at an evening, with their name tag, their contact details and their answers.
 import calls { Edit }
 import server/backend { Now, User }
 import server/private_rows { Private }
+import ../share/genders { Gender, Wishes }
 import ./access
 import ./rows { Contact, Guest, NameTag, Presence, ShownTag }
 import ./state { State }
@@ -10,11 +11,14 @@ pub data Ticket {
   tag: NameTag,
   shown_tag: ShownTag,
   contact: Contact,
+  gender: Gender?,
+  wishes: Wishes?,
   presence: Presence,
   sat_out: List<Int>,
 }
 
-pub data SignUp { tag: NameTag, contact: Contact }
+// Only an evening that's by preference asks for the last two, or saves them.
+pub data SignUp { tag: NameTag, contact: Contact, gender: Gender? = none, wishes: Wishes? = none }
 
 export query mine(user: User, db: State, id: Text) -> Ticket? {
   guest = try access.own_place(db, user, id)
@@ -22,12 +26,14 @@ export query mine(user: User, db: State, id: Text) -> Ticket? {
     tag: guest.tag,
     shown_tag: guest.shown_tag(),
     contact: access.own_contact(db, user, id),
+    gender: access.own_gender(db, user, id),
+    wishes: access.own_wishes(db, user, id),
     presence: guest.presence,
     sat_out: guest.sat_out,
   }
 }
 
-// allow(mass-assignment): a guest writes all of their own Contact.
+// allow(mass-assignment): a guest writes all of their own Contact and Wishes.
 export mutation sign_up(user: User, edit db: State, now: Now, id: Text, entry: SignUp) {
   evening = access.any_evening(db, id)
   if access.sign_up_refusal(db, user, id, evening, now) is some(reason) {
@@ -36,6 +42,12 @@ export mutation sign_up(user: User, edit db: State, now: Now, id: Text, entry: S
 
   db.guests.insert((id, user.id), Guest { tag: entry.tag })
   db.contacts.put((id, user.id), Private(user.id, entry.contact))
+  if evening.details.who_meets is :everyone { return }
+
+  gender = entry.gender else fail calls.invalid("Choose your gender.", field: "gender")
+  wishes = entry.wishes else fail calls.invalid("Choose who you'd like to meet.", field: "wishes")
+  db.genders.put((id, user.id), gender)
+  db.wishes.put((id, user.id), Private(user.id, wishes))
 }
 
 export mutation change_tag(user: User, edit db: State, id: Text, typed: Edit<NameTag>) -> NameTag {
@@ -61,6 +73,30 @@ export mutation change_contact(
   contact = typed.over(access.own_contact(db, user, id))
   db.contacts.put((id, user.id), Private(user.id, contact))
   contact
+}
+
+const not_asked = "This evening doesn't ask for a gender or wishes."
+
+export mutation change_gender(user: User, edit db: State, id: Text, typed: Edit<Gender>) -> Gender {
+  guest = access.attending(db, user, id)
+  saved = access.own_gender(db, user, id) else fail calls.invalid(not_asked)
+  if guest.presence is not :expected {
+    fail calls.invalid("Your gender can't change once you've been checked in.")
+  }
+
+  gender = typed.over(saved)
+  db.genders.put((id, user.id), gender)
+  gender
+}
+
+// allow(mass-assignment): a guest writes all of their own Wishes.
+export mutation change_wishes(user: User, edit db: State, id: Text, typed: Edit<Wishes>) -> Wishes {
+  _ = access.attending(db, user, id)
+  saved = access.own_wishes(db, user, id) else fail calls.invalid(not_asked)
+  access.any_evening(db, id).check_not_over()
+  wishes = typed.over(saved)
+  db.wishes.put((id, user.id), Private(user.id, wishes))
+  wishes
 }
 
 export mutation give_up(user: User, edit db: State, id: Text) {

@@ -2,8 +2,9 @@ import tasks
 import test_tabs { css }
 import server/scenarios { wait }
 import ./account { joined, signed_in }
+import ./door
 import ./evenings
-import ./helpers { entry_for, planned, refusal, spring_mixer }
+import ./helpers { by_preference, entry_as, entry_for, planned, refusal, spring_mixer, wishes_for }
 import ./main { play }
 import ./planning
 import ./rows { Details }
@@ -100,5 +101,65 @@ test "a guest signs up, changes their details, and gives up their place" with te
     tab.click("Give it up")
     wait(3s)
     expect tab.is_visible("Sign up") and latecomer.is_visible("Sign up")
+  })
+}
+
+// ## By preference
+
+test "a sign-up by preference needs a gender and at least one wish" {
+  play(() => {
+    (party, ann, entry) = (planned(by_preference()), joined("ann"), entry_as("ann", :woman))
+    expect refusal(ann, Server.tickets.sign_up(party.id, SignUp { ..entry, gender: none }))
+      == "Choose your gender."
+    expect refusal(ann, Server.tickets.sign_up(party.id, SignUp { ..entry, wishes: none }))
+      == "Choose who you'd like to meet."
+    nobody = `{"tag":{"name":"ann"},"contact":{},"gender":"woman","wishes":{"men":false}}`
+    reply = ann.post("/_calls/tickets/sign_up", "\{\"id\":\"{party.id}\",\"entry\":{nobody}}")
+    expect reply.contains("Choose who you'd like to meet.")
+    expect ann.send(Server.tickets.mine(party.id)) is none
+
+    ann.send(Server.tickets.sign_up(party.id, entry))
+    ticket = ann.send(Server.tickets.mine(party.id))
+    expect ticket?.gender == :woman and ticket?.wishes == wishes_for([:man])
+  })
+}
+
+test "a gender can change until check-in, and wishes until the evening is over" {
+  play(() => {
+    party = planned(by_preference())
+    (ann, _) = (party.signed_up_as("ann", :non_binary), party.arrived_as("bo", :man))
+    expect ann.send(party.change_gender(:non_binary, :woman)) == :woman
+    party.host.send(Server.door.check_in(party.id, party.id_of("ann")))
+    expect refusal(ann, party.change_gender(:woman, :man))
+      == "Your gender can't change once you've been checked in."
+
+    _ = party.next_round()
+    _ = ann.send(party.change_wishes([:man], [:man, :woman]))
+    party.end()
+    expect refusal(ann, party.change_wishes([:man, :woman], [:man])) == "This evening has ended."
+    ticket = ann.send(Server.tickets.mine(party.id))
+    expect ticket?.gender == :woman and ticket?.wishes == wishes_for([:man, :woman])
+    expect refusal(party.host, party.change_wishes([:man], [:woman]))
+      == "You aren't on this evening's guest list."
+  })
+}
+
+test "answers are deleted with a place, and the kind of evening is fixed until the last one goes" {
+  play(() => {
+    party = planned(by_preference())
+    (ann, _) = (party.signed_up_as("ann", :woman), party.signed_up_as("bo", :man))
+    ann.send(Server.tickets.give_up(party.id))
+    fixed = "This can't change while anyone is signed up."
+    expect refusal(party.host, party.change_plan(spring_mixer())) == fixed
+    party.host.send(Server.door.remove(party.id, party.id_of("bo")))
+    _ = party.host.send(party.change_plan(spring_mixer()))
+
+    // Ann's form still had the questions.
+    ann.send(Server.tickets.sign_up(party.id, entry_as("ann", :woman)))
+    expect scenarios.stored_rows("genders").is_empty()
+      and scenarios.stored_rows("wishes").is_empty()
+    expect refusal(ann, party.change_gender(:woman, :man)) == not_asked
+    expect refusal(ann, party.change_wishes([:man], [:woman])) == not_asked
+    expect refusal(party.host, party.change_plan(by_preference())) == fixed
   })
 }
