@@ -16,13 +16,14 @@ import server/saved_state
 import ./access
 import ./matches
 import ./other_queries  // so that its claim is proved
+import ./partners
 import ./people
 import ./privacy  // so that its claims are proved
 import ./routes
-import ./state { database }
+import ./state { database, State }
 
 // No other code can look inside a private row.
-claim never uses private_rows.read_as except [access.own, matches.match_with]
+claim never uses private_rows.read_as except [access.own, matches.match_with, partners.answers_of, State.rules]
 
 // No other code can leave `State.disabled` out of date.
 claim never uses members.disable except [people.set_disabled]

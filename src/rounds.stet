@@ -3,7 +3,8 @@ import calls { Seen }
 import server/backend { Now, User }
 import ../share/stages { Stage }
 import ./access
-import ./pairing { Pair, Room }
+import ./pairing { Room }
+import ./partners
 import ./rows { Evening, Guest, Meeting, MeetingKey, TableCount }
 import ./state { State }
 
@@ -172,14 +173,7 @@ fn room_of(db: State, id: Str, present: [Text], tables: Size) -> Room {
     }
   }
 
-  var strangers = List<Pair>()
-  for a in 0..present.size {
-    for b in a + 1..present.size {
-      if db.have_met(id, present[a], present[b]) { continue }
-      if not db.are_kept_apart(id, present[a], present[b]) { strangers.push((a, b)) }
-    }
-  }
-
+  strangers = partners.new_pairs(db, id, present)
   places = present.map(guest_id => place_in_queue(db, id, guest_id))
   Room { queue: List.filled_by(present.size, i => i).sorted_by(i => places[i]), strangers, tables }
 }

@@ -265,6 +265,10 @@ pub State is saved_state.Stored {
     )
     proved require kept_separate
 
+    kept_wished =
+      tx.keeps_rule("nobody is seated against their wishes", only_wished_for_sit(before, after))
+    proved require kept_wished
+
     // A unique key guards this one, and the proof shows that it never has to stop a round.
     if not tx.skips_proof {
       proved require new_tables_are_apart(before, after)

@@ -54,7 +54,10 @@ table role_of(user_id: Str) -> Role {
 
 // The rule that stops `user_id` from making this edit to the sample, if any.
 fn broken_by(user_id: Str, make_edit: fn(edit State)) -> Text? {
-  before = sample_state()
+  broken_from(sample_state(), user_id, make_edit)
+}
+
+fn broken_from(before: State, user_id: Str, make_edit: fn(edit State)) -> Text? {
   var after = copy before
   var tx = saved_state.fake_tx(user_id, Moment.epoch(), role_of(user_id).rank())
   make_edit(edit after)
@@ -266,6 +269,19 @@ test "guests who are kept apart aren't seated together" {
   meeting = each(Meeting { first: "cy", second: "di" }, Meeting { first: "di", second: "cy" })
   expect broken_by("hal", db => start_round_two(edit db, meeting))
     == "guests who are kept apart aren't seated together"
+}
+
+test "nobody is seated against their wishes" {
+  gender: Gender = each(:woman, :man, :non_binary)
+  meeting = each(Meeting { first: "bo", second: "cy" }, Meeting { first: "cy", second: "bo" })
+  var before = sample_state()
+  answer_as(edit before, "cy", gender, :here)
+  broken = broken_from(before, "hal", db => {
+    db.evenings.put("asking", Evening { ..hals_evening(:under_way), details: by_preference() })
+    db.meetings.put(("asking", 1, 1), meeting)
+  })
+
+  expect broken == if gender is :man { none } else { "nobody is seated against their wishes" }
 }
 
 const bo_with_di = Meeting { first: "bo", second: "di" }

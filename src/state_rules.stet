@@ -200,6 +200,26 @@ inline fn only_present_sit(before: State, after: State) -> Bool {
   })
 }
 
+inline fn only_wished_for_sit(before: State, after: State) -> Bool {
+  after.meetings.all_changes(before.meetings, ((id, _, _), _, now) => {
+    meeting = now else return true
+    not before.is_unwanted(id, meeting.first, meeting.second)
+      and not before.is_unwanted(id, meeting.second, meeting.first)
+  })
+}
+
+// The second guest has wishes, and the first one's gender isn't among them.
+fn State.is_unwanted(self, id: Str, guest_id: Str, by_id: Str) -> Bool {
+  stored = @wishes.get((id, by_id)) else return false
+  wishes = stored.read(private_rows.read_as(stored.owner)) else return true
+  match @genders.get((id, guest_id)) {
+    some(:woman) => not wishes.women
+    some(:man) => not wishes.men
+    some(:non_binary) => not wishes.non_binary
+    none => true
+  }
+}
+
 inline fn no_disabled_guest_sits(before: State, after: State) -> Bool {
   after.meetings.all_changes(before.meetings, (_, _, now) => {
     meeting = now else return true
