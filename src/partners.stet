@@ -39,3 +39,10 @@ pub fn new_pairs(db: State, id: Str, present: [Text]) -> List<Pair> {
 
   pairs
 }
+
+// Whether they have the same gender and wishes, as any two do at an evening for everyone.
+pub fn are_alike(db: State, id: Str, guest_id: Str, other_id: Str) -> Bool {
+  claim result == db.answered_alike(id, guest_id, other_id)
+
+  answers_of(db, id, guest_id) == answers_of(db, id, other_id)
+}

@@ -194,37 +194,54 @@ fn listed_guest(db: State, id: Str, guest_id: Str) -> Guest {
   db.guests.get((id, guest_id)) else panic("they're on the guest list")
 }
 
-// Whoever missed the previous round starts level with the lowest of those who didn't.
+// Whoever missed the previous round starts level with the lowest of their peers.
 fn raise_newcomers(edit db: State, id: Str, previous: Int, present: [Text]) {
-  claim has_raised(old db, db, id, present, room_level(old db, id, previous, present))
+  claim has_raised(old db, db, id, present, who_stayed(old db, id, previous, present))
 
-  level = room_level(db, id, previous, present) else return
+  stayers = who_stayed(db, id, previous, present)
+  levels = present.map(guest_id => level_for(db, id, guest_id, stayers))
   for at, guest_id in present {
-    invariant has_raised(old db, db, id, present[..at], level)
+    invariant has_raised(old db, db, id, present[..at], stayers)
 
-    // Nobody who stayed is below the level, so this leaves them as they are.
+    level = levels[at] else continue
     guest = listed_guest(db, id, guest_id)
     if guest.standing() >= level { continue }
     db.guests.put((id, guest_id), Guest { ..guest, raised_by: level - guest.sat_out.size })
   }
 }
 
-fn room_level(db: State, id: Str, previous: Int, present: [Text]) -> Int? {
-  claim is_level(db, id, previous, present, result)
+fn who_stayed(db: State, id: Str, previous: Int, present: [Text]) -> List<Text> {
+  claim every guest_id: Text {
+    result.has(guest_id) == (present.has(guest_id) and took_part(db, id, guest_id, previous))
+  }
 
-  stayers = present.filter(guest_id => was_here_for(db, id, guest_id, previous))
-  lowest = try stayers.min_by(guest_id => listed_guest(db, id, guest_id).standing())
+  present.filter(guest_id => was_here_for(db, id, guest_id, previous))
+}
+
+// Where men outnumber women, the women never sit out, so the room's lowest is no help to a man.
+fn level_for(db: State, id: Str, guest_id: Str, stayers: [Text]) -> Int? {
+  claim (result is none) == (stayers.has(guest_id) or stayers.is_empty())
+  claim if result is some(level) { is_level(db, id, guest_id, stayers, level) }
+
+  if stayers.has(guest_id) { return none }
+  alike = stayers.filter(other_id => partners.are_alike(db, id, guest_id, other_id))
+  lowest_standing(db, id, if alike.is_empty() { stayers } else { alike })
+}
+
+fn lowest_standing(db: State, id: Str, guest_ids: [Text]) -> Int? {
+  lowest = try guest_ids.min_by(guest_id => listed_guest(db, id, guest_id).standing())
   listed_guest(db, id, lowest).standing()
 }
 
-// `level` is the lowest standing among those who were here for that round, or none if nobody was.
-spec fn is_level(db: State, id: Str, round: Int, present: [Text], level: Int?) -> Bool {
-  lowest = level else return every it in present { not took_part(db, id, it, round) }
-  any it in present {
-    took_part(db, id, it, round) and standing_of(db, id, it) == lowest
+// `level` is the lowest standing among those who stayed and gave the same answers as this guest,
+// or among all who stayed if none did.
+spec fn is_level(db: State, id: Str, guest_id: Str, stayers: [Text], level: Int) -> Bool {
+  is_alone = every it in stayers { not db.answered_alike(id, guest_id, it) }
+  any it in stayers {
+    (is_alone or db.answered_alike(id, guest_id, it)) and standing_of(db, id, it) == level
   }
-    and every it in present {
-      not took_part(db, id, it, round) or standing_of(db, id, it) >= lowest
+    and every it in stayers {
+      if is_alone or db.answered_alike(id, guest_id, it) { standing_of(db, id, it) >= level }
     }
 }
 
@@ -232,13 +249,13 @@ spec fn took_part(db: State, id: Str, guest_id: Str, round: Int) -> Bool {
   db.is_seated(id, guest_id, round) or db.guests.row((id, guest_id))?.sat_out.has(round) == true
 }
 
-// Those of `present` who were below the level are now at it, and nothing else has changed.
-spec fn has_raised(before: State, after: State, id: Str, present: [Text], level: Int?) -> Bool {
+// Those of `present` who were below their level are now at it, and nothing else has changed.
+spec fn has_raised(before: State, after: State, id: Str, present: [Text], stayers: [Text]) -> Bool {
   every key: (Text, Text) {
     if key.0 == id
         and present.has(key.1)
         and before.guests.row(key) is some(was)
-        and level is some(lowest)
+        and level_for(before, id, key.1, stayers) is some(lowest)
         and was.sat_out.size + was.raised_by < lowest {
       after.guests.row(key) is some(now)
         and now.sat_out.size + now.raised_by == lowest

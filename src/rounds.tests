@@ -1,10 +1,12 @@
 import tasks
 import test_tabs { BrowserTab, css }
+import server/private_rows { Private }
 import server/scenarios
 import server/scenarios { kill, wait }
+import ../share/genders { Gender }
 import ./account { joined, signed_in }
 import ./door
-import ./helpers { planned, refusal, spring_mixer }
+import ./helpers { by_preference, planned, refusal, spring_mixer, wishes_for }
 import ./main { play }
 import ./planning
 import ./rows { Details }
@@ -120,6 +122,50 @@ test "a raise is to the lowest of those who stayed, if any did, and lowers nobod
   expect standings_for_round_six(["ann", "bo", "cy", "di", "ed"]) == [1, 3, 4, 2, 1]
   expect standings_for_round_six(["bo", "cy", "di", "ed"]) == [3, 4, 3, 3]
   expect standings_for_round_six(["cy", "di", "ed"]) == [4, 2, 0]
+}
+
+test "Max comes late where men outnumber women, starts level with the men, and sits out once"
+    with test_tabs {
+  play(() => {
+    party = planned(by_preference())
+    for name in ["ann", "di"] { _ = party.arrived_as(name, :woman) }
+    for number in 0..6 { _ = party.arrived_as("man{number}", :man) }
+    for _ in 1..=3 { _ = party.next_round() }
+    expect party.host.send(Server.door.guests(party.id)).map(it => it.sat_out)
+      == [0, 0, 2, 2, 2, 2, 2, 2]
+
+    _ = party.arrived_as("max", :man)
+    expect party.next_round().sitting_out.has("max")
+    expect party.next_round().tables.any(it => it.second == "max")
+    desk = party.open_desk()
+    desk.type("Find a guest", "max")
+    wait(1s)
+    expect desk.texts(css("tbody tr > :nth-last-child(2)")) == ["1"]
+  })
+}
+
+test "by preference, a raise is to the lowest who stayed with the same gender and wishes, if any" {
+  var db = State {}
+  guests: List<(Text, Gender, List<Gender>, List<Int>)> = [
+    ("ann", :woman, [:man], [5]),
+    ("bo", :man, [:woman], [3, 4, 5]),
+    ("cy", :man, [:woman], [2, 3, 4, 5]),
+    ("di", :man, [:woman, :man], [4, 5]),
+    ("like bo", :man, [:woman], []),
+    ("like di", :man, [:woman, :man], []),
+    ("other gender", :non_binary, [:woman], []),
+    ("other wishes", :man, [:man], []),
+    ("was ahead", :woman, [:man], [1, 2]),
+  ]
+  for (name, gender, wants, sat_out) in guests {
+    db.guests.insert(("e", name), Guest { tag: rows.NameTag { name: "Sam" }, sat_out })
+    db.genders.insert(("e", name), gender)
+    db.wishes.insert(("e", name), Private(name, wishes_for(wants)))
+  }
+
+  present = guests.map(it => it.0)
+  raise_newcomers(edit db, "e", 5, present)
+  expect present.map(name => listed_guest(db, "e", name).standing()) == [1, 3, 4, 2, 3, 2, 1, 1, 2]
 }
 
 test "only those who are here are seated, and a round that's missed doesn't count as sat out" {

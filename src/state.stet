@@ -75,6 +75,16 @@ pub fn State.are_kept_apart(self, id: Str, guest_id: Str, other_id: Str) -> Bool
   @kept_apart.has((id, guest_id, other_id)) or @kept_apart.has((id, other_id, guest_id))
 }
 
+pub spec fn State.wishes_of(self, id: Str, guest_id: Str) -> Wishes? {
+  stored = try @wishes.row((id, guest_id))
+  stored.read(private_rows.read_as(stored.owner))
+}
+
+pub spec fn State.answered_alike(self, id: Str, guest_id: Str, other_id: Str) -> Bool {
+  @genders.row((id, guest_id)) == @genders.row((id, other_id))
+    and @wishes_of(id, guest_id) == @wishes_of(id, other_id)
+}
+
 pub fn State.chat_count(self, id: Str, guest_id: Str) -> Int {
   @meetings.all_by(it => it.seat).under((id, guest_id)).count()
 }
