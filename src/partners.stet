@@ -40,6 +40,17 @@ pub fn new_pairs(db: State, id: Str, present: [Text]) -> List<Pair> {
   pairs
 }
 
+// Whether they may share a table with anyone who is checked in.
+pub fn has_someone_new(db: State, id: Str, guest_id: Str) -> Bool {
+  answers = answers_of(db, id, guest_id)
+  db.guests.keys_in(:under(id)).any(((_, other_id)) => {
+    other_id != guest_id
+      and answers.suit(answers_of(db, id, other_id))
+      and are_free_to_meet(db, id, guest_id, other_id)
+      and db.guests.get((id, other_id))?.presence == :here
+  })
+}
+
 // Whether they have the same gender and wishes, as any two do at an evening for everyone.
 pub fn are_alike(db: State, id: Str, guest_id: Str, other_id: Str) -> Bool {
   claim result == db.answered_alike(id, guest_id, other_id)

@@ -1,4 +1,5 @@
-import server/scenarios
+import test_tabs { BrowserTab, css }
+import server/scenarios { wait }
 import ./door
 import ./helpers { by_preference, planned, refusal }
 import ./main { play }
@@ -26,17 +27,30 @@ test "every woman meets every man, in as many rounds as there are men" {
   })
 }
 
-test "two guests only sit together if each wants the other, as their wishes now stand" {
+const nobody_new = "There's nobody new for you to meet just now"
+
+fn headlines(phones: [BrowserTab]) -> List<Text> {
+  wait(3s)
+  phones.flat_map(phone => phone.texts(css(".right-now h2")))
+}
+
+test "two guests only sit together if each wants the other, as their wishes now stand"
+    with test_tabs {
   play(() => {
     party = planned(by_preference())
     ann = party.arrived_as("ann", :woman)
-    _ = (party.arrived_as("bo", :man, [:woman, :man]), party.arrived_as("cy", :man, [:man]))
+    (bo, cy) = (party.arrived_as("bo", :man, [:woman, :man]), party.arrived_as("cy", :man, [:man]))
     di = party.arrived_as("di", :non_binary, [:woman])
+    phones = [copy ann, bo, cy, copy di].map(guest => guest.open_tab("/evenings/{party.id}"))
+    expect headlines(phones).all(it => it == "You're checked in")
     expect party.next_tables() == ["ann bo"]
+    expect headlines(phones) == ["Table 1", "Table 1", "You're sitting out round 1", nobody_new]
     expect party.next_tables() == ["bo cy"]
+    expect headlines(phones) == [nobody_new, "Table 1", "Table 1", nobody_new]
     expect party.has_no_new_pairs()
 
     _ = ann.send(party.change_wishes([:man], [:man, :non_binary]))
+    expect headlines(phones)[3] == "You're sitting out round 2"
     expect party.next_tables() == ["ann di"]
     expect di.send(Server.tickets.mine(party.id))?.sat_out == [1, 2]
     expect refusal(ann, party.change_gender(:woman, :man))
@@ -54,5 +68,24 @@ test "two guests who want each other can still be kept apart" {
     )
     party.host.send(party.keep_apart("ann", "bo"))
     expect party.next_tables() == ["ann cy"] and party.has_no_new_pairs()
+  })
+}
+
+test "at an evening for everyone, there's nobody new until someone else is checked in"
+    with test_tabs {
+  play(() => {
+    party = planned()
+    (_, _, cy) = (party.arrived("ann"), party.arrived("bo"), party.arrived("cy"))
+    (_, phones) = (party.signed_up("di"), [cy.open_tab("/evenings/{party.id}")])
+    for name in ["ann", "bo"] { party.host.send(party.keep_apart("cy", name)) }
+    expect cy.send(Server.tickets.mine(party.id))?.has_nobody_new == false
+    _ = party.next_round()
+    expect headlines(phones) == [nobody_new]
+    party.host.send(Server.door.check_in(party.id, party.id_of("di")))
+    expect headlines(phones) == ["You're sitting out round 1"]
+    party.host.send(Server.door.check_out(party.id, party.id_of("di")))
+    expect headlines(phones) == [nobody_new]
+    party.end()
+    expect cy.send(Server.tickets.mine(party.id))?.has_nobody_new == false
   })
 }

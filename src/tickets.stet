@@ -4,6 +4,7 @@ import server/backend { Now, User }
 import server/private_rows { Private }
 import ../share/genders { Gender, Wishes }
 import ./access
+import ./partners
 import ./rows { Contact, Guest, NameTag, Presence, ShownTag }
 import ./state { State }
 
@@ -15,6 +16,7 @@ pub data Ticket {
   wishes: Wishes?,
   presence: Presence,
   sat_out: List<Int>,
+  has_nobody_new: Bool,
 }
 
 // Only an evening that's by preference asks for the last two, or saves them.
@@ -30,7 +32,14 @@ export query mine(user: User, db: State, id: Text) -> Ticket? {
     wishes: access.own_wishes(db, user, id),
     presence: guest.presence,
     sat_out: guest.sat_out,
+    has_nobody_new: is_sitting_out(db, id, guest) and not partners.has_someone_new(db, id, user.id),
   }
+}
+
+// Whether there's anyone new hints at others' wishes, so a guest isn't told at any other time.
+fn is_sitting_out(db: State, id: Str, guest: Guest) -> Bool {
+  evening = db.evenings.get(id) else return false
+  evening.stage.is_live() and guest.presence is :here and guest.sat_out.has(evening.round)
 }
 
 // allow(mass-assignment): a guest writes all of their own Contact and Wishes.

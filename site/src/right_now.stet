@@ -41,6 +41,11 @@ pub view RightNow(listing: Listing, ticket: Ticket, chats: List<Chat>) {
         <p class="eyebrow">"Round {chat.id.round}"</p>
         <h2 class="table"><small>"Table "</small>"{chat.table_number}"</h2>
         <p class="partner">"with {chat.partner.name}"</p>
+      } else if ticket.has_nobody_new {
+        <Message
+          title="There's nobody new for you to meet just now"
+          text="Keep this page open for the next round."
+        />
       } else if ticket.sat_out.has(listing.round) {
         <Message
           title="You're sitting out round {listing.round}"
