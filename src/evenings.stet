@@ -1,9 +1,10 @@
 // What anyone who is signed in may see of the evenings.
 import server/backend { Now, User }
+import ../share/genders { Gender }
 import ../share/stages { Stage }
 import ./access
 import ./account
-import ./rows { Details, Evening }
+import ./rows { Details, Evening, Limits }
 import ./state { State }
 
 pub data Listing {
@@ -17,6 +18,7 @@ pub data Listing {
   has_passed: Bool,
   is_attending: Bool,
   places_left: Int,
+  full_genders: List<Gender>,
   sign_up_refusal: Text?,
 }
 
@@ -35,7 +37,8 @@ export query one(user: User, db: State, now: Now, id: Text) -> Listing {
 fn describe(db: State, user: User, now: Moment, id: Str, evening: Evening) -> Listing {
   Listing {
     id,
-    details: evening.details,
+    // A limit that's been reached is a count, which in a small room gives away a guest's gender.
+    details: Details { ..evening.details, limits: Limits {} },
     stage: evening.stage,
     round: evening.round,
     round_ends: evening.round_ends,
@@ -44,6 +47,7 @@ fn describe(db: State, user: User, now: Moment, id: Str, evening: Evening) -> Li
     has_passed: evening.details.has_passed(now),
     is_attending: access.own_place(db, user, id) is not none,
     places_left: evening.details.places - db.guests.count_under(id),
+    full_genders: Gender.all.filter(gender => db.is_full_for(id, evening.details, gender)),
     sign_up_refusal: access.sign_up_refusal(db, user, id, evening, now),
   }
 }

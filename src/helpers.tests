@@ -12,7 +12,7 @@ import ./door
 import ./people { invited }
 import ./planning
 import ./rounds { Overview, Progress, Round }
-import ./rows { Choice, Contact, Details, NameTag, TableCount, TagName }
+import ./rows { Choice, Contact, Details, Limits, NameTag, TableCount, TagName }
 import ./tickets { SignUp }
 
 // An evening that Hal hosts.
@@ -31,6 +31,8 @@ pub fn spring_mixer() -> Details {
 }
 
 pub fn by_preference() -> Details { Details { ..spring_mixer(), who_meets: :by_preference } }
+
+pub fn with_limits(limits: Limits) -> Details { Details { ..by_preference(), limits } }
 
 pub fn planned(details: Details = spring_mixer()) -> Party {
   (host, _) = invited("hal", :host)

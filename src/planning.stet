@@ -1,6 +1,7 @@
 // A host plans an evening, changes the plan, or calls it off.
 import calls { Edit }
 import server/backend { Tx, User }
+import ../share/genders { Gender }
 import ./access
 import ./rows { Details, Evening }
 import ./state { State }
@@ -39,6 +40,9 @@ export mutation change(
     fail calls.invalid("This can't change while anyone is signed up.", field: "who_meets")
   }
 
+  check_limit(db, id, details, :woman, "limits.women")
+  check_limit(db, id, details, :man, "limits.men")
+  check_limit(db, id, details, :non_binary, "limits.non_binary")
   db.evenings.put(id, Evening { ..evening, details })
   details
 }
@@ -52,6 +56,13 @@ export mutation cancel(user: User, edit db: State, id: Text) {
   }
 
   db.evenings.put(id, Evening { ..evening, stage: :canceled })
+}
+
+fn check_limit(db: State, id: Str, details: Details, gender: Gender, field: Str) {
+  signed_up = db.signed_up_as(id, gender)
+  if details.limits.on(gender) is some(limit) and limit < signed_up {
+    fail calls.invalid("That's fewer than the {signed_up} who have signed up.", field: field)
+  }
 }
 
 fn check_date(details: Details, now: Moment) {

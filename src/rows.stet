@@ -5,6 +5,7 @@ import json { Json }
 import time
 import unicode
 import server/store
+import ../share/genders { Gender }
 import ../share/stages { Stage }
 
 pub type Title = Text
@@ -20,7 +21,21 @@ pub type Minutes = Int where 1 <= it <= 60, "Choose from 1 to 60 minutes."
 
 pub type WhoMeets = everyone | by_preference
 
-// What the host plans, which any guest may see. The date and the time are the venue's own.
+pub type Limit = Int where 0 <= it <= 200, "Choose from 0 to 200, or leave it blank."
+
+// The most places that each gender may take, at an evening that's by preference.
+pub data Limits { women: Limit? = none, men: Limit? = none, non_binary: Limit? = none }
+
+pub fn Limits.on(self, gender: Gender) -> Limit? {
+  match gender {
+    :woman => @women
+    :man => @men
+    :non_binary => @non_binary
+  }
+}
+
+// What the host plans, which any guest may see but for the limits. The date and the time are the
+// venue's own.
 pub data Details {
   title: Title,
   venue: Venue,
@@ -31,6 +46,7 @@ pub data Details {
   tables: TableCount = 12,
   chat_minutes: Minutes = 5,
   who_meets: WhoMeets = :everyone,
+  limits: Limits = Limits {},
 }
 
 // The venue's time zone isn't known, so a day has only passed once it's over everywhere.
@@ -85,6 +101,12 @@ pub fn Guest.shown_tag(self) -> ShownTag {
 
 // The higher this is, the sooner they get a table.
 pub fn Guest.standing(self) -> Int { @sat_out.size + @raised_by }
+
+pub data GenderIndexes { evening: store.Index<(Text, Int)> }  // evening and gender
+
+pub GenderIndexes is store.Indexes<(Text, Text), Gender> {
+  fn add_keys(edit self, key: (Text, Text), gender: Gender) { @evening.add((key.0, Int(gender))) }
+}
 
 // The ids of the two guests at a table.
 pub data Meeting { first: Text, second: Text } where first != second

@@ -8,7 +8,8 @@ import server/saved_state { Tx }
 import server/store
 import ../share/genders { Gender, Wishes }
 import ./rows {
-  Card, Contact, Evening, Guest, Meeting, MeetingIndexes, MeetingKey, ShownTag, name_key,
+  Card, Contact, Details, Evening, GenderIndexes, Guest, Meeting, MeetingIndexes, MeetingKey,
+  ShownTag, name_key,
 }
 import ./roles { Role }
 
@@ -32,7 +33,7 @@ pub type State {
 
   // So are these, at an evening that's by preference. They're apart from `guests`, which many
   // replies read, so that a proof can tell which replies they reach.
-  pub genders: store.Table<(Text, Text), Gender> = store.Table(),
+  pub genders: store.Table<(Text, Text), Gender, store.InMemory, GenderIndexes> = store.Table(),
   pub wishes: store.Table<(Text, Text), Private<Wishes>> = store.Table(),
 
   // By evening and two guests, with the lower id first. A pair outlasts either one's place.
@@ -87,6 +88,16 @@ pub spec fn State.answered_alike(self, id: Str, guest_id: Str, other_id: Str) ->
 
 pub fn State.chat_count(self, id: Str, guest_id: Str) -> Int {
   @meetings.all_by(it => it.seat).under((id, guest_id)).count()
+}
+
+pub fn State.signed_up_as(self, id: Str, gender: Gender) -> Int {
+  @genders.count_by(it => it.evening, (id, Int(gender)))
+}
+
+// Whether this gender has reached its limit.
+pub fn State.is_full_for(self, id: Str, details: Details, gender: Gender) -> Bool {
+  limit = details.limits.on(gender) else return false
+  details.who_meets is :by_preference and @signed_up_as(id, gender) >= limit
 }
 
 pub fn State.tag_of(self, id: Str, seated_id: Str) -> ShownTag {
@@ -239,6 +250,10 @@ pub State is saved_state.Stored {
       answers_go_with_place(before, after),
     )
     proved require kept_answers
+
+    kept_limits =
+      tx.keeps_rule("no gender has more guests than its limit", within_limits(before, after))
+    proved require kept_limits
 
     kept_seating = tx.keeps_rule(
       "the host seats a round once, as it starts",

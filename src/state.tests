@@ -1,8 +1,8 @@
 // These tests break each rule in `State.rules` on purpose. The mutations never do, so nothing else
 // would notice if a rule were weakened or removed.
 import ../share/stages { Stage }
-import ./helpers { by_preference, spring_mixer }
-import ./rows { Details, NameTag, Places, Presence }
+import ./helpers { by_preference, spring_mixer, with_limits }
+import ./rows { Details, Limits, NameTag, Places, Presence }
 
 fn hals_evening(stage: Stage) -> Evening {
   Evening { host_id: "hal", details: spring_mixer(), stage, round: 1 }
@@ -38,7 +38,11 @@ fn sample_state() -> State {
 
   for guest_id in ["bo", "zoe"] { db.guests.insert(("closing", guest_id), guest_who_is(:here)) }
   db.disabled.insert("zoe", ())
-  db.evenings.insert("asking", Evening { host_id: "hal", details: by_preference() })
+  db.evenings.insert("asking", Evening {
+    host_id: "hal",
+    details: with_limits(Limits { women: 2, men: 1 }),
+  })
+
   answer_as(edit db, "ann", :woman, :expected)
   answer_as(edit db, "bo", :man, :here)
   db.kept_apart.insert(("now", "cy", "di"), ())
@@ -160,6 +164,20 @@ test "answers come and go with a place at an evening by preference" {
   expect broken_by("ann", db => db.genders.put(("now", "ann"), :woman)) == rule
   expect broken_by("ann", db => db.wishes.put(("now", "ann"), Private("ann", Wishes { men: true })))
     == rule
+}
+
+test "no gender has more guests than its limit" {
+  rule = "no gender has more guests than its limit"
+  expect broken_by("ivy", db => answer_as(edit db, "ivy", :man, :expected)) == rule
+  expect broken_by("ann", db => db.genders.put(("asking", "ann"), :man)) == rule
+  (limits, fits) = each(
+    (Limits { women: 1, men: 1, non_binary: 0 }, true),
+    (Limits { women: 0 }, false),
+    (Limits { men: 0 }, false),
+  )
+  changed = Evening { host_id: "hal", details: with_limits(limits) }
+  expect broken_by("hal", db => db.evenings.put("asking", changed))
+    == if fits { none } else { rule }
 }
 
 fn set_presence(edit db: State, guest_id: Str, presence: Presence, numbered_name: Text? = none) {

@@ -181,6 +181,31 @@ fn State.has_answers_if_asked(self, key: (Text, Text)) -> Bool {
   @genders.has(key) == is_asked and @wishes.has(key) == is_asked
 }
 
+inline fn within_limits(before: State, after: State) -> Bool {
+  answers_fit = after.genders.all_changes(before.genders, ((id, _), was, now) => {
+    gender = now else return true
+    was == gender or after.is_within_limit(id, gender)
+  })
+
+  answers_fit and after.evenings.all_changes(before.evenings, (id, was, now) => {
+    was is none
+      or was?.details.limits == now?.details.limits
+      or Gender.all.all(gender => after.is_within_limit(id, gender))
+  })
+}
+
+fn State.is_within_limit(self, id: Str, gender: Gender) -> Bool {
+  limits = @evenings.get(id)?.details.limits else return false
+  limit = match gender {
+    :woman => limits.women
+    :man => limits.men
+    :non_binary => limits.non_binary
+  }
+
+  most = limit else return true
+  @signed_up_as(id, gender) <= most
+}
+
 // ## Seating
 // The unique keys of MeetingIndexes rule out a second table in a round, and a second meeting.
 

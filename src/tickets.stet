@@ -55,8 +55,15 @@ export mutation sign_up(user: User, edit db: State, now: Now, id: Text, entry: S
 
   gender = entry.gender else fail calls.invalid("Choose your gender.", field: "gender")
   wishes = entry.wishes else fail calls.invalid("Choose who you'd like to meet.", field: "wishes")
+  check_has_room(db, id, gender)
   db.genders.put((id, user.id), gender)
   db.wishes.put((id, user.id), Private(user.id, wishes))
+}
+
+fn check_has_room(db: State, id: Str, gender: Gender) {
+  if db.is_full_for(id, access.any_evening(db, id).details, gender) {
+    fail calls.invalid("The places for {gender.plural} are full.")
+  }
 }
 
 export mutation change_tag(user: User, edit db: State, id: Text, typed: Edit<NameTag>) -> NameTag {
@@ -94,6 +101,7 @@ export mutation change_gender(user: User, edit db: State, id: Text, typed: Edit<
   }
 
   gender = typed.over(saved)
+  if gender != saved { check_has_room(db, id, gender) }
   db.genders.put((id, user.id), gender)
   gender
 }

@@ -4,10 +4,12 @@ import server/scenarios { wait }
 import ./account { joined, signed_in }
 import ./door
 import ./evenings
-import ./helpers { by_preference, entry_as, entry_for, planned, refusal, spring_mixer, wishes_for }
+import ./helpers {
+  by_preference, entry_as, entry_for, planned, refusal, spring_mixer, wishes_for, with_limits,
+}
 import ./main { play }
 import ./planning
-import ./rows { Details }
+import ./rows { Details, Limits }
 
 with scenarios
 
@@ -161,5 +163,74 @@ test "answers are deleted with a place, and the kind of evening is fixed until t
     expect refusal(ann, party.change_gender(:woman, :man)) == not_asked
     expect refusal(ann, party.change_wishes([:man], [:woman])) == not_asked
     expect refusal(party.host, party.change_plan(by_preference())) == fixed
+  })
+}
+
+// ## Limits
+
+test "two men fill a limit of two, until one gives up his place" {
+  play(() => {
+    party = planned(with_limits(Limits { men: 2 }))
+    (bo, ed) = (party.signed_up_as("bo", :man), joined("ed"))
+    expect ed.send(Server.evenings.one(party.id)).full_genders.is_empty()
+    cy = party.signed_up_as("cy", :man)
+    listing = ed.send(Server.evenings.one(party.id))
+    expect listing.full_genders == [:man] and listing.details.limits == Limits {}
+
+    signing_up = Server.tickets.sign_up(party.id, entry_as("ed", :man))
+    expect refusal(ed, signing_up) == "The places for men are full."
+    ann = party.signed_up_as("ann", :woman)
+    expect refusal(ann, party.change_gender(:woman, :man)) == "The places for men are full."
+    expect refusal(bo, party.change_gender(:man, :man)) is none
+    expect refusal(party.host, party.change_plan(with_limits(Limits { men: 1 })))
+      == "That's fewer than the 2 who have signed up."
+    expect refusal(party.host, party.change_plan(spring_mixer()))
+      == "This can't change while anyone is signed up."
+
+    cy.send(Server.tickets.give_up(party.id))
+    expect refusal(ed, signing_up) is none
+  })
+}
+
+test "each limit is for its own gender, can be 0, and adds no places" {
+  (gender, limits) = each(
+    (Gender.woman, Limits { women: 0, men: 200 }),
+    (Gender.man, Limits { men: 0, non_binary: 200 }),
+    (Gender.non_binary, Limits { non_binary: 0, women: 200 }),
+  )
+  play(() => {
+    (party, ann) = (planned(Details { ..with_limits(limits), places: 2 }), joined("ann"))
+    expect ann.send(Server.evenings.one(party.id)).full_genders == [gender]
+    expect refusal(ann, Server.tickets.sign_up(party.id, entry_as("ann", gender)))
+      == "The places for {gender.plural} are full."
+    for other in Gender.all.filter(it => it != gender) { _ = party.signed_up_as(other.name, other) }
+
+    for any_gender in Gender.all {
+      expect refusal(ann, Server.tickets.sign_up(party.id, entry_as("ann", any_gender)))
+        == "This evening is full."
+    }
+
+    // Limits mean nothing at an evening for everyone.
+    open = party.sequel(Details { ..spring_mixer(), limits })
+    expect ann.send(Server.evenings.one(open.id)).full_genders.is_empty()
+    ann.send(Server.tickets.sign_up(open.id, entry_as("ann", gender)))
+  })
+}
+
+test "two sign-ups and a change of gender race for the last man's place, and one gets it" {
+  play(() => {
+    party = planned(with_limits(Limits { men: 1 }))
+    (ann, newcomers) = (party.signed_up_as("ann", :woman), [joined("bo"), joined("cy")])
+    signing_up = Server.tickets.sign_up(party.id, entry_as("sam", :man))
+    simulate(only: [], () => {
+      replies = tasks.map_index(3, i => if i < 2 {
+        newcomers[i].post_call(signing_up)
+      } else {
+        ann.post_call(party.change_gender(:woman, :man))
+      })
+
+      expect replies.count(reply => reply.status() == 200) == 1
+      expect replies.count(reply => reply.contains("The places for men are full.")) == 2
+    })
   })
 }
