@@ -1,10 +1,10 @@
 // What a guest answers at an evening that's by preference.
 import json { Json }
 
-pub table Gender | label: Str   | plural: Str {
-  woman          | "Woman"      | "women"
-  man            | "Man"        | "men"
-  non_binary     | "Non-binary" | "non-binary guests"
+pub table Gender | label: Str   | heading: Str | plural: Str {
+  woman          | "Woman"      | "Women" | "women"
+  man            | "Man"        | "Men" | "men"
+  non_binary     | "Non-binary" | "Non-binary guests" | "non-binary guests"
 }
 
 // The genders that a guest would like to meet.

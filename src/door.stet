@@ -3,6 +3,7 @@ import calls
 import fields
 import unicode
 import server/backend { User }
+import ../share/genders { Gender }
 import ./access
 import ./account
 import ./rows { Guest, Presence, name_key }
@@ -12,6 +13,7 @@ pub data GuestRow {
   key id: Text,
   name: Text,
   full_name: Text,
+  gender: Gender?,
   presence: Presence,
   chats: Int,
   sat_out: Int,
@@ -26,6 +28,7 @@ export query guests(user: User, db: State, id: Text) -> List<GuestRow> {
     id: guest_id,
     name: guest.shown_tag().name,
     full_name: account.name_of(db, guest_id),
+    gender: db.genders.get((id, guest_id)),
     presence: guest.presence,
     chats: db.chat_count(id, guest_id),
     sat_out: guest.sat_out.size,

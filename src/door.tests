@@ -2,7 +2,7 @@ import calls { Edit }
 import test_tabs { css }
 import server/scenarios { TestClient, wait }
 import ./account { joined, signed_in }
-import ./helpers { Party, entry_for, planned, refusal }
+import ./helpers { Party, by_preference, entry_for, planned, refusal }
 import ./main { play }
 import ./people { id_of, invited }
 import ./tickets
@@ -26,6 +26,29 @@ test "the host checks guests in and out, and removes one who didn't come" with t
     expect desk.is_visible("1 here, of 2 signed up")
     expect ann.send(Server.tickets.mine(party.id))?.presence == :here
     expect cy.send(Server.tickets.mine(party.id)) is none
+  })
+}
+
+test "by preference, the desk shows each guest's gender and counts them, and the display doesn't"
+    with test_tabs {
+  play(() => {
+    party = planned(by_preference())
+    expect not party.sequel().open_desk().screen().contains("Women")
+    _ = (party.arrived_as("ann", :woman), party.arrived_as("bo", :man))
+    _ = (party.arrived_as("cy", :man), party.signed_up_as("di", :non_binary))
+    _ = (party.signed_up_as("ed", :man), party.next_round())
+    desk = party.open_desk()
+    desk.click("Check out cy")
+    expect desk.texts(css("tbody tr > :nth-child(2)"))
+      == ["Woman", "Man", "Man", "Non-binary", "Man"]
+    expect desk.texts(css(".stats :is(dt, dd)")) == [
+      "Women", "1 here", "of 1 signed up",
+      "Men", "1 here", "of 3 signed up",
+      "Non-binary guests", "0 here", "of 1 signed up",
+    ]
+
+    display = party.host.open_tab("/evenings/{party.id}/display", browser: "projector")
+    expect display.is_visible("Round 1") and not display.received_text().contains(`"woman"`)
   })
 }
 

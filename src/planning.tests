@@ -1,10 +1,11 @@
-import test_tabs
+import test_tabs { css }
 import server/scenarios { wait }
 import ./account { joined, signed_in }
 import ./evenings
-import ./helpers { day, planned, refusal, spring_mixer }
+import ./helpers { Party, day, planned, refusal, spring_mixer }
 import ./main { play }
 import ./people { invited }
+import ./rows { Limits }
 
 with scenarios
 
@@ -104,5 +105,41 @@ test "a host fills in the plan, is told of mistakes, changes it and cancels" wit
     tab.click("Cancel the evening")
     tab.click("Cancel it")
     expect tab.is_visible("This evening was canceled.") and not tab.is_visible("Manage")
+  })
+}
+
+test "a host plans an evening by preference, and is told what can't change" with test_tabs {
+  play(() => {
+    (host, _) = invited("hal", :host)
+    tab = host.open_tab("/plan")
+    expect tab.is_checked("Everyone") and not tab.is_visible("Limit for men")
+    tab.type("Title", "Spring Mixer")
+    tab.type("Venue", "The Lantern")
+    tab.type("Date", "2027-03-05")
+    tab.type("Starts at", "19:30")
+    tab.click("By preference")
+    tab.type("Limit for women", "201")
+    tab.type("Limit for men", "2")
+    tab.click("Open for sign-ups")
+    expect tab.is_visible("Choose from 0 to 200, or leave it blank.")
+    tab.type("Limit for women", "")
+    tab.type("Limit for non-binary", "0")
+    tab.click("Open for sign-ups")
+    expect tab.is_visible("Who meets whom: By preference")
+
+    party = Party { id: host.send(Server.evenings.list())[0].id, host }
+    expect host.send(Server.planning.current(party.id)).limits == Limits { men: 2, non_binary: 0 }
+    _ = (party.signed_up_as("bo", :man), party.signed_up_as("cy", :man))
+    tab.visit("/evenings/{party.id}/plan")
+    tab.type("Limit for men", "1")
+    tab.click("Save")
+    expect tab.texts(css(".fields .field-error")) == ["That's fewer than the 2 who have signed up."]
+    tab.click("Everyone")
+    tab.click("Save")
+    expect tab.texts(css(".field-error")) == ["This can't change while anyone is signed up."]
+
+    // Having tried that doesn't lose the limits.
+    tab.click("By preference")
+    expect tab.value("Limit for non-binary") == "0"
   })
 }

@@ -2,6 +2,7 @@
 import locale
 import ../../share/stages { Stage }
 import ../../src/evenings { Listing }
+import ../../src/rows { WhoMeets }
 
 // The top of an evening's screen. Its children are the buttons.
 pub view EveningHeader(listing: Listing, children: view()) {
@@ -14,9 +15,15 @@ pub view EveningHeader(listing: Listing, children: view()) {
       <p>
         "{locale.date(@details.date, :full)} · {locale.time(@details.starts)} · {@details.venue}"
       </p>
+      <p>"Who meets whom: {label_of(@details.who_meets)}"</p>
     </hgroup>
     children()
   </header>
+}
+
+pub table label_of(who_meets: WhoMeets) -> Str {
+  :everyone      => "Everyone"
+  :by_preference => "By preference"
 }
 
 pub view StageBadge(stage: Stage) {

@@ -2,18 +2,20 @@
 import icons { Icon }
 import extra/data_table
 import widgets/dialog
+import ../../share/genders { Gender }
 import ../../src/door { GuestRow }
 
-pub view GuestList(id: Text, guests: List<GuestRow>, is_over: Bool) {
+pub view GuestList(id: Text, guests: List<GuestRow>, is_over: Bool, has_genders: Bool) {
   var query = data_table.Query { page_size: 50 }
   live here = guests.count(guest => guest.presence is :here)
   live columns = [
     data_table.column("name", "Guest", cell_class: "wrap", also_shows: ["full_name"]),
+    data_table.column("gender", "Gender", searchable: false),
     data_table.column("presence", "Status"),
     data_table.column("chats", "Chats"),
     data_table.column("sat_out", "Sat out"),
     data_table.actions_column("Check in or out", width: 170),
-  ]
+  ].filter(column => has_genders or column.field != "gender")
   live table = data_table.table(
     guests,
     guest => guest.id,
@@ -28,10 +30,12 @@ pub view GuestList(id: Text, guests: List<GuestRow>, is_over: Bool) {
       <hgroup><h2>"Guests"</h2><p>"{@here} here, of {guests.size} signed up"</p></hgroup>
       <div class="end"><data_table.Search table={@table} label="Find a guest"/></div>
     </div>
+    if has_genders { <Balance guests={guests}/> }
     <data_table.Table table={@table} label="Guests" empty="Nobody has signed up yet.">
       view cell(guest, field) {
         match field {
           "name" => <Names guest={guest}/>
+          "gender" => "{guest.gender?.label else ""}"
           "presence" => <Status guest={guest}/>
           "actions" => if not is_over { <DoorButtons id={id} guest={guest}/> }
           else => "{@table.cell_text(guest, field)}"
@@ -40,6 +44,19 @@ pub view GuestList(id: Text, guests: List<GuestRow>, is_over: Bool) {
     </data_table.Table>
     if @table.page_count > 1 { <data_table.Footer table={@table}/> }
   </div>
+}
+
+view Balance(guests: List<GuestRow>) {
+  <dl class="stats">
+    for gender in Gender.all key gender {
+      signed_up = guests.filter(guest => guest.gender == gender)
+      <div>
+        <dt>{gender.heading}</dt>
+        <dd>"{signed_up.count(guest => guest.presence is :here)} here"</dd>
+        <dd class="muted">"of {signed_up.size} signed up"</dd>
+      </div>
+    }
+  </dl>
 }
 
 // The name on their account tells two guests with the same name tag apart.

@@ -2,7 +2,8 @@
 import editing { Draft }
 import router
 import ../../src/planning
-import ../../src/rows { Details }
+import ../../src/rows { Details, WhoMeets }
+import ./evening_parts { label_of }
 import ./layout { Field, SaveOrCancel, Shell }
 
 view PlanScreen() at "/plan" in Shell {
@@ -62,6 +63,30 @@ view DetailsFields(edit details: Draft<Details>) {
     <Field label="Minutes per chat" type="number" value={edit @details.chat_minutes} required/>
   </div>
   <p class="muted">"If there are more guests than seats, they take turns sitting out."</p>
+  <fieldset name="who_meets">
+    <legend>"Who meets whom"</legend>
+    for choice in WhoMeets.all key choice {
+      <label>
+        <input
+          type="radio"
+          value={choice}
+          checked={edit @details.who_meets}
+        />
+        {label_of(choice)}
+      </label>
+    }
+    <small class="muted">
+      "By preference, guests give their gender and who they'd like to meet. This can't change while anyone is signed up."
+    </small>
+  </fieldset>
+  if @details.who_meets.value() is some(:by_preference) {
+    <div class="fields">
+      <Field label="Limit for women" type="number" value={edit @details.limits.women}/>
+      <Field label="Limit for men" type="number" value={edit @details.limits.men}/>
+      <Field label="Limit for non-binary" type="number" value={edit @details.limits.non_binary}/>
+    </div>
+    <p class="muted">"Each is within the evening's own places. Leave it blank for no limit."</p>
+  }
   <div>
     <label>
       "What guests should know" <textarea rows="4" value={edit @details.description}></textarea>
