@@ -234,3 +234,74 @@ test "two sign-ups and a change of gender race for the last man's place, and one
     })
   })
 }
+
+// ## The questions, through the page
+
+test "an evening for everyone says so, and asks nothing more" with test_tabs {
+  play(() => {
+    party = planned()
+    tab = joined("ann").open_tab("/evenings/{party.id}")
+    expect tab.is_visible("Who meets whom: Everyone") and tab.count(css("fieldset")) == 0
+    expect not party.signed_up("bo").open_tab("/evenings/{party.id}").screen().contains("gender")
+  })
+}
+
+test "a guest has to answer both questions, and is told who sees each and what's full"
+    with test_tabs {
+  play(() => {
+    party = planned(with_limits(Limits { men: 1 }))
+    (_, ann) = (party.signed_up_as("bo", :man), joined("ann"))
+    tab = ann.open_tab("/")
+    expect tab.texts(css(".badge")) == ["23 places left", "Full for men"]
+    tab.click("Spring Mixer")
+    expect tab.is_visible("Who meets whom: By preference")
+    expect tab.texts(css(".alert")) == ["The places for men are full."]
+    expect tab.has_text(css("[name=gender]"), "The host and the admins see this.")
+    expect tab.has_text(css("[name=wishes]"), "may work some of it out from the seating")
+    choices = ["Woman", "Man", "Non-binary", "Women", "Men", "Non-binary guests"]
+    expect choices.all(choice => not tab.is_checked(choice))
+
+    errors = css(".field-error, .form-error")
+    tab.type("First name or nickname", "Ann")
+    tab.click("Sign up")
+    expect tab.texts(errors) == ["Choose your gender."]
+    tab.click("Man")
+    tab.click("Sign up")
+    expect tab.texts(errors) == ["Choose who you'd like to meet."]
+    for choice in ["Women", "Women", "Sign up"] { tab.click(choice) }
+    expect tab.texts(errors) == ["Choose who you'd like to meet."]
+    for choice in ["Men", "Sign up"] { tab.click(choice) }
+    expect tab.texts(errors) == ["The places for men are full."]
+    for choice in ["Woman", "Sign up"] { tab.click(choice) }
+    ticket = ann.send(Server.tickets.mine(party.id))
+    expect ticket?.gender == :woman and ticket?.wishes == wishes_for([:man])
+  })
+}
+
+test "a guest changes their answers, which are folded away from whoever is across the table"
+    with test_tabs {
+  play(() => {
+    party = planned(with_limits(Limits { men: 1 }))
+    _ = party.arrived_as("bo", :man, [:non_binary])
+    (tab, answers) =
+      (party.signed_up_as("ann", :woman).open_tab("/evenings/{party.id}"), css("details p"))
+    expect not tab.is_visible("Gender: Woman")
+    for target in ["Your gender and wishes", "Change gender", "Man", "Save"] { tab.click(target) }
+    expect tab.texts(css(".form-error")) == ["The places for men are full."]
+    for target in ["Non-binary", "Save", "Change wishes", "Men", "Save"] { tab.click(target) }
+    expect tab.is_visible("Choose who you'd like to meet.")
+    for target in ["Women", "Men", "Non-binary guests", "Save"] { tab.click(target) }
+    expect tab.texts(answers)
+      == ["Gender: Non-binary", "You'd like to meet women, men, and non-binary guests."]
+
+    party.host.send(Server.door.check_in(party.id, party.id_of("ann")))
+    _ = party.next_round()
+    wait(3s)
+    expect not tab.is_visible("Gender: Non-binary")
+    tab.click("Your gender and wishes")
+    expect tab.is_visible("Change wishes") and not tab.is_visible("Change gender")
+    party.end()
+    wait(3s)
+    expect tab.is_visible("Gender: Non-binary") and not tab.is_visible("Change wishes")
+  })
+}

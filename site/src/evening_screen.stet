@@ -25,7 +25,7 @@ view EveningScreen(id: Text) at "/evenings/{id}" in Shell {
       <div class="stack tonight">
         <Tonight listing={@listing} ticket={ticket} my_chats={@my_chats}/>
       </div>
-      <TicketPanel id={id} ticket={ticket}/>
+      <TicketPanel listing={@listing} ticket={ticket}/>
     </div>
   } else {
     <Invitation listing={@listing}/>
@@ -51,7 +51,7 @@ view Invitation(listing: Listing) {
     if listing.sign_up_refusal is some(reason) {
       <p class="alert">{reason}</p>
     } else {
-      <SignUpForm id={listing.id}/>
+      <SignUpForm listing={listing}/>
     }
   </div>
 }
@@ -67,6 +67,9 @@ view About(listing: Listing) {
       <li>
         "Each round, this page shows your table. You chat there for {listing.details.chat_minutes.with_noun("minute", "minutes")} with someone new."
       </li>
+      if listing.details.who_meets is :by_preference {
+        <li>"You only share a table if each of you would like to meet the other's gender."</li>
+      }
       <li>
         "After each chat, tick romance, friendship, both or neither. Only you see your cards."
       </li>

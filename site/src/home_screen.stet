@@ -80,5 +80,8 @@ view PlaceBadge(listing: Listing) {
     <span class="badge">"Full"</span>
   } else {
     <span class="badge">"{listing.places_left.with_noun("place", "places")} left"</span>
+    for gender in listing.full_genders key gender {
+      <span class="badge">"Full for {gender.plural}"</span>
+    }
   }
 }

@@ -1,20 +1,23 @@
 // The forms for a guest's name tag and contact details.
 import editing { Draft }
 import widgets/dialog
+import ../../src/evenings { Listing }
 import ../../src/rows { Contact, NameTag }
 import ../../src/tickets { SignUp }
+import ./answer_forms { AnswerFields, FullGenders }
 import ./layout { Field, SaveOrCancel }
 
-pub view SignUpForm(id: Text) {
+pub view SignUpForm(listing: Listing) {
   var draft = Draft<SignUp>.blank()
 
   <form
     class="card"
     edits={edit @draft}
-    key={id}
+    key={listing.id}
     data-never-store=""
-    on.submit={await Server.tickets.sign_up(id, form)}
+    on.submit={await Server.tickets.sign_up(listing.id, form)}
   >
+    <FullGenders genders={listing.full_genders}/>
     <hgroup>
       <h2>"Your name tag"</h2>
       <p>
@@ -22,6 +25,9 @@ pub view SignUpForm(id: Text) {
       </p>
     </hgroup>
     <TagFields tag={edit @draft.tag}/>
+    if listing.details.who_meets is :by_preference {
+      <AnswerFields gender={edit @draft.gender} wishes={edit @draft.wishes}/>
+    }
     <hgroup>
       <h2>"For your matches"</h2>
       <p>"Nobody else sees these. Fill in only what you'd like to share."</p>

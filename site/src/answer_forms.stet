@@ -1,0 +1,95 @@
+// The questions that an evening asks if it's by preference.
+import editing { Draft }
+import locale
+import widgets/dialog
+import ../../share/genders { Gender, Wishes }
+import ../../src/tickets
+import ./layout { SaveOrCancel }
+
+pub view AnswerFields(edit gender: Draft<Gender?>, edit wishes: Draft<Wishes?>) {
+  <h2>"For the seating"</h2>
+  <GenderGroup>
+    for choice in Gender.all key choice {
+      <label><input type="radio" value={choice} checked={edit @gender}/>{choice.label}</label>
+    }
+  </GenderGroup>
+  <WishesGroup>
+    <label><input type="checkbox" checked={edit @wishes.women}/>{Gender.woman.heading}</label>
+    <label><input type="checkbox" checked={edit @wishes.men}/>{Gender.man.heading}</label>
+    <label><input type="checkbox" checked={edit @wishes.non_binary}/>{Gender.non_binary.heading}</label>
+  </WishesGroup>
+}
+
+pub view GenderEditor(id: Text, saved: Gender, full_genders: List<Gender>, on.close) {
+  var draft = Draft.of(saved)
+
+  <dialog.Dialog aria-label="Your gender" on.close={on.close()}>
+    <form
+      edits={edit @draft}
+      key={id}
+      data-never-store=""
+      on.submit={
+        await Server.tickets.change_gender(id, form)
+        on.close()
+      }
+    >
+      <FullGenders genders={full_genders}/>
+      <GenderGroup>
+        for choice in Gender.all key choice {
+          <label><input type="radio" value={choice} checked={edit @draft}/>{choice.label}</label>
+        }
+      </GenderGroup>
+      <SaveOrCancel on.cancel={on.close()}/>
+    </form>
+  </dialog.Dialog>
+}
+
+pub view WishesEditor(id: Text, saved: Wishes, on.close) {
+  var draft = Draft.of(saved)
+
+  <dialog.Dialog aria-label="Who you'd like to meet" on.close={on.close()}>
+    <form
+      edits={edit @draft}
+      key={id}
+      data-never-store=""
+      on.submit={
+        await Server.tickets.change_wishes(id, form)
+        on.close()
+      }
+    >
+      <WishesGroup>
+        <label><input type="checkbox" checked={edit @draft.women}/>{Gender.woman.heading}</label>
+        <label><input type="checkbox" checked={edit @draft.men}/>{Gender.man.heading}</label>
+        <label><input type="checkbox" checked={edit @draft.non_binary}/>{Gender.non_binary.heading}</label>
+      </WishesGroup>
+      <p class="muted">"A change counts from the next round."</p>
+      <SaveOrCancel on.cancel={on.close()}/>
+    </form>
+  </dialog.Dialog>
+}
+
+pub view FullGenders(genders: List<Gender>) {
+  if not genders.is_empty() {
+    <p class="alert warning">
+      "The places for {locale.list(genders.map(gender => Text(gender.plural)))} are full."
+    </p>
+  }
+}
+
+view GenderGroup(children: view()) {
+  <fieldset name="gender">
+    <legend>"Your gender"</legend>
+    children()
+    <small class="muted">"The host and the admins see this. Other guests don't, though whoever sits with you knows that it's one they asked to meet."</small>
+  </fieldset>
+}
+
+view WishesGroup(children: view()) {
+  <fieldset name="wishes">
+    <legend>"Who you'd like to meet"</legend>
+    children()
+    <small class="muted">
+      "Only you see this, not even the host. But the host and other guests may work some of it out from the seating, the forecast of the next round, or being told that there's nobody new to meet."
+    </small>
+  </fieldset>
+}
