@@ -1,10 +1,12 @@
 // Plays drawn evenings on the server, in which guests come late, leave and return, and compares all
 // that the host and the guests are told with a model of NOTES.md.
 import server/scenarios { TestClient, kill, start }
+import ../share/genders { Gender }
 import ./account { joined, signed_in }
+import ./apart
 import ./chats { Chat }
 import ./door
-import ./helpers { Party, entry_for, planned, refusal }
+import ./helpers { Party, by_preference, entry_as, entry_for, planned, refusal, spring_mixer }
 import ./main { play }
 import ./matches { Match }
 import ./people { id_of }
@@ -18,9 +20,33 @@ const names: List<Text> = ["gus", "ann", "flo", "bo", "ed", "cy", "di"]
 type FewTables = Int where 1 <= it <= 4
 type GuestNumber = Int where 0 <= it < 7
 type Interlude = nothing | last_call | restart | disable_or_enable(GuestNumber)
+type Change = nothing | keep_apart_or_lift(GuestNumber, GuestNumber) | wish_for(GuestNumber, Wants)
+
+table Wants      | genders: [Gender] {
+  women          | [:woman]
+  men            | [:man]
+  non_binary     | [:non_binary]
+  not_women      | [:man, :non_binary]
+  not_men        | [:woman, :non_binary]
+  not_non_binary | [:woman, :man]
+  anyone         | [:woman, :man, :non_binary]
+}
+
+data Profile { gender: Gender, wants: Wants }
+
+// Each guest has one of three profiles, so that a latecomer often has peers.
+data Crowd { profiles: [Profile; 3], picks: [OneOfThree; 7] }
+
+type OneOfThree = Int where 0 <= it < 3
 
 // One try at starting a round. Whoever gets a table then ticks their choice, if they have one.
-data Turn { is_away: [Bool; 7], tables: FewTables, choices: [Choice?; 7], then: Interlude }
+data Turn {
+  is_away: [Bool; 7],
+  tables: FewTables,
+  choices: [Choice?; 7],
+  then: Interlude,
+  change: Change,
+}
 
 type Turns = List<Turn> where 4 <= it.size <= 12
 
@@ -29,6 +55,7 @@ type Turns = List<Turn> where 4 <= it.size <= 12
 data Sitting { round: Int, table_number: Int, partner: Int, choice: Choice? }
 
 data Diary {
+  profile: Profile?,  // none at an evening for everyone
   is_here: Bool = false,
   was_here: Bool = false,  // when the latest round started
   standing: Int = 0,
@@ -37,10 +64,29 @@ data Diary {
   sat_out: List<Int> = [],
 }
 
-data Model { diaries: List<Diary>, rounds: List<Round> = [] }
+data Model { diaries: List<Diary>, rounds: List<Round> = [], apart: Set<(Int, Int)> = Set() }
 
 fn Model.have_met(self, guest: Int, other: Int) -> Bool {
   @diaries[guest].sittings.any(it => it.partner == other)
+}
+
+fn Model.wants(self, guest: Int, other: Int) -> Bool {
+  mine = @diaries[guest].profile else return true
+  @diaries[other].profile is some(theirs) and mine.wants.genders.has(theirs.gender)
+}
+
+fn Model.may_share(self, guest: Int, other: Int) -> Bool {
+  guest != other
+    and not @have_met(guest, other)
+    and not @apart.has((min(guest, other), max(guest, other)))
+    and @wants(guest, other)
+    and @wants(other, guest)
+}
+
+fn Model.has_nobody_new(self, guest: Int) -> Bool {
+  @diaries[guest].is_here
+    and @diaries[guest].sat_out.has(@rounds.size)
+    and not @queue().any(other => @may_share(guest, other))
 }
 
 // What a guest's standing would be if a round started now.
@@ -48,7 +94,8 @@ fn Model.next_standing(self, guest: Int) -> Int {
   diary = @diaries[guest]
   if diary.was_here or not diary.is_here { return diary.standing }
   stayers = @diaries.filter(it => it.is_here and it.was_here)
-  max(diary.standing, stayers.map(it => it.standing).min() else 0)
+  among_peers = stayers.filter(it => it.profile == diary.profile).map(it => it.standing).min()
+  max(diary.standing, among_peers else stayers.map(it => it.standing).min() else 0)
 }
 
 // Those who are here, starting with whoever most deserves a seat.
@@ -62,7 +109,7 @@ fn Model.queue(self) -> List<Int> {
 fn Model.can_pair_off(self, guests: [Int]) -> Bool {
   first = guests.first() else return true
   guests[1..].any(other => {
-    not @have_met(first, other) and @can_pair_off(guests[1..].filter(it => it != other))
+    @may_share(first, other) and @can_pair_off(guests[1..].filter(it => it != other))
   })
 }
 
@@ -112,11 +159,38 @@ fn Night.work_the_door(edit self, is_away: [Bool]) {
     if is_away[guest] {
       @party.host.send(Server.door.check_out(@party.id, @party.id_of(name)))
     } else if @guests[guest].send(Server.tickets.mine(@party.id)) is none {
-      @party.admit(@guests[guest], name)
-    } else {
+      profile = @model.diaries[guest].profile
+      entry = profile.map(it => entry_as(name, it.gender, it.wants.genders)) else entry_for(name)
+      @guests[guest].send(Server.tickets.sign_up(@party.id, entry))
+    }
+
+    if not is_away[guest] {
       @party.host.send(Server.door.check_in(@party.id, @party.id_of(name)))
     }
   }
+}
+
+fn Night.is_listed(self, guest: Int) -> Bool {
+  @party.host.send(Server.door.guests(@party.id)).any(row => row.name == names[guest])
+}
+
+fn Night.keep_apart_or_lift(edit self, guest: Int, other: Int) {
+  if guest == other or not @is_listed(guest) or not @is_listed(other) { return }
+  pair = (min(guest, other), max(guest, other))
+  if @model.apart.has(pair) {
+    @party.host.send(@party.lift(names[guest], names[other]))
+    _ = @model.apart.swap_remove(pair)
+  } else {
+    @party.host.send(@party.keep_apart(names[guest], names[other]))
+    @model.apart.add(pair)
+  }
+}
+
+fn Night.wish_for(edit self, guest: Int, wants: Wants) {
+  profile = @model.diaries[guest].profile else return
+  if @model.diaries[guest].is_disabled or not @is_listed(guest) { return }
+  _ = @guests[guest].send(@party.change_wishes(profile.wants.genders, wants.genders))
+  @model.diaries[guest].profile = Profile { ..profile, wants }
 }
 
 fn Night.disable_or_enable(edit self, guest: Int) {
@@ -157,7 +231,7 @@ fn Night.try_round(edit self, turn: Turn) {
   for guest in left_out { @model.diaries[guest].sat_out.push(round.number) }
   for i, seating in round.tables {
     (first, second) = (number_of(seating.first), number_of(seating.second))
-    expect seating.table_number == i + 1 and not @model.have_met(first, second)
+    expect seating.table_number == i + 1 and @model.may_share(first, second)
     for (guest, partner) in [(first, second), (second, first)] {
       choice = turn.choices[guest]
       if choice is some(ticked) { @guests[guest].send(@party.tick(round.number, ticked)) }
@@ -175,13 +249,16 @@ fn Night.check_desk(self) {
     diary = @model.diaries[number_of(row.name)]
     expect (row.presence, row.chats, row.sat_out)
       == (diary.presence(), diary.sittings.size, diary.sat_out.size)
+    expect row.gender == diary.profile?.gender
   }
 }
 
 fn Night.check_phones(self, has_ended: Bool) {
   for guest, diary in @model.diaries {
     if diary.is_disabled { continue }  // They're signed out.
-    expect (@guests[guest].send(Server.tickets.mine(@party.id))?.sat_out else []) == diary.sat_out
+    ticket = @guests[guest].send(Server.tickets.mine(@party.id))
+    expect (ticket?.sat_out else []) == diary.sat_out
+    expect (ticket?.has_nobody_new else false) == (not has_ended and @model.has_nobody_new(guest))
     expect @guests[guest].send(Server.chats.mine(@party.id)) == diary.sittings.map(sitting => Chat {
       id: @party.chat(sitting.round),
       table_number: sitting.table_number,
@@ -193,40 +270,57 @@ fn Night.check_phones(self, has_ended: Bool) {
   }
 }
 
+fn play_night(crowd: Crowd?, turns: [Turn]) {
+  party = planned(if crowd is none { spring_mixer() } else { by_preference() })
+  diaries = List.filled_by(names.size, guest => Diary {
+    profile: crowd.map(it => it.profiles[it.picks[guest]]),
+  })
+
+  var night = Night { party, guests: names.map(name => joined(name)), model: Model { diaries } }
+  for turn in turns {
+    night.work_the_door(turn.is_away)
+    night.party.set_tables(turn.tables)
+    night.try_round(turn)
+    match turn.then {
+      :nothing => {}
+      :disable_or_enable(guest) => night.disable_or_enable(guest)
+      :last_call => {
+        calling = Server.rounds.last_call(night.party.seen())
+        expect (refusal(night.party.host, calling) is none) == (night.model.rounds.size > 0)
+      }
+      :restart => {
+        kill()
+        start([])
+      }
+    }
+
+    match turn.change {
+      :nothing => {}
+      :keep_apart_or_lift(guest, other) => night.keep_apart_or_lift(guest, other)
+      :wish_for(guest, wants) => night.wish_for(guest, wants)
+    }
+
+    night.check_desk()
+    night.check_phones(has_ended: false)
+  }
+
+  if night.model.rounds.is_empty() { return }
+  night.party.end()
+  night.check_desk()
+  night.check_phones(has_ended: true)
+  for guest in 0..names.size {
+    if night.model.diaries[guest].is_disabled { night.disable_or_enable(guest) }
+  }
+
+  night.check_phones(has_ended: true)
+}
+
 test "an evening agrees with the model, whoever comes and goes" (turns: Turns) with scenarios {
   set_time_limit(5m)
-  play(() => {
-    model = Model { diaries: names.map(_ => Diary {}) }
-    var night = Night { party: planned(), guests: names.map(name => joined(name)), model }
-    for turn in turns {
-      night.work_the_door(turn.is_away)
-      night.party.set_tables(turn.tables)
-      night.try_round(turn)
-      match turn.then {
-        :nothing => {}
-        :disable_or_enable(guest) => night.disable_or_enable(guest)
-        :last_call => {
-          calling = Server.rounds.last_call(night.party.seen())
-          expect (refusal(night.party.host, calling) is none) == (night.model.rounds.size > 0)
-        }
-        :restart => {
-          kill()
-          start([])
-        }
-      }
+  play(() => play_night(none, turns))
+}
 
-      night.check_desk()
-      night.check_phones(has_ended: false)
-    }
-
-    if night.model.rounds.is_empty() { return }
-    night.party.end()
-    night.check_desk()
-    night.check_phones(has_ended: true)
-    for guest in 0..names.size {
-      if night.model.diaries[guest].is_disabled { night.disable_or_enable(guest) }
-    }
-
-    night.check_phones(has_ended: true)
-  })
+test "so does one by preference, whoever wants whom" (crowd: Crowd, turns: Turns) with scenarios {
+  set_time_limit(5m)
+  play(() => play_night(crowd, turns))
 }
