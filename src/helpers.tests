@@ -160,7 +160,10 @@ pub fn Party.try_ticket_writes(self, outsider: TestClient) {
   outsider.send(Server.tickets.sign_up(@id, entry))
   _ = outsider.send(Server.tickets.change_tag(@id, Edit.of(entry.tag, other.tag)))
   _ = outsider.send(Server.tickets.change_contact(@id, Edit.of(entry.contact, other.contact)))
+  @try_answer_writes(outsider)
+}
 
+pub fn Party.try_answer_writes(self, outsider: TestClient) {
   asking = @sequel(by_preference())
   outsider.send(Server.tickets.sign_up(asking.id, entry_as("sam", :man)))
   _ = outsider.send(asking.change_gender(:man, :non_binary))

@@ -2,12 +2,15 @@
 // evening twice, changing only a secret, and fails if any route then tells an outsider anything
 // else.
 import calls { Edit }
-import server/scenarios
+import test_tabs { css }
+import server/scenarios { wait }
 import server/two_worlds
 import ../share/stages { Stage }
-import ./account { signed_in }
-import ./helpers { entry_for, planned }
+import ./account { joined, signed_in }
+import ./door
+import ./helpers { by_preference, entry_as, entry_for, planned, refusal }
 import ./main { play }
+import ./people { invited }
 import ./rounds
 import ./tickets
 
@@ -20,7 +23,7 @@ test "nobody can tell a refusal from a missing card, not even the host or an adm
     (none, :neither, :last_call),
     (none, :neither, :ended),
   ]
-  (anns, refusal, stage) = cases[each(0..cases.size)]
+  (anns, bos, stage) = cases[each(0..cases.size)]
   two_worlds.run(play, worlds => {
     party = planned()
     (ann, bo, _) = (party.arrived("ann"), party.arrived("bo"), party.next_round())
@@ -28,7 +31,7 @@ test "nobody can tell a refusal from a missing card, not even the host or an adm
     _ = worlds.secretly(
       owner: bo,
       outsiders: [copy ann, copy party.host, signed_in("admin")],
-      () => bo.post_call(party.tick(1, refusal)),
+      () => bo.post_call(party.tick(1, bos)),
     )
 
     // two_worlds needs a note to copy. Ann's is at another evening, since a note saves a card.
@@ -37,6 +40,7 @@ test "nobody can tell a refusal from a missing card, not even the host or an adm
     _ = sequel.next_round()
     _ = ann.send(Server.chats.write_note(sequel.chat(1), Edit.of("", "Keeps bees")))
 
+    party.try_answer_writes(ann)
     _ = ann.send(Server.chats.mine(party.id))
     if stage is :last_call { party.host.send(Server.rounds.last_call(party.seen())) }
     if stage is :ended { party.end() }
@@ -55,6 +59,7 @@ test "nobody can tell that a match is coming before the evening ends" with scena
     )
     ann.send(party.tick(1, :both))
     _ = ann.send(Server.chats.write_note(party.chat(1), Edit.of("", "Keeps bees")))
+    party.try_answer_writes(ann)
   })
 }
 
@@ -73,6 +78,7 @@ test "a match on one kind of interest doesn't tell that the other was ticked too
 
     // Had Ann ticked both, she'd have the right to know.
     ann.send(party.tick(1, mutual))
+    party.try_answer_writes(ann)
     party.end()
     expect ann.send(Server.chats.mine(party.id))[0].matched?.interest == mutual
   })
@@ -94,6 +100,7 @@ test "nobody can tell that a card has a note, not even a match who guesses it" w
     _ = ann.post_call(Server.chats.write_note(party.chat(1), Edit.of("Talks a lot", "")))
     _ = ann.send(Server.chats.write_note(party.chat(1), Edit.of("", "Talks a lot")))
     ann.send(party.tick(1, :both))
+    party.try_answer_writes(ann)
     _ = ann.send(Server.chats.mine(party.id))
     party.end()
     expect ann.send(Server.chats.mine(party.id))[0].matched?.interest == :both
@@ -122,5 +129,92 @@ test "only a match can tell what a guest's contact details are" with scenarios {
     _ = bo.post_call(Server.tickets.change_contact(party.id, guess))
     party.sequel().try_ticket_writes(bo)
     party.end()
+  })
+}
+
+// ## Genders, wishes and who is kept apart
+
+test "nobody can tell whether Ann wants women too, not even her match, the host or an admin"
+    with scenarios {
+  set_time_limit(5m)
+  has_ended = each(false, true)
+  two_worlds.run(play, worlds => {
+    party = planned(by_preference())
+    (ann, bo) = (joined("ann"), party.arrived_as("bo", :man))
+    _ = worlds.secretly_either(
+      owner: ann,
+      outsiders: [copy bo, copy party.host, signed_in("admin")],
+      () => ann.post_call(Server.tickets.sign_up(party.id, entry_as("ann", :woman, [:man]))),
+      () => ann.post_call(Server.tickets.sign_up(party.id, entry_as("ann", :woman, [
+        :man, :woman,
+      ]))),
+    )
+
+    party.host.send(Server.door.check_in(party.id, party.id_of("ann")))
+    _ = party.next_round()
+    for guest in [copy ann, copy bo] { guest.send(party.tick(1, :romance)) }
+    _ = bo.post_call(party.change_wishes([:man], [:woman]))  // This would test a guess.
+    party.sequel().try_ticket_writes(bo)
+    if has_ended { party.end() }
+  })
+}
+
+test "the desk shows that Ann is a woman, and nothing on Bo's phone does"
+    with scenarios, test_tabs {
+  play(() => {
+    party = planned(by_preference())
+    (ann, bo) = (party.arrived_as("ann", :woman), party.arrived_as("bo", :man))
+    phone = bo.open_tab("/evenings/{party.id}")
+    _ = party.next_round()
+    for guest in [copy ann, bo] { guest.send(party.tick(1, :romance)) }
+    wait(3s)
+    party.end()
+    wait(3s)
+    expect phone.is_visible("You have 1 match") and not phone.received_text().contains(`"woman"`)
+    desk = party.open_desk()
+    expect desk.texts(css("tbody tr > :nth-child(2)")) == ["Woman", "Man"]
+    expect desk.received_text().contains(`"woman"`)
+    expect refusal(ann, party.change_wishes([:man], [:man, :woman])) == "This evening has ended."
+  })
+}
+
+test "a guest who would meet anyone can't tell their match's gender, and nor can another host"
+    with scenarios {
+  set_time_limit(5m)
+  two_worlds.run(play, worlds => {
+    party = planned(by_preference())
+    ann = party.signed_up_as("ann", :woman)
+    bo = party.arrived_as("bo", :man, [:woman, :man, :non_binary])
+    _ = worlds.secretly(
+      owner: ann,
+      outsiders: [copy bo, invited("ivy", :host).0],
+      () => ann.post_call(party.change_gender(:woman, :non_binary)),
+    )
+
+    party.host.send(Server.door.check_in(party.id, party.id_of("ann")))
+    _ = party.next_round()
+    for guest in [copy ann, copy bo] { guest.send(party.tick(1, :romance)) }
+    party.sequel().try_ticket_writes(bo)
+    party.end()
+  })
+}
+
+test "no guest can tell that two are kept apart, while each has someone new to meet"
+    with scenarios {
+  set_time_limit(5m)
+  two_worlds.run(play, worlds => {
+    party = planned()
+    (ann, _, cy) = (party.arrived("ann"), party.arrived("bo"), party.arrived("cy"))
+    (_, ivy) = (party.next_round(), invited("ivy", :host).0)
+    keeping = party.keep_apart("ann", "cy")
+    _ = worlds.secretly(
+      owner: party.host,
+      outsiders: [copy ann, copy cy, ivy],
+      () => party.host.post_call(keeping),
+    )
+
+    ann.send(party.tick(1, :romance))
+    _ = ann.send(Server.chats.write_note(party.chat(1), Edit.of("", "Keeps bees")))
+    party.sequel().try_ticket_writes(cy)
   })
 }
