@@ -17,6 +17,7 @@ pub view ApartPanel(id: Text, guests: List<GuestRow>, pairs: List<KeptApart>) {
       <h2>"Kept apart"</h2>
       <p>"They won't share a table, from the next round on. No guest is told."</p>
     </hgroup>
+    // allow(unchecked-edit): this only adds a pair, and its fields start blank.
     <form
       class="row"
       data-never-store=""
