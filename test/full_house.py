@@ -2,16 +2,11 @@
 """Runs the largest evening that can be planned through the built server, and checks each guest's
 tables and matches against answers that are worked out here."""
 import concurrent.futures
-import http.cookiejar
-import json
-import os
 import random
-import re
-import subprocess
 import time
-import urllib.request
 
-URL = os.environ["URL"].rstrip("/")
+from harness import Person, move_on, serving
+
 GUESTS = 200
 TABLES_BY_ROUND = [100, 1, 50, 50, 99, 10, 75, 100]
 KINDS = {
@@ -23,31 +18,6 @@ KINDS = {
 }
 
 
-class Person:
-    def __init__(self, name):
-        self.name = name
-        self.login = {"email": f"{name}@example.com", "password": "a-password"}
-        cookies = urllib.request.HTTPCookieProcessor(http.cookiejar.CookieJar())
-        self.browser = urllib.request.build_opener(cookies, urllib.request.ProxyHandler({}))
-
-    def call(self, export, **arguments):
-        headers = {"content-type": "application/json", "origin": URL}
-        request = urllib.request.Request(
-            f"{URL}/_calls/{export}", json.dumps(arguments).encode(), headers
-        )
-        with self.browser.open(request, timeout=60) as reply:
-            return json.load(reply)
-
-
-def wait_for_log(pattern):
-    for _ in range(1200):
-        with open("server.log") as log:
-            if found := re.search(pattern, log.read(), re.DOTALL):
-                return found
-        time.sleep(0.05)
-    raise TimeoutError(f"the server never logged {pattern}")
-
-
 def all_at_once(work, people):
     with concurrent.futures.ThreadPoolExecutor(4) as pool:
         return list(pool.map(work, people))
@@ -55,21 +25,16 @@ def all_at_once(work, people):
 
 def fill_the_room(host, evening):
     def sign_up(guest):
-        code = wait_for_log(rf'to "{guest.name}@.*?mail: +(\w+-\w+-\w+)\n')[1]
-        guest.call("account/join", name=guest.name, code=code, **guest.login)
+        guest.finish_joining()
         entry = {"tag": {"name": guest.name}, "contact": {"other": f"@{guest.name}"}}
         guest.call("tickets/sign_up", id=evening, entry=entry)
 
     guests = [Person(f"guest{number}") for number in range(GUESTS)]
-    all_at_once(lambda guest: guest.call("account/join", name=guest.name, **guest.login), guests)
+    all_at_once(Person.start_joining, guests)
     all_at_once(sign_up, guests)
     for row in host.call("door/guests", id=evening):
         host.call("door/check_in", id=evening, guest_id=row["id"])
     return guests
-
-
-def move_on(host, evening, export):
-    host.call(export, seen=host.call("rounds/overview", id=evening)["progress"])
 
 
 def play_rounds(host, evening):
@@ -131,6 +96,36 @@ def play_namesakes(admin, details, guests):
     assert {row["id"] for row in rows if row["presence"] == "left"} == set(ids[::10])
 
 
+def play_by_preference(host, details, guests):
+    """60 women want men, and 140 men want women."""
+    plan = {"tables": 100, "who_meets": "by_preference", "limits": {"women": 60, "men": 200}}
+    evening = host.call("planning/plan", details=details | plan)
+    women = {guest.name for guest in guests[:60]}
+
+    def sign_up(guest):
+        gender, wish = ("woman", "men") if guest.name in women else ("man", "women")
+        entry = {"tag": {"name": guest.name}, "contact": {}, "gender": gender, "wishes": {wish: True}}
+        guest.call("tickets/sign_up", id=evening, entry=entry)
+
+    all_at_once(sign_up, guests)
+    for row in host.call("door/guests", id=evening):
+        host.call("door/check_in", id=evening, guest_id=row["id"])
+
+    for number in range(1, 21):
+        forecast = host.call("rounds/overview", id=evening)
+        started = time.monotonic()
+        host.call("rounds/start", seen=forecast["progress"])
+        seconds = time.monotonic() - started
+        assert seconds < 2, f"round {number} took {seconds:.2f} s"
+
+        tables = host.call("rounds/overview", id=evening)["rounds"][-1]["tables"]
+        assert len(tables) == forecast["next_tables"] == 60
+        assert all((table["first"] in women) != (table["second"] in women) for table in tables)
+        rows = host.call("door/guests", id=evening)
+        waits = [row["sat_out"] for row in rows if row["gender"] == "man"]
+        assert max(waits) - min(waits) <= 1, "a man has sat out more than his share"
+
+
 def play_evening():
     host = Person("admin")
     host.call("account/sign_in", **host.login)
@@ -152,17 +147,9 @@ def play_evening():
     all_at_once(tick_cards, guests)
     move_on(host, evening, "rounds/end")
     all_at_once(lambda guest: check_results(guest, evening, chats[guest.name], cards), guests)
+    play_by_preference(host, details, guests)
     play_namesakes(host, details, guests)
 
 
-settings = {"SMTP": "log", "ADMIN_EMAIL": "admin@example.com", "ADMIN_PASSWORD": "a-password"}
-with open("server.log", "w") as output:
-    server = subprocess.Popen(
-        [os.environ["PROGRAM"]], env=os.environ | settings, stdout=output, stderr=output
-    )
-try:
-    wait_for_log(r"ready \d+")
+with serving():
     play_evening()
-finally:
-    server.terminate()
-    server.wait()
