@@ -1,9 +1,9 @@
 // What a guest answers at an evening that's by preference.
 import json { Json }
 
-pub table Gender | label: Str   | heading: Str | plural: Str {
-  woman          | "Woman"      | "Women" | "women"
-  man            | "Man"        | "Men" | "men"
+pub table Gender | label: Str   | heading: Str        | plural: Str {
+  woman          | "Woman"      | "Women"             | "women"
+  man            | "Man"        | "Men"               | "men"
   non_binary     | "Non-binary" | "Non-binary guests" | "non-binary guests"
 }
 

@@ -2,7 +2,6 @@ import server/access_test { Customer }
 import server/scenarios { TestClient, anonymous, checkpoint }
 import server/two_worlds
 import ./account { joined, mailed_code, signed_in }
-import ./apart
 import ./helpers { Party, by_preference, entry_as, entry_for, planned, spring_mixer }
 import ./main { play }
 import ./people { id_of, invited }

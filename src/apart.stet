@@ -30,6 +30,10 @@ fn label_of(db: State, id: Str, guest_id: Str) -> Text {
 }
 
 export mutation keep(user: User, edit db: State, id: Text, guest_id: Text, other_id: Text) {
+  claim if succeeds {
+    not db.may_share(id, guest_id, other_id) and not db.may_share(id, other_id, guest_id)
+  }
+
   _ = access.guest_at_door(db, user, id, guest_id)
   _ = access.guest_at_door(db, user, id, other_id)
   if guest_id == other_id {

@@ -47,7 +47,9 @@ fn describe(db: State, user: User, now: Moment, id: Str, evening: Evening) -> Li
     has_passed: evening.details.has_passed(now),
     is_attending: access.own_place(db, user, id) is not none,
     places_left: evening.details.places - db.guests.count_under(id),
-    full_genders: Gender.all.filter(gender => db.is_full_for(id, evening.details, gender)),
+    full_genders: Gender.all.filter(gender => {
+      evening.details.who_meets is :by_preference and db.is_full_for(id, evening.details, gender)
+    }),
     sign_up_refusal: access.sign_up_refusal(db, user, id, evening, now),
   }
 }

@@ -71,13 +71,21 @@ pub fn Party.arrived(self, name: Str) -> TestClient {
 }
 
 pub fn wishes_for(genders: [Gender]) -> Wishes {
-  Wishes { women: genders.has(:woman), men: genders.has(:man), non_binary: genders.has(:non_binary) }
+  Wishes {
+    women: genders.has(:woman),
+    men: genders.has(:man),
+    non_binary: genders.has(:non_binary),
+  }
 }
 
 // Unless `wants` says otherwise, a man wants women, and anyone else wants men.
 pub fn entry_as(name: Str, gender: Gender, wants: [Gender] = []) -> SignUp {
   usual = Wishes { women: gender is :man, men: gender is not :man }
-  SignUp { ..entry_for(name), gender, wishes: if wants.is_empty() { usual } else { wishes_for(wants) } }
+  SignUp {
+    ..entry_for(name),
+    gender,
+    wishes: if wants.is_empty() { usual } else { wishes_for(wants) },
+  }
 }
 
 pub fn Party.signed_up_as(self, name: Str, gender: Gender, wants: [Gender] = []) -> TestClient {

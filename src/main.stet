@@ -23,7 +23,12 @@ import ./routes
 import ./state { database, State }
 
 // No other code can look inside a private row.
-claim never uses private_rows.read_as except [access.own, matches.match_with, partners.answers_of, State.rules]
+claim never uses private_rows.read_as except [
+  access.own,
+  matches.match_with,
+  partners.answers_of,
+  State.rules,
+]
 
 // No other code can leave `State.disabled` out of date.
 claim never uses members.disable except [people.set_disabled]

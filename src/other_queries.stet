@@ -1,7 +1,10 @@
 // Proves that the other queries tell nobody anything of a card, or of someone
-// else's contact details. That goes for the host and an admin too. Nothing calls this.
+// else's contact details or wishes. That goes for the host and an admin too. Nor is a guest told a
+// gender, or who is kept apart. Nothing calls this.
 import server/backend { Now, User }
 import server/private_rows { Private }
+import ../share/genders { Gender, Wishes }
+import ./access
 import ./account
 import ./apart
 import ./door
@@ -79,4 +82,72 @@ pub fn secret_changes_no_reply(
   }
 
   before == reply(user, db, now, asked, asked_id)
+}
+
+// A reply without the two hints that may follow from others' wishes, and from who is kept apart.
+fn unhinted(user: User, db: State, now: Now, asked: Query, id: Text) -> Reply {
+  match reply(user, db, now, asked, id) {
+    :ticket(some(ticket)) => :ticket(tickets.Ticket { ..ticket, has_nobody_new: false })
+    :overview(overview) => :overview(rounds.Overview { ..overview, next_tables: 0 })
+    other => other
+  }
+}
+
+pub fn wishes_only_change_hints(
+  edit db: State,
+  user: User,
+  now: Now,
+  asked: Query,
+  asked_id: Text,
+  key: (Text, Text),
+  wishes: Wishes,
+) -> Bool fails nothing {
+  claim result
+
+  if key.1 == user.id { return true }
+  before = unhinted(user, db, now, asked, asked_id)
+  db.wishes.put(key, Private(key.1, wishes))
+  before == unhinted(user, db, now, asked, asked_id)
+}
+
+// Only the desk's own list has the pairs, and it's refused to all but the host and the admins.
+pub fn keeping_apart_only_changes_hints(
+  edit db: State,
+  user: User,
+  now: Now,
+  asked: Query,
+  asked_id: Text,
+  key: (Text, Text, Text),
+) -> Bool fails nothing {
+  claim result
+
+  if asked is :kept_apart and runs(db, user, asked_id) { return true }
+  before = unhinted(user, db, now, asked, asked_id)
+  db.kept_apart.put(key, ())
+  before == unhinted(user, db, now, asked, asked_id)
+}
+
+// The same goes for a gender, except that an evening's listing says which genders are full.
+pub fn gender_only_changes_hints(
+  edit db: State,
+  user: User,
+  now: Now,
+  asked: Query,
+  asked_id: Text,
+  key: (Text, Text),
+  gender: Gender,
+) -> Bool fails nothing {
+  claim result
+
+  if key.1 == user.id or asked is :evening | :evening_list { return true }
+  if asked is :guest_list and runs(db, user, asked_id) { return true }
+  before = unhinted(user, db, now, asked, asked_id)
+  db.genders.put(key, gender)
+  before == unhinted(user, db, now, asked, asked_id)
+}
+
+fn runs(db: State, user: User, id: Str) -> Bool {
+  claim result == access.is_in_charge(db, user, id)
+
+  db.evenings.get(id) is some(evening) and access.may_host(db, user, id, evening)
 }

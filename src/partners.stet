@@ -27,6 +27,16 @@ fn are_free_to_meet(db: State, id: Str, guest_id: Str, other_id: Str) -> Bool {
 
 // Each two of `present` who may share a table, by their positions.
 pub fn new_pairs(db: State, id: Str, present: [Text]) -> List<Pair> {
+  claim every (a, b) in result {
+    0 <= a < b < present.size and db.may_share(id, present[a], present[b])
+  }
+
+  claim every a in 0..present.size {
+    every b in a + 1..present.size {
+      if db.may_share(id, present[a], present[b]) { result.has((a, b)) }
+    }
+  }
+
   answers = present.map(guest_id => answers_of(db, id, guest_id))
   var pairs = List<Pair>()
   for a in 0..present.size {
@@ -42,6 +52,12 @@ pub fn new_pairs(db: State, id: Str, present: [Text]) -> List<Pair> {
 
 // Whether they may share a table with anyone who is checked in.
 pub fn has_someone_new(db: State, id: Str, guest_id: Str) -> Bool {
+  claim result == any other_id: Text {
+    other_id != guest_id
+      and db.guests.row((id, other_id))?.presence == :here
+      and db.may_share(id, guest_id, other_id)
+  }
+
   answers = answers_of(db, id, guest_id)
   db.guests.keys_in(:under(id)).any(((_, other_id)) => {
     other_id != guest_id

@@ -3,7 +3,6 @@ import server/scenarios { wait }
 import ./door
 import ./helpers { by_preference, planned, refusal }
 import ./main { play }
-import ./rounds
 import ./tickets
 
 with scenarios

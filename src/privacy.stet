@@ -1,7 +1,8 @@
-// Proofs about the reply that lists a guest's chats. The first four ask for it, change a secret,
+// Proofs about the reply that lists a guest's chats. The first five ask for it, change a secret,
 // ask again, and get the same reply. The rest show that it's right. Nothing calls them.
 import server/backend { User }
 import server/private_rows { Private }
+import ../share/genders { Gender, Wishes }
 import ./access { Seat }
 import ./chats { Chat, ChatId }
 import ./matches { Match }
@@ -122,7 +123,26 @@ pub fn disabled_contact_looks_blank(
   if_blank == reply(user, db, id)
 }
 
-// Showing nobody anything would pass those four. So a mutual interest is always a match, of just
+// Nobody's gender or wishes, and no kept-apart pair, changes a chat, a card or a match.
+pub fn seating_secrets_change_no_chat(
+  edit db: State,
+  user: User,
+  asked: Text,
+  key: (Text, Text),
+  gender: Gender,
+  wishes: Wishes,
+  pair: (Text, Text, Text),
+) -> Bool fails nothing {
+  claim result
+
+  before = reply(user, db, asked)
+  db.genders.put(key, gender)
+  db.wishes.put(key, Private(key.1, wishes))
+  db.kept_apart.put(pair, ())
+  before == reply(user, db, asked)
+}
+
+// Showing nobody anything would pass those five. So a mutual interest is always a match, of just
 // the kinds that both ticked, and with the other guest's own details unless they're disabled.
 pub fn mutual_interest_is_a_match(
   edit db: State,

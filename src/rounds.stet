@@ -55,7 +55,8 @@ export mutation start(user: User, edit db: State, now: Now, seen: Seen<Progress>
   count_who_sits_out(edit db, id, round, present)
 }
 
-// Its host or an admin is looking at an open evening as it stands, and two strangers are there.
+// Its host or an admin is looking at an open evening as it stands, and two who are there may
+// share a table.
 spec fn can_start(db: State, user: User, seen: Progress) -> Bool {
   evening = db.evenings.row(seen.id) else return false
   access.is_in_charge(db, user, seen.id)
@@ -65,7 +66,7 @@ spec fn can_start(db: State, user: User, seen: Progress) -> Bool {
     and any one: Text, other: Text { could_meet(db, seen.id, one, other) }
 }
 
-// The round is under way, and two strangers only both sit out if the last table is taken.
+// The round is under way, and two who could meet only both sit out if the last table is taken.
 spec fn has_filled_round(before: State, after: State, id: Str, round: Int) -> Bool {
   evening = after.evenings.row(id) else return false
   if evening.round != round or evening.stage is not :under_way { return false }
@@ -81,7 +82,7 @@ spec fn could_meet(db: State, id: Str, one: Str, other: Str) -> Bool {
   one != other
     and db.guests.row((id, one))?.presence == :here
     and db.guests.row((id, other))?.presence == :here
-    and not db.sat_together(id, one, other)
+    and db.may_share(id, one, other)
 }
 
 // Asks the guests to finish their cards.
@@ -131,9 +132,7 @@ fn choose_meetings(db: State, id: Str, present: [Text], tables: TableCount) -> L
   proved require present.all_distinct(guest_id => guest_id)
   claim result.size <= tables
   claim every it in result {
-    present.has(it.first)
-      and present.has(it.second)
-      and not db.sat_together(id, it.first, it.second)
+    present.has(it.first) and present.has(it.second) and db.may_share(id, it.first, it.second)
   }
 
   claim every i in 0..result.size {
@@ -144,7 +143,7 @@ fn choose_meetings(db: State, id: Str, present: [Text], tables: TableCount) -> L
     every one in present {
       every other in present {
         one == other
-          or db.sat_together(id, one, other)
+          or not db.may_share(id, one, other)
           or any it in result { it.has(one) or it.has(other) }
       }
     }
@@ -164,12 +163,12 @@ fn room_of(db: State, id: Str, present: [Text], tables: Size) -> Room {
   }
 
   claim every (a, b) in result.strangers {
-    0 <= a < b < present.size and not db.sat_together(id, present[a], present[b])
+    0 <= a < b < present.size and db.may_share(id, present[a], present[b])
   }
 
   claim every a in 0..present.size {
     every b in a + 1..present.size {
-      db.sat_together(id, present[a], present[b]) or result.strangers.has((a, b))
+      not db.may_share(id, present[a], present[b]) or result.strangers.has((a, b))
     }
   }
 

@@ -76,6 +76,15 @@ pub fn State.are_kept_apart(self, id: Str, guest_id: Str, other_id: Str) -> Bool
   @kept_apart.has((id, guest_id, other_id)) or @kept_apart.has((id, other_id, guest_id))
 }
 
+// They haven't met, aren't kept apart, and neither would be seated against their wishes.
+pub spec fn State.may_share(self, id: Str, guest_id: Str, other_id: Str) -> Bool {
+  not @sat_together(id, guest_id, other_id)
+    and @kept_apart.row((id, guest_id, other_id)) is none
+    and @kept_apart.row((id, other_id, guest_id)) is none
+    and not @is_unwanted(id, guest_id, other_id)
+    and not @is_unwanted(id, other_id, guest_id)
+}
+
 pub spec fn State.wishes_of(self, id: Str, guest_id: Str) -> Wishes? {
   stored = try @wishes.row((id, guest_id))
   stored.read(private_rows.read_as(stored.owner))
@@ -97,7 +106,7 @@ pub fn State.signed_up_as(self, id: Str, gender: Gender) -> Int {
 // Whether this gender has reached its limit.
 pub fn State.is_full_for(self, id: Str, details: Details, gender: Gender) -> Bool {
   limit = details.limits.on(gender) else return false
-  details.who_meets is :by_preference and @signed_up_as(id, gender) >= limit
+  @signed_up_as(id, gender) >= limit
 }
 
 pub fn State.tag_of(self, id: Str, seated_id: Str) -> ShownTag {

@@ -165,20 +165,25 @@ inline fn only_own_wishes(before: State, after: State, tx: Tx) -> Bool {
 
 // The seating goes by the answers alone, so a guest who had none could be seated with anyone.
 inline fn answers_go_with_place(before: State, after: State) -> Bool {
-  after.guests.all_changes(before.guests, (key, was, now) => {
-    (was is none) == (now is none) or after.has_answers_if_asked(key)
+  follow_places = after.guests.all_changes(before.guests, (key, was, now) => {
+    answers = (after.genders.has(key), after.wishes.has(key))
+    if now is none { return answers == (false, false) }
+    was is not none or not after.is_asked(key) or answers == (true, true)
   })
-    and after.genders.all_changes(before.genders, (key, was, _) => {
-      was is not none or after.has_answers_if_asked(key)
-    })
-    and after.wishes.all_changes(before.wishes, (key, was, _) => {
-      was is not none or after.has_answers_if_asked(key)
-    })
+
+  follow_places
+    and after.genders.all_changes(
+      before.genders,
+      (key, was, _) => was is not none or after.is_asked(key),
+    )
+    and after.wishes.all_changes(
+      before.wishes,
+      (key, was, _) => was is not none or after.is_asked(key),
+    )
 }
 
-fn State.has_answers_if_asked(self, key: (Text, Text)) -> Bool {
-  is_asked = @guests.has(key) and @evenings.get(key.0)?.details.who_meets == :by_preference
-  @genders.has(key) == is_asked and @wishes.has(key) == is_asked
+fn State.is_asked(self, key: (Text, Text)) -> Bool {
+  @guests.has(key) and @evenings.get(key.0)?.details.who_meets == :by_preference
 }
 
 inline fn within_limits(before: State, after: State) -> Bool {

@@ -44,6 +44,10 @@ fn is_sitting_out(db: State, id: Str, guest: Guest) -> Bool {
 
 // allow(mass-assignment): a guest writes all of their own Contact and Wishes.
 export mutation sign_up(user: User, edit db: State, now: Now, id: Text, entry: SignUp) {
+  claim if succeeds and db.evenings.row(id)?.details.who_meets == :by_preference {
+    db.genders.row((id, user.id)) == entry.gender and db.wishes_of(id, user.id) == entry.wishes
+  }
+
   evening = access.any_evening(db, id)
   if access.sign_up_refusal(db, user, id, evening, now) is some(reason) {
     fail calls.invalid(reason)
@@ -108,6 +112,8 @@ export mutation change_gender(user: User, edit db: State, id: Text, typed: Edit<
 
 // allow(mass-assignment): a guest writes all of their own Wishes.
 export mutation change_wishes(user: User, edit db: State, id: Text, typed: Edit<Wishes>) -> Wishes {
+  claim if succeeds { db.wishes_of(id, user.id) == result }
+
   _ = access.attending(db, user, id)
   saved = access.own_wishes(db, user, id) else fail calls.invalid(not_asked)
   access.any_evening(db, id).check_not_over()

@@ -3,7 +3,6 @@
 import server/scenarios { TestClient, kill, start }
 import ../share/genders { Gender }
 import ./account { joined, signed_in }
-import ./apart
 import ./chats { Chat }
 import ./door
 import ./helpers { Party, by_preference, entry_as, entry_for, planned, refusal, spring_mixer }

@@ -16,7 +16,9 @@ pub view AnswerFields(edit gender: Draft<Gender?>, edit wishes: Draft<Wishes?>) 
   <WishesGroup>
     <label><input type="checkbox" checked={edit @wishes.women}/>{Gender.woman.heading}</label>
     <label><input type="checkbox" checked={edit @wishes.men}/>{Gender.man.heading}</label>
-    <label><input type="checkbox" checked={edit @wishes.non_binary}/>{Gender.non_binary.heading}</label>
+    <label>
+      <input type="checkbox" checked={edit @wishes.non_binary}/>{Gender.non_binary.heading}
+    </label>
   </WishesGroup>
 }
 
@@ -60,7 +62,9 @@ pub view WishesEditor(id: Text, saved: Wishes, on.close) {
       <WishesGroup>
         <label><input type="checkbox" checked={edit @draft.women}/>{Gender.woman.heading}</label>
         <label><input type="checkbox" checked={edit @draft.men}/>{Gender.man.heading}</label>
-        <label><input type="checkbox" checked={edit @draft.non_binary}/>{Gender.non_binary.heading}</label>
+        <label>
+          <input type="checkbox" checked={edit @draft.non_binary}/>{Gender.non_binary.heading}
+        </label>
       </WishesGroup>
       <p class="muted">"A change counts from the next round."</p>
       <SaveOrCancel on.cancel={on.close()}/>
@@ -80,7 +84,9 @@ view GenderGroup(children: view()) {
   <fieldset name="gender">
     <legend>"Your gender"</legend>
     children()
-    <small class="muted">"The host and the admins see this. Other guests don't, though whoever sits with you knows that it's one they asked to meet."</small>
+    <small class="muted">
+      "The host and the admins see this. Other guests don't, though whoever sits with you knows that it's one they asked to meet."
+    </small>
   </fieldset>
 }
 

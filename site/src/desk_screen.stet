@@ -30,7 +30,12 @@ view DeskScreen(id: Text) at "/evenings/{id}/desk" in Shell {
   }
   <div class="with-aside">
     <div class="stack">
-      <GuestList id={id} guests={@guests} is_over={@listing.stage.is_over()} has_genders={@listing.details.who_meets is :by_preference}/>
+      <GuestList
+        id={id}
+        guests={@guests}
+        is_over={@listing.stage.is_over()}
+        has_genders={@listing.details.who_meets is :by_preference}
+      />
       if not @listing.stage.is_over() { <ApartPanel id={id} guests={@guests} pairs={@pairs}/> }
     </div>
     <SeatingHistory key={@overview.rounds.size} rounds={@overview.rounds}/>

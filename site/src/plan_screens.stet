@@ -67,11 +67,7 @@ view DetailsFields(edit details: Draft<Details>) {
     <legend>"Who meets whom"</legend>
     for choice in WhoMeets.all key choice {
       <label>
-        <input
-          type="radio"
-          value={choice}
-          checked={edit @details.who_meets}
-        />
+        <input type="radio" value={choice} checked={edit @details.who_meets}/>
         {label_of(choice)}
       </label>
     }

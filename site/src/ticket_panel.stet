@@ -47,7 +47,9 @@ pub view TicketPanel(listing: Listing, ticket: Ticket) {
     }
     if ticket.presence is :expected {
       <hr/>
-      <button class="link" on.click={await give_up(@id, has_answers: ticket.gender is not none)}>"Give up my place"</button>
+      <button class="link" on.click={await give_up(@id, has_answers: ticket.gender is not none)}>
+        "Give up my place"
+      </button>
     }
   </aside>
   match @editor {
@@ -55,7 +57,12 @@ pub view TicketPanel(listing: Listing, ticket: Ticket) {
     :tag => <TagEditor id={@id} saved={ticket.tag} on.close={@editor = :closed}/>
     :contact => <ContactEditor id={@id} saved={ticket.contact} on.close={@editor = :closed}/>
     :gender => if ticket.gender is some(gender) {
-      <GenderEditor id={@id} saved={gender} full_genders={listing.full_genders} on.close={@editor = :closed}/>
+      <GenderEditor
+        id={@id}
+        saved={gender}
+        full_genders={listing.full_genders}
+        on.close={@editor = :closed}
+      />
     }
     :wishes => if ticket.wishes is some(wishes) {
       <WishesEditor id={@id} saved={wishes} on.close={@editor = :closed}/>
