@@ -127,7 +127,7 @@ pub fn keeping_apart_only_changes_hints(
   before == unhinted(user, db, now, asked, asked_id)
 }
 
-// The same goes for a gender, except that an evening's listing says which genders are full.
+// The same goes for a gender. This leaves out the listings, which say which genders are full.
 pub fn gender_only_changes_hints(
   edit db: State,
   user: User,
@@ -144,6 +144,22 @@ pub fn gender_only_changes_hints(
   before = unhinted(user, db, now, asked, asked_id)
   db.genders.put(key, gender)
   before == unhinted(user, db, now, asked, asked_id)
+}
+
+pub fn listing_only_shows_full_genders(
+  edit db: State,
+  user: User,
+  now: Now,
+  asked_id: Text,
+  key: (Text, Text),
+  gender: Gender,
+) -> Bool fails nothing {
+  claim result
+
+  before = evenings.one(user, db, now, asked_id) catch _ { return true }
+  db.genders.put(key, gender)
+  after = evenings.one(user, db, now, asked_id) catch _ { return false }
+  after == evenings.Listing { ..before, full_genders: after.full_genders }
 }
 
 fn runs(db: State, user: User, id: Str) -> Bool {
