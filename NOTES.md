@@ -62,6 +62,7 @@ Who meets whom:
 - The host sees each guest's name tag and the name on their account, and can remove a guest who hasn't been checked in. That guest can sign up again.
 - "Everyone" is the default, and is what evenings from before this choice are. By preference, a guest gives their gender (woman, man or non-binary) and which of those three they'd like to meet. Nothing is preselected, and the form says who sees each answer.
 - By preference, the host may limit each gender's places, from 0 to 200, but not to fewer than have signed up. Blank means no limit. Guests see which genders are full, but not the limits or the counts. The desk shows how many of each are signed up and here.
+- A guest's own gender and wishes are folded away on their screen, and fold again at each round.
 - A change of wishes, or of who is kept apart, counts from the next round. The forecast and the "nobody new" message follow it at once.
 - The host can keep any two listed guests apart, even if they've met. If one then gives up their place, the desk shows the pair under the name on their account, and it can still be lifted. Nobody sees the pairs once the evening is over.
 - If no two guests who are there may share a table, the round is refused with "There are no new pairs to seat". With fewer than two there, the host is asked to check in two first.
