@@ -8,7 +8,7 @@ import ./people { id_of, invited }
 import ./planning
 import ./reset
 import ./roles { Role }
-import ./rows { Details, NameTag, Note }
+import ./rows { Details, NameTag, Note, Title }
 import ./tickets
 import ./chats
 import ./door
@@ -120,7 +120,8 @@ fn set_up_users(name: Str) -> Customer {
 }
 
 fn after_one_round(host: TestClient, guests: [(TestClient, Text)]) -> Party {
-  party = Party { id: host.send(Server.planning.plan(spring_mixer())), host }
+  title = Title.of("An evening with {guests[0].1}") else never
+  party = Party { id: host.send(Server.planning.plan(Details { ..spring_mixer(), title })), host }
   for (guest, name) in guests { party.admit(guest, name) }
   _ = party.next_round()
   for (guest, name) in guests {
