@@ -1,16 +1,18 @@
 # Notes
 
 ## Open questions
-- **May a gender's limit be more than the evening's places?** It may. "Within the evening's own places" is taken to mean that a limit adds no places, so a sign-up needs both a place and room under its limit.
+- **Should two guests who both have their own table meet as late as possible?** They do, since one of them has to move, and a move is taken to be needless if the same guests could be paired without it. The cost is that a short evening may never seat those two together, and one that runs until everyone has met may take an extra round or so.
+- **When those two do meet, who moves?** They sit at the lower-numbered of their tables. So a host should give the lowest number to whoever can least move.
 
 ## Rules that always hold
 Who may see and do what:
 - A **visitor** can only join, sign in or reset a password.
 - A **guest** is anyone with an account. They see each evening's details, and sign up for it. Of the other guests, their own screen shows only the name tags of those they've been seated with, and the contact details of their matches.
-- A **host** also plans evenings. For their own, they see the guest list, each guest's gender and the seating, check guests in and out, keep two apart, start rounds, and end or cancel the evening. They can put the current seating on a screen for the room.
+- A **host** also plans evenings. For their own, they see the guest list, each guest's gender and the seating, check guests in and out, keep two apart, give a guest a table of their own, start rounds, and end or cancel the evening. They can put the current seating on a screen for the room.
 - An **admin** also gives out roles, finds an account by typing its whole address in any letter case, and can stand in for an evening's host. They can't sign up. If they did so before they had the role, they keep their place, and are only a guest at that evening.
 - No role shows anyone else's cards, notes, matches, or the contact details that they entered.
 - Other guests never see a gender, and the room's display shows no gender, wish or kept-apart pair.
+- Other guests and the room's display aren't told whose own a table is, beyond what the seating shows.
 - Nobody, in any role, is told someone else's wishes, and no guest is told who is kept apart, beyond what the seating, the forecast and the "nobody new" message let them infer.
 - The host sees no count of cards, and nor does anyone else, since in a small room that tells a refusal from a missing card. Each guest is reminded of their own blank cards at the last call.
 - Nobody, in any role, is told the address that someone else signs in with, unless they typed it or a match chose to share it. An admin is sent only their own, and those of invitations not yet accepted, whichever admin sent them.
@@ -46,8 +48,15 @@ Who meets whom:
 19. No round seats two guests together against the wishes of either, or while they're kept apart. A table stays empty rather than break this.
 20. An evening is for "Everyone" or "By preference", and that can't change while anyone is signed up. Each guest of one that's by preference has a gender and at least one wish, and no other guest has either.
 21. Only you write your gender, until you're checked in, and your wishes, until the evening is over. Both are deleted along with your place.
-22. No gender has more guests than its limit.
+22. No gender has more guests than its limit. A limit may exceed the evening's places, but adds none, so a sign-up needs both a place and room under its limit.
 23. Two guests stay kept apart for that evening until the host lifts it, even if one gives up their place and signs up again. It changes no card or match.
+
+A table of one's own:
+
+24. A guest who has a table of their own is never needlessly seated at another. They only move to a partner's own table with a lower number, and only if the round's guests can't be paired otherwise without moving someone else. Rule 4 comes first, so no table stays empty and nobody sits out to save a move.
+25. Only the evening's host or an admin gives a listed guest a table, changes it or clears it, and only until the evening is over.
+26. No table is two guests' own, and each is from 1 to the evening's number of tables. The host can't cut the tables below one that's been given.
+27. A guest keeps their table when they're checked out, and loses it with their place.
 
 ## Other rules
 - An evening's date and time are the venue's own, with no time zone. A date counts as passed at noon UTC on the next day. An evening can't be planned for such a date, and is then listed only for its host, its guests and the admins.
@@ -61,10 +70,14 @@ Who meets whom:
 - A phone number is shown as typed. Its link keeps a leading plus, and drops spaces, dashes, dots and parentheses. One with anything else in it, such as an extension, isn't a link, since that could dial the wrong number.
 - The host sees each guest's name tag and the name on their account, and can remove a guest who hasn't been checked in. That guest can sign up again.
 - "Everyone" is the default, and is what evenings from before this choice are. By preference, a guest gives their gender (woman, man or non-binary) and which of those three they'd like to meet. Nothing is preselected, and the form says who sees each answer.
-- By preference, the host may limit each gender's places, from 0 to 200, but not to fewer than have signed up. Blank means no limit. Guests see which genders are full, but not the limits or the counts. The desk shows how many of each are signed up and here.
+- By preference, the host may limit each gender's places, from 0 to 200, but not to fewer than have signed up. Blank means no limit, and the form says that a limit adds no places. Guests see which genders are full, but not the limits or the counts. The desk shows how many of each are signed up and here.
 - A guest's own gender and wishes are folded away on their screen, and fold again at each round.
 - A change of wishes, or of who is kept apart, counts from the next round. The forecast and the "nobody new" message follow it at once.
 - The host can keep any two listed guests apart, even if they've met. If one then gives up their place, the desk shows the pair under the name on their account, and it can still be lifted. Nobody sees the pairs once the evening is over.
+- A table that's given, changed or cleared counts from the next round. The desk and that guest's screen show it at once. The guest's says "Your own table is 9" until the evening is over, even before check-in or after they've left.
+- If one of several guests has to move, those with the lowest-numbered tables are spared first.
+- Pairs with no table of their own take the lowest-numbered tables that are nobody's own, whether or not an owner is there. If those run out, they take the lowest-numbered that their owners aren't using in that round.
+- On a phone, each guest takes at most three lines of the desk. Names that don't fit on one line are cut short there, and the form for that guest's table has them in full.
 - If no two guests who are there may share a table, the round is refused with "There are no new pairs to seat". With fewer than two there, the host is asked to check in two first.
 - A guest who is sitting out, and may share a table with nobody who is checked in, is told "There's nobody new for you to meet just now", with no reason. That round still counts as sat out.
 - Two guests who were seated count as having met, and neither as sitting out, even if one slipped away. Both keep the card.
