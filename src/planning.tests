@@ -118,6 +118,7 @@ test "a host plans an evening by preference, and is told what can't change" with
     tab.type("Date", "2027-03-05")
     tab.type("Starts at", "19:30")
     tab.click("By preference")
+    expect tab.is_visible("A limit adds no places to the evening. Leave it blank for no limit.")
     tab.type("Limit for women", "201")
     tab.type("Limit for men", "2")
     tab.click("Open for sign-ups")

@@ -81,7 +81,7 @@ view DetailsFields(edit details: Draft<Details>) {
       <Field label="Limit for men" type="number" value={edit @details.limits.men}/>
       <Field label="Limit for non-binary" type="number" value={edit @details.limits.non_binary}/>
     </div>
-    <p class="muted">"Each is within the evening's own places. Leave it blank for no limit."</p>
+    <p class="muted">"A limit adds no places to the evening. Leave it blank for no limit."</p>
   }
   <div>
     <label>
