@@ -117,6 +117,8 @@ pub fn own_wishes(db: State, user: User, id: Str) -> Wishes? {
   own(user, stored)
 }
 
+pub fn own_table(db: State, user: User, id: Str) -> Int? { db.own_tables.get((id, user.id)) }
+
 pub data Seat { round: Int, table_number: Int, partner_id: Text }
 
 pub spec fn Seat.is_saved(self, db: State, id: Str, guest_id: Str) -> Bool {

@@ -97,6 +97,7 @@ fn set_up_users(name: Str) -> Customer {
   // There's an evening at each stage, so that every export has one to work on.
   under_way = after_one_round(host, guests)
   host.send(under_way.keep_apart(name, "partner-{name}"))
+  under_way.give_table(name, 9)
   after_one_round(host, guests).end()
   upcoming = host.send(Server.planning.plan(spring_mixer()))
   entry = entry_for(name)

@@ -17,6 +17,7 @@ pub data GuestRow {
   presence: Presence,
   chats: Int,
   sat_out: Int,
+  own_table: Int?,
 }
 
 pub GuestRow is fields.Fields
@@ -32,6 +33,7 @@ export query guests(user: User, db: State, id: Text) -> List<GuestRow> {
     presence: guest.presence,
     chats: db.chat_count(id, guest_id),
     sat_out: guest.sat_out.size,
+    own_table: db.own_tables.get((id, guest_id)),
   })
 }
 

@@ -9,6 +9,7 @@ import ./account { joined }
 import ./apart
 import ./chats { ChatId }
 import ./door
+import ./own_tables
 import ./people { invited }
 import ./planning
 import ./rounds { Overview, Progress, Round }
@@ -128,6 +129,15 @@ pub fn Party.keep_apart(self, name: Str, other: Str) -> ExportCall<()> {
 
 pub fn Party.lift(self, name: Str, other: Str) -> ExportCall<()> {
   Server.apart.lift(@id, @id_of(name), @id_of(other))
+}
+
+pub fn Party.change_table(self, name: Str, number: Int?) -> ExportCall<Int?> {
+  was = @host.send(Server.door.guests(@id)).first_where(guest => guest.name == name)?.own_table
+  Server.own_tables.change(@id, @id_of(name), Edit.of(was, number))
+}
+
+pub fn Party.give_table(self, name: Str, number: Int?) {
+  expect @host.send(@change_table(name, number)) == number
 }
 
 pub fn Party.overview(self) -> Overview { @host.send(Server.rounds.overview(@id)) }

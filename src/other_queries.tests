@@ -11,6 +11,7 @@ const mutations: List<Text> = [
   "apart/keep", "apart/lift",
   "chats/tick", "chats/write_note",
   "door/check_in", "door/check_out", "door/remove",
+  "own_tables/change",
   "people/invite", "people/withdraw", "people/set_role", "people/set_disabled",
   "planning/plan", "planning/change", "planning/cancel",
   "reset/send_link", "reset/set_password",

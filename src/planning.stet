@@ -36,6 +36,13 @@ export mutation change(
     fail calls.invalid("{signed_up} guests have already signed up.", field: "places")
   }
 
+  if db.given_tables(id).max() is some(highest) and details.tables < highest {
+    fail calls.invalid(
+      "Table {highest} is a guest's own. Change or clear that first.",
+      field: "tables",
+    )
+  }
+
   if details.who_meets != evening.details.who_meets and signed_up > 0 {
     fail calls.invalid("This can't change while anyone is signed up.", field: "who_meets")
   }

@@ -7,6 +7,7 @@ import ./apart
 import ./chats
 import ./door
 import ./evenings
+import ./own_tables
 import ./people
 import ./planning
 import ./reset
@@ -28,6 +29,7 @@ pub fn add(edit router: backend.Router) {
   chats.add_routes(edit router)
   door.add_routes(edit router)
   evenings.add_routes(edit router)
+  own_tables.add_routes(edit router)
   people.add_routes(edit router)
   planning.add_routes(edit router)
   reset.add_routes(edit router)

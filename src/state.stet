@@ -39,6 +39,9 @@ pub type State {
   // By evening and two guests, with the lower id first. A pair outlasts either one's place.
   pub kept_apart: store.Table<(Text, Text, Text), ()> = store.Table(),
 
+  // By evening and guest, for those who have a table of their own.
+  pub own_tables: store.Table<(Text, Text), Int> = store.Table(),
+
   pub meetings: store.Table<MeetingKey, Meeting, store.InMemory, MeetingIndexes> = store.Table(),
 
   // By evening, author and partner.
@@ -109,8 +112,11 @@ pub fn State.is_full_for(self, id: Str, details: Details, gender: Gender) -> Boo
   @signed_up_as(id, gender) >= limit
 }
 
-pub fn State.tag_of(self, id: Str, seated_id: Str) -> ShownTag {
-  guest = @guests.get((id, seated_id)) else panic("a guest who has been seated stays on the list")
+// The numbers of the tables that are someone's own.
+pub fn State.given_tables(self, id: Str) -> List<Int> { @own_tables.all().under(id).values() }
+
+pub fn State.tag_of(self, id: Str, guest_id: Str) -> ShownTag {
+  guest = @guests.get((id, guest_id)) else panic("whoever has a seat or a table is on the list")
   guest.shown_tag()
 }
 
@@ -138,6 +144,7 @@ pub fn State.remove_guest(edit self, id: Str, guest_id: Str) {
   @contacts.remove((id, guest_id))
   @genders.remove((id, guest_id))
   @wishes.remove((id, guest_id))
+  @own_tables.remove((id, guest_id))
 }
 
 pub const database = saved_state.Database<State>.new()
@@ -172,6 +179,7 @@ pub State is saved_state.Stored {
       genders: _,
       wishes: _,
       kept_apart: _,
+      own_tables: _,
       meetings: _,
       cards: _,
     } = after
@@ -314,6 +322,23 @@ pub State is saved_state.Stored {
     kept_tables =
       tx.keeps_rule("a round keeps to the evening's tables", within_tables(before, after))
     proved require kept_tables
+
+    kept_giving = tx.keeps_rule(
+      "only the host gives a guest a table",
+      only_host_gives_tables(before, after, tx),
+    )
+    proved require kept_giving
+
+    kept_freed =
+      tx.keeps_rule("a guest's table goes with their place", tables_go_too(before, after))
+    proved require kept_freed
+
+    kept_single = tx.keeps_rule("no table is two guests' own", one_owner_each(before, after))
+    proved require kept_single
+
+    kept_given =
+      tx.keeps_rule("a guest's own table is one of the evening's", own_tables_exist(before, after))
+    proved require kept_given
 
     kept_counted = tx.keeps_rule(
       "whoever is here and gets no table has sat out",

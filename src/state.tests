@@ -46,6 +46,7 @@ fn sample_state() -> State {
   answer_as(edit db, "ann", :woman, :expected)
   answer_as(edit db, "bo", :man, :here)
   db.kept_apart.insert(("now", "cy", "di"), ())
+  db.own_tables.insert(("full", "ann"), 9)
   db.contacts.insert(("now", "ann"), Private("ann", Contact {}))
   db
 }
@@ -315,6 +316,42 @@ test "a round keeps to the evening's twelve tables" {
   table_number = each(0, 13)
   expect broken_by("hal", db => start_round_two(edit db, bo_with_di, table_number))
     == "a round keeps to the evening's tables"
+}
+
+test "only the host gives a listed guest a table, or clears it, until the evening is over" {
+  expect allowed_for(db => db.own_tables.put(("now", "ann"), 9)) == ["admin", "hal"]
+  expect allowed_for(db => db.own_tables.put(("full", "ann"), 4)) == ["admin", "hal"]
+  expect allowed_for(db => db.own_tables.remove(("full", "ann"))) == ["admin", "hal"]
+  expect allowed_for(db => db.own_tables.put(("now", "zed"), 9)).is_empty()
+
+  var before = sample_state()
+  before.guests.insert(("past", "bo"), guest_who_is(:here))
+  expect broken_from(before, "hal", db => db.own_tables.put(("past", "bo"), 9))
+    == "only the host gives a guest a table"
+}
+
+test "a guest's table goes with their place" {
+  expect is_allowed("ann", db => db.remove_guest("full", "ann"))
+  expect broken_by("ann", db => db.guests.remove(("full", "ann")))
+    == "a guest's table goes with their place"
+}
+
+test "no table is two guests' own" {
+  expect broken_by("hal", db => db.own_tables.put(("full", "bo"), 9))
+    == "no table is two guests' own"
+}
+
+fn set_tables(edit db: State, tables: rows.TableCount) {
+  expect db.evenings.update("full", evening => { evening.details.tables = tables })
+}
+
+test "a guest's own table is one of the evening's" {
+  rule = "a guest's own table is one of the evening's"
+  expect is_allowed("hal", db => db.own_tables.put(("full", "bo"), 12))
+  number = each(0, 13)
+  expect broken_by("hal", db => db.own_tables.put(("full", "bo"), number)) == rule
+  expect is_allowed("hal", db => set_tables(edit db, 9))
+  expect broken_by("hal", db => set_tables(edit db, 8)) == rule
 }
 
 fn broken_by_tally(guest_id: Str, sat_out: List<Int>) -> Text? {

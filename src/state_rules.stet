@@ -328,6 +328,42 @@ inline fn none_kept_apart_sit(before: State, after: State) -> Bool {
   })
 }
 
+// ## A table of one's own
+
+inline fn only_host_gives_tables(before: State, after: State, tx: Tx) -> Bool {
+  after.own_tables.all_changes(before.own_tables, (key, _, now) => {
+    if not after.guests.has(key) { return now is none }
+    before.is_run_by(key.0, tx) and before.evenings.get(key.0)?.stage.is_over() == false
+  })
+}
+
+inline fn tables_go_too(before: State, after: State) -> Bool {
+  after.guests.all_changes(before.guests, (key, _, now) => {
+    now is not none or not after.own_tables.has(key)
+  })
+}
+
+inline fn one_owner_each(before: State, after: State) -> Bool {
+  after.own_tables.all_changes(before.own_tables, (key, _, now) => {
+    now is none or after.own_tables.keys_in(:under(key.0))
+      .all(other => { other == key or after.own_tables.get(other) != now })
+  })
+}
+
+inline fn own_tables_exist(before: State, after: State) -> Bool {
+  given_fit = after.own_tables.all_changes(before.own_tables, ((id, _), _, now) => {
+    number = now else return true
+    after.evenings.get(id) is some(evening) and 1 <= number <= evening.details.tables
+  })
+
+  given_fit and after.evenings.all_changes(before.evenings, (id, was, now) => {
+    (earlier, later) = (was?.details.tables else return true, now?.details.tables else return true)
+    later >= earlier or after.own_tables.keys_in(:under(id)).all(key => {
+      after.own_tables.get(key) is some(number) and number <= later
+    })
+  })
+}
+
 // ## Sitting out
 
 // The round of this evening that the change starts, if any.

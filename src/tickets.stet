@@ -17,6 +17,7 @@ pub data Ticket {
   presence: Presence,
   sat_out: List<Int>,
   has_nobody_new: Bool,
+  own_table: Int?,
 }
 
 // Only an evening that's by preference asks for the last two, or saves them.
@@ -33,6 +34,7 @@ export query mine(user: User, db: State, id: Text) -> Ticket? {
     presence: guest.presence,
     sat_out: guest.sat_out,
     has_nobody_new: is_sitting_out(db, id, guest) and not partners.has_someone_new(db, id, user.id),
+    own_table: access.own_table(db, user, id),
   }
 }
 

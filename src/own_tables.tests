@@ -1,0 +1,116 @@
+import tasks
+import server/scenarios
+import ./account { signed_in }
+import ./door
+import ./helpers { Party, entry_for, planned, refusal, spring_mixer }
+import ./main { play }
+import ./people { invited }
+import ./planning
+import ./rows { Details }
+import ./tickets
+
+with scenarios
+
+// Each listed guest's own table, in the order of their accounts.
+fn on_the_desk(party: Party) -> List<Int?> {
+  party.host.send(Server.door.guests(party.id)).map(guest => guest.own_table)
+}
+
+test "a table has to exist and be free, can't be cut, and goes with its guest's place" {
+  play(() => {
+    party = planned()
+    (ann, _) = (party.signed_up("ann"), party.signed_up("bo"))
+    party.give_table("ann", 9)
+    for number in [0, 13, -1, Int.max_value()] {
+      expect refusal(party.host, party.change_table("bo", number)) == "Choose a table from 1 to 12."
+    }
+
+    expect refusal(party.host, party.change_table("bo", 9)) == "Table 9 is already ann's."
+    expect refusal(party.host, party.change_table("ann", 9)) is none
+    expect refusal(party.host, party.change_plan(Details { ..spring_mixer(), tables: 8 }))
+      == "Table 9 is a guest's own. Change or clear that first."
+    party.set_tables(9)
+    expect refusal(party.host, party.change_table("bo", 10)) == "Choose a table from 1 to 9."
+    expect ann.send(Server.tickets.mine(party.id))?.own_table == 9
+
+    ann.send(Server.tickets.give_up(party.id))
+    ann.send(Server.tickets.sign_up(party.id, entry_for("ann")))
+    expect ann.send(Server.tickets.mine(party.id)) is some(ticket) and ticket.own_table is none
+    party.give_table("bo", 9)
+    expect on_the_desk(party) == [none, 9]
+  })
+}
+
+test "a table outlasts a check-in that's undone, but not being taken off the list" {
+  play(() => {
+    party = planned()
+    (_, _, ann_id) = (party.arrived("ann"), party.signed_up("bo"), party.id_of("ann"))
+    party.give_table("ann", 12)
+    party.host.send(Server.door.check_out(party.id, ann_id))
+    expect on_the_desk(party) == [12, none]
+
+    party.host.send(Server.door.remove(party.id, ann_id))
+    expect refusal(party.host, Server.own_tables.change(party.id, ann_id, Edit.of(none, 1)))
+      == "That guest is no longer on the list."
+    party.give_table("bo", 12)
+  })
+}
+
+test "a table is only someone's own at that evening" {
+  play(() => {
+    party = planned()
+    (ann, sequel) = (party.signed_up("ann"), party.sequel())
+    party.give_table("ann", 9)
+    sequel.admit(ann, "ann")
+    _ = sequel.signed_up("bo")
+    sequel.set_tables(8)
+    sequel.set_tables(9)
+    sequel.give_table("bo", 9)
+    expect on_the_desk(sequel) == [none, 9]
+  })
+}
+
+test "only the host or an admin gives, changes or clears a table, and only until the end" {
+  play(() => {
+    (party, admin) = (planned(), signed_in("admin"))
+    outsiders = [party.arrived("ann"), party.arrived("bo"), invited("ivy", :host).0]
+    _ = admin.send(party.change_table("ann", 9))
+    changes = [
+      party.change_table("bo", 1), party.change_table("ann", 4), party.change_table("ann", none),
+    ]
+    for change in changes {
+      for outsider in outsiders {
+        expect refusal(outsider, change) == "That's only for this evening's host."
+      }
+    }
+
+    _ = party.next_round()
+    party.end()
+    for change in changes {
+      expect outsiders.all(outsider => refusal(outsider, change) is not none)
+      expect refusal(party.host, change) == "This evening has ended."
+      expect refusal(admin, change) == "This evening has ended."
+    }
+
+    expect on_the_desk(party) == [9, none]
+  })
+}
+
+test "if the host gives a table as an admin gives or cuts it, just one of them is accepted" {
+  is_cut = each(false, true)
+  play(() => {
+    (party, admin) = (planned(), signed_in("admin"))
+    _ = (party.signed_up("ann"), party.signed_up("bo"))
+    (to_ann, to_bo) = (party.change_table("ann", 9), party.change_table("bo", 9))
+    cut = party.change_plan(Details { ..spring_mixer(), tables: 8 })
+    simulate(only: [], () => {
+      replies = tasks.map_index(2, i => {
+        if i == 0 { return party.host.post_call(to_ann) }
+        if is_cut { admin.post_call(cut) } else { admin.post_call(to_bo) }
+      })
+
+      expect replies.map(reply => reply.status()).sorted() == [200, 400]
+      expect (on_the_desk(party)[0] == 9) == (replies[0].status() == 200)
+    })
+  })
+}
