@@ -1,8 +1,9 @@
 import tasks
 import server/scenarios
+import server/scenarios { kill, start }
 import ./account { signed_in }
 import ./door
-import ./helpers { Party, entry_for, planned, refusal, spring_mixer }
+import ./helpers { Party, by_preference, entry_for, planned, refusal, spring_mixer }
 import ./main { play }
 import ./people { invited }
 import ./planning
@@ -112,5 +113,82 @@ test "if the host gives a table as an admin gives or cuts it, just one of them i
       expect replies.map(reply => reply.status()).sorted() == [200, 400]
       expect (on_the_desk(party)[0] == 9) == (replies[0].status() == 200)
     })
+  })
+}
+
+// ## The seating
+
+// Starts a round, and returns each table, as in "9: ann bo".
+fn next_floor(party: Party) -> List<Text> {
+  party.next_round().tables.map(it => "{it.table_number}: {it.first} {it.second}")
+}
+
+fn party_of(names: [Str], details: Details = spring_mixer()) -> Party {
+  party = planned(details)
+  for name in names { _ = party.arrived(name) }
+  party
+}
+
+test "twelve women keep their tables for twelve full rounds, while the men move" {
+  play(() => {
+    party = planned(by_preference())
+    for number in 1..=12 {
+      _ = (party.arrived_as("man{number}", :man), party.arrived_as("woman{number}", :woman))
+      party.give_table("woman{number}", number)
+    }
+
+    for _ in 1..=12 {
+      tables = party.next_round().tables
+      expect tables.size == 12
+      expect tables.all(it => [it.first, it.second].has("woman{it.table_number}"))
+    }
+  })
+}
+
+test "Bo meets Cy at table 2, since table 1 is Ann's even while she sits out" {
+  play(() => {
+    party = party_of(["ann", "bo", "cy"])
+    party.give_table("ann", 1)
+    expect List.filled_by(3, _ => next_floor(party)) == [["1: ann bo"], ["1: ann cy"], ["2: bo cy"]]
+  })
+}
+
+test "a change counts from the next round, and lasts through a check-out and a restart" {
+  play(() => {
+    party = party_of(["ann", "bo", "cy", "di"])
+    party.give_table("ann", 9)
+    expect next_floor(party) == ["1: bo cy", "9: ann di"]
+    party.give_table("ann", 4)
+    expect party.overview().rounds[0].tables.map(it => it.table_number) == [1, 9]
+
+    party.host.send(Server.door.check_out(party.id, party.id_of("ann")))
+    party.host.send(Server.door.check_in(party.id, party.id_of("ann")))
+    kill()
+    start([])
+    expect next_floor(party) == ["1: bo di", "4: ann cy"]
+    party.give_table("ann", none)
+    expect next_floor(party) == ["1: ann bo", "2: cy di"]
+  })
+}
+
+test "two who each have a table meet at the lower one, and the other's is lent if it's needed" {
+  (anns, bos) = each((1, 2), (2, 1))
+  play(() => {
+    party = party_of(["ann", "bo", "cy", "di"], Details { ..spring_mixer(), tables: 2 })
+    party.give_table("ann", anns)
+    party.give_table("bo", bos)
+    for _ in 1..=2 { _ = party.next_round() }
+    expect next_floor(party) == ["1: ann bo", "2: cy di"]
+  })
+}
+
+test "the table of a guest who isn't here is the last to be used, but doesn't stay empty" {
+  play(() => {
+    party = party_of(["ann", "bo"], Details { ..spring_mixer(), tables: 2 })
+    _ = party.signed_up("late")
+    party.give_table("late", 1)
+    expect next_floor(party) == ["2: ann bo"]
+    _ = (party.arrived("cy"), party.arrived("di"))
+    expect party.next_round().tables.map(it => it.table_number) == [1, 2]
   })
 }

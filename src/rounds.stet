@@ -3,6 +3,7 @@ import calls { Seen }
 import server/backend { Now, User }
 import ../share/stages { Stage }
 import ./access
+import ./floor_plan
 import ./pairing { Room }
 import ./partners
 import ./rows { Evening, Guest, Meeting, MeetingKey, TableCount }
@@ -51,7 +52,8 @@ export mutation start(user: User, edit db: State, now: Now, seen: Seen<Progress>
   round = evening.round + 1
   round_ends = now + 1m * evening.details.chat_minutes
   db.evenings.put(id, Evening { ..evening, stage: :under_way, round, round_ends })
-  save_seating(edit db, id, round, meetings)
+  numbers = floor_plan.table_numbers(db, id, meetings, evening.details.tables)
+  save_seating(edit db, id, round, meetings, numbers)
   count_who_sits_out(edit db, id, round, present)
 }
 
@@ -66,11 +68,13 @@ spec fn can_start(db: State, user: User, seen: Progress) -> Bool {
     and any one: Text, other: Text { could_meet(db, seen.id, one, other) }
 }
 
-// The round is under way, and two who could meet only both sit out if the last table is taken.
+// The round is under way, and two who could meet only both sit out if every table is taken.
 spec fn has_filled_round(before: State, after: State, id: Str, round: Int) -> Bool {
   evening = after.evenings.row(id) else return false
   if evening.round != round or evening.stage is not :under_way { return false }
-  after.meetings.row((id, evening.round, evening.details.tables)) is not none
+  (every number in 1..=evening.details.tables {
+    after.meetings.row((id, round, number)) is not none
+  })
     or every one: Text, other: Text {
       if could_meet(before, id, one, other) {
         after.is_seated(id, one, round) or after.is_seated(id, other, round)
@@ -270,30 +274,39 @@ fn was_here_for(db: State, id: Str, guest_id: Str, round: Int) -> Bool {
   db.has_seat(id, guest_id, round) or listed_guest(db, id, guest_id).sat_out.has(round)
 }
 
-fn save_seating(edit db: State, id: Str, round: Int, meetings: [Meeting]) {
-  claim has_added(old db, db, id, round, meetings)
+fn save_seating(edit db: State, id: Str, round: Int, meetings: [Meeting], numbers: [Int]) {
+  proved require numbers.size == meetings.size
+  claim has_added(old db, db, id, round, meetings, numbers)
   claim every it in meetings {
     db.is_seated(id, it.first, round) and db.is_seated(id, it.second, round)
   }
 
   for at, meeting in meetings {
-    invariant has_added(old db, db, id, round, meetings[..at])
+    invariant has_added(old db, db, id, round, meetings[..at], numbers[..at])
 
-    db.meetings.insert((id, round, at + 1), meeting)
+    db.meetings.insert((id, round, numbers[at]), meeting)
   }
 
-  prove every i in 0..meetings.size { db.meetings.row((id, round, i + 1)) == meetings[i] }
+  prove every i in 0..meetings.size { db.meetings.row((id, round, numbers[i])) == meetings[i] }
 }
 
-// These meetings are at the round's tables, counting from 1, and no other table has changed.
-spec fn has_added(before: State, after: State, id: Str, round: Int, meetings: [Meeting]) -> Bool {
-  every key: MeetingKey {
-    if key.0 == id and key.1 == round and 1 <= key.2 <= meetings.size {
-      before.meetings.row(key) is none and after.meetings.row(key) == meetings[key.2 - 1]
-    } else {
-      identical(after.meetings.row(key), before.meetings.row(key))
-    }
+// These meetings are at the round's tables with these numbers, and no other table has changed.
+spec fn has_added(
+  before: State,
+  after: State,
+  id: Str,
+  round: Int,
+  meetings: [Meeting],
+  numbers: [Int],
+) -> Bool {
+  every i, number in numbers {
+    before.meetings.row((id, round, number)) is none
+      and after.meetings.row((id, round, number)) == meetings.get(i)
   }
+    and every key: MeetingKey {
+      (key.0 == id and key.1 == round and numbers.has(key.2))
+        or identical(after.meetings.row(key), before.meetings.row(key))
+    }
 }
 
 fn count_who_sits_out(edit db: State, id: Str, round: Int, present: [Text]) {

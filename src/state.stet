@@ -340,6 +340,12 @@ pub State is saved_state.Stored {
       tx.keeps_rule("a guest's own table is one of the evening's", own_tables_exist(before, after))
     proved require kept_given
 
+    kept_put = tx.keeps_rule(
+      "a guest only leaves their own table for their partner's",
+      owners_stay_put(before, after),
+    )
+    proved require kept_put
+
     kept_counted = tx.keeps_rule(
       "whoever is here and gets no table has sat out",
       sitting_out_counts(before, after),

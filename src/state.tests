@@ -354,6 +354,17 @@ test "a guest's own table is one of the evening's" {
   expect broken_by("hal", db => set_tables(edit db, 8)) == rule
 }
 
+test "a guest only leaves their own table for their partner's, if that has a lower number" {
+  (dis_table, table_number, is_right): (Int?, Int, Bool) =
+    each((none, 9, true), (none, 1, false), (4, 4, true), (4, 9, false), (4, 1, false))
+  meeting = each(bo_with_di, Meeting { first: "di", second: "bo" })
+  var before = sample_state()
+  before.own_tables.insert(("now", "bo"), 9)
+  if dis_table is some(number) { before.own_tables.insert(("now", "di"), number) }
+  expect broken_from(before, "hal", db => start_round_two(edit db, meeting, table_number))
+    == if is_right { none } else { "a guest only leaves their own table for their partner's" }
+}
+
 fn broken_by_tally(guest_id: Str, sat_out: List<Int>) -> Text? {
   broken_by("hal", db => {
     start_round_two(edit db, bo_with_di)

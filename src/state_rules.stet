@@ -364,6 +364,19 @@ inline fn own_tables_exist(before: State, after: State) -> Bool {
   })
 }
 
+inline fn owners_stay_put(before: State, after: State) -> Bool {
+  after.meetings.all_changes(before.meetings, ((id, _, table_number), _, now) => {
+    meeting = now else return true
+    before.may_sit_at(id, table_number, meeting.first, meeting.second)
+      and before.may_sit_at(id, table_number, meeting.second, meeting.first)
+  })
+}
+
+fn State.may_sit_at(self, id: Str, table_number: Int, guest_id: Str, partner_id: Str) -> Bool {
+  own = @own_tables.get((id, guest_id)) else return true
+  table_number == own or (table_number < own and @own_tables.get((id, partner_id)) == table_number)
+}
+
 // ## Sitting out
 
 // The round of this evening that the change starts, if any.

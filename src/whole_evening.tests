@@ -9,8 +9,9 @@ import ./helpers { Party, by_preference, entry_as, entry_for, planned, refusal, 
 import ./main { play }
 import ./matches { Match }
 import ./people { id_of }
+import ./planning
 import ./rounds { Round }
-import ./rows { Choice, Contact, Presence, ShownTag }
+import ./rows { Choice, Contact, Details, Presence, ShownTag }
 import ./tickets
 
 // A guest's number is their position here, which is also the order of their accounts.
@@ -38,10 +39,13 @@ data Crowd { profiles: [Profile; 3], picks: [OneOfThree; 7] }
 
 type OneOfThree = Int where 0 <= it < 3
 
+type OwnTables = List<(GuestNumber, FewTables?)> where it.size <= 3
+
 // One try at starting a round. Whoever gets a table then ticks their choice, if they have one.
 data Turn {
   is_away: [Bool; 7],
   tables: FewTables,
+  own_tables: OwnTables,  // to give, change or clear
   choices: [Choice?; 7],
   then: Interlude,
   change: Change,
@@ -61,9 +65,15 @@ data Diary {
   is_disabled: Bool = false,
   sittings: List<Sitting> = [],
   sat_out: List<Int> = [],
+  own_table: Int? = none,
 }
 
-data Model { diaries: List<Diary>, rounds: List<Round> = [], apart: Set<(Int, Int)> = Set() }
+data Model {
+  diaries: List<Diary>,
+  tables: Int = 12,
+  rounds: List<Round> = [],
+  apart: Set<(Int, Int)> = Set(),
+}
 
 fn Model.have_met(self, guest: Int, other: Int) -> Bool {
   @diaries[guest].sittings.any(it => it.partner == other)
@@ -122,6 +132,26 @@ fn Model.who_should_sit(self, tables: Int) -> List<Int> {
     .filter(group => group.size <= 2 * tables and @can_pair_off(group))
     .max_by(group => (group.size, queue.map(guest => group.has(guest))))
   (best else panic("the empty group always fits")).sorted()
+}
+
+fn Model.owner_of(self, number: Int) -> Int? { @diaries.find_where(it => it.own_table == number) }
+
+// A pair sits at the lowest table that either owns. The rest take what's left, from the lowest up,
+// with the tables that are someone's own last.
+fn Model.check_table_numbers(self, round: Round) {
+  var left = List.filled_by(@tables, i => i + 1), others = List<Int>()
+  for seating in round.tables {
+    owned = [seating.first, seating.second].filter_map(name => @diaries[number_of(name)].own_table)
+    if owned.min() is some(lowest) {
+      expect seating.table_number == lowest
+      left.retain(number => number != lowest)
+    } else {
+      others.push(seating.table_number)
+    }
+  }
+
+  left.sort_by(number => (@owner_of(number) is not none, number))
+  expect others == left[..others.size].sorted()
 }
 
 fn Diary.presence(self) -> Presence {
@@ -192,6 +222,24 @@ fn Night.wish_for(edit self, guest: Int, wants: Wants) {
   @model.diaries[guest].profile = Profile { ..profile, wants }
 }
 
+fn Night.set_tables(edit self, tables: FewTables) {
+  plan = @party.host.send(Server.planning.current(@party.id))
+  fits = @model.diaries.all(it => (it.own_table else 0) <= tables)
+  expect (refusal(@party.host, @party.change_plan(Details { ..plan, tables })) is none) == fits
+  if fits { @model.tables = tables }
+}
+
+fn Night.change_table(edit self, guest: Int, wanted: Int?) {
+  if not @is_listed(guest) { return }
+  is_allowed = match wanted {
+    some(number) => number <= @model.tables and (@model.owner_of(number) else guest) == guest
+    none => true
+  }
+
+  expect (refusal(@party.host, @party.change_table(names[guest], wanted)) is none) == is_allowed
+  if is_allowed { @model.diaries[guest].own_table = wanted }
+}
+
 fn Night.disable_or_enable(edit self, guest: Int) {
   (admin, is_disabled) = (signed_in("admin"), not @model.diaries[guest].is_disabled)
   admin.send(Server.people.set_disabled(id_of(admin, names[guest]), is_disabled))
@@ -201,7 +249,7 @@ fn Night.disable_or_enable(edit self, guest: Int) {
 }
 
 fn Night.try_round(edit self, turn: Turn) {
-  (here, should_sit) = (@model.queue().sorted(), @model.who_should_sit(turn.tables))
+  (here, should_sit) = (@model.queue().sorted(), @model.who_should_sit(@model.tables))
   forecast = @party.overview()
   expect (forecast.here, 2 * forecast.next_tables) == (here.size, should_sit.size)
   if should_sit.is_empty() {
@@ -228,13 +276,14 @@ fn Night.try_round(edit self, turn: Turn) {
   }
 
   for guest in left_out { @model.diaries[guest].sat_out.push(round.number) }
-  for i, seating in round.tables {
+  @model.check_table_numbers(round)
+  for seating in round.tables {
     (first, second) = (number_of(seating.first), number_of(seating.second))
-    expect seating.table_number == i + 1 and @model.may_share(first, second)
+    expect @model.may_share(first, second)
     for (guest, partner) in [(first, second), (second, first)] {
       choice = turn.choices[guest]
       if choice is some(ticked) { @guests[guest].send(@party.tick(round.number, ticked)) }
-      sitting = Sitting { round: round.number, table_number: i + 1, partner, choice }
+      sitting = Sitting { round: round.number, table_number: seating.table_number, partner, choice }
       @model.diaries[guest].sittings.push(sitting)
     }
   }
@@ -248,7 +297,7 @@ fn Night.check_desk(self) {
     diary = @model.diaries[number_of(row.name)]
     expect (row.presence, row.chats, row.sat_out)
       == (diary.presence(), diary.sittings.size, diary.sat_out.size)
-    expect row.gender == diary.profile?.gender
+    expect row.gender == diary.profile?.gender and row.own_table == diary.own_table
   }
 }
 
@@ -256,7 +305,7 @@ fn Night.check_phones(self, has_ended: Bool) {
   for guest, diary in @model.diaries {
     if diary.is_disabled { continue }  // They're signed out.
     ticket = @guests[guest].send(Server.tickets.mine(@party.id))
-    expect (ticket?.sat_out else []) == diary.sat_out
+    expect (ticket?.sat_out else []) == diary.sat_out and ticket?.own_table == diary.own_table
     expect (ticket?.has_nobody_new else false) == (not has_ended and @model.has_nobody_new(guest))
     expect @guests[guest].send(Server.chats.mine(@party.id)) == diary.sittings.map(sitting => Chat {
       id: @party.chat(sitting.round),
@@ -278,7 +327,8 @@ fn play_night(crowd: Crowd?, turns: [Turn]) {
   var night = Night { party, guests: names.map(name => joined(name)), model: Model { diaries } }
   for turn in turns {
     night.work_the_door(turn.is_away)
-    night.party.set_tables(turn.tables)
+    night.set_tables(turn.tables)
+    for (guest, number) in turn.own_tables { night.change_table(guest, number.map(it => Int(it))) }
     night.try_round(turn)
     match turn.then {
       :nothing => {}
