@@ -1,7 +1,7 @@
 # Notes
 
 ## Open questions
-- **Should two guests who both have their own table meet as late as possible?** They do, since one of them has to move, and a move is taken to be needless if the same guests could be paired without it. The cost is that a short evening may never seat those two together, and one that runs until everyone has met may take an extra round or so.
+- **Should two guests who both have their own table meet as late as possible?** They do, since one of them has to move, and a move is taken to be needless if the same guests could be paired without it. The cost is that a short evening may never seat those two together, and one that runs until everyone has met may take a few more rounds, in which some sit out. In rooms of up to 24 that was usually none or one, and at worst three.
 - **When those two do meet, who moves?** They sit at the lower-numbered of their tables. So a host should give the lowest number to whoever can least move.
 
 ## Rules that always hold

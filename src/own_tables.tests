@@ -182,6 +182,30 @@ test "two who each have a table meet at the lower one, and the other's is lent i
   })
 }
 
+test "at an evening for everyone, one side stays seated until it has met all of the other" {
+  play(() => {
+    party = planned()
+    for number in 1..=24 { _ = party.arrived("guest{number}") }
+    for number in 1..=12 { party.give_table("guest{number}", number) }
+    for _ in 1..=12 {
+      tables = party.next_round().tables
+      expect tables.size == 12 and tables.all(it => it.first == "guest{it.table_number}")
+    }
+
+    expect party.next_round().tables.size == 12
+  })
+}
+
+test "if one of three has to move, it's the one whose table has the highest number" {
+  (anns, bos, cys) = each((1, 2, 3), (3, 1, 2), (2, 3, 1))
+  play(() => {
+    party = party_of(["ann", "bo", "cy", "di"])
+    owners: List<(Text, Int)> = [("ann", anns), ("bo", bos), ("cy", cys)]
+    for (name, number) in owners { party.give_table(name, number) }
+    expect party.next_round().tables.map(it => it.table_number) == [1, 2]
+  })
+}
+
 test "the table of a guest who isn't here is the last to be used, but doesn't stay empty" {
   play(() => {
     party = party_of(["ann", "bo"], Details { ..spring_mixer(), tables: 2 })

@@ -14,11 +14,12 @@ pub data Room {
 }
 
 // Fills as many tables as possible. A guest is only left out if seating them would cost the seat of
-// someone who is ahead of them in the queue.
-pub fn pair_up(room: Room) -> List<Pair> {
+// someone who is ahead of them in the queue. `owners` are those who have a table of their own,
+// starting with the lowest-numbered, and make no difference to who is left out.
+pub fn pair_up(room: Room, owners: [Int] = []) -> List<Pair> {
   claim room.allows(result) and room.wastes_no_table(result)
 
-  settle(room, best_pairs(room))
+  settle(room, best_pairs(room, owners))
 }
 
 // Only strangers share a table, nobody has two, and there are enough tables.
@@ -67,9 +68,36 @@ fn settle(room: Room, proposed: [Pair]) -> List<Pair> {
   pairs
 }
 
-fn best_pairs(room: Room) -> List<Pair> {
+fn best_pairs(room: Room, owners: [Int]) -> List<Pair> {
   fairest = fairest_pairs(room)
-  round_robin_for(room, seated_in(fairest)) else fairest
+  seated = seated_in(fairest)
+  unmoving = room.strangers.filter(((a, b)) => not (owners.has(a) and owners.has(b)))
+  round_robin_for(Room { ..room, strangers: unmoving }, seated)
+    else spare_moves(room, owners, round_robin_for(room, seated) else fairest)
+}
+
+// When two owners meet, the later one has to move. This goes down the owners, and promises each
+// that they won't, if the same guests can still be paired and that breaks no earlier promise.
+fn spare_moves(room: Room, owners: [Int], proposed: [Pair]) -> List<Pair> {
+  seated = Set.of(seated_in(proposed))
+  var pairs: List<Pair> = proposed
+  var allowed = room.strangers.filter(((a, b)) => seated.has(a) and seated.has(b))
+  for at, owner in owners {
+    staying = allowed.filter(pair => not moves(pair, owner, owners[..at]))
+    if pairs.any(pair => moves(pair, owner, owners[..at])) {
+      others = largest_matching(room.queue.size, staying)
+      if others.size < pairs.size { continue }
+      pairs = others
+    }
+
+    allowed = staying
+  }
+
+  pairs
+}
+
+fn moves(pair: Pair, owner: Int, earlier: [Int]) -> Bool {
+  (pair.0 == owner and earlier.has(pair.1)) or (pair.1 == owner and earlier.has(pair.0))
 }
 
 // Fills as many tables as possible, with no regard for the queue.

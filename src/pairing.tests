@@ -49,7 +49,49 @@ test "a seating is allowed, and no other is fuller or fairer" (seed: u32) {
     expect score(room, pairs) == best_score(room, [], 0)
 
     // Otherwise `settle` could be hiding a mistake in the search.
-    expect best_pairs(room) == pairs
+    expect best_pairs(room, []) == pairs
+  }
+}
+
+// For each owner in turn, whether they have to go to the table of an earlier one.
+fn who_moves(owners: [Int], pairs: [Pair]) -> List<Bool> {
+  List.filled_by(owners.size, at => owners[..at].any(earlier => {
+    pairs.has((min(earlier, owners[at]), max(earlier, owners[at])))
+  }))
+}
+
+// Every way to pair off these guests, who are in order.
+fn all_pairings(room: Room, guests: [Int]) -> List<List<Pair>> {
+  first = guests.first() else return [[]]
+  guests.filter(other => room.strangers.has((first, other))).flat_map(other => {
+    all_pairings(room, guests[1..].filter(it => it != other)).map(rest => rest + [(first, other)])
+  })
+}
+
+test "own tables change nobody's seat, and no other way to pair those guests spares a move" (
+  seed: u32,
+) {
+  var rng = random.new(seed)
+  for _ in 0..10 {
+    room = random_room(edit rng)
+    var owners = copy room.queue
+    rng.shuffle(edit owners)
+    owners.truncate(rng.below(owners.size + 1))
+    pairs = pair_up(room, owners)
+    expect seated_in(pairs) == seated_in(pair_up(room)) and best_pairs(room, owners) == pairs
+    expect all_pairings(room, seated_in(pairs)).map(it => who_moves(owners, it)).min()
+      == who_moves(owners, pairs)
+    if owners.size < 2 { expect pairs == pair_up(room) }
+  }
+}
+
+test "two owners in an even room meet last, and everyone still meets in the fewest rounds" {
+  guests = 2 * each(1..=12)
+  var room = everyone_new(guests, 12)
+  for round in 1..guests {
+    pairs = pair_up(room, [1, 0])
+    expect pairs.size == guests / 2 and pairs.has((0, 1)) == (round == guests - 1)
+    room.strangers.retain(pair => not pairs.has(pair))
   }
 }
 

@@ -153,8 +153,16 @@ fn choose_meetings(db: State, id: Str, present: [Text], tables: TableCount) -> L
     }
   }
 
-  pairs = pairing.pair_up(room_of(db, id, present, tables))
+  pairs = pairing.pair_up(room_of(db, id, present, tables), owners_among(db, id, present))
   pairs.map(((a, b)) => Meeting { first: present[a], second: present[b] })
+}
+
+// The positions in `present` of those who have a table of their own, from the lowest-numbered up.
+fn owners_among(db: State, id: Str, present: [Text]) -> List<Int> {
+  List.filled_by(present.size, i => db.own_tables.get((id, present[i])).map(number => (number, i)))
+    .filter_map(it => it)
+    .sorted()
+    .map(((_, i)) => i)
 }
 
 // A guest's number in the Room is their position in `present`.

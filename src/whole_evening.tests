@@ -154,6 +154,28 @@ fn Model.check_table_numbers(self, round: Round) {
   expect others == left[..others.size].sorted()
 }
 
+// For each way to pair off these guests, the own tables whose guests would have to leave them.
+fn Model.ways_to_move(self, guests: [Int]) -> List<List<Int>> {
+  first = guests.first() else return [[]]
+  guests.filter(other => @may_share(first, other)).flat_map(other => {
+    owned = [first, other].filter_map(guest => @diaries[guest].own_table).sorted()
+    left_behind = owned.filter(number => number != owned[0])
+    @ways_to_move(guests[1..].filter(it => it != other)).map(rest => rest + left_behind)
+  })
+}
+
+// Nobody moves who could be spared, starting with the lowest-numbered table.
+fn Model.check_moves(self, round: Round, seated: [Int]) {
+  moved = round.tables.flat_map(seating => {
+    [seating.first, seating.second]
+      .filter_map(name => @diaries[number_of(name)].own_table)
+      .filter(number => number != seating.table_number)
+  })
+
+  best = @ways_to_move(seated).min_by(it => List.filled_by(@tables, i => it.has(i + 1)))
+  expect best?.sorted() == moved.sorted()
+}
+
 fn Diary.presence(self) -> Presence {
   if @is_here { return :here }
   if @sittings.is_empty() and @sat_out.is_empty() { :expected } else { :left }
@@ -277,6 +299,7 @@ fn Night.try_round(edit self, turn: Turn) {
 
   for guest in left_out { @model.diaries[guest].sat_out.push(round.number) }
   @model.check_table_numbers(round)
+  @model.check_moves(round, seated)
   for seating in round.tables {
     (first, second) = (number_of(seating.first), number_of(seating.second))
     expect @model.may_share(first, second)
