@@ -1,6 +1,7 @@
 import tasks
+import test_tabs { css }
 import server/scenarios
-import server/scenarios { kill, start }
+import server/scenarios { kill, start, wait }
 import ./account { signed_in }
 import ./door
 import ./helpers { Party, by_preference, entry_for, planned, refusal, spring_mixer }
@@ -9,6 +10,7 @@ import ./people { invited }
 import ./planning
 import ./rows { Details }
 import ./tickets
+import ./rounds
 
 with scenarios
 
@@ -214,5 +216,93 @@ test "the table of a guest who isn't here is the last to be used, but doesn't st
     expect next_floor(party) == ["2: ann bo"]
     _ = (party.arrived("cy"), party.arrived("di"))
     expect party.next_round().tables.map(it => it.table_number) == [1, 2]
+  })
+}
+
+// ## Through the page
+
+const table_cells = "tbody tr > :nth-last-child(2)"
+
+test "the desk gives Ann table 9, and every screen has her there for three rounds" with test_tabs {
+  play(() => {
+    party = planned()
+    phones =
+      ["ann", "bo", "cy", "di"].map(name => party.arrived(name).open_tab("/evenings/{party.id}"))
+    (desk, display) = (party.open_desk(), party.host.open_tab("/evenings/{party.id}/display"))
+    desk.click("Give a table to ann")
+    desk.type("Table number", "9")
+    desk.click("Save")
+    wait(3s)
+    expect desk.texts(css(table_cells)) == ["Table 9", "Give", "Give", "Give"]
+    expect phones[0].is_visible("Your own table is 9")
+
+    for (partner, floor) in [
+      (3, ["bo at table 1 with cy", "ann at table 9 with di"]),
+      (2, ["bo at table 1 with di", "ann at table 9 with cy"]),
+      (1, ["cy at table 1 with di", "ann at table 9 with bo"]),
+    ] {
+      _ = party.next_round()
+      wait(3s)
+      expect display.texts(css(".floor li")) == floor.map(it => Text(it))
+        and not display.screen().contains("own table")
+      for i, phone in phones {
+        expect phone.texts(css("h2.table"))
+          == [if i == 0 or i == partner { "Table 9" } else { "Table 1" }]
+        expect phone.screen().contains("own table") == (i == 0)
+      }
+    }
+
+    party.host.send(Server.rounds.last_call(party.seen()))
+    wait(3s)
+    expect phones[0].is_visible("Your own table is 9")
+    party.host.send(Server.rounds.end(party.seen()))
+    wait(3s)
+    expect not phones[0].screen().contains("own table")
+    expect desk.texts(css(table_cells)) == ["Table 9", "", "", ""]
+      and desk.count(css("td button")) == 0
+  })
+}
+
+test "the desk says why a table is refused, changes one and clears one" with test_tabs {
+  play(() => {
+    party = planned()
+    (phone, _) = (party.signed_up("ann").open_tab("/evenings/{party.id}"), party.signed_up("bo"))
+    party.give_table("ann", 9)
+    desk = party.open_desk()
+    desk.click("Give a table to bo")
+    for (typed, reason) in [
+      ("13", "Choose a table from 1 to 12."),
+      ("9", "Table 9 is already ann's."),
+    ] {
+      desk.type("Table number", typed)
+      desk.click("Save")
+      expect desk.is_visible(reason)
+    }
+
+    desk.click("Cancel")
+    desk.click("Change table 9 for ann")
+    expect desk.value("Table number") == "9"
+    desk.type("Table number", "4")
+    desk.click("Save")
+    wait(3s)
+    expect on_the_desk(party) == [4, none] and phone.is_visible("Your own table is 4")
+
+    desk.click("Change table 4 for ann")
+    desk.type("Table number", "")
+    desk.click("Save")
+    wait(3s)
+    expect on_the_desk(party) == [none, none] and not phone.screen().contains("own table")
+
+    party.give_table("ann", 9)
+    desk.visit("/evenings/{party.id}/plan")
+    desk.type("Tables for two", "8")
+    desk.click("Save")
+    expect desk.texts(css(".fields .field-error"))
+      == ["Table 9 is a guest's own. Change or clear that first."]
+
+    party.host.send(Server.planning.cancel(party.id))
+    wait(3s)
+    expect phone.is_visible("This evening was canceled")
+      and not phone.screen().contains("own table")
   })
 }

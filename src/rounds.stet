@@ -159,7 +159,8 @@ fn choose_meetings(db: State, id: Str, present: [Text], tables: TableCount) -> L
 
 // The positions in `present` of those who have a table of their own, from the lowest-numbered up.
 fn owners_among(db: State, id: Str, present: [Text]) -> List<Int> {
-  List.filled_by(present.size, i => db.own_tables.get((id, present[i])).map(number => (number, i)))
+  List
+    .filled_by(present.size, i => db.own_tables.get((id, present[i])).map(number => (number, i)))
     .filter_map(it => it)
     .sorted()
     .map(((_, i)) => i)

@@ -140,7 +140,7 @@ test "Max comes late where men outnumber women, starts level with the men, and s
     desk = party.open_desk()
     desk.type("Find a guest", "max")
     wait(1s)
-    expect desk.texts(css("tbody tr > :nth-last-child(2)")) == ["1"]
+    expect desk.texts(css("tbody tr > :nth-child(5)")) == ["1"]
   })
 }
 

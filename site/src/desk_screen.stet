@@ -33,6 +33,7 @@ view DeskScreen(id: Text) at "/evenings/{id}/desk" in Shell {
       <GuestList
         id={id}
         guests={@guests}
+        tables={@listing.details.tables}
         is_over={@listing.stage.is_over()}
         has_genders={@listing.details.who_meets is :by_preference}
       />

@@ -4,8 +4,10 @@ import extra/data_table
 import widgets/dialog
 import ../../share/genders { Gender }
 import ../../src/door { GuestRow }
+import ./table_form { TableEditor }
 
-pub view GuestList(id: Text, guests: List<GuestRow>, is_over: Bool, has_genders: Bool) {
+pub view GuestList(id: Text, guests: List<GuestRow>, tables: Int, is_over: Bool, has_genders: Bool) {
+  var editing_id: Text? = none
   var query = data_table.Query { page_size: 50 }
   live here = guests.count(guest => guest.presence is :here)
   live columns = [
@@ -14,6 +16,7 @@ pub view GuestList(id: Text, guests: List<GuestRow>, is_over: Bool, has_genders:
     data_table.column("presence", "Status"),
     data_table.column("chats", "Chats"),
     data_table.column("sat_out", "Sat out"),
+    data_table.column("own_table", "Own table", searchable: false),
     data_table.actions_column("Check in or out", width: 170),
   ].filter(column => has_genders or column.field != "gender")
   live table = data_table.table(
@@ -31,12 +34,13 @@ pub view GuestList(id: Text, guests: List<GuestRow>, is_over: Bool, has_genders:
       <div class="end"><data_table.Search table={@table} label="Find a guest"/></div>
     </div>
     if has_genders { <Balance guests={guests}/> }
-    <data_table.Table table={@table} label="Guests" empty="Nobody has signed up yet.">
+    <data_table.Table table={@table} label="Guests" class="guests" empty="Nobody has signed up yet.">
       view cell(guest, field) {
         match field {
           "name" => <Names guest={guest}/>
           "gender" => "{guest.gender?.label else ""}"
           "presence" => <Status guest={guest}/>
+          "own_table" => <OwnTable guest={guest} is_over={is_over} on.edit={@editing_id = guest.id}/>
           "actions" => if not is_over { <DoorButtons id={id} guest={guest}/> }
           else => "{@table.cell_text(guest, field)}"
         }
@@ -44,6 +48,9 @@ pub view GuestList(id: Text, guests: List<GuestRow>, is_over: Bool, has_genders:
     </data_table.Table>
     if @table.page_count > 1 { <data_table.Footer table={@table}/> }
   </div>
+  if not is_over and guests.first_where(guest => guest.id == @editing_id) is some(guest) {
+    <TableEditor id={id} guest={guest} tables={tables} on.close={@editing_id = none}/>
+  }
 }
 
 view Balance(guests: List<GuestRow>) {
@@ -70,6 +77,22 @@ view Status(guest: GuestRow) {
     :expected => <span class="status">"Expected"</span>
     :here => <span class="status success">"Here"</span>
     :left => <span class="status warning">"Left"</span>
+  }
+}
+
+view OwnTable(guest: GuestRow, is_over: Bool, on.edit) {
+  if guest.own_table is some(number) {
+    if is_over {
+      "Table {number}"
+    } else {
+      <button class="small" aria-label="Change table {number} for {guest.name}" on.click={on.edit()}>
+        "Table {number}"
+      </button>
+    }
+  } else if not is_over {
+    <button class="ghost small" aria-label="Give a table to {guest.name}" on.click={on.edit()}>
+      "Give"
+    </button>
   }
 }
 

@@ -54,6 +54,9 @@ pub view RightNow(listing: Listing, ticket: Ticket, chats: List<Chat>) {
       } else {
         <Message title="You're checked in" text="Keep this page open for the next round."/>
       }
+      if ticket.own_table is some(number) and not listing.stage.is_over() {
+        <p>"Your own table is {number}"</p>
+      }
       if ticket.presence is :here
           and not listing.stage.is_over()
           and ticket.shown_tag.name != ticket.tag.name {
