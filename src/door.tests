@@ -1,10 +1,11 @@
 import calls { Edit }
-import test_tabs { css }
+import test_tabs { BrowserTab, css }
 import server/scenarios { TestClient, wait }
 import ./account { joined, signed_in }
-import ./helpers { Party, by_preference, entry_for, planned, refusal }
+import ./helpers { Party, by_preference, entry_as, entry_for, planned, refusal, spring_mixer }
 import ./main { play }
 import ./people { id_of, invited }
+import ./rows { Details }
 import ./tickets
 import ./chats
 
@@ -114,6 +115,53 @@ test "a guest who has only sat out has still taken part, and stays on the list w
     party.host.send(Server.door.check_out(party.id, party.id_of("cy")))
     expect refusal(party.host, Server.door.remove(party.id, party.id_of("cy")))
       == "cy has been checked in, so they stay on the list."
+  })
+}
+
+// How many lines the first guest takes, if each cell is on one line and none is cut off or covered.
+fn lines_taken(desk: BrowserTab) -> Int {
+  (row, cells) = (desk.bounding_box(css("tbody tr")), desk.bounding_boxes(css("tbody td")))
+  for i, cell in cells {
+    expect cells[..i].all(other => not other.overlaps(cell))
+    expect row.x <= cell.x and cell.x + cell.width <= row.x + row.width
+    expect cell.height < if i < cells.size - 2 { 30.0 } else { 50.0 }  // The last two are buttons.
+  }
+
+  expect not desk.overflows_horizontally(css("tbody tr"))
+  var lines = 0, bottom = 0.0
+  for cell in cells.sorted_by(it => it.y) {
+    if cell.y >= bottom { lines += 1 }
+    bottom = max(bottom, cell.y + cell.height)
+  }
+
+  lines
+}
+
+test "on a phone, a guest takes three lines with their table, however long their names"
+    with test_tabs {
+  (details, name) = (each(spring_mixer(), by_preference()), "W".repeat(30))
+  play(() => {
+    (party, ann) = (planned(Details { ..details, tables: 100 }), joined("ann"))
+    full_name = account.UserName.of("Wilhelmina".repeat(10)) else never
+    _ = ann.send(Server.account.rename(Edit.of("ann", full_name)))
+    ann.send(Server.tickets.sign_up(party.id, entry_as(name, :non_binary)))
+
+    // A touch screen has larger buttons. The first tab signs this browser in.
+    (_, desk) = (party.open_desk(), test_tabs.open_blank_tab(browser: "hal"))
+    desk.add_touch_screen()
+    desk.visit("/evenings/{party.id}/desk")
+    for (width, number) in [(320, none), (320, some(100)), (390, some(9)), (768, none)] {
+      party.give_table(name, number)
+      desk.resize(width, 800)
+      wait(3s)
+      expect lines_taken(desk) == 3
+    }
+
+    desk.resize(320, 800)
+    desk.click("Check in {name}")
+    expect lines_taken(desk) == 3
+    desk.click("Give a table to {name}")
+    expect desk.is_visible("A table for {name} ({full_name})")
   })
 }
 

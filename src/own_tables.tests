@@ -233,7 +233,7 @@ test "the desk gives Ann table 9, and every screen has her there for three round
     desk.type("Table number", "9")
     desk.click("Save")
     wait(3s)
-    expect desk.texts(css(table_cells)) == ["Table 9", "Give", "Give", "Give"]
+    expect desk.texts(css(table_cells)) == ["9", "Give", "Give", "Give"]
     expect phones[0].is_visible("Your own table is 9")
 
     for (partner, floor) in [
@@ -258,7 +258,7 @@ test "the desk gives Ann table 9, and every screen has her there for three round
     party.host.send(Server.rounds.end(party.seen()))
     wait(3s)
     expect not phones[0].screen().contains("own table")
-    expect desk.texts(css(table_cells)) == ["Table 9", "", "", ""]
+    expect desk.texts(css(table_cells)) == ["9", "None", "None", "None"]
       and desk.count(css("td button")) == 0
   })
 }

@@ -12,11 +12,11 @@ pub view GuestList(id: Text, guests: List<GuestRow>, tables: Int, is_over: Bool,
   live here = guests.count(guest => guest.presence is :here)
   live columns = [
     data_table.column("name", "Guest", cell_class: "wrap", also_shows: ["full_name"]),
-    data_table.column("gender", "Gender", searchable: false),
-    data_table.column("presence", "Status"),
+    data_table.column("gender", "Gender", cell_class: "fact", searchable: false),
+    data_table.column("presence", "Status", cell_class: "fact"),
     data_table.column("chats", "Chats"),
     data_table.column("sat_out", "Sat out"),
-    data_table.column("own_table", "Own table", searchable: false),
+    data_table.column("own_table", "Own table", cell_class: "own-table", searchable: false),
     data_table.actions_column("Check in or out", width: 170),
   ].filter(column => has_genders or column.field != "gender")
   live table = data_table.table(
@@ -81,16 +81,14 @@ view Status(guest: GuestRow) {
 }
 
 view OwnTable(guest: GuestRow, is_over: Bool, on.edit) {
-  if guest.own_table is some(number) {
-    if is_over {
-      "Table {number}"
-    } else {
-      <button class="small" aria-label="Change table {number} for {guest.name}" on.click={on.edit()}>
-        "Table {number}"
-      </button>
-    }
-  } else if not is_over {
-    <button class="ghost small" aria-label="Give a table to {guest.name}" on.click={on.edit()}>
+  if is_over {
+    if guest.own_table is some(number) { "{number}" } else { "None" }
+  } else if guest.own_table is some(number) {
+    <button aria-label="Change table {number} for {guest.name}" on.click={on.edit()}>
+      "{number}"
+    </button>
+  } else {
+    <button class="ghost" aria-label="Give a table to {guest.name}" on.click={on.edit()}>
       "Give"
     </button>
   }
