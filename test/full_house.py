@@ -126,6 +126,40 @@ def play_by_preference(host, details, guests):
         assert max(waits) - min(waits) <= 1, "a man has sat out more than his share"
 
 
+def play_own_tables(host, details, guests):
+    """Each of 100 tables is someone's own. Then half of the others leave, so some have to move."""
+    evening = host.call("planning/plan", details=details | {"tables": 100})
+
+    def sign_up(guest):
+        guest.call("tickets/sign_up", id=evening, entry={"tag": {"name": guest.name}, "contact": {}})
+
+    all_at_once(sign_up, guests)
+    rows = host.call("door/guests", id=evening)
+    for row in rows:
+        host.call("door/check_in", id=evening, guest_id=row["id"])
+    random.Random(2).shuffle(rows)
+    own = {row["name"]: number for number, row in enumerate(rows[:100], 1)}
+    for row in rows[:100]:
+        change = {"was": None, "now": own[row["name"]]}
+        host.call("own_tables/change", id=evening, guest_id=row["id"], typed=change)
+
+    for leavers, expected_tables, expected_moves in ([], 100, 0), (rows[150:], 75, 25):
+        for row in leavers:
+            host.call("door/check_out", id=evening, guest_id=row["id"])
+        for _ in range(10):
+            progress = host.call("rounds/overview", id=evening)["progress"]
+            started = time.monotonic()
+            host.call("rounds/start", seen=progress)
+            seconds = time.monotonic() - started
+            assert seconds < 2, f"a round with own tables took {seconds:.2f} s"
+
+            tables = host.call("rounds/overview", id=evening)["rounds"][-1]["tables"]
+            owned = [[own[name] for name in (it["first"], it["second"]) if name in own] for it in tables]
+            assert [it["table_number"] for it in tables] == [min(numbers) for numbers in owned]
+            assert len(tables) == expected_tables
+            assert sum(len(numbers) == 2 for numbers in owned) == expected_moves
+
+
 def play_evening():
     host = Person("admin")
     host.call("account/sign_in", **host.login)
@@ -148,6 +182,7 @@ def play_evening():
     move_on(host, evening, "rounds/end")
     all_at_once(lambda guest: check_results(guest, evening, chats[guest.name], cards), guests)
     play_by_preference(host, details, guests)
+    play_own_tables(host, details, guests)
     play_namesakes(host, details, guests)
 
 
