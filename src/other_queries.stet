@@ -1,6 +1,6 @@
 // Proves that the other queries tell nobody anything of a card, or of someone
 // else's contact details or wishes. That goes for the host and an admin too. Nor is a guest told a
-// gender, or who is kept apart. Nothing calls this.
+// gender, who is kept apart, or someone else's own table. Nothing calls this.
 import server/backend { Now, User }
 import server/private_rows { Private }
 import ../share/genders { Gender, Wishes }
@@ -160,6 +160,25 @@ pub fn listing_only_shows_full_genders(
   db.genders.put(key, gender)
   after = evenings.one(user, db, now, asked_id) catch _ { return false }
   after == evenings.Listing { ..before, full_genders: after.full_genders }
+}
+
+// Someone else's own table is only on the desk's guest list, so the room's display never has it.
+pub fn own_table_is_only_on_the_desk(
+  edit db: State,
+  user: User,
+  now: Now,
+  asked: Query,
+  asked_id: Text,
+  key: (Text, Text),
+  number: Int,
+) -> Bool fails nothing {
+  claim result
+
+  if key.1 == user.id and asked is :ticket { return true }
+  if asked is :guest_list and runs(db, user, asked_id) { return true }
+  before = reply(user, db, now, asked, asked_id)
+  db.own_tables.put(key, number)
+  before == reply(user, db, now, asked, asked_id)
 }
 
 fn runs(db: State, user: User, id: Str) -> Bool {

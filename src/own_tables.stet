@@ -26,10 +26,10 @@ export mutation change(
 
   tables = access.any_evening(db, id).details.tables
   if not 1 <= number <= tables { fail calls.invalid("Choose a table from 1 to {tables}.") }
-  for key in db.own_tables.keys_in(:under(id)) {
-    if key.1 != guest_id and db.own_tables.get(key) == number {
-      fail calls.invalid("Table {number} is already {db.tag_of(id, key.1).name}'s.")
-    }
+  owner = db.own_tables.keys_in(:under(id))
+    .first_where(key => { key.1 != guest_id and db.own_tables.get(key) == number })
+  if owner is some((_, owner_id)) {
+    fail calls.invalid("Table {number} is already {db.tag_of(id, owner_id).name}'s.")
   }
 
   db.own_tables.put((id, guest_id), number)

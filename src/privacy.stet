@@ -123,7 +123,8 @@ pub fn disabled_contact_looks_blank(
   if_blank == reply(user, db, id)
 }
 
-// Nobody's gender or wishes, and no kept-apart pair, changes a chat, a card or a match.
+// Nobody's gender or wishes, and no kept-apart pair or own table, changes a chat, a card or a
+// match.
 pub fn seating_secrets_change_no_chat(
   edit db: State,
   user: User,
@@ -132,6 +133,7 @@ pub fn seating_secrets_change_no_chat(
   gender: Gender,
   wishes: Wishes,
   pair: (Text, Text, Text),
+  own_table: Int,
 ) -> Bool fails nothing {
   claim result
 
@@ -139,6 +141,7 @@ pub fn seating_secrets_change_no_chat(
   db.genders.put(key, gender)
   db.wishes.put(key, Private(key.1, wishes))
   db.kept_apart.put(pair, ())
+  db.own_tables.put(key, own_table)
   before == reply(user, db, asked)
 }
 

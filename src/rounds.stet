@@ -42,18 +42,19 @@ export mutation start(user: User, edit db: State, now: Now, seen: Seen<Progress>
   claim before choose_meetings(_, _, _, _) { raise_newcomers(previous: seen.value.round) called }
 
   (id, evening) = (seen.value.id, evening_as_seen(db, user, seen))
-  present = present_ids(db, id)
+  (present, tables) = (present_ids(db, id), evening.details.tables)
   if present.size < 2 { fail calls.invalid("Check in at least two guests first.") }
   raise_newcomers(edit db, id, evening.round, present)
-  meetings = choose_meetings(db, id, present, evening.details.tables)
+  meetings = choose_meetings(db, id, present, tables)
   if meetings.is_empty() { fail calls.invalid("There are no new pairs to seat.") }
   prove could_meet(db, id, meetings[0].first, meetings[0].second)
 
   round = evening.round + 1
   round_ends = now + 1m * evening.details.chat_minutes
   db.evenings.put(id, Evening { ..evening, stage: :under_way, round, round_ends })
-  numbers = floor_plan.table_numbers(db, id, meetings, evening.details.tables)
+  numbers = floor_plan.table_numbers(db, id, meetings, tables)
   save_seating(edit db, id, round, meetings, numbers)
+  proof pigeonhole_in_range(numbers, number => number, 1, tables + 1)  // A full round has them all.
   count_who_sits_out(edit db, id, round, present)
 }
 
@@ -290,8 +291,14 @@ fn save_seating(edit db: State, id: Str, round: Int, meetings: [Meeting], number
     db.is_seated(id, it.first, round) and db.is_seated(id, it.second, round)
   }
 
+  claim numbers.all_distinct(number => number)
+  claim every key: MeetingKey {
+    if (old db).meetings.row(key) is none and db.meetings.row(key) is some(it) { meetings.has(it) }
+  }
+
   for at, meeting in meetings {
     invariant has_added(old db, db, id, round, meetings[..at], numbers[..at])
+    invariant numbers[..at].all_distinct(number => number)
 
     db.meetings.insert((id, round, numbers[at]), meeting)
   }
@@ -308,14 +315,15 @@ spec fn has_added(
   meetings: [Meeting],
   numbers: [Int],
 ) -> Bool {
-  every i, number in numbers {
-    before.meetings.row((id, round, number)) is none
-      and after.meetings.row((id, round, number)) == meetings.get(i)
-  }
-    and every key: MeetingKey {
-      (key.0 == id and key.1 == round and numbers.has(key.2))
-        or identical(after.meetings.row(key), before.meetings.row(key))
+  every key: MeetingKey {
+    if key.0 == id and key.1 == round and numbers.find(key.2) is some(i) {
+      before.meetings.row(key) is none
+        and i < meetings.size
+        and after.meetings.row(key) == meetings[i]
+    } else {
+      identical(after.meetings.row(key), before.meetings.row(key))
     }
+  }
 }
 
 fn count_who_sits_out(edit db: State, id: Str, round: Int, present: [Text]) {

@@ -113,7 +113,18 @@ pub fn State.is_full_for(self, id: Str, details: Details, gender: Gender) -> Boo
 }
 
 // The numbers of the tables that are someone's own.
-pub fn State.given_tables(self, id: Str) -> List<Int> { @own_tables.all().under(id).values() }
+pub fn State.given_tables(self, id: Str) -> List<Int> {
+  claim every number in result { @is_given(id, number) }
+  claim every key: (Text, Text) {
+    if key.0 == id and @own_tables.row(key) is some(number) { result.has(number) }
+  }
+
+  @own_tables.all().under(id).to_list().map(((_, number)) => number)
+}
+
+pub spec fn State.is_given(self, id: Str, number: Int) -> Bool {
+  any key: (Text, Text) { key.0 == id and @own_tables.row(key) == number }
+}
 
 pub fn State.tag_of(self, id: Str, guest_id: Str) -> ShownTag {
   guest = @guests.get((id, guest_id)) else panic("whoever has a seat or a table is on the list")

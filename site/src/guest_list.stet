@@ -6,7 +6,13 @@ import ../../share/genders { Gender }
 import ../../src/door { GuestRow }
 import ./table_form { TableEditor }
 
-pub view GuestList(id: Text, guests: List<GuestRow>, tables: Int, is_over: Bool, has_genders: Bool) {
+pub view GuestList(
+  id: Text,
+  guests: List<GuestRow>,
+  tables: Int,
+  is_over: Bool,
+  has_genders: Bool,
+) {
   var editing_id: Text? = none
   var query = data_table.Query { page_size: 50 }
   live here = guests.count(guest => guest.presence is :here)
@@ -34,13 +40,22 @@ pub view GuestList(id: Text, guests: List<GuestRow>, tables: Int, is_over: Bool,
       <div class="end"><data_table.Search table={@table} label="Find a guest"/></div>
     </div>
     if has_genders { <Balance guests={guests}/> }
-    <data_table.Table table={@table} label="Guests" class="guests" empty="Nobody has signed up yet.">
+    <data_table.Table
+      table={@table}
+      label="Guests"
+      class="guests"
+      empty="Nobody has signed up yet."
+    >
       view cell(guest, field) {
         match field {
           "name" => <Names guest={guest}/>
           "gender" => "{guest.gender?.label else ""}"
           "presence" => <Status guest={guest}/>
-          "own_table" => <OwnTable guest={guest} is_over={is_over} on.edit={@editing_id = guest.id}/>
+          "own_table" => <OwnTable
+            guest={guest}
+            is_over={is_over}
+            on.edit={@editing_id = guest.id}
+          />
           "actions" => if not is_over { <DoorButtons id={id} guest={guest}/> }
           else => "{@table.cell_text(guest, field)}"
         }
