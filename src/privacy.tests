@@ -218,3 +218,23 @@ test "no guest can tell that two are kept apart, while each has someone new to m
     party.sequel().try_ticket_writes(cy)
   })
 }
+
+// ## A table of one's own
+
+test "no other guest can tell that Ann has a table, until a round seats her at it" with scenarios {
+  set_time_limit(5m)
+  two_worlds.run(play, worlds => {
+    party = planned()
+    (_, bo, _) = (party.arrived("ann"), party.arrived("bo"), party.next_round())
+    giving = party.change_table("ann", 9)
+    _ = worlds.secretly(
+      owner: party.host,
+      outsiders: [copy bo, invited("ivy", :host).0],
+      () => party.host.post_call(giving),
+    )
+
+    bo.send(party.tick(1, :romance))
+    _ = bo.send(Server.chats.write_note(party.chat(1), Edit.of("", "Keeps bees")))
+    party.sequel().try_ticket_writes(bo)
+  })
+}
