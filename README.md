@@ -2,7 +2,7 @@
 
 A web app for speed meeting nights, written in Stet. The host checks guests in and starts each round, and every guest's phone shows a table with someone new at it. After each chat, guests privately tick romance, friendship, both or neither. When the host ends the evening, those who ticked the same kind of interest get the contact details that the other chose to share.
 
-At an evening for "Everyone", anyone may meet anyone. "By preference", guests give their gender and who they'd like to meet, only share a table if each wants the other, and the host can limit each gender's places. At either kind, the host can keep two guests apart, and can give a guest a table of their own, so that their partners come to them. Two who each have a table are paired as late as possible, and then meet at the lower-numbered one.
+At an evening for "Everyone", anyone may meet anyone. "By preference", guests give their gender and who they'd like to meet, only share a table if each wants the other, and the host can limit each gender's places. At either kind, the host can keep two guests apart, and can give a guest a table of their own, so that their partners come to them. Two who each have a table are only paired when the guests who get a seat in that round can't be paired without someone moving. They then meet at the lower-numbered one.
 
 ## Trying it
 It needs Node 22.15 or later.
@@ -26,66 +26,82 @@ Guests also see when a gender becomes full, which says something of whoever has 
 No guest is told of another's own table, but anyone can see who doesn't move.
 
 ## What's proved, and what's only tested
-NOTES.md has the rules and the open questions.
+NOTES.md has the rules and the open questions, and REVIEWS.md has what reviews found. The proofs are about the server, and none covers the screens.
 
-**Proved for every mutation** (src/state.stet):
-- Only an evening's host or an admin changes it, checks guests in and out, keeps them apart, or seats them. Neither can sign up for it. The one exception is that the server, as it starts, checks out anyone whom an earlier release disabled.
-- Only guests who are checked in and haven't met are seated together, and nobody is given two tables.
-- Nobody is seated with someone whose gender isn't among their wishes, or whom they're kept apart from. Only the host or an admin lifts a pair, so giving up a place doesn't.
-- Who meets whom can't change while anyone is signed up. By preference, nobody gets a place without a gender and wishes, and those are saved at no other evening.
-- Only you write your gender, before check-in, and your wishes, until the evening is over.
-- An account that's listed as disabled is never given a table, or left checked in to an evening that isn't over.
-- Only the host or an admin gives a listed guest a table, changes it or clears it, and only until the evening is over. Otherwise it goes just when their place does.
-- No table is given to a second guest, or is outside the evening's tables, and no change of plan cuts one that's been given.
-- A guest who has their own table is only ever seated at it, or at their partner's own if that has a lower number. That two such guests aren't paired needlessly is only tested.
-- Rounds start one at a time. Each keeps to the tables that the evening has then, and its seating never changes.
-- A round counts as sat out for just those who are checked in and get no table. Nothing else changes that count for a guest on the list.
-- A raise only comes as a round starts, and is never taken back from a guest on the list.
-- No guest arrives under a name that's shown for another who is here or has left. They keep that name unless their check-in is undone.
-- No sign-up or change of plan leaves an evening with more guests than places. None of those, and no change of gender, takes a gender past its limit.
+**Proved of every change that's saved** (src/state.stet):
+
+Running an evening
+- Only its host or an admin changes it, checks guests in and out, keeps them apart, gives them tables or seats them. The one exception is that the server, as it starts, checks out anyone whom an earlier release disabled.
+- Neither its host nor an admin can sign up for it.
+- It never gets more guests than places, and no gender goes past its limit.
+- It can't switch between "Everyone" and "By preference" while anyone is signed up.
+- Once its rounds have begun, it can't be canceled, and only ends after a last call.
+- Once it has ended, it's never reopened, and no card changes.
+
+Seating
+- Only guests who are checked in and haven't met are seated together, and nobody has two tables in a round.
+- Nobody is seated against their saved wishes, or with someone they're kept apart from. Only the host or an admin lifts that, so giving up a place doesn't.
+- A disabled account is never seated, or left checked in to an evening that isn't over.
+- Rounds start one at a time. Each uses only tables that the evening has then, and its seating never changes.
+- A round counts as sat out for just those who are checked in and get no table. Nothing else changes that count.
+
+A table of one's own
+- A guest who has one is only seated there, or at their partner's own if that has a lower number. That two such guests aren't paired needlessly is only tested.
+- No table is two guests' own, or beyond the evening's number of tables, even after a change of plan.
+- Only the host or an admin changes or clears it, and only until the evening is over. Otherwise a guest loses it just when they lose their place.
+
+A guest's own details
 - Only you write your name tag, your contact details and your cards, and a card is only for someone you've met.
-- A guest who gives up their place, or is taken off the list, has their contact details, gender and wishes for that evening deleted.
-- Once its rounds have begun, an evening can't be canceled, and only ends after a last call.
-- No card changes after the evening ends, and an evening that has ended is never reopened.
+- By preference, nobody gets a place without a gender and wishes, and no other evening saves them. Only you write your gender, before check-in, and your wishes, until the evening is over.
+- If you give up your place, or are taken off the list, your contact details, gender and wishes for that evening are deleted.
+- No guest is checked in under the same name as another who is here or has left. They keep their name unless their check-in is undone. Names that only look alike count as different.
 
 **Proved of running the rounds** (src/rounds.stet, src/partners.stet, src/pairing.stet, src/floor_plan.stet and src/door.stet):
-- The host or an admin is never refused a round, as long as they aren't on its guest list, the evening isn't over, their screen is up to date, and two guests who are there may share a table. That means that they haven't met, aren't kept apart, and fit each other's wishes.
-- The round is then under way, and two who may share a table never both sit out beside an empty table. That holds whatever the pairing's search proposes, since a last step drops any bad pair and fills the gaps.
-- A pair with no table of its own never passes over a better one that's left empty. Tables that are nobody's own come first, and then the lowest-numbered.
-- The queue that the pairing is given has everyone who is there, in order of standing: their rounds sat out, plus any raises.
-- Before that, whoever missed the previous round is raised to the lowest standing among those there who didn't, if that's higher. If any of those have the same gender and wishes, only they count. Nobody else is raised.
-- The test behind "nobody new" is true just when a guest may share a table with nobody who is checked in. When that's shown is only tested.
-- The host and the admins can see the guest list, the kept-apart pairs and the seating, and everyone else is refused. So is a guest of that evening who has since been made an admin.
+
+Two guests *may share a table* if they haven't met, aren't kept apart, and fit each other's wishes. A guest's *standing* is the rounds that they've sat out, plus any raise for coming late or stepping out.
+- The host or an admin can always start a round if two guests who are there may share a table. The evening mustn't be over, their screen has to be up to date, and they can't be one of its guests.
+- Two who may share a table never both sit out beside an empty one. That a round fills as many tables as it could is only tested.
+- A guest who missed the previous round is raised to the lowest standing among those who stayed, if that's higher. If some of those have the same gender and wishes, only they count. Nobody else is raised, and a raise is never taken back.
+- Everyone who is there joins the queue for seats, highest standing first. That seats then go in that order is only tested.
+- The table that's chosen for a pair with none of their own is the lowest-numbered that's free, with those that are nobody's own going first. That the round then seats them there is only tested.
+- The server works out correctly whether a guest may share a table with anyone who is checked in. When it tells them that there's nobody new is only tested.
+- The host and the admins can see the guest list, the kept-apart pairs and the seating. Everyone else is refused, and so is an admin who is a guest of that evening.
 
 **Proved of what a guest saves** (src/chats.stet and src/tickets.stet):
-- By preference, a sign-up saves the gender and the wishes that it was given.
+- By preference, signing up saves the gender and the wishes that you gave. That a later change is saved as you made it is only tested.
 - Until the evening ends, a tick for any chat that you had is accepted, and replaces your last one.
 - A tick or a note goes on your card for whoever you sat with in that round, and changes nothing else on that card or on any other.
 
 **Proved of what people are told** (src/privacy.stet and src/other_queries.stet):
-- A guest's list of chats has each table that they sat at and no other, with their partner's name tag and their own card.
-- Once the evening has ended, it has every mutual interest as a match, with that partner's contact details unless their account is disabled.
-- A refusal gets exactly the same reply as a missing card. Until the evening ends, so does any card.
-- A match shows nothing of the other card but the interest that both ticked.
-- Someone's contact details make no difference to the list unless they're your match. While their account is listed as disabled, the list is just as it would be if their details were blank.
-- Every other query, apart from the two under People, gives the same reply whatever is on someone else's card or in their contact details, even to the host or an admin. A test compares that proof's list with the server's routes, and fails if a new query is missing from it.
-- In those queries and the list of chats, someone else's wishes change nothing but the forecast and the "nobody new" message. The same goes for a kept-apart pair, apart from the desk's list of them.
-- It goes for someone else's gender too, apart from the desk's guest list, and which genders an evening's page calls full. The list of all evenings is built by the same function, but is only tested.
-- Someone else's own table changes none of those replies but the desk's guest list. So the room's display only has it once a round has seated them there.
 
-These proofs use three of the code's lookups: whether two guests have met, whether one has a seat, and what's on your own card. Each is proved to agree with the saved rows. The compiler checks that just four functions can look inside a saved card, contact or wish: one that's proved to open only your own, the one that finds a match, the one that reads wishes for the seating, and the store's rules.
+In a guest's list of chats
+- It has each table that they sat at and no other, with their partner's name tag and their own card.
+- Once the evening has ended, every mutual interest is a match, with that partner's contact details. A disabled account's details look just like blank ones.
+- A refusal looks exactly like a missing card. Until the evening ends, so does any card of someone else's.
+- A match shows nothing of the other card but the interest that both ticked.
+- It tells nothing of someone's contact details unless they're your match, and nothing of anyone's gender, wishes or own table, or of who is kept apart, beyond the seating itself.
+
+In all else that the screens load, apart from the admins' People screen
+- Nothing depends on someone else's cards or contact details, even for the host or an admin.
+- Someone else's wishes only affect the seating, the desk's forecast and the "nobody new" message. "What people can work out", above, says what those give away.
+- The same goes for a kept-apart pair, which the desk also lists.
+- It goes for someone else's gender too, except that the desk shows it, and an evening's page says which genders are full. That the list of all evenings says no more is only tested.
+- Someone else's own table only shows on the desk's guest list, until a round seats them at it.
 
 **Where the proofs stop:**
-- They trust Stet's store and its sign-in, and don't cover the page.
-- They're about calls that return. That nothing panics, in the pairing's search or elsewhere, is only tested.
-- The store's rules are about this release's changes, and don't look again at rows that an older one saved.
-- They go by the app's own list of disabled accounts. The compiler checks that only one function can disable or enable an account. That it keeps the list complete, and that the server's start adds those from earlier releases, is only tested.
-- A gender's limit goes by the same count that the code uses, from an index. That the index counts the right rows is only tested.
-- Nothing covers how long a reply takes.
-- Whoever can read the server's disk can read every card and wish. Its log shows which account saved a card and when, though not what's on it.
+- They trust Stet's store and its sign-in.
+- Most say what can't happen. That an allowed action goes through, and saves just what was entered, is only tested unless it's listed above. That includes signing up, checking in and out, lifting a kept-apart pair, the number of an own table, and ending the evening.
+- They're about calls that finish. That none crashes is only tested, and nothing covers what a reply's speed gives away.
+- They cover this release's changes, and don't look again at what an older one saved.
+- They go by the app's own list of disabled accounts, and its own count of each gender. That those are complete is only tested.
+- Whoever can read the server's disk can read every card and wish. What's deleted can stay there for a day, and in backups for as long as they're kept. The log shows which account saved a card and when, though not what's on it.
+
+**Checked by the compiler:**
+- Just four functions can look inside a saved card, contact or wish: one that's proved to open only your own, the one that finds a match, the one that reads wishes for the seating, and the store's rules.
+- Only one function can disable or enable an account.
 
 **Checked on every save:**
-- All that's proved for every mutation, above. The store's unique keys (src/rows.stet) refuse a repeated pair or a second table.
+- All that's proved of every change, above. The store's unique keys (src/rows.stet) refuse a repeated pair or a second table.
 - That each of a round's table numbers exists and is used once. The proofs about rounds rest on that check, and that it never stops a round is only tested.
 - These, which aren't proved: a guest who has had a chat or sat out stays on the list, a table has two different guests, wishes aren't empty, a change to the list of disabled accounts agrees with sign-in, and only an admin sets someone else's name.
 
@@ -93,10 +109,11 @@ These proofs use three of the code's lookups: whether two guests have met, wheth
 - That a round fills the most tables that any seating could, and seats guests in the queue's order, and how ties in the queue are broken. The pairing is compared with a search of every seating, in rooms of up to nine.
 - That own tables change nobody's seat in a round, and that no other way to pair its guests would spare a move, starting with the lowest-numbered table. That's compared with a search too.
 - Whole evenings of up to seven guests, drawn at random and compared with a model (src/whole_evening.tests). Guests come late, leave and return, are disabled and enabled, change their wishes, are kept apart and are given tables, the number of tables changes, and the server restarts. This also covers the desk's figures, and that a guest's chats come once each and in order.
-- That the mutations and the account routes give nothing away. An evening is played with and without a secret: a refusal, a match that's still to come, a second kind of interest, a note, contact details, a sign-in address, a wish, a gender, a kept-apart pair or an own table.
+- That the proofs of what people are told leave out no query, apart from the two under People.
+- That saving something, joining or signing in gives nothing away. An evening is played with and without a secret: a refusal, a match that's still to come, a second kind of interest, a note, contact details, a sign-in address, a wish, a gender, a kept-apart pair or an own table.
 - That no route sends anyone, even an admin, the address that someone else signs in with.
 - That a refusal sends no live update to the other guest or to the host.
-- Which names count as the same, that a guest gets the lowest free number, and that every screen shows it. The proofs about names use the code's own `name_key` and `shown_tag`.
+- Which names count as the same, that a guest whose name is taken gets the lowest free number, and that every screen shows it.
 - That name tags, notes and contact details are saved as they were typed.
 - All that the screens show, that a guest takes three lines of the desk on a phone, and what happens with races, lost replies and crashes.
 - An evening of 200 guests, which is the most allowed, on the built server, another at which all 200 have one name, one of 60 women and 140 men, and one at which all 100 tables are someone's own. The last two start each round within two seconds (test/full_house.py).
