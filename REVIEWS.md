@@ -36,3 +36,47 @@ README.md or NOTES.md allows each of these. I saw each one, and it could hurt so
 5. **A small limit gives away a gender.** With a limit of 1, anyone with an account sees non-binary places become full as that guest signs up.
 6. **Two guests can still read alike.** "Sam" and "Sam" with a zero-width space aren't numbered, and nor are two names that differ only by a no-break space. Their partners' cards show the same name twice.
 7. **The server keeps more than a guest might expect.** Its log names the account behind each tick, so whoever reads it can tell who filled in no card. Contact details were still in the data folder after their guest gave up the place and was told that they "will be deleted". They were gone after a restart, and `stet doc STORE.erasing` says that they can stay for a day.
+
+## 2027-01-08, a second review, at d342229
+I looked where the first didn't, and found four more bugs, all in what the screens show. None loses saved data, leaks a card or gives a wrong match. No code has changed since the first review, so its three are still open.
+
+### What I tried
+All of it was on the built server, and the pages were in Chromium.
+- **200 guests following live changes,** three real pages among them (a phone, the desk and the display), for 25 rounds in which everyone ticked. The other guests were scripts that polled as the page does. The seven rounds that I timed each reached them all within half a second, even on one core, and no call failed.
+- **A damaged data folder:** each file cut short, emptied, removed or with a bit flipped, after a clean stop and after `kill -9`. The server either had the whole evening or refused to start, with one exception: after a kill, a journal cut in half starts from what's left, and the log says so.
+- **What the replies' headers and the live polls give away.** A partner's tick didn't wake a guest's poll, or show in its reply.
+- **Accounts:** joining, a wrong code, a reset link, inviting an address that's in use, ADMIN_EMAIL set to a guest's, a session that ends under a half-typed note, and a host who is demoted or disabled.
+- **Forms and lists:** mistakes on the sign-up, plan, table and keep-apart forms, paging on the desk and in People, and searching for accented names.
+- **Devices:** browser zoom, screen scaling, five languages and time zones, a wrong clock, a tab that's hidden during a round, and long, right-to-left and emoji names.
+- I didn't try Safari, Firefox, a real phone, a real mail relay, a full disk or restoring a backup.
+
+### Bugs
+**1. The room's display can shrink the seating until nobody can read it.**
+- Input: check in four guests, and start a round. Open the display in a window that's 1280 by 800 inside, with the browser's zoom at 90%.
+- Right: the two tables at full size. NOTES.md says that it "shrinks the seating until all of it fits the screen", and it fits already. At 100% zoom the names are 24 px.
+- Seen: the names are 5 px, on a screen that's almost empty. A reload and the next round leave them so. It also happens at 75%, and at 1920 by 953 with 90%, 75% or 67%. I never saw it at 100% or above, or at 1920 by 1080.
+
+**2. A map link as the venue pushes a phone's dialogs off the screen.**
+- Input: plan an evening whose venue is `https://www.google.com/maps/place/The+Lantern+Room/@53.4808,-2.2426,17z`. As a guest on a phone 390 px wide, open a card and press "Note to self".
+- Right: the venue wraps, as a long title or name tag does, and the page fits the phone.
+- Seen: the guest's page and the desk are both 586 px wide. The note's dialog runs 82 px off the right edge, with part of its text box and of "Save". The bar with "Evenings" and "Account" is out of view.
+
+**3. A guest is sent to a table during the last call, or after they've left.**
+- Input: in round 1, Ann switches to another tab. The host starts round 2, which seats her, and then makes the last call. Ann switches back.
+- Right: just "Last call for cards", since the round is over.
+- Seen: that, and a new toast that says "Round 2 has started. Go to table 3." If the host checks her out in place of the last call, she gets the same toast under "You've checked out".
+
+**4. The form for a guest's table opens by itself.**
+- Input: on the desk, press "Give" for Ann, who is expected. While the form is open, Ann gives up her place, and it closes. Stay on the desk, and have her sign up again.
+- Right: she's back on the list, and nothing else happens.
+- Seen: "A table for Ann" opens over the desk, though the host pressed nothing.
+
+### For the owner to decide
+I saw each of these. An owner could have wanted it, but it could hurt someone.
+
+1. **A new round puts someone else's "Romance" under a guest's thumb.** In round 3, with blank cards, Ann is about to tick Romance for Bo, from round 2. Round 4 starts, and the same button for Gus, from round 3, takes that spot. A tap in the first half second was dropped with a notice, but one a second later saved Romance for Gus. If she doesn't notice, he may get her details.
+2. **Keeping two guests apart doesn't stop them from matching.** Ann and Bo meet and both tick romance. The host then checks Bo out and keeps them apart, as after a complaint. At the end he gets her details, as rule 23 allows. From then on she can only withdraw them from all of her matches at once. Should the desk warn the host that she has to change her card?
+3. **The countdown goes by each device's clock.** With the host's six minutes fast, a new round reads "Time's up" at once, and "Start round 2" cuts it short without the question that NOTES.md promises.
+4. **A guest who was checked in to a canceled evening can't delete their gender or wishes.** Giving up the place is refused with "ask the host to check you out", and the host is refused with "This evening was canceled".
+5. **An evening stays open when its host is disabled.** Ann can still sign up, and is told "ask Hal to check you in". An admin can stand in, but the desk doesn't tell them that nobody else can run it.
+6. **A tap outside the note's dialog throws away what was typed,** with no question or notice. On a phone, that's also a way that people try to put the keyboard away.
