@@ -1,8 +1,7 @@
 # Notes
 
 ## Open questions
-- **Should two guests who both have their own table meet as late as possible?** They do, since one of them has to move, and a move is taken to be needless if the same guests could be paired without it. The cost is that a short evening may never seat those two together, and one that runs until everyone has met may take a few more rounds, in which some sit out. In rooms of up to 24 that was usually none or one, and at worst three.
-- **When those two do meet, who moves?** They sit at the lower-numbered of their tables. So a host should give the lowest number to whoever can least move.
+None.
 
 ## Rules that always hold
 Who may see and do what:
@@ -53,7 +52,7 @@ Who meets whom:
 
 A table of one's own:
 
-24. A guest who has a table of their own is never needlessly seated at another. They only move to a partner's own table with a lower number, and only if the round's guests can't be paired otherwise without moving someone else. Rule 4 comes first, so no table stays empty and nobody sits out to save a move.
+24. Who sits out is decided first, by rule 4, so no table stays empty and nobody sits out to save a move. Two guests who each have a table are paired only if that round's guests can't be paired without a move, and they meet at the lower number. Otherwise a guest who has a table of their own is never seated at another.
 25. Only the evening's host or an admin gives a listed guest a table, changes it or clears it, and only until the evening is over.
 26. No table is two guests' own, and each is from 1 to the evening's number of tables. The host can't cut the tables below one that's been given.
 27. A guest keeps their table when they're checked out, and loses it with their place.
@@ -75,7 +74,8 @@ A table of one's own:
 - A change of wishes, or of who is kept apart, counts from the next round. The forecast and the "nobody new" message follow it at once.
 - The host can keep any two listed guests apart, even if they've met. If one then gives up their place, the desk shows the pair under the name on their account, and it can still be lifted. Nobody sees the pairs once the evening is over.
 - A table that's given, changed or cleared counts from the next round. The desk and that guest's screen show it at once. The guest's says "Your own table is 9" until the evening is over, even before check-in or after they've left.
-- If one of several guests has to move, those with the lowest-numbered tables are spared first.
+- If one of several guests has to move, those with the lowest-numbered tables are spared first. So a host should give the lowest number to whoever can least move.
+- A short evening may never seat two guests together who each have a table, and one that runs until everyone has met may take a few more rounds for their sake.
 - Pairs with no table of their own take the lowest-numbered tables that are nobody's own, whether or not an owner is there. If those run out, they take the lowest-numbered that their owners aren't using in that round.
 - On a phone, each guest takes at most three lines of the desk. Names that don't fit on one line are cut short there, and the form for that guest's table has them in full.
 - If no two guests who are there may share a table, the round is refused with "There are no new pairs to seat". With fewer than two there, the host is asked to check in two first.
