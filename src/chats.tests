@@ -1,8 +1,8 @@
-import test_tabs { css }
-import server/scenarios { kill, start, wait }
+import test_tabs { BrowserTab, css }
+import server/scenarios { TestClient, kill, start, wait }
 import ./account { joined, signed_in }
 import ./door
-import ./helpers { planned, refusal }
+import ./helpers { Party, open_touch_screen, planned, refusal }
 import ./main { play }
 import ./rounds
 
@@ -205,5 +205,76 @@ test "a refusal sends nothing to the other guest's phone, or to the desk" with t
     party.host.send(Server.rounds.last_call(party.seen()))
     wait(5s)
     expect tabs[0].is_visible("Last call for cards") and tabs[1].is_visible("End the evening")
+  })
+}
+
+// ## While the host changes the screen
+
+// Six guests are in round 3, with blank cards, and Ann has her phone out.
+fn in_round_three() -> (Party, TestClient, BrowserTab) {
+  party = planned()
+  ann = party.arrived("ann")
+  for name in ["bo", "cy", "di", "ed", "gus"] { _ = party.arrived(name) }
+  for _ in 1..=3 { _ = party.next_round() }
+  phone = open_touch_screen(ann, "ann", "/evenings/{party.id}")
+  phone.resize(390, 800)
+  (party, ann, phone)
+}
+
+fn open_card(phone: BrowserTab, name: Str) {
+  if not phone.is_visible("{name}: romance") { phone.click("Open card for {name}") }
+}
+
+// Scrolls the page to bring the target's middle as near to `y` as it can, and returns where it is.
+fn aim_at(phone: BrowserTab, target: Str, y: F64) -> (F64, F64) {
+  phone.hover(target)
+  was = phone.bounding_box(target)
+  phone.scroll_by(target, 0.0, was.y + was.height / 2.0 - y)
+  wait(1s)
+  now = phone.bounding_box(target)
+  (now.x + now.width / 2.0, now.y + now.height / 2.0)
+}
+
+// Taps a spot of the screen, whatever is there by now.
+fn tap_at(phone: BrowserTab, spot: (F64, F64)) {
+  page = phone.bounding_box(css("html"))
+  phone.finger_down(css("html"), spot.0 - page.x, spot.1 - page.y)
+  phone.finger_up()
+  wait(1s)
+}
+
+fn saved_ticks(party: Party, guest: TestClient) -> List<Choice?> {
+  guest.send(Server.chats.mine(party.id)).map(chat => chat.choice)
+}
+
+type Surprise = next_round | last_call | check_out
+
+test "a tap that's aimed at Romance for round 2 ticks that or nothing, as the host moves on"
+    with test_tabs {
+  set_time_limit(2m)
+  surprise = each(Surprise.next_round, Surprise.last_call, Surprise.check_out)
+  (y, delay) = each((120.0, 1s), (400.0, 10s), (400.0, 1s), (680.0, 10s))
+  play(() => {
+    (party, ann, phone) = in_round_three()
+    names = ann.send(Server.chats.mine(party.id)).map(chat => chat.partner.name)
+    open_card(phone, names[1])
+    spot = aim_at(phone, "{names[1]}: romance", y)
+    match surprise {
+      :next_round => _ = party.next_round()
+      :last_call => party.host.send(Server.rounds.last_call(party.seen()))
+      :check_out => party.host.send(Server.door.check_out(party.id, party.id_of("ann")))
+    }
+
+    wait(delay)
+    tap_at(phone, spot)
+    for i, tick in saved_ticks(party, ann) { expect tick is none or (i == 1 and tick == :romance) }
+
+    for name in names {
+      open_card(phone, name)
+      wait(1s)
+      phone.click("{name}: friendship")
+    }
+
+    expect saved_ticks(party, ann)[..3].all(tick => tick == :friendship)
   })
 }

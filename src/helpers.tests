@@ -190,6 +190,15 @@ pub fn Party.try_answer_writes(self, outsider: TestClient) {
 
 pub fn Party.open_desk(self) -> BrowserTab { @host.open_tab("/evenings/{@id}/desk") }
 
+// Opens a page on a touch screen, which has larger buttons. `name` is who the client is.
+pub fn open_touch_screen(client: TestClient, name: Str, address: Str) -> BrowserTab {
+  client.open_tab("/").close()  // This signs their browser in.
+  tab = test_tabs.open_blank_tab(browser: name)
+  tab.add_touch_screen()
+  tab.visit(address)
+  tab
+}
+
 // What the server says when it refuses a call, or none if it accepts it.
 pub fn refusal<T: Owned>(caller: TestClient, call: ExportCall<T>) -> Text? {
   _ = caller.send(call) catch error { return copy error.message }
