@@ -1,10 +1,14 @@
-import test_tabs { BrowserTab, css }
+import test_tabs { BoundingBox, BrowserTab, css }
 import server/scenarios { TestClient, kill, start, wait }
 import ./account { joined, signed_in }
+import ./apart
 import ./door
-import ./helpers { Party, open_touch_screen, planned, refusal }
+import ./helpers { Party, open_touch_screen, planned, refusal, spring_mixer }
 import ./main { play }
+import ./planning
 import ./rounds
+import ./rows { Details }
+import ./tickets
 
 with scenarios
 
@@ -276,5 +280,85 @@ test "a tap that's aimed at Romance for round 2 ticks that or nothing, as the ho
     }
 
     expect saved_ticks(party, ann)[..3].all(tick => tick == :friendship)
+  })
+}
+
+// All that a host can do to a guest who has cards, short of ending the evening. Each of the last
+// five is undone by doing it again.
+type HostAct = next_round | last_call | anns_door | others_door | own_table | keep_apart | replan
+
+fn Party.toggle_door(self, name: Str) {
+  row = @host.send(Server.door.guests(@id)).first_where(guest => guest.name == name) else never
+  if row.presence is :here {
+    @host.send(Server.door.check_out(@id, row.id))
+  } else {
+    @host.send(Server.door.check_in(@id, row.id))
+  }
+}
+
+fn Party.act(self, act: HostAct, ann: TestClient) {
+  match act {
+    :next_round => _ = refusal(@host, Server.rounds.start(@seen()))
+    :last_call => @host.send(Server.rounds.last_call(@seen()))
+    :anns_door => @toggle_door("ann")
+    :others_door => @toggle_door("di")
+    :own_table => {
+      has_one = ann.send(Server.tickets.mine(@id))?.own_table is not none
+      @give_table("ann", if has_one { none } else { 9 })
+    }
+    :keep_apart => {
+      is_kept = not @host.send(Server.apart.pairs(@id)).is_empty()
+      @host.send(if is_kept { @lift("ann", "di") } else { @keep_apart("ann", "di") })
+    }
+    :replan => {
+      longer = Details { ..spring_mixer(), title: "The Spring Mixer, now upstairs in the Lantern" }
+      is_longer = @host.send(Server.planning.current(@id)) == longer
+      _ = @host.send(@change_plan(if is_longer { spring_mixer() } else { longer }))
+    }
+  }
+}
+
+// Each button that makes a tick, and where it is on the page and on the screen. Those can differ,
+// since some browsers scroll to make up for a move.
+fn tick_buttons(phone: BrowserTab, names: [Text]) -> List<(Text, F64, BoundingBox)> {
+  top = phone.bounding_box(css("html")).y
+  names
+    .flat_map(name => Choice.all.map(choice => Text("{name}: {choice.name}")))
+    .filter(label => phone.is_visible(label))
+    .map(label => (label, top, phone.bounding_box(label)))
+}
+
+test "whatever the host does, no tick's button comes to a new spot, and nothing is turned up"
+    with test_tabs {
+  set_time_limit(5m)
+  is_sitting_out = each(false, true)
+  play(() => {
+    party = planned()
+    ann = party.arrived("ann")
+    names: List<Text> = ["bo", "cy", "di"]
+    for name in names[..2] { _ = party.arrived(name) }
+    for _ in 1..=2 { _ = party.next_round() }
+    _ = party.arrived("di")
+    ann.send(party.tick(1, :romance))
+    _ = ann.send(Server.chats.write_note(party.chat(1), Edit.of("", "Plays the cello")))
+    if is_sitting_out {
+      party.host.send(party.keep_apart("ann", "di"))
+      expect party.next_round().sitting_out.has("ann")
+    }
+
+    (phone, secrets) = (ann.open_tab("/evenings/{party.id}"), css("[aria-pressed=true], .note"))
+    phone.resize(390, 800)
+    for act in HostAct.all.reversed() + HostAct.all {
+      for chat in ann.send(Server.chats.mine(party.id)) { open_card(phone, chat.partner.name) }
+
+      // She doesn't touch the phone between the two, so undoing a change can't bring a card back.
+      for _ in 0..2 {
+        (buttons, shown) = (tick_buttons(phone, names), phone.count(secrets))
+        party.act(act, ann)
+        wait(3s)
+        for button in tick_buttons(phone, names) { expect buttons.has(button) }
+        expect phone.count(secrets) <= shown
+      }
+    }
   })
 }
