@@ -57,6 +57,11 @@ A table of one's own:
 26. No table is two guests' own, and each is from 1 to the evening's number of tables. The host can't cut the tables below one that's been given.
 27. A guest keeps their table when they're checked out, and loses it with their place.
 
+On the screens:
+
+28. Nothing that the host does turns a guest's tap into a tick for someone else. README.md has the rule that sees to it.
+29. A tick or a note is never turned up unasked.
+
 ## Other rules
 - An evening's date and time are the venue's own, with no time zone. A date counts as passed at noon UTC on the next day. An evening can't be planned for such a date, and is then listed only for its host, its guests and the admins.
 - An evening can be canceled until its first round. After that it can only be ended.
@@ -87,7 +92,7 @@ A table of one's own:
 - Disabling an account checks that guest out of every evening that isn't over, as the host would. They keep their place, and can't be checked in until they're enabled. Enabling checks nobody in. Meanwhile their matches at any evening see just what they would if the contact details were blank. That covers accounts that were disabled before this rule, too.
 - The room's display shrinks the seating until all of it fits the screen.
 - A round's countdown is only a guide. Nothing happens when it runs out, and the host is asked to confirm if they move on early.
-- A card has room for a private note. At each new round or reload, the current chat's card and any with a tick or a note are face down until their author opens them. The last call turns up only an empty card.
+- A card has room for a private note. A note that's being typed stays open when the cards turn face down.
 - The host has to make a last call before ending the evening. Starting another round takes it back.
 - An evening has at most 200 places and 100 tables. Two guests who have met can be seated together again at another evening, where their old cards don't count.
 - The app mails only account codes and links. It doesn't mail results, changes of plan or cancellations.

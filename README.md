@@ -15,6 +15,14 @@ It needs Node 22.15 or later.
 
 People shows an admin no address but their own and those of invitations not yet accepted. To find an account, they type its whole address. So an admin can still confirm a guess at someone's address.
 
+## Cards lie face down
+**A card is face down until its author opens it, and turns face down again when the host changes their screen.** That's at a new round, the last call, a change of plan, being checked in or out, a change to their own table, and when "There's nobody new" comes or goes. A reload, or a change to their own details, does it too. So a tap on the spot where a button was makes the tick that they aimed at, or none.
+
+The rule has its limits:
+- A tap that comes too late is lost, with no message. The card still says "Not ticked yet", or keeps its earlier tick, and they open it again.
+- That tap goes to whatever is on the spot by then. If that's another card's "Open card", the card opens, and shows any tick or note on it. Tapping the spot again only hides it, but a guest who goes on without reading the name can still tick the wrong card.
+- What a guest does themselves, such as opening another card, can move the ones that are open.
+
 ## What people can work out
 Nobody is told someone else's wishes, and no guest is told who is kept apart. But people can infer some of both:
 - **From the seating.** Two who share a table each want the other's gender, so each also learns something of the other's gender. Two who sit out beside an empty table, and haven't met, either don't suit each other or are kept apart.

@@ -98,7 +98,8 @@ test "each guest's phone follows the evening, and shows their own table" with te
     expect phones[0].is_visible("You've checked out")
     expect phones[1].texts(css(".right-now .stack > *")) == ["Round 2", "Table 1", "with ed"]
     expect phones[1].is_visible("Round 2 has started. Go to table 1.")
-    expect phones[1].is_visible("cy: both") and not phones[1].is_visible("ed: both")
+    expect phones[1].texts(css("article .status")) == ["For after your chat", "Not ticked yet"]
+    expect not phones[1].is_visible("cy: both") and not phones[1].is_visible("ed: both")
   })
 }
 
@@ -187,9 +188,8 @@ test "whatever is on a card stays hidden until its author opens it" with test_ta
       expect phone.count(secrets) == 0 and not phone.screen().contains("Talks a lot")
     }
 
-    // An empty card has nothing to hide, so by now it's face up, ready to be ticked.
     written = [choice is not none, note != ""].count(is_written => is_written)
-    if written > 0 { phone.click("Open card for bo") }
+    phone.click("Open card for bo")
     expect phone.is_visible("bo: both") and phone.count(secrets) == written
   })
 }
@@ -360,5 +360,42 @@ test "whatever the host does, no tick's button comes to a new spot, and nothing 
         expect phone.count(secrets) <= shown
       }
     }
+  })
+}
+
+test "opening a card puts none of its ticks where the finger is" with test_tabs {
+  play(() => {
+    (_, _, phone) = in_round_three()
+    for width in [320, 390, 820] {
+      phone.resize(width, 800)
+      spot = aim_at(phone, "Open card for cy", 400.0)
+      for is_open in [true, false] {
+        tap_at(phone, spot)
+        expect phone.is_visible("cy: romance") == is_open
+      }
+    }
+
+    expect phone.has_text(css("main"), "0 of 3 filled in.")
+  })
+}
+
+test "a card stays open through what doesn't show, and a half-typed note outlasts a new round"
+    with test_tabs {
+  play(() => {
+    party = planned()
+    (ann, _, _) = (party.arrived("ann"), party.arrived("bo"), party.next_round())
+    phone = ann.open_tab("/evenings/{party.id}")
+    phone.click("Open card for bo")
+    _ = party.arrived("cy")
+    wait(3s)
+    phone.click("bo: both")
+    phone.click("Note about bo")
+    phone.type("What will remind you of bo?", "Plays the cello")
+    _ = party.next_round()
+    wait(3s)
+    phone.click("Save")
+    expect ann.send(Server.chats.mine(party.id)).map(it => (it.choice, it.note))
+      == [(some(Choice.both), "Plays the cello"), (none, "")]
+    expect not phone.screen().contains("Plays the cello")
   })
 }

@@ -164,6 +164,7 @@ test "the host makes the last call and ends the evening, and each guest sees the
     desk.click("Make the last call")
     wait(3s)
     expect ann.is_visible("You have 1 blank card. A blank card can't be a match.")
+    ann.click("Open card for bo")
     ann.click("bo: friendship")
     expect ann.is_visible("Yours are all filled in. Any matches will appear here.")
     expect not ann.screen().contains("di@")

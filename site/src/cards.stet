@@ -2,87 +2,90 @@
 import editing { Draft }
 import icons { Icon }
 import widgets/dialog
+import ../../share/stages { Stage }
 import ../../src/chats { Chat }
-import ../../src/rows { Choice }
+import ../../src/evenings { Listing }
+import ../../src/rows { Choice, Details }
+import ../../src/tickets { Ticket }
 import ./guest_parts { ChoiceIcon, Tag }
 import ./layout { SaveOrCancel }
 
-pub view Cards(chats: List<Chat>, round: Int, is_last_call: Bool) {
+// All that a host can change on a guest's screen. Any of it may move the cards.
+data Surroundings { details: Details, stage: Stage, round: Int, ticket: Ticket, chat_count: Int }
+
+pub view Cards(listing: Listing, ticket: Ticket, chats: List<Chat>) {
   live filled = chats.count(chat => chat.choice is not none)
+  live surroundings = Surroundings {
+    details: listing.details,
+    stage: listing.stage,
+    round: listing.round,
+    ticket,
+    chat_count: chats.size,
+  }
+
+  // It's kept here, so that a note that's being typed outlasts its card being turned down.
+  var writing_about: Int? = none
 
   <hgroup>
     <h2>"Your cards"</h2>
     <p>"{@filled} of {chats.size} filled in. Nobody else sees them, not even the host."</p>
   </hgroup>
   for chat in chats.reversed() key chat.id.round {
-    <ChatCard chat={chat} round={round} is_last_call={is_last_call}/>
+    // The key turns a card face down as it moves, so a tick's button never arrives under a finger.
+    <ChatCard
+      key={@surroundings}
+      chat={chat}
+      is_due={chat.id.round < listing.round or listing.stage is :last_call}
+      on.write={@writing_about = chat.id.round}
+    />
+    if @writing_about == chat.id.round {
+      <NoteEditor chat={chat} on.close={@writing_about = none}/>
+    }
   }
 }
 
-// Whoever is across the table may see the phone. So at each round, their card and any with a tick
-// or a note start face down. That also keeps a new card's buttons from arriving under a finger.
-view ChatCard(chat: Chat, round: Int, is_last_call: Bool) {
-  var opened_in: Int? = none
-  var is_writing = false
+// A card is face down until its author opens it. Whoever is across the table may see the phone.
+view ChatCard(chat: Chat, is_due: Bool, on.write) {
+  var is_open = false
   live name = chat.partner.name
+  live verb = if @is_open { "Hide" } else { "Open" }
   live choice: Choice? = if Server.chats.tick.pending_for(chat.id) is some(sent) {
     sent.choice
   } else {
     chat.choice
   }
 
-  live is_due = chat.id.round < round or is_last_call
-  live stays_face_up = @is_due and @choice is none and chat.note.is_blank()
-  live is_face_up = @stays_face_up or @opened_in == round
-
   <article class="card stack" aria-label="Your card for {@name}">
     <div class="heading">
       <Tag tag={chat.partner}/>
       <small class="muted">"Round {chat.id.round}"<br/>"Table {chat.table_number}"</small>
     </div>
-    if @is_face_up {
-      <Choices
-        name={@name}
-        chosen={@choice}
-        on.choose={
-          @opened_in = round
-          Server.chats.tick(chat.id, value)
-        }
-      />
-      if not chat.note.is_blank() { <p class="note">{chat.note}</p> }
-    }
+    // This row is above the choices, so if a stray tap opens a card, a second one only hides it.
     <div class="row">
-      if @is_face_up {
-        <button
-          class="ghost"
-          aria-label="Note about {@name}"
-          on.click={
-            @opened_in = round
-            @is_writing = true
-          }
-        >
+      if @is_open {
+        <button class="ghost" aria-label="Note about {@name}" on.click={on.write()}>
           <Icon name={icons.pencil}/>"Note to self"
         </button>
       } else if @choice is none {
         <span class="status warning">
-          if @is_due { "Not ticked yet" } else { "For after your chat" }
+          if is_due { "Not ticked yet" } else { "For after your chat" }
         </span>
       } else {
         <span class="status success">"Filled in"</span>
       }
-      if not @stays_face_up {
-        verb = if @is_face_up { "Hide" } else { "Open" }
-        <button
-          class="ghost end"
-          aria-label="{verb} card for {@name}"
-          on.click={@opened_in = if @is_face_up { none } else { round }}
-        >
-          <Icon name={if @is_face_up { icons.eye_off } else { icons.eye }}/>"{verb} card"
-        </button>
-      }
+      <button
+        class="ghost end"
+        aria-label="{@verb} card for {@name}"
+        on.click={@is_open = not @is_open}
+      >
+        <Icon name={if @is_open { icons.eye_off } else { icons.eye }}/>"{@verb} card"
+      </button>
     </div>
+    if @is_open {
+      <Choices name={@name} chosen={@choice} on.choose={Server.chats.tick(chat.id, value)}/>
+      if not chat.note.is_blank() { <p class="note">{chat.note}</p> }
+    }
   </article>
-  if @is_writing { <NoteEditor chat={chat} on.close={@is_writing = false}/> }
 }
 
 view Choices(name: Str, chosen: Choice?, on.choose: Choice) {

@@ -41,7 +41,7 @@ view Tonight(listing: Listing, ticket: Ticket, my_chats: List<Chat>) {
   if my_chats.is_empty() {
     <About listing={listing}/>
   } else {
-    <Cards chats={my_chats} round={listing.round} is_last_call={listing.stage is :last_call}/>
+    <Cards listing={listing} ticket={ticket} chats={my_chats}/>
   }
 }
 
