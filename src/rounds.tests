@@ -144,6 +144,41 @@ test "Max comes late where men outnumber women, starts level with the men, and s
   })
 }
 
+test "Max has the same four chats whether or not he ticks one more wish" with test_tabs {
+  set_time_limit(2m)
+  wants: List<Gender> = each([:woman], [:woman, :non_binary], [:woman, :man])
+  play(() => {
+    party = planned(Details { ..by_preference(), places: 25 })
+    for number in 0..8 { _ = party.arrived_as("woman{number}", :woman) }
+    for number in 0..16 { _ = party.arrived_as("man{number}", :man) }
+    for _ in 1..=8 { _ = party.next_round() }
+    latecomer = party.arrived_as("max", :man, wants)
+    for _ in 9..=16 { _ = party.next_round() }
+    expect latecomer.send(Server.chats.mine(party.id)).map(it => it.id.round) == [10, 12, 14, 16]
+    desk = party.open_desk()
+    desk.type("Find a guest", "max")
+    wait(1s)
+    expect desk.texts(css("tbody tr > :nth-child(5)")) == ["4"]
+  })
+}
+
+test "Max starts level with the men who share a wish with him, and not with all the men" {
+  play(() => {
+    party = planned(by_preference())
+    for name in ["ann", "di"] { _ = party.arrived_as(name, :woman) }
+    for number in 0..4 { _ = party.arrived_as("wants_women{number}", :man) }
+    for number in 0..4 { _ = party.arrived_as("wants_men{number}", :man, [:man]) }
+    for _ in 1..=2 { _ = party.next_round() }
+    expect party.host.send(Server.door.guests(party.id)).map(it => it.sat_out)
+      == [0, 0, 1, 1, 1, 1, 0, 0, 0, 0]
+
+    latecomer = party.arrived_as("max", :man, [:woman, :non_binary])
+    for _ in 3..=4 { _ = party.next_round() }
+    expect latecomer.send(Server.tickets.mine(party.id))?.sat_out == [3]
+    expect latecomer.send(Server.chats.mine(party.id)).map(it => it.id.round) == [4]
+  })
+}
+
 test "by preference, a raise is to the lowest who stayed with the same gender and wishes, if any" {
   var db = State {}
   guests: List<(Text, Gender, List<Gender>, List<Int>)> = [
