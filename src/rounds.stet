@@ -210,6 +210,10 @@ fn listed_guest(db: State, id: Str, guest_id: Str) -> Guest {
 // Whoever missed the previous round starts level with the lowest of their peers.
 fn raise_newcomers(edit db: State, id: Str, previous: Int, present: [Text]) {
   claim has_raised(old db, db, id, present, who_stayed(old db, id, previous, present))
+  claim every guest_id: Text {
+    (was, now) = (standing_of(old db, id, guest_id), standing_of(db, id, guest_id))
+    if took_part(old db, id, guest_id, previous) { now == was } else { now >= was }
+  }
 
   stayers = who_stayed(db, id, previous, present)
   levels = present.map(guest_id => level_for(db, id, guest_id, stayers))
@@ -246,16 +250,24 @@ fn lowest_standing(db: State, id: Str, guest_ids: [Text]) -> Int? {
   listed_guest(db, id, lowest).standing()
 }
 
-// `level` is the lowest standing among those who stayed and gave the same answers as this guest,
-// or among all who stayed if none did.
+// `level` is the lowest standing among this guest's peers.
 spec fn is_level(db: State, id: Str, guest_id: Str, stayers: [Text], level: Int) -> Bool {
-  is_alone = every it in stayers { not db.answered_alike(id, guest_id, it) }
-  any it in stayers {
-    (is_alone or db.answered_alike(id, guest_id, it)) and standing_of(db, id, it) == level
-  }
+  any it in stayers { is_peer(db, id, guest_id, stayers, it) and standing_of(db, id, it) == level }
     and every it in stayers {
-      if is_alone or db.answered_alike(id, guest_id, it) { standing_of(db, id, it) >= level }
+      if is_peer(db, id, guest_id, stayers, it) { standing_of(db, id, it) >= level }
     }
+}
+
+// A guest's peers are the first of these groups that has anyone who stayed: those with the same
+// gender and wishes, those with the same gender and a wish in common, and everyone.
+spec fn is_peer(db: State, id: Str, guest_id: Str, stayers: [Text], other_id: Str) -> Bool {
+  if any it in stayers { db.answered_alike(id, guest_id, it) } {
+    db.answered_alike(id, guest_id, other_id)
+  } else if any it in stayers { db.answered_partly_alike(id, guest_id, it) } {
+    db.answered_partly_alike(id, guest_id, other_id)
+  } else {
+    true
+  }
 }
 
 spec fn took_part(db: State, id: Str, guest_id: Str, round: Int) -> Bool {

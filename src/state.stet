@@ -98,6 +98,14 @@ pub spec fn State.answered_alike(self, id: Str, guest_id: Str, other_id: Str) ->
     and @wishes_of(id, guest_id) == @wishes_of(id, other_id)
 }
 
+// They have the same gender, and at least one wish in common.
+pub spec fn State.answered_partly_alike(self, id: Str, guest_id: Str, other_id: Str) -> Bool {
+  mine = @wishes_of(id, guest_id) else return false
+  theirs = @wishes_of(id, other_id) else return false
+  @genders.row((id, guest_id)) == @genders.row((id, other_id))
+    and any gender: Gender { mine.has(gender) and theirs.has(gender) }
+}
+
 pub fn State.chat_count(self, id: Str, guest_id: Str) -> Int {
   @meetings.all_by(it => it.seat).under((id, guest_id)).count()
 }

@@ -103,8 +103,16 @@ fn Model.next_standing(self, guest: Int) -> Int {
   diary = @diaries[guest]
   if diary.was_here or not diary.is_here { return diary.standing }
   stayers = @diaries.filter(it => it.is_here and it.was_here)
-  among_peers = stayers.filter(it => it.profile == diary.profile).map(it => it.standing).min()
-  max(diary.standing, among_peers else stayers.map(it => it.standing).min() else 0)
+  closest = stayers.min_by(it => (diary.distance_to(it), it.standing))
+  max(diary.standing, closest?.standing else 0)
+}
+
+// Which of the three groups for a raise `other` is in.
+fn Diary.distance_to(self, other: Diary) -> Int {
+  (some(mine), some(theirs)) = (@profile, other.profile) else return 1
+  if mine == theirs { return 1 }
+  shares_a_wish = mine.wants.genders.any(it => theirs.wants.genders.has(it))
+  if mine.gender == theirs.gender and shares_a_wish { 2 } else { 3 }
 }
 
 // Those who are here, starting with whoever most deserves a seat.
