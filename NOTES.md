@@ -57,10 +57,11 @@ A table of one's own:
 26. No table is two guests' own, and each is from 1 to the evening's number of tables. The host can't cut the tables below one that's been given.
 27. A guest keeps their table when they're checked out, and loses it with their place.
 
-On the screens:
+On the night:
 
 28. Nothing that the host does turns a guest's tap into a tick for someone else. README.md has the rule that sees to it.
 29. A tick or a note is never turned up unasked.
+30. A latecomer starts level with the guests most like them, and nobody who stayed is raised or lowered.
 
 ## Other rules
 - An evening's date and time are the venue's own, with no time zone. A date counts as passed at noon UTC on the next day. An evening can't be planned for such a date, and is then listed only for its host, its guests and the admins.
@@ -86,7 +87,7 @@ On the screens:
 - If no two guests who are there may share a table, the round is refused with "There are no new pairs to seat". With fewer than two there, the host is asked to check in two first.
 - A guest who is sitting out, and may share a table with nobody who is checked in, is told "There's nobody new for you to meet just now", with no reason. That round still counts as sat out.
 - Two guests who were seated count as having met, and neither as sitting out, even if one slipped away. Both keep the card.
-- When a round starts, each checked-in guest who wasn't checked in when the previous round started is raised to the lowest standing among the checked-in guests who were. By preference, only those with the same gender and wishes count, unless there are none. Nobody is lowered, those who stayed are never raised, and if none stayed, nobody is. A raise lasts for that evening. Screens count only the rounds really sat out.
+- When a round starts, each checked-in guest who wasn't checked in when the previous round started is raised to the lowest standing among the checked-in guests who were. By preference, only the first of these groups that has anyone who stayed counts: those with the same gender and wishes, those with the same gender and at least one wish in common, and everyone. Nobody is lowered, those who stayed are never raised, and if none stayed, nobody is. A raise lasts for that evening. Screens count only the rounds really sat out.
 - Among guests of equal standing, a seat goes to whoever sat out latest, then to whoever has had the fewest chats, and then to the older account.
 - Checking someone out before their first round undoes their check-in. Someone who leaves later keeps their cards and matches, and can be checked in again.
 - Disabling an account checks that guest out of every evening that isn't over, as the host would. They keep their place, and can't be checked in until they're enabled. Enabling checks nobody in. Meanwhile their matches at any evening see just what they would if the contact details were blank. That covers accounts that were disabled before this rule, too.

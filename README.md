@@ -69,7 +69,7 @@ A guest's own details
 Two guests *may share a table* if they haven't met, aren't kept apart, and fit each other's wishes. A guest's *standing* is the rounds that they've sat out, plus any raise for coming late or stepping out.
 - The host or an admin can always start a round if two guests who are there may share a table. The evening mustn't be over, their screen has to be up to date, and they can't be one of its guests.
 - Two who may share a table never both sit out beside an empty one. That a round fills as many tables as it could is only tested.
-- A guest who missed the previous round is raised to the lowest standing among those who stayed, if that's higher. If some of those have the same gender and wishes, only they count. Nobody else is raised, and a raise is never taken back.
+- A guest who missed the previous round is raised to the lowest standing among those who stayed, if that's higher. If some of those have the same gender and wishes, only they count. Failing that, if some have the same gender and a wish in common, only they count. Nobody else is raised, nobody is lowered, and a raise is never taken back.
 - Everyone who is there joins the queue for seats, highest standing first. That seats then go in that order is only tested.
 - The table that's chosen for a pair with none of their own is the lowest-numbered that's free, with those that are nobody's own going first. That the round then seats them there is only tested.
 - The server works out correctly whether a guest may share a table with anyone who is checked in. When it tells them that there's nobody new is only tested.

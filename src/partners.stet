@@ -73,3 +73,12 @@ pub fn are_alike(db: State, id: Str, guest_id: Str, other_id: Str) -> Bool {
 
   answers_of(db, id, guest_id) == answers_of(db, id, other_id)
 }
+
+// Whether they have the same gender, and at least one wish in common.
+pub fn are_partly_alike(db: State, id: Str, guest_id: Str, other_id: Str) -> Bool {
+  claim result == db.answered_partly_alike(id, guest_id, other_id)
+
+  (one, other) = (answers_of(db, id, guest_id), answers_of(db, id, other_id))
+  (some(mine), some(theirs)) = (one.wishes, other.wishes) else return false
+  one.gender == other.gender and Gender.all.any(gender => mine.has(gender) and theirs.has(gender))
+}

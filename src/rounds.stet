@@ -242,7 +242,9 @@ fn level_for(db: State, id: Str, guest_id: Str, stayers: [Text]) -> Int? {
 
   if stayers.has(guest_id) { return none }
   alike = stayers.filter(other_id => partners.are_alike(db, id, guest_id, other_id))
-  lowest_standing(db, id, if alike.is_empty() { stayers } else { alike })
+  if not alike.is_empty() { return lowest_standing(db, id, alike) }
+  partly_alike = stayers.filter(other_id => partners.are_partly_alike(db, id, guest_id, other_id))
+  lowest_standing(db, id, if partly_alike.is_empty() { stayers } else { partly_alike })
 }
 
 fn lowest_standing(db: State, id: Str, guest_ids: [Text]) -> Int? {
@@ -252,7 +254,9 @@ fn lowest_standing(db: State, id: Str, guest_ids: [Text]) -> Int? {
 
 // `level` is the lowest standing among this guest's peers.
 spec fn is_level(db: State, id: Str, guest_id: Str, stayers: [Text], level: Int) -> Bool {
-  any it in stayers { is_peer(db, id, guest_id, stayers, it) and standing_of(db, id, it) == level }
+  any it in stayers {
+    is_peer(db, id, guest_id, stayers, it) and standing_of(db, id, it) == level
+  }
     and every it in stayers {
       if is_peer(db, id, guest_id, stayers, it) { standing_of(db, id, it) >= level }
     }

@@ -179,7 +179,7 @@ test "Max starts level with the men who share a wish with him, and not with all 
   })
 }
 
-test "by preference, a raise is to the lowest who stayed with the same gender and wishes, if any" {
+test "by preference, a raise is to the lowest who stayed, among those most like the latecomer" {
   var db = State {}
   guests: List<(Text, Gender, List<Gender>, List<Int>)> = [
     ("ann", :woman, [:man], [5]),
@@ -189,7 +189,9 @@ test "by preference, a raise is to the lowest who stayed with the same gender an
     ("like bo", :man, [:woman], []),
     ("like di", :man, [:woman, :man], []),
     ("other gender", :non_binary, [:woman], []),
-    ("other wishes", :man, [:man], []),
+    ("a wish of di's", :man, [:man], []),
+    ("a wish of all three men's", :man, [:woman, :non_binary], []),
+    ("other wishes", :man, [:non_binary], []),
     ("was ahead", :woman, [:man], [1, 2]),
   ]
   for (name, gender, wants, sat_out) in guests {
@@ -200,7 +202,8 @@ test "by preference, a raise is to the lowest who stayed with the same gender an
 
   present = guests.map(it => it.0)
   raise_newcomers(edit db, "e", 5, present)
-  expect present.map(name => listed_guest(db, "e", name).standing()) == [1, 3, 4, 2, 3, 2, 1, 1, 2]
+  expect present.map(name => listed_guest(db, "e", name).standing())
+    == [1, 3, 4, 2, 3, 2, 1, 2, 2, 1, 2]
 }
 
 test "only those who are here are seated, and a round that's missed doesn't count as sat out" {
