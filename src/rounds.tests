@@ -300,6 +300,38 @@ test "the desk forecasts each round, and shows its tables and each guest's tally
   })
 }
 
+test "the last call asks first while the round has time left, and not once it's up" with test_tabs {
+  play(() => {
+    party = planned()
+    (ann, bo, _) = (party.arrived("ann"), party.arrived("bo"), party.arrived("cy"))
+    _ = party.next_round()
+    (desk, phone) = (party.open_desk(), ann.open_tab("/evenings/{party.id}"))
+    display = party.host.open_tab("/evenings/{party.id}/display")
+    desk.click("Make the last call")
+    expect desk.is_visible("Round 1 still has time left. Move on?")
+    desk.click("Wait")
+    wait(1m)
+    for tab in [desk, phone, display] { expect tab.texts(css(".countdown")) == ["4:00 left"] }
+    expect phone.is_visible("with bo") and display.texts(css(".floor li > span")) == ["ann", "bo"]
+
+    desk.click("Make the last call")
+    desk.click("Move on")
+    wait(3s)
+    expect desk.is_visible("Last call") and display.is_visible("Last call")
+    expect phone.is_visible("Last call for cards")
+
+    sequel = party.sequel()
+    sequel.admit(ann, "ann")
+    sequel.admit(bo, "bo")
+    _ = sequel.next_round()
+    desk.visit("/evenings/{sequel.id}/desk")
+    wait(301s)
+    expect desk.is_visible("Time's up")
+    desk.click("Make the last call")
+    expect desk.is_visible("Last call")
+  })
+}
+
 test "one press starts one round, whatever the network does" with test_tabs {
   play(() => {
     party = planned(Details { ..spring_mixer(), tables: 1 })
