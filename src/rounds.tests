@@ -332,6 +332,39 @@ test "the last call asks first while the round has time left, and not once it's 
   })
 }
 
+test "either way to end a round asks just when the desk shows time left" with test_tabs {
+  button = each("Start round 2", "Make the last call")
+  elapsed = each(1s, 299.8s, 300.3s, 302s)
+  play(() => {
+    party = planned()
+    for name in ["ann", "bo", "cy"] { _ = party.arrived(name) }
+    _ = party.next_round()
+    wait(0.7s)  // So the page's seconds aren't in step with the round's.
+    (desk, before) = (party.open_desk(), party.overview().progress)
+    wait(elapsed - 0.7s)
+    shows_time_left = not desk.is_visible("Time's up")
+    desk.click(button)
+    expect desk.is_visible("Move on") == shows_time_left
+    expect (party.overview().progress == before) == shows_time_left
+  })
+}
+
+test "a yes for one round doesn't cut short the next, which an admin has just started"
+    with test_tabs {
+  button = each("Start round 2", "Make the last call")
+  play(() => {
+    party = planned()
+    for name in ["ann", "bo", "cy"] { _ = party.arrived(name) }
+    _ = party.next_round()
+    desk = party.open_desk()
+    desk.click(button)
+    signed_in("admin").send(Server.rounds.start(party.seen()))
+    wait(each(0s, 3s))
+    desk.click("Move on")
+    expect party.overview().progress == Progress { id: party.id, stage: :under_way, round: 2 }
+  })
+}
+
 test "one press starts one round, whatever the network does" with test_tabs {
   play(() => {
     party = planned(Details { ..spring_mixer(), tables: 1 })

@@ -2,6 +2,7 @@
 // import that file here.
 import calls { CallError }
 import site
+import ../../src/rounds
 import ./layout { Layout }
 import ./account_screen
 import ./desk_screen
@@ -11,7 +12,12 @@ import ./home_screen
 import ./people_screen
 import ./plan_screens
 import ./reset_screens
+import ./round_controls { may_move_on }
 import ./welcome { Welcome }
+
+// These are the only calls that end a round. No screen makes one without asking, if there's time left.
+claim before Server.rounds.start(_) { may_move_on returned true }
+claim before Server.rounds.last_call(_) { may_move_on returned true }
 
 // The page's settings, which an ordinary app leaves as they are.
 const config = site.Config {}

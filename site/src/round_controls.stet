@@ -10,14 +10,8 @@ pub view RoundControls(listing: Listing, overview: Overview) {
   live stage = overview.progress.stage
   live decision = calls.deciding_on(overview.progress)
 
-  // A round can't be undone, so a press that cuts the last one short has to be confirmed.
   fn start_round() {
-    if listing.round_ends is some(ends) and Clock.now() < ends {
-      question = "Round {@round} still has time left. Move on?"
-      if not await dialog.confirm(question, accept: "Move on", decline: "Wait") { return }
-    }
-
-    await Server.rounds.start(@decision.seen)
+    if await may_move_on(listing) { await Server.rounds.start(@decision.seen) }
   }
 
   fn end_evening() {
@@ -67,6 +61,18 @@ pub view RoundControls(listing: Listing, overview: Overview) {
       }
     </div>
   </div>
+}
+
+// A round can't be undone, so a press that cuts one short has to be confirmed.
+pub fn may_move_on(listing: Listing) -> Bool {
+  claim if succeeds and result and listing.round_ends is some(due) {
+    dialog.confirm returned true or any Clock.now() returned now { now >= due }
+  }
+
+  ends = listing.round_ends else return true
+  if Clock.now() >= ends { return true }
+  question = "Round {listing.round} still has time left. Move on?"
+  await dialog.confirm(question, accept: "Move on", decline: "Wait")
 }
 
 fn forecast(overview: Overview) -> Text {
