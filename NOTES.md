@@ -62,6 +62,7 @@ On the night:
 28. Nothing that the host does turns a guest's tap into a tick for someone else. README.md has the rule that sees to it.
 29. A tick or a note is never turned up unasked.
 30. A latecomer starts level with the guests most like them, and nobody who stayed is raised or lowered.
+31. A round that shows time left on the desk is never cut short, by the next round or the last call, unless the host confirms it.
 
 ## Other rules
 - An evening's date and time are the venue's own, with no time zone. A date counts as passed at noon UTC on the next day. An evening can't be planned for such a date, and is then listed only for its host, its guests and the admins.
@@ -92,7 +93,7 @@ On the night:
 - Checking someone out before their first round undoes their check-in. Someone who leaves later keeps their cards and matches, and can be checked in again.
 - Disabling an account checks that guest out of every evening that isn't over, as the host would. They keep their place, and can't be checked in until they're enabled. Enabling checks nobody in. Meanwhile their matches at any evening see just what they would if the contact details were blank. That covers accounts that were disabled before this rule, too.
 - The room's display shrinks the seating until all of it fits the screen.
-- A round's countdown is only a guide. Nothing happens when it runs out, and the host is asked to confirm if they move on early.
+- A round's countdown is only a guide, and goes by each device's own clock. Nothing happens when it runs out, except that the host can then move on without being asked.
 - A card has room for a private note. A note that's being typed stays open when the cards turn face down.
 - The host has to make a last call before ending the evening. Starting another round takes it back.
 - An evening has at most 200 places and 100 tables. Two guests who have met can be seated together again at another evening, where their old cards don't count.

@@ -34,7 +34,7 @@ Guests also see when a gender becomes full, which says something of whoever has 
 No guest is told of another's own table, but anyone can see who doesn't move.
 
 ## What's proved, and what's only tested
-NOTES.md has the rules and the open questions, and REVIEWS.md has what reviews found. The proofs are about the server, and none covers the screens.
+NOTES.md has the rules and the open questions, and REVIEWS.md has what reviews found. The proofs are about the server, apart from one about the desk.
 
 **Proved of every change that's saved** (src/state.stet):
 
@@ -95,6 +95,9 @@ In all else that the screens load, apart from the admins' People screen
 - The same goes for a kept-apart pair, which the desk also lists.
 - It goes for someone else's gender too, except that the desk shows it, and an evening's page says which genders are full. That the list of all evenings says no more is only tested.
 - Someone else's own table only shows on the desk's guest list, until a round seats them at it.
+
+**Proved of the page** (site/src/app.stet and site/src/round_controls.stet):
+- No screen starts a round or makes the last call unless the host has answered yes, or the round that it was given has no time left by that device's clock. That this is the round on the desk, that the countdown agrees, and that there's no question once time is up are only tested. The server doesn't ask.
 
 **Where the proofs stop:**
 - They trust Stet's store and its sign-in.

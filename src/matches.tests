@@ -162,6 +162,7 @@ test "the host makes the last call and ends the evening, and each guest sees the
       (guests[0].open_tab("/evenings/{party.id}"), guests[1].open_tab("/evenings/{party.id}"))
     desk = party.open_desk()
     desk.click("Make the last call")
+    desk.click("Move on")
     wait(3s)
     expect ann.is_visible("You have 1 blank card. A blank card can't be a match.")
     ann.click("Open card for bo")

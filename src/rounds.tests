@@ -301,6 +301,7 @@ test "the desk forecasts each round, and shows its tables and each guest's tally
 }
 
 test "the last call asks first while the round has time left, and not once it's up" with test_tabs {
+  set_time_limit(2m)
   play(() => {
     party = planned()
     (ann, bo, _) = (party.arrived("ann"), party.arrived("bo"), party.arrived("cy"))

@@ -10,7 +10,7 @@ pub view Countdown(ends: Moment) {
     loop {
       @now = Clock.now()
       if @now >= ends { break }
-      await sleep(1s)
+      await sleep(min(1s, ends - @now))  // So it never shows time left once there's none.
     }
   }
 

@@ -14,6 +14,10 @@ pub view RoundControls(listing: Listing, overview: Overview) {
     if await may_move_on(listing) { await Server.rounds.start(@decision.seen) }
   }
 
+  fn make_last_call() {
+    if await may_move_on(listing) { await Server.rounds.last_call(@decision.seen) }
+  }
+
   fn end_evening() {
     detail = "Cards close and guests see their matches. This can't be undone."
     if await dialog.confirm(
@@ -53,9 +57,7 @@ pub view RoundControls(listing: Listing, overview: Overview) {
         "Start round {@round + 1}"
       </button>
       if @stage is :under_way {
-        <button on.click={await Server.rounds.last_call(@decision.seen)}>
-          "Make the last call"
-        </button>
+        <button on.click={await make_last_call()}>"Make the last call"</button>
       } else if @stage is :last_call {
         <button class="glow" on.click={await end_evening()}>"End the evening"</button>
       }
