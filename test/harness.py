@@ -15,7 +15,8 @@ class Person:
     def __init__(self, name):
         self.name = name
         self.login = {"email": f"{name}@example.com", "password": "a-password"}
-        cookies = urllib.request.HTTPCookieProcessor(http.cookiejar.CookieJar())
+        self.cookies = http.cookiejar.CookieJar()
+        cookies = urllib.request.HTTPCookieProcessor(self.cookies)
         self.browser = urllib.request.build_opener(cookies, urllib.request.ProxyHandler({}))
 
     def call(self, export, **arguments):
