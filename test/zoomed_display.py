@@ -5,17 +5,30 @@ import time
 from chromium import zoomed_tab
 from harness import Person, move_on, serving
 
+ZOOMS = [33, 67, 75, 110, 175, 300, 500]
+WINDOWS = [(1280, 800), (1920, 953), (1366, 657)]
+
 # `size` is the seating's type as a percentage of the screen's, and `bottom` is how far down the
-# window it reaches, from 0 to 1.
+# window it reaches, from 0 to 1. It also tries the next size up, and the full size.
 MEASURE = """(() => {
   const [main, floor] = ["main", ".floor"].map(it => document.querySelector(it))
   if (!floor) return null
   const type = it => parseFloat(getComputedStyle(it).fontSize)
+  const [plan, size] = [floor.parentElement, Math.round(100 * type(floor) / type(main))]
+  const bottom = () => plan.getBoundingClientRect().bottom
+  const would_fit = percent => {
+    const was = plan.style.fontSize
+    plan.style.fontSize = percent + "%"
+    const spare = visualViewport.height - parseFloat(getComputedStyle(main).paddingBottom) - bottom()
+    plan.style.fontSize = was
+    return spare >= 1
+  }
   return {
     zoom: Math.round(100 * devicePixelRatio),
     tables: floor.children.length,
-    size: Math.round(100 * type(floor) / type(main)),
-    bottom: floor.parentElement.getBoundingClientRect().bottom / visualViewport.height,
+    size,
+    bottom: bottom() / visualViewport.height,
+    could_be_larger: size < 100 && [size + 2, 100].some(would_fit),
   }
 })()"""
 
@@ -51,6 +64,10 @@ def fills_the_screen(seen):
     return seen["tables"] == 100 and 0.8 <= seen["bottom"] <= 1
 
 
+def is_as_large_as_fits(seen):
+    return seen["bottom"] <= 1 and not seen["could_be_larger"]
+
+
 with serving():
     host = Person("admin")
     host.call("account/sign_in", **host.login)
@@ -59,7 +76,7 @@ with serving():
         guest.start_joining()
     for guest in guests:
         guest.finish_joining()
-    small, large = in_round_one(host, guests[:4]), in_round_one(host, guests)
+    small, middling, large = (in_round_one(host, guests[:count]) for count in (4, 41, 200))
 
     for address, is_right, width, height, zoom in [
         (small, is_full_size, 1280, 800, 100),
@@ -75,3 +92,12 @@ with serving():
             tab.visit(host, address)
             case = f"{width} by {height} at {zoom}%"
             check(tab, lambda seen: seen["zoom"] == zoom and is_right(seen), case)
+
+    for zoom in ZOOMS:
+        with zoomed_tab(zoom) as tab:
+            for address, tables in (small, 2), (middling, 20), (large, 100):
+                tab.visit(host, address)
+                for width, height in WINDOWS:
+                    tab.resize(width, height)
+                    case = f"{tables} tables in {width} by {height} at {zoom}%"
+                    check(tab, lambda seen: seen["tables"] == tables and is_as_large_as_fits(seen), case)
