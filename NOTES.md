@@ -92,7 +92,7 @@ On the night:
 - Among guests of equal standing, a seat goes to whoever sat out latest, then to whoever has had the fewest chats, and then to the older account.
 - Checking someone out before their first round undoes their check-in. Someone who leaves later keeps their cards and matches, and can be checked in again.
 - Disabling an account checks that guest out of every evening that isn't over, as the host would. They keep their place, and can't be checked in until they're enabled. Enabling checks nobody in. Meanwhile their matches at any evening see just what they would if the contact details were blank. That covers accounts that were disabled before this rule, too.
-- The room's display shrinks the seating until all of it fits the screen.
+- The room's display shows the seating at full size whenever that fits, at any zoom. Otherwise it shrinks it, in steps of 2% and to a fifth at most, just until all of it fits the screen.
 - A round's countdown is only a guide, and goes by each device's own clock. Nothing happens when it runs out, except that the host can then move on without being asked.
 - A card has room for a private note. A note that's being typed stays open when the cards turn face down.
 - The host has to make a last call before ending the evening. Starting another round takes it back.

@@ -15,7 +15,8 @@ import ./reset_screens
 import ./round_controls { may_move_on }
 import ./welcome { Welcome }
 
-// These are the only calls that end a round. No screen makes one without asking, if there's time left.
+// These are the only calls that end a round. No screen makes one without asking, if there's time
+// left.
 claim before Server.rounds.start(_) { may_move_on returned true }
 claim before Server.rounds.last_call(_) { may_move_on returned true }
 

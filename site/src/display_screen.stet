@@ -49,15 +49,20 @@ view FittedFloorPlan(round: Round) {
       for step in reverse 10..=50 {
         @percent = 2 * step
         await next_draw()
-        if document.element("main").offset_height <= Window.size().1 { break }
+        if height_of(document.element("#plan")) <= height_of(document.element("#space")) { break }
       }
 
       await Window.wait_for(["resize"])
     }
   }
 
-  <div style.font-size="{@percent}%"><FloorPlan round={round}/></div>
+  <div id="space">
+    <div id="plan" style.font-size="{@percent}%"><FloorPlan round={round}/></div>
+  </div>
 }
+
+// This isn't rounded, since a zoomed window is seldom a whole number of pixels high.
+fn height_of(element: Element) -> F64 { element.get_bounding_client_rect().height }
 
 view Announcement(title: Str, text: Str) {
   <div class="announcement"><h1>{title}</h1><p class="muted">{text}</p></div>
