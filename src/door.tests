@@ -2,7 +2,9 @@ import calls { Edit }
 import test_tabs { BrowserTab, css }
 import server/scenarios { TestClient, wait }
 import ./account { joined, signed_in }
-import ./helpers { Party, by_preference, entry_as, entry_for, planned, refusal, spring_mixer }
+import ./helpers {
+  Party, by_preference, entry_as, entry_for, open_touch_screen, planned, refusal, spring_mixer,
+}
 import ./main { play }
 import ./people { id_of, invited }
 import ./rows { Details }
@@ -145,11 +147,7 @@ test "on a phone, a guest takes three lines with their table, however long their
     full_name = account.UserName.of("Wilhelmina".repeat(10)) else never
     _ = ann.send(Server.account.rename(Edit.of("ann", full_name)))
     ann.send(Server.tickets.sign_up(party.id, entry_as(name, :non_binary)))
-
-    // A touch screen has larger buttons. The first tab signs this browser in.
-    (_, desk) = (party.open_desk(), test_tabs.open_blank_tab(browser: "hal"))
-    desk.add_touch_screen()
-    desk.visit("/evenings/{party.id}/desk")
+    desk = open_touch_screen(party.host, "hal", "/evenings/{party.id}/desk")
     for (width, number) in [(320, none), (320, some(100)), (390, some(9)), (768, none)] {
       party.give_table(name, number)
       desk.resize(width, 800)
@@ -162,6 +160,39 @@ test "on a phone, a guest takes three lines with their table, however long their
     expect lines_taken(desk) == 3
     desk.click("Give a table to {name}")
     expect desk.is_visible("A table for {name} ({full_name})")
+  })
+}
+
+// Each guest's "Check in" or "Check out" shows whole, and nothing scrolls sideways.
+fn check_door_buttons(desk: BrowserTab, guests: Int) {
+  (list, buttons) = (desk.bounding_box(css(".guests")), css("tbody button[aria-label^=Check]"))
+  boxes = desk.bounding_boxes(buttons)
+  expect boxes.size == guests
+  for box in boxes {
+    expect list.x <= box.x and box.x + box.width <= list.x + list.width
+  }
+
+  for part in [buttons, css(".guests"), css("html")] {
+    expect not desk.overflows_horizontally(part)
+  }
+}
+
+test "on a tablet, Check in and Check out can be read whole during a round" with test_tabs {
+  set_time_limit(2m)
+  play(() => {
+    party = planned(by_preference())
+    for number in 0..13 {
+      _ = party.arrived_as("christopher{number}", :non_binary, [:non_binary])
+    }
+
+    _ = party.signed_up_as("christopher13", :non_binary, [:non_binary])
+    party.give_table("christopher0", 12)
+    _ = party.next_round()
+    desk = open_touch_screen(party.host, "hal", "/evenings/{party.id}/desk")
+    for width in [320, 390, 820, 900, 1024, 1080, 1280] {
+      desk.resize(width, 800)
+      check_door_buttons(desk, 14)
+    }
   })
 }
 
