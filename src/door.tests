@@ -196,6 +196,40 @@ test "on a tablet, Check in and Check out can be read whole during a round" with
   })
 }
 
+test "they show whole from 320 to 1400 px, with the widest text that the desk can have"
+    with test_tabs {
+  set_time_limit(5m)
+  (plan, is_touch) = each((by_preference(), true), (by_preference(), false), (spring_mixer(), true))
+  play(() => {
+    title = rows.Title.of("W".repeat(80)) else never
+    venue = rows.Venue.of("W".repeat(120)) else never
+    party = planned(Details { ..plan, title, venue, tables: 100 })
+    names = ["A", "B", "C"].map(it => it + "W".repeat(29))
+    for i, name in names {
+      (guest, full_name) = (joined("guest{i}"), account.UserName.of("W".repeat(100)) else never)
+      _ = guest.send(Server.account.rename(Edit.of("guest{i}", full_name)))
+      guest.send(Server.tickets.sign_up(party.id, entry_as(name, :non_binary, [:non_binary])))
+      if i < 2 {
+        party.host.send(Server.door.check_in(party.id, party.id_of(name)))
+      }
+    }
+
+    party.give_table(names[2], 100)
+    party.host.send(party.keep_apart(names[0], names[2]))
+    _ = party.next_round()
+    address: Text = "/evenings/{party.id}/desk"
+    desk = if is_touch { open_touch_screen(party.host, "hal", address) } else { party.open_desk() }
+
+    // A layout is tightest where it begins, which is at a whole rem or one pixel past it.
+    for rems in 20..=88 {
+      for width in [16 * rems, 16 * rems + 1] {
+        desk.resize(width, 800)
+        check_door_buttons(desk, 3)
+      }
+    }
+  })
+}
+
 // ## Guests with the same name
 
 // Signs up a new account under that name tag, and checks them in. Also returns their id.
