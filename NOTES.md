@@ -84,6 +84,7 @@ On the night:
 - If one of several guests has to move, those with the lowest-numbered tables are spared first. So a host should give the lowest number to whoever can least move.
 - A short evening may never seat two guests together who each have a table, and one that runs until everyone has met may take a few more rounds for their sake.
 - Pairs with no table of their own take the lowest-numbered tables that are nobody's own, whether or not an owner is there. If those run out, they take the lowest-numbered that their owners aren't using in that round.
+- At every width from 320 to 1400 px, the desk shows each "Check in" and "Check out" whole, and doesn't scroll sideways. Below 1152 px, the seating goes under the guest list.
 - On a phone, each guest takes at most three lines of the desk. Names that don't fit on one line are cut short there, and the form for that guest's table has them in full.
 - If no two guests who are there may share a table, the round is refused with "There are no new pairs to seat". With fewer than two there, the host is asked to check in two first.
 - A guest who is sitting out, and may share a table with nobody who is checked in, is told "There's nobody new for you to meet just now", with no reason. That round still counts as sat out.

@@ -1,7 +1,7 @@
-/* Tighter than a usual table, so that the door's buttons stay in view beside the seating. */
+/* Tighter than a usual table, so that the door's buttons stay in view, however long the names. */
 @media (width > 48rem) {
   .guests :global(:is(th, td):not(:first-child)) { padding-inline: 0.4rem }
-  .guests :global(td.wrap) { min-width: 7rem }
+  .guests :global(td.wrap) { min-width: 7rem; overflow-wrap: anywhere }
 }
 
 /* Where the rows become cards, each has three lines: the names, the facts, and the buttons. */

@@ -1,0 +1,1 @@
+hgroup { overflow-wrap: anywhere }
