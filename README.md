@@ -16,7 +16,7 @@ It needs Node 22.15 or later.
 People shows an admin no address but their own and those of invitations not yet accepted. To find an account, they type its whole address. So an admin can still confirm a guess at someone's address.
 
 ## Cards lie face down
-**A card is face down until its author opens it, and turns face down again when the host changes their screen.** That's at a new round, the last call, a change of plan, being checked in or out, a change to their own table, and when "There's nobody new" comes or goes. A reload, or a change to their own details, does it too. So a tap on the spot where a button was makes the tick that they aimed at, or none.
+**A card is face down until its author opens it, and turns face down again when the host changes their screen.** That's at a new round, the last call, a change of plan, being checked in or out, a change to their own table, and when "There's nobody new" comes or goes. A reload, or a change to their own details, does it too. So a tap on the spot where a tick's button was makes the tick that they aimed at, or none.
 
 The rule has its limits:
 - A tap that comes too late is lost, with no message. The card still says "Not ticked yet", or keeps its earlier tick, and they open it again.
@@ -126,6 +126,8 @@ In all else that the screens load, apart from the admins' People screen
 - That a refusal sends no live update to the other guest or to the host.
 - Which names count as the same, that a guest whose name is taken gets the lowest free number, and that every screen shows it.
 - That name tags, notes and contact details are saved as they were typed.
+- That nothing a host does brings a tick's button to a new spot, or turns up a tick or a note.
+- That the door's buttons show whole from 320 to 1400 px, and that the room's display is as large as fits at zooms from 33% to 500% (test/zoomed_display.py). Layout is only tested in Chromium.
 - All that the screens show, that a guest takes three lines of the desk on a phone, and what happens with races, lost replies and crashes.
 - An evening of 200 guests, which is the most allowed, on the built server, another at which all 200 have one name, one of 60 women and 140 men, and one at which all 100 tables are someone's own. The last two start each round within two seconds (test/full_house.py).
 - That an evening which an earlier build saved carries on as "Everyone" (test/old_evening.py), and that one from before own tables keeps its seating (test/old_seating.py).
