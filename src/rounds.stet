@@ -210,10 +210,6 @@ fn listed_guest(db: State, id: Str, guest_id: Str) -> Guest {
 // Whoever missed the previous round starts level with the lowest of their peers.
 fn raise_newcomers(edit db: State, id: Str, previous: Int, present: [Text]) {
   claim has_raised(old db, db, id, present, who_stayed(old db, id, previous, present))
-  claim every guest_id: Text {
-    (was, now) = (standing_of(old db, id, guest_id), standing_of(db, id, guest_id))
-    if took_part(old db, id, guest_id, previous) { now == was } else { now >= was }
-  }
 
   stayers = who_stayed(db, id, previous, present)
   levels = present.map(guest_id => level_for(db, id, guest_id, stayers))
@@ -224,6 +220,22 @@ fn raise_newcomers(edit db: State, id: Str, previous: Int, present: [Text]) {
     guest = listed_guest(db, id, guest_id)
     if guest.standing() >= level { continue }
     db.guests.put((id, guest_id), Guest { ..guest, raised_by: level - guest.sat_out.size })
+  }
+}
+
+// Nobody who stayed is raised, and nobody is lowered. As a claim of `raise_newcomers`, this would
+// swamp the proofs of the store's rules.
+pub proof fn raises_do_no_harm(
+  before: State,
+  after: State,
+  id: Str,
+  previous: Int,
+  present: [Text],
+) {
+  require has_raised(before, after, id, present, who_stayed(before, id, previous, present))
+  claim every guest_id: Text {
+    (was, now) = (standing_of(before, id, guest_id), standing_of(after, id, guest_id))
+    if took_part(before, id, guest_id, previous) { now == was } else { now >= was }
   }
 }
 
