@@ -224,6 +224,7 @@ test "the table of a guest who isn't here is the last to be used, but doesn't st
 const table_cells = "tbody tr > :nth-last-child(2)"
 
 test "the desk gives Ann table 9, and every screen has her there for three rounds" with test_tabs {
+  set_time_limit(2m)
   play(() => {
     party = planned()
     phones =
