@@ -97,7 +97,7 @@ In all else that the screens load, apart from the admins' People screen
 - Someone else's own table only shows on the desk's guest list, until a round seats them at it.
 
 **Proved of the page** (site/src/app.stet and site/src/round_controls.stet):
-- No screen starts a round or makes the last call unless the host has answered yes, or the round that it was given has no time left by that device's clock. That this is the round on the desk, that the countdown agrees, and that there's no question once time is up are only tested. The server doesn't ask.
+- No screen starts a round or makes the last call unless the host has answered yes, or the round that it was given has no time left by that device's clock. That this is the round on the desk, that the countdown agrees, that a yes goes through, and that there's no question once time is up are only tested. The server doesn't ask.
 
 **Where the proofs stop:**
 - They trust Stet's store and its sign-in.
