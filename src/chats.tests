@@ -147,6 +147,27 @@ test "a tick shows at once, and goes back if it can't be saved" with test_tabs {
   })
 }
 
+test "a note of 301 letters is refused and stays in its dialog, and one of 300 is saved whole"
+    with test_tabs {
+  play(() => {
+    party = planned()
+    (ann, _, _) = (party.arrived("ann"), party.arrived("bo"), party.next_round())
+    (phone, field) = (ann.open_tab("/evenings/{party.id}"), "What will remind you of bo?")
+    phone.click("Open card for bo")
+    phone.click("Note about bo")
+    phone.type(field, "é".repeat(301))
+    phone.click("Save")
+    expect phone.is_visible("Keep the note to 300 characters.")
+    expect phone.value(field) == "é".repeat(301)
+    expect ann.send(Server.chats.mine(party.id))[0].note == ""
+
+    phone.type(field, "é".repeat(300))
+    phone.click("Save")
+    expect not phone.is_visible(field)
+    expect ann.send(Server.chats.mine(party.id))[0].note == "é".repeat(300)
+  })
+}
+
 test "the last call doesn't show a guest's note to the person across the table" with test_tabs {
   play(() => {
     party = planned()

@@ -32,6 +32,24 @@ test "the host checks guests in and out, and removes one who didn't come" with t
   })
 }
 
+test "the desk finds Zizi by the name on her account, though she isn't on its first page"
+    with test_tabs {
+  set_time_limit(2m)
+  play(() => {
+    party = planned(Details { ..spring_mixer(), places: 51 })
+    for number in 0..50 { _ = party.signed_up("guest{number}") }
+    joined("zoe").send(Server.tickets.sign_up(party.id, entry_for("Zizi")))
+    (desk, names) = (party.open_desk(), css("tbody b"))
+    expect desk.count(names) == 50 and not desk.texts(names).has("Zizi")
+
+    desk.type("Find a guest", "zoe")
+    wait(1s)
+    expect desk.texts(names) == ["Zizi"]
+    desk.click("Check in Zizi")
+    expect desk.texts(names) == ["Zizi"] and desk.is_visible("1 here, of 51 signed up")
+  })
+}
+
 test "by preference, the desk shows each guest's gender and counts them, and the display doesn't"
     with test_tabs {
   play(() => {

@@ -54,3 +54,26 @@ test "a guest's evening stays at the top until it ends, however late that is"
     expect tab.texts(css("#past .badge")) == ["Ended"] and tab.count(css("#coming")) == 0
   })
 }
+
+test "a guest is told why they can't open the desk, the display, a made-up evening or a plan"
+    with scenarios, test_tabs {
+  play(() => {
+    party = planned()
+    tab = party.signed_up("ann").open_tab("/")
+    refused: List<(Text, Text)> = [
+      ("/evenings/{party.id}/desk", "That's only for this evening's host."),
+      ("/evenings/{party.id}/display", "That's only for this evening's host."),
+      ("/evenings/made-up", "There's no such evening."),
+    ]
+    for (address, reason) in refused {
+      tab.visit(address)
+      expect tab.texts(css("h1")) == [reason]
+      tab.click("Back to the evenings")
+      expect tab.address() == "/" and tab.is_visible("Spring Mixer")
+    }
+
+    tab.visit("/plan")
+    expect tab.is_visible("Only a host can plan an evening. An admin can make you one.")
+    expect tab.count(css("form")) == 0
+  })
+}

@@ -187,6 +187,23 @@ test "the host makes the last call and ends the evening, and each guest sees the
   })
 }
 
+test "a match shows your own note and not theirs, and Cy is told that he had no chats"
+    with test_tabs {
+  play(() => {
+    party = planned()
+    guests = ["ann", "bo", "cy"].map(name => party.arrived(name))
+    expect party.next_round().sitting_out == ["cy"]
+    for guest in guests[..2] { guest.send(party.tick(1, :friendship)) }
+    _ = guests[0].send(Server.chats.write_note(party.chat(1), Edit.of("", "Keeps bees")))
+    party.end()
+
+    phones = guests.map(guest => guest.open_tab("/evenings/{party.id}"))
+    expect phones.map(phone => phone.texts(css(".matches h3"))) == [["bo"], ["ann"], []]
+    expect phones.map(phone => phone.texts(css(".note"))) == [["Your note: Keeps bees"], [], []]
+    expect phones[2].is_visible("You didn't have any chats")
+  })
+}
+
 test "a phone number is shown as typed, and its link keeps a plus and drops spaces" with test_tabs {
   play(() => {
     party = planned()

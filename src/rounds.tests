@@ -179,6 +179,21 @@ test "Max starts level with the men who share a wish with him, and not with all 
   })
 }
 
+test "Max changes his wishes once he's checked in, and his raise goes by the new ones" {
+  play(() => {
+    party = planned(by_preference())
+    for name in ["ann", "di"] { _ = party.arrived_as(name, :woman) }
+    for number in 0..4 { _ = party.arrived_as("wants_women{number}", :man) }
+    for number in 0..4 { _ = party.arrived_as("wants_men{number}", :man, [:man]) }
+    for _ in 1..=2 { _ = party.next_round() }
+    latecomer = party.arrived_as("max", :man, [:non_binary])
+    _ = latecomer.send(party.change_wishes([:non_binary], [:woman]))
+    for _ in 3..=4 { _ = party.next_round() }
+    expect latecomer.send(Server.tickets.mine(party.id))?.sat_out == [3]
+    expect latecomer.send(Server.chats.mine(party.id)).map(it => it.id.round) == [4]
+  })
+}
+
 test "by preference, a raise is to the lowest who stayed, among those most like the latecomer" {
   var db = State {}
   guests: List<(Text, Gender, List<Gender>, List<Int>)> = [
@@ -366,6 +381,21 @@ test "a yes for one round doesn't cut short the next, which an admin has just st
   })
 }
 
+test "a change to the minutes per chat counts from the next round" with test_tabs {
+  play(() => {
+    party = planned()
+    (ann, _, _) = (party.arrived("ann"), party.arrived("bo"), party.arrived("cy"))
+    phone = ann.open_tab("/evenings/{party.id}")
+    _ = party.next_round()
+    _ = party.host.send(party.change_plan(Details { ..spring_mixer(), chat_minutes: 2 }))
+    wait(3.5s)
+    expect phone.is_visible("with bo") and phone.texts(css(".countdown")) == ["4:57 left"]
+    _ = party.next_round()
+    wait(3.5s)
+    expect phone.is_visible("with cy") and phone.texts(css(".countdown")) == ["1:57 left"]
+  })
+}
+
 test "one press starts one round, whatever the network does" with test_tabs {
   play(() => {
     party = planned(Details { ..spring_mixer(), tables: 1 })
@@ -394,6 +424,26 @@ test "the room's display follows the rounds, and counts each one down" with test
     _ = party.next_round()
     wait(1.5s)
     expect display.is_visible("Round 2") and display.is_visible("1:59 left")
+  })
+}
+
+test "the display announces the last call, the end and a cancellation" with test_tabs {
+  play(() => {
+    party = planned()
+    for name in ["ann", "bo", "cy"] { _ = party.arrived(name) }
+    _ = party.next_round()
+    (display, lines) = (party.host.open_tab("/evenings/{party.id}/display"), css("main :is(h1, p)"))
+    party.host.send(Server.rounds.last_call(party.seen()))
+    wait(3s)
+    expect display.texts(lines) == ["Last call", "Finish your cards before the evening ends."]
+    party.host.send(Server.rounds.end(party.seen()))
+    wait(3s)
+    expect display.texts(lines) == ["Thank you for coming", "Your results are on your phone."]
+
+    canceled = party.sequel()
+    canceled.host.send(Server.planning.cancel(canceled.id))
+    display.visit("/evenings/{canceled.id}/display")
+    expect display.texts(lines) == ["Canceled", "This evening isn't going ahead."]
   })
 }
 

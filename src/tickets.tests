@@ -106,6 +106,24 @@ test "a guest signs up, changes their details, and gives up their place" with te
   })
 }
 
+test "a guest is warned what goes with their place, and can keep it" with test_tabs {
+  (details, deleted) = each(
+    (spring_mixer(), "name tag and contact details"),
+    (by_preference(), "name tag, gender, wishes and contact details"),
+  )
+  play(() => {
+    party = planned(details)
+    ann = party.signed_up_as("ann", :woman)
+    phone = ann.open_tab("/evenings/{party.id}")
+    phone.click("Give up my place")
+    expect phone.is_visible("Your {deleted} for this evening will be deleted.")
+    phone.click("Keep it")
+    wait(3s)
+    expect phone.is_visible("You're on the list")
+    expect ann.send(Server.tickets.mine(party.id))?.presence == :expected
+  })
+}
+
 // ## By preference
 
 test "a sign-up by preference needs a gender and at least one wish" {
