@@ -6,6 +6,7 @@ import ./access
 import ./floor_plan
 import ./pairing { Room }
 import ./partners
+import ./raises { raise_latecomers }
 import ./rows { Evening, Guest, Meeting, MeetingKey, TableCount }
 import ./state { State }
 
@@ -39,12 +40,13 @@ export mutation start(user: User, edit db: State, now: Now, seen: Seen<Progress>
     has_filled_round(old db, db, seen.value.id, seen.value.round + 1)
   }
 
-  claim before choose_meetings(_, _, _, _) { raise_newcomers(previous: seen.value.round) called }
+  // Latecomers are raised before anyone is given a seat. raises.stet proves what that call does.
+  claim before choose_meetings(_, _, _, _) { raise_latecomers(previous: seen.value.round) called }
 
   (id, evening) = (seen.value.id, evening_as_seen(db, user, seen))
   (present, tables) = (present_ids(db, id), evening.details.tables)
   if present.size < 2 { fail calls.invalid("Check in at least two guests first.") }
-  raise_newcomers(edit db, id, evening.round, present)
+  raise_latecomers(edit db, id, evening.round, present)
   meetings = choose_meetings(db, id, present, tables)
   if meetings.is_empty() { fail calls.invalid("There are no new pairs to seat.") }
   prove could_meet(db, id, meetings[0].first, meetings[0].second)
@@ -172,8 +174,7 @@ fn room_of(db: State, id: Str, present: [Text], tables: Size) -> Room {
   claim result.tables == tables
   claim result.queue.size == present.size and every i in 0..present.size { result.queue.has(i) }
   claim every i in 1..result.queue.size {
-    standing_of(db, id, present[result.queue[i - 1]])
-      >= standing_of(db, id, present[result.queue[i]])
+    db.standing_of(id, present[result.queue[i - 1]]) >= db.standing_of(id, present[result.queue[i]])
   }
 
   claim every (a, b) in result.strangers {
@@ -191,125 +192,11 @@ fn room_of(db: State, id: Str, present: [Text], tables: Size) -> Room {
   Room { queue: List.filled_by(present.size, i => i).sorted_by(i => places[i]), strangers, tables }
 }
 
-spec fn standing_of(db: State, id: Str, guest_id: Str) -> Int {
-  guest = db.guests.row((id, guest_id)) else return 0
-  guest.sat_out.size + guest.raised_by
-}
-
 // Whoever has the highest standing goes first, then whoever sat out latest, and then whoever has
 // had the fewest chats.
 fn place_in_queue(db: State, id: Str, guest_id: Str) -> (Int, Int, Int) {
-  guest = listed_guest(db, id, guest_id)
+  guest = db.listed_guest(id, guest_id)
   (-guest.standing(), -(guest.sat_out.last() else 0), db.chat_count(id, guest_id))
-}
-
-fn listed_guest(db: State, id: Str, guest_id: Str) -> Guest {
-  db.guests.get((id, guest_id)) else panic("they're on the guest list")
-}
-
-// Whoever missed the previous round starts level with the lowest of their peers.
-fn raise_newcomers(edit db: State, id: Str, previous: Int, present: [Text]) {
-  claim has_raised(old db, db, id, present, who_stayed(old db, id, previous, present))
-
-  stayers = who_stayed(db, id, previous, present)
-  levels = present.map(guest_id => level_for(db, id, guest_id, stayers))
-  for at, guest_id in present {
-    invariant has_raised(old db, db, id, present[..at], stayers)
-
-    level = levels[at] else continue
-    guest = listed_guest(db, id, guest_id)
-    if guest.standing() >= level { continue }
-    db.guests.put((id, guest_id), Guest { ..guest, raised_by: level - guest.sat_out.size })
-  }
-}
-
-// Nobody who stayed is raised, and nobody is lowered. As a claim of `raise_newcomers`, this would
-// swamp the proofs of the store's rules.
-pub proof fn raises_do_no_harm(
-  before: State,
-  after: State,
-  id: Str,
-  previous: Int,
-  present: [Text],
-) {
-  require has_raised(before, after, id, present, who_stayed(before, id, previous, present))
-  claim every guest_id: Text {
-    (was, now) = (standing_of(before, id, guest_id), standing_of(after, id, guest_id))
-    if took_part(before, id, guest_id, previous) { now == was } else { now >= was }
-  }
-}
-
-fn who_stayed(db: State, id: Str, previous: Int, present: [Text]) -> List<Text> {
-  claim every guest_id: Text {
-    result.has(guest_id) == (present.has(guest_id) and took_part(db, id, guest_id, previous))
-  }
-
-  present.filter(guest_id => was_here_for(db, id, guest_id, previous))
-}
-
-// Where men outnumber women, the women never sit out, so the room's lowest is no help to a man.
-fn level_for(db: State, id: Str, guest_id: Str, stayers: [Text]) -> Int? {
-  claim (result is none) == (stayers.has(guest_id) or stayers.is_empty())
-  claim if result is some(level) { is_level(db, id, guest_id, stayers, level) }
-
-  if stayers.has(guest_id) { return none }
-  alike = stayers.filter(other_id => partners.are_alike(db, id, guest_id, other_id))
-  if not alike.is_empty() { return lowest_standing(db, id, alike) }
-  partly_alike = stayers.filter(other_id => partners.are_partly_alike(db, id, guest_id, other_id))
-  lowest_standing(db, id, if partly_alike.is_empty() { stayers } else { partly_alike })
-}
-
-fn lowest_standing(db: State, id: Str, guest_ids: [Text]) -> Int? {
-  lowest = try guest_ids.min_by(guest_id => listed_guest(db, id, guest_id).standing())
-  listed_guest(db, id, lowest).standing()
-}
-
-// `level` is the lowest standing among this guest's peers.
-spec fn is_level(db: State, id: Str, guest_id: Str, stayers: [Text], level: Int) -> Bool {
-  any it in stayers {
-    is_peer(db, id, guest_id, stayers, it) and standing_of(db, id, it) == level
-  }
-    and every it in stayers {
-      if is_peer(db, id, guest_id, stayers, it) { standing_of(db, id, it) >= level }
-    }
-}
-
-// A guest's peers are the first of these groups that has anyone who stayed: those with the same
-// gender and wishes, those with the same gender and a wish in common, and everyone.
-spec fn is_peer(db: State, id: Str, guest_id: Str, stayers: [Text], other_id: Str) -> Bool {
-  if any it in stayers { db.answered_alike(id, guest_id, it) } {
-    db.answered_alike(id, guest_id, other_id)
-  } else if any it in stayers { db.answered_partly_alike(id, guest_id, it) } {
-    db.answered_partly_alike(id, guest_id, other_id)
-  } else {
-    true
-  }
-}
-
-spec fn took_part(db: State, id: Str, guest_id: Str, round: Int) -> Bool {
-  db.is_seated(id, guest_id, round) or db.guests.row((id, guest_id))?.sat_out.has(round) == true
-}
-
-// Those of `present` who were below their level are now at it, and nothing else has changed.
-spec fn has_raised(before: State, after: State, id: Str, present: [Text], stayers: [Text]) -> Bool {
-  every key: (Text, Text) {
-    if key.0 == id
-        and present.has(key.1)
-        and before.guests.row(key) is some(was)
-        and level_for(before, id, key.1, stayers) is some(lowest)
-        and was.sat_out.size + was.raised_by < lowest {
-      after.guests.row(key) is some(now)
-        and now.sat_out.size + now.raised_by == lowest
-        and identical(now, Guest { ..was, raised_by: now.raised_by })
-    } else {
-      identical(after.guests.row(key), before.guests.row(key))
-    }
-  }
-}
-
-// Everyone who is checked in as a round starts either gets a table or sits it out.
-fn was_here_for(db: State, id: Str, guest_id: Str, round: Int) -> Bool {
-  db.has_seat(id, guest_id, round) or listed_guest(db, id, guest_id).sat_out.has(round)
 }
 
 fn save_seating(edit db: State, id: Str, round: Int, meetings: [Meeting], numbers: [Int]) {

@@ -134,6 +134,16 @@ pub spec fn State.is_given(self, id: Str, number: Int) -> Bool {
   any key: (Text, Text) { key.0 == id and @own_tables.row(key) == number }
 }
 
+pub fn State.listed_guest(self, id: Str, guest_id: Str) -> Guest {
+  @guests.get((id, guest_id)) else panic("they're on the guest list")
+}
+
+// `Guest.standing` for claims, which mustn't share a mistake in it.
+pub spec fn State.standing_of(self, id: Str, guest_id: Str) -> Int {
+  guest = @guests.row((id, guest_id)) else return 0
+  guest.sat_out.size + guest.raised_by
+}
+
 pub fn State.tag_of(self, id: Str, guest_id: Str) -> ShownTag {
   guest = @guests.get((id, guest_id)) else panic("whoever has a seat or a table is on the list")
   guest.shown_tag()
@@ -146,7 +156,7 @@ pub fn State.is_in_the_room(self, id: Str, guest_id: Str) -> Bool {
 
 // Before a guest's first round, this undoes their check-in.
 pub fn State.check_out(edit self, id: Str, guest_id: Str) {
-  var guest = @guests.get((id, guest_id)) else panic("they're on the guest list")
+  var guest = @listed_guest(id, guest_id)
   if guest.presence is not :here { return }
   if @chat_count(id, guest_id) > 0 or not guest.sat_out.is_empty() {
     guest.presence = :left

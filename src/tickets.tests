@@ -238,11 +238,11 @@ test "each limit is for its own gender, can be 0, and adds no places" {
 test "two sign-ups and a change of gender race for the last man's place, and one gets it" {
   play(() => {
     party = planned(with_limits(Limits { men: 1 }))
-    (ann, newcomers) = (party.signed_up_as("ann", :woman), [joined("bo"), joined("cy")])
+    (ann, others) = (party.signed_up_as("ann", :woman), [joined("bo"), joined("cy")])
     signing_up = Server.tickets.sign_up(party.id, entry_as("sam", :man))
     simulate(only: [], () => {
       replies = tasks.map_index(3, i => if i < 2 {
-        newcomers[i].post_call(signing_up)
+        others[i].post_call(signing_up)
       } else {
         ann.post_call(party.change_gender(:woman, :man))
       })
