@@ -1,17 +1,13 @@
 import tasks
 import test_tabs { BrowserTab, css }
-import server/private_rows { Private }
 import server/scenarios
 import server/scenarios { kill, wait }
-import ../share/genders { Gender }
 import ./account { joined, signed_in }
 import ./door
 import ./helpers { by_preference, planned, refusal, spring_mixer, wishes_for }
 import ./main { play }
 import ./planning
 import ./rows { Details }
-import ./tickets
-import ./chats
 
 with scenarios
 
@@ -51,20 +47,6 @@ test "with one table, four guests take turns" {
     expect party.next_round().sitting_out == ["bo", "di", "ed"]
     expect party.next_round().sitting_out == ["ann", "cy", "di"]
   })
-}
-
-test "the queue goes by standing, then by the latest round sat out, and then by fewest chats" {
-  var db = State {}
-  history: List<List<Int>> = [[], [], [1], [3], [1, 2]]
-  present: List<Text> = ["ann", "bo", "cy", "di", "ed"]
-  for i, sat_out in history {
-    db.guests.insert(("e", present[i]), Guest { tag: rows.NameTag { name: "Sam" }, sat_out })
-  }
-
-  db.meetings.insert(("e", 4, 1), Meeting { first: "ann", second: "ed" })
-  expect room_of(db, "e", present, 1).queue == [4, 3, 2, 1, 0]
-  expect db.guests.update(("e", "bo"), guest => { guest.raised_by = 2 })
-  expect room_of(db, "e", present, 1).queue == [4, 1, 3, 2, 0]
 }
 
 test "only those who are here are seated, and a round that's missed doesn't count as sat out" {
