@@ -88,6 +88,18 @@ pub spec fn State.may_share(self, id: Str, guest_id: Str, other_id: Str) -> Bool
     and not @is_unwanted(id, other_id, guest_id)
 }
 
+// The second guest has wishes, and the first one's gender isn't among them.
+fn State.is_unwanted(self, id: Str, guest_id: Str, by_id: Str) -> Bool {
+  stored = @wishes.get((id, by_id)) else return false
+  wishes = stored.read(private_rows.read_as(stored.owner)) else return true
+  match @genders.get((id, guest_id)) {
+    some(:woman) => not wishes.women
+    some(:man) => not wishes.men
+    some(:non_binary) => not wishes.non_binary
+    none => true
+  }
+}
+
 pub spec fn State.wishes_of(self, id: Str, guest_id: Str) -> Wishes? {
   stored = try @wishes.row((id, guest_id))
   stored.read(private_rows.read_as(stored.owner))
@@ -149,6 +161,10 @@ pub fn State.tag_of(self, id: Str, guest_id: Str) -> ShownTag {
   guest.shown_tag()
 }
 
+fn State.is_here(self, id: Str, guest_id: Str) -> Bool {
+  @guests.get((id, guest_id))?.presence == :here
+}
+
 // Whether they're checked in to an evening that isn't over.
 pub fn State.is_in_the_room(self, id: Str, guest_id: Str) -> Bool {
   @is_here(id, guest_id) and @evenings.get(id)?.stage.is_over() != true
@@ -196,7 +212,16 @@ pub State is saved_state.Stored {
   staff_role = Role.admin.rank()
 
   // This runs after every change, whichever mutation, job or sign-up made it. If a rule is broken,
-  // nothing is saved.
+  // nothing is saved. state_rules.stet says what each rule means, in the same order.
+  //
+  // - `guard_rule` checks a rule on every save.
+  // - `keeps_rule` does too, and the `proved require` after it has it proved that no change can
+  //   break the rule. Prefer it for a new rule.
+  // - A test may set `skips_proof`, to break a rule on purpose. `keeps_rule` allows for that, so a
+  //   `proved require` with no `keeps_rule` has to as well. package.stet keeps the server from
+  //   setting it.
+  //
+  // The steps are written out, since `stet review` doesn't notice a rule going from a helper.
   fn rules(before: State, after: State, edit tx: Tx) {
     // A new table won't compile until it's listed here, as a reminder to give it rules.
     State {
@@ -213,104 +238,114 @@ pub State is saved_state.Stored {
       cards: _,
     } = after
 
+    // ## Accounts
+    // These two are only checked. The second rests on Stet's sign-in, which a proof can't follow.
     tx.guard_rule("only an admin can set someone else's name", only_own_name(before, after, tx))
     tx.guard_rule(
       "the list of disabled accounts follows sign-in's",
       follows_sign_in(before, after, tx),
     )
 
-    // `proved require` has it proved that no mutation can break the rule.
-    kept_over = tx.keeps_rule("an evening that's over never changes", stays_over(before, after))
-    proved require kept_over
+    // ## Evenings
+    var kept = tx.keeps_rule("an evening that's over never changes", stays_over(before, after))
+    proved require kept
 
-    kept_stages = tx.keeps_rule(
+    kept = tx.keeps_rule(
       "once the rounds begin, only a last call leads to the end",
       stages_in_order(before, after),
     )
-    proved require kept_stages
+    proved require kept
 
-    kept_plans =
+    kept =
       tx.keeps_rule("only its host plans or changes an evening", only_host_plans(before, after, tx))
-    proved require kept_plans
+    proved require kept
 
-    kept_tags = tx.keeps_rule(
+    // ## Guests
+    kept = tx.keeps_rule(
       "only you write your name tag, before check-in",
       only_own_tag(before, after, tx),
     )
-    proved require kept_tags
+    proved require kept
 
-    kept_names = tx.keeps_rule(
+    kept = tx.keeps_rule(
       "a guest arrives under a name that's free",
       arrives_under_free_name(before, after),
     )
-    proved require kept_names
+    proved require kept
 
-    kept_shown =
+    kept =
       tx.keeps_rule("a guest keeps the name that they arrived under", keeps_name(before, after))
-    proved require kept_shown
+    proved require kept
 
-    kept_door = tx.keeps_rule(
+    kept = tx.keeps_rule(
       "only the host checks guests in and out",
       only_host_checks_in(before, after, tx),
     )
-    proved require kept_door
+    proved require kept
 
-    kept_apart =
+    kept =
       tx.keeps_rule("whoever could run an evening can't join it", no_host_joins(before, after, tx))
-    proved require kept_apart
+    proved require kept
 
-    kept_places =
-      tx.keeps_rule("an evening has no more guests than places", within_places(before, after))
-    proved require kept_places
+    kept = tx.keeps_rule("an evening has no more guests than places", within_places(before, after))
+    proved require kept
 
+    // This is only checked. It rests on all who have taken part being here or having left, and a
+    // proof starts from any rows at all.
     tx.guard_rule("a guest who has taken part stays on the list", participants_stay(before, after))
 
-    kept_contacts =
-      tx.keeps_rule("only you write your contact details", only_own_contact(before, after, tx))
-    proved require kept_contacts
+    kept = tx.keeps_rule("only you write your contact details", only_own_contact(before, after, tx))
+    proved require kept
 
-    kept_erased =
+    kept =
       tx.keeps_rule("a guest's contact details go with their place", contacts_go_too(before, after))
-    proved require kept_erased
+    proved require kept
 
-    kept_kind = tx.keeps_rule(
+    // ## Genders and wishes
+    kept = tx.keeps_rule(
       "who meets whom is fixed while anyone is signed up",
       kind_is_fixed(before, after),
     )
-    proved require kept_kind
+    proved require kept
 
-    kept_genders = tx.keeps_rule(
+    kept = tx.keeps_rule(
       "only you write your gender, before check-in",
       only_own_gender(before, after, tx),
     )
-    proved require kept_genders
+    proved require kept
 
-    kept_wishes = tx.keeps_rule(
+    kept = tx.keeps_rule(
       "only you write your wishes, until the evening is over",
       only_own_wishes(before, after, tx),
     )
-    proved require kept_wishes
+    proved require kept
 
-    kept_answers = tx.keeps_rule(
+    kept = tx.keeps_rule(
       "answers come and go with a place at an evening by preference",
       answers_go_with_place(before, after),
     )
-    proved require kept_answers
+    proved require kept
 
-    kept_limits =
-      tx.keeps_rule("no gender has more guests than its limit", within_limits(before, after))
-    proved require kept_limits
+    kept = tx.keeps_rule("no gender has more guests than its limit", within_limits(before, after))
+    proved require kept
 
-    kept_seating = tx.keeps_rule(
+    // ## Seating
+    kept = tx.keeps_rule(
       "the host seats a round once, as it starts",
       seating_is_fixed(before, after, tx),
     )
-    proved require kept_seating
+    proved require kept
 
-    kept_present =
+    kept =
       tx.keeps_rule("only guests who are checked in are seated", only_present_sit(before, after))
-    proved require kept_present
+    proved require kept
 
+    kept =
+      tx.keeps_rule("nobody is seated against their wishes", only_wished_for_sit(before, after))
+    proved require kept
+
+    // This only holds if no disabled account is checked in, which `keeps_rule` can't assume. So it
+    // has two proofs: that no change checks one in, and that the rule then follows.
     none_disabled = no_disabled_guest_sits(before, after)
     tx.guard_rule("a disabled account is never given a table", none_disabled)
     if not tx.skips_proof {
@@ -318,87 +353,84 @@ pub State is saved_state.Stored {
       proved require if before.keeps_disabled_out() { none_disabled }
     }
 
-    kept_strangers = tx.keeps_rule(
+    kept = tx.keeps_rule(
       "only guests who haven't met are seated together",
       only_strangers_sit(before, after),
     )
-    proved require kept_strangers
+    proved require kept
 
-    kept_pairs = tx.keeps_rule(
-      "only the host keeps two guests apart, or lifts that",
-      only_host_keeps_apart(before, after, tx),
-    )
-    proved require kept_pairs
-
-    kept_separate = tx.keeps_rule(
-      "guests who are kept apart aren't seated together",
-      none_kept_apart_sit(before, after),
-    )
-    proved require kept_separate
-
-    kept_wished =
-      tx.keeps_rule("nobody is seated against their wishes", only_wished_for_sit(before, after))
-    proved require kept_wished
-
-    // A unique key guards this one, and the proof shows that it never has to stop a round.
+    // A unique key checks this one, so it needs no `keeps_rule`. The proof shows that the key never
+    // has to stop a round.
     if not tx.skips_proof {
       proved require new_tables_are_apart(before, after)
     }
 
-    kept_order = tx.keeps_rule("rounds start one at a time", rounds_in_order(before, after))
-    proved require kept_order
+    kept = tx.keeps_rule("rounds start one at a time", rounds_in_order(before, after))
+    proved require kept
 
-    kept_tables =
-      tx.keeps_rule("a round keeps to the evening's tables", within_tables(before, after))
-    proved require kept_tables
+    kept = tx.keeps_rule("a round keeps to the evening's tables", within_tables(before, after))
+    proved require kept
 
-    kept_giving = tx.keeps_rule(
+    // ## Keeping apart
+    kept = tx.keeps_rule(
+      "only the host keeps two guests apart, or lifts that",
+      only_host_keeps_apart(before, after, tx),
+    )
+    proved require kept
+
+    kept = tx.keeps_rule(
+      "guests who are kept apart aren't seated together",
+      none_kept_apart_sit(before, after),
+    )
+    proved require kept
+
+    // ## A table of one's own
+    kept = tx.keeps_rule(
       "only the host gives a guest a table",
       only_host_gives_tables(before, after, tx),
     )
-    proved require kept_giving
+    proved require kept
 
-    kept_freed =
-      tx.keeps_rule("a guest's table goes with their place", tables_go_too(before, after))
-    proved require kept_freed
+    kept = tx.keeps_rule("a guest's table goes with their place", tables_go_too(before, after))
+    proved require kept
 
-    kept_single = tx.keeps_rule("no table is two guests' own", one_owner_each(before, after))
-    proved require kept_single
+    kept = tx.keeps_rule("no table is two guests' own", one_owner_each(before, after))
+    proved require kept
 
-    kept_given =
+    kept =
       tx.keeps_rule("a guest's own table is one of the evening's", own_tables_exist(before, after))
-    proved require kept_given
+    proved require kept
 
-    kept_put = tx.keeps_rule(
+    kept = tx.keeps_rule(
       "a guest only leaves their own table for their partner's",
       owners_stay_put(before, after),
     )
-    proved require kept_put
+    proved require kept
 
-    kept_counted = tx.keeps_rule(
+    // ## Sitting out
+    kept = tx.keeps_rule(
       "whoever is here and gets no table has sat out",
       sitting_out_counts(before, after),
     )
-    proved require kept_counted
+    proved require kept
 
-    kept_tally = tx.keeps_rule(
+    kept = tx.keeps_rule(
       "nothing else changes a guest's rounds sat out",
       only_sitting_out_counts(before, after),
     )
-    proved require kept_tally
+    proved require kept
 
-    kept_raises =
-      tx.keeps_rule("a raise comes as a round starts, and lasts", raises_last(before, after))
-    proved require kept_raises
+    kept = tx.keeps_rule("a raise comes as a round starts, and lasts", raises_last(before, after))
+    proved require kept
 
-    kept_cards = tx.keeps_rule(
+    // ## Cards
+    kept = tx.keeps_rule(
       "only you fill in your card, for someone you met",
       only_own_card(before, after, tx),
     )
-    proved require kept_cards
+    proved require kept
 
-    kept_in_time =
-      tx.keeps_rule("no card changes after the evening ends", cards_in_time(before, after))
-    proved require kept_in_time
+    kept = tx.keeps_rule("no card changes after the evening ends", cards_in_time(before, after))
+    proved require kept
   }
 }

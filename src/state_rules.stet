@@ -8,9 +8,7 @@ fn State.is_run_by(self, id: Str, tx: Tx) -> Bool {
     or (tx.role >= Role.host.rank() and @evenings.get(id)?.host_id == tx.user_id)
 }
 
-fn State.is_here(self, id: Str, guest_id: Str) -> Bool {
-  @guests.get((id, guest_id))?.presence == :here
-}
+// ## Accounts
 
 inline fn only_own_name(before: State, after: State, tx: Tx) -> Bool {
   tx.role >= Role.admin.rank()
@@ -236,18 +234,6 @@ inline fn only_wished_for_sit(before: State, after: State) -> Bool {
     not before.is_unwanted(id, meeting.first, meeting.second)
       and not before.is_unwanted(id, meeting.second, meeting.first)
   })
-}
-
-// The second guest has wishes, and the first one's gender isn't among them.
-fn State.is_unwanted(self, id: Str, guest_id: Str, by_id: Str) -> Bool {
-  stored = @wishes.get((id, by_id)) else return false
-  wishes = stored.read(private_rows.read_as(stored.owner)) else return true
-  match @genders.get((id, guest_id)) {
-    some(:woman) => not wishes.women
-    some(:man) => not wishes.men
-    some(:non_binary) => not wishes.non_binary
-    none => true
-  }
 }
 
 inline fn no_disabled_guest_sits(before: State, after: State) -> Bool {
