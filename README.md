@@ -64,7 +64,7 @@ A guest's own details
 - If you give up your place, or are taken off the list, your contact details, gender and wishes for that evening are deleted.
 - No guest is checked in under the same name as another who is here or has left. They keep their name unless their check-in is undone. Names that only look alike count as different.
 
-**Proved of running the rounds** (src/rounds.stet, src/partners.stet, src/pairing.stet, src/floor_plan.stet and src/door.stet):
+**Proved of running the rounds** (src/rounds.stet, src/partners.stet, src/pairing.stet, src/table_numbers.stet and src/door.stet):
 
 Two guests *may share a table* if they haven't met, aren't kept apart, and fit each other's wishes. A guest's *standing* is the rounds that they've sat out, plus any raise for coming late or stepping out.
 - The host or an admin can always start a round if two guests who are there may share a table. The evening mustn't be over, their screen has to be up to date, and they can't be one of its guests.
@@ -80,7 +80,7 @@ Two guests *may share a table* if they haven't met, aren't kept apart, and fit e
 - Until the evening ends, a tick for any chat that you had is accepted, and replaces your last one.
 - A tick or a note goes on your card for whoever you sat with in that round, and changes nothing else on that card or on any other.
 
-**Proved of what people are told** (src/privacy.stet and src/other_queries.stet):
+**Proved of what people are told** (src/privacy.stet and src/query_privacy.stet):
 
 In a guest's list of chats
 - It has each table that they sat at and no other, with their partner's name tag and their own card.
@@ -135,7 +135,7 @@ In all else that the screens load, apart from the admins' People screen
 To run it all, use `stet prove --thorough` and then `stet test --thorough --scripts`. The tests also need Python 3 and Chromium.
 
 ## The code
-- src/ is the server. Start with rows.stet and state.stet for the data, access.stet and matches.stet for who may see what, partners.stet for who may share a table, pairing.stet for who sits with whom, and floor_plan.stet for where.
+- src/ is the server. Start with rows.stet and state.stet for the data, access.stet and matches.stet for who may see what, partners.stet for who may share a table, pairing.stet for who sits with whom, and table_numbers.stet for where.
 - site/ is the page, which starts in site/src/app.stet. share/ is for both.
 - The page uses Stet's look, data_table, combobox, dialog, menus, tabs, toasts, avatar and icons. It leaves out relative_time, since a round's countdown needs seconds, and the seating is a floor plan and not a data_table, since it has to fill a projector's screen. A guest's wishes are three checkboxes and not a MultiSelect, so that every choice shows.
 

@@ -15,10 +15,10 @@ import server/private_rows
 import server/saved_state
 import ./access
 import ./matches
-import ./other_queries  // so that its claim is proved
 import ./partners
 import ./people
-import ./privacy  // so that its claims are proved
+import ./privacy        // so that its claims are proved
+import ./query_privacy  // and these too
 import ./routes
 import ./state { database, State }
 

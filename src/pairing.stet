@@ -1,6 +1,6 @@
 // Chooses who sits with whom in one round. Guests are numbered from 0.
 //
-// Pairing each guest with the first free stranger can strand the last few with people they've
+// Pairing each guest with the first possible partner can strand the last few with people they've
 // already met. So this looks at the whole room at once, as a matching in a graph.
 import graph
 
@@ -8,8 +8,8 @@ import graph
 pub type Pair = (Int, Int)
 
 pub data Room {
-  queue: List<Int>,       // every guest, starting with the one who most deserves a seat
-  strangers: List<Pair>,  // those who haven't met, and may share a table
+  queue: List<Int>,            // every guest, starting with the one who most deserves a seat
+  possible_pairs: List<Pair>,  // each two guests who may share a table
   tables: Size,
 }
 
@@ -22,18 +22,18 @@ pub fn pair_up(room: Room, owners: [Int] = []) -> List<Pair> {
   settle(room, best_pairs(room, owners))
 }
 
-// Only strangers share a table, nobody has two, and there are enough tables.
+// Each pair is a possible one, nobody is in two, and there are enough tables.
 pub spec fn Room.allows(self, pairs: [Pair]) -> Bool {
   pairs.size <= @tables
-    and every pair in pairs { @strangers.has(pair) }
+    and every pair in pairs { @possible_pairs.has(pair) }
     and every i in 0..pairs.size {
       every j in 0..i { not share_a_guest(pairs[i], pairs[j]) }
     }
 }
 
-// Two strangers never both sit out beside an empty table.
+// Two who may share a table never both sit out beside an empty table.
 pub spec fn Room.wastes_no_table(self, pairs: [Pair]) -> Bool {
-  pairs.size == @tables or every waiting in @strangers {
+  pairs.size == @tables or every waiting in @possible_pairs {
     any pair in pairs { share_a_guest(waiting, pair) }
   }
 }
@@ -47,7 +47,7 @@ pub spec fn share_a_guest(one: Pair, other: Pair) -> Bool {
 fn settle(room: Room, proposed: [Pair]) -> List<Pair> {
   claim room.allows(result) and room.wastes_no_table(result)
 
-  candidates = proposed.filter(pair => room.strangers.has(pair)) + room.strangers
+  candidates = proposed.filter(pair => room.possible_pairs.has(pair)) + room.possible_pairs
   var pairs = List<Pair>(), seated = Set<Int>()
   for at, (a, b) in candidates {
     invariant room.allows(pairs)
@@ -71,8 +71,8 @@ fn settle(room: Room, proposed: [Pair]) -> List<Pair> {
 fn best_pairs(room: Room, owners: [Int]) -> List<Pair> {
   fairest = fairest_pairs(room)
   seated = seated_in(fairest)
-  unmoving = room.strangers.filter(((a, b)) => not (owners.has(a) and owners.has(b)))
-  round_robin_for(Room { ..room, strangers: unmoving }, seated)
+  unmoving = room.possible_pairs.filter(((a, b)) => not (owners.has(a) and owners.has(b)))
+  round_robin_for(Room { ..room, possible_pairs: unmoving }, seated)
     else spare_moves(room, owners, round_robin_for(room, seated) else fairest)
 }
 
@@ -81,7 +81,7 @@ fn best_pairs(room: Room, owners: [Int]) -> List<Pair> {
 fn spare_moves(room: Room, owners: [Int], proposed: [Pair]) -> List<Pair> {
   seated = Set.of(seated_in(proposed))
   var pairs: List<Pair> = proposed
-  var allowed = room.strangers.filter(((a, b)) => seated.has(a) and seated.has(b))
+  var allowed = room.possible_pairs.filter(((a, b)) => seated.has(a) and seated.has(b))
   for at, owner in owners {
     staying = allowed.filter(pair => not moves(pair, owner, owners[..at]))
     if pairs.any(pair => moves(pair, owner, owners[..at])) {
@@ -102,7 +102,7 @@ fn moves(pair: Pair, owner: Int, earlier: [Int]) -> Bool {
 
 // Fills as many tables as possible, with no regard for the queue.
 pub fn fullest_pairs(room: Room) -> List<Pair> {
-  var pairs = largest_matching(room.queue.size, room.strangers)
+  var pairs = largest_matching(room.queue.size, room.possible_pairs)
   pairs.truncate(min(pairs.size, room.tables))
   pairs
 }
@@ -128,7 +128,7 @@ fn fairest_pairs(room: Room) -> List<Pair> {
 fn pairs_that_seat(room: Room, promised: Set<Int>, count: Size) -> List<Pair>? {
   guests = room.queue.size
   benches = guests - 2 * count
-  var edges = copy room.strangers
+  var edges = copy room.possible_pairs
   for guest in 0..guests {
     if promised.has(guest) { continue }
     for bench in 0..benches { edges.push((guest, guests + bench)) }
@@ -152,7 +152,7 @@ fn largest_matching(nodes: Size, edges: [Pair]) -> List<Pair> {
 // Rounds that are each as good as can be may still leave a remainder that doesn't pair off. A round
 // robin never does, so use one of its rounds whenever that seats the same guests.
 fn round_robin_for(room: Room, seated: List<Int>) -> List<Pair>? {
-  strangers = Set.of(room.strangers)
+  possible_pairs = Set.of(room.possible_pairs)
   guests = room.queue.size
   circle = if guests % 2 == 1 { guests } else { guests - 1 }
   for pivot in 0..circle {
@@ -163,7 +163,7 @@ fn round_robin_for(room: Room, seated: List<Int>) -> List<Pair>? {
       if guest < other < guests { pairs.push((guest, other)) }
     }
 
-    if seated_in(pairs) == seated and pairs.all(pair => strangers.has(pair)) { return pairs }
+    if seated_in(pairs) == seated and pairs.all(pair => possible_pairs.has(pair)) { return pairs }
   }
 
   none

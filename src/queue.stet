@@ -59,19 +59,23 @@ pub fn room_of(db: State, id: Str, present: [Text], tables: Size) -> Room {
     db.standing_of(id, present[result.queue[i - 1]]) >= db.standing_of(id, present[result.queue[i]])
   }
 
-  claim every (a, b) in result.strangers {
+  claim every (a, b) in result.possible_pairs {
     0 <= a < b < present.size and db.may_share(id, present[a], present[b])
   }
 
   claim every a in 0..present.size {
     every b in a + 1..present.size {
-      not db.may_share(id, present[a], present[b]) or result.strangers.has((a, b))
+      not db.may_share(id, present[a], present[b]) or result.possible_pairs.has((a, b))
     }
   }
 
-  strangers = partners.new_pairs(db, id, present)
+  possible_pairs = partners.new_pairs(db, id, present)
   places = present.map(guest_id => place_in_queue(db, id, guest_id))
-  Room { queue: List.filled_by(present.size, i => i).sorted_by(i => places[i]), strangers, tables }
+  Room {
+    queue: List.filled_by(present.size, i => i).sorted_by(i => places[i]),
+    possible_pairs,
+    tables,
+  }
 }
 
 // Whoever has the highest standing goes first, then whoever sat out latest, and then whoever has

@@ -5,13 +5,13 @@ import calls { Seen }
 import server/backend { Now, User }
 import ../share/stages { Stage }
 import ./access
-import ./floor_plan
 import ./pairing
 import ./queue { choose_meetings }
 import ./raises { raise_latecomers }
 import ./round_records
 import ./rows { Evening, Guest }
 import ./state { State }
+import ./table_numbers
 
 // What the host was looking at when they pressed a button, so that two presses on two devices don't
 // start two rounds.
@@ -37,7 +37,7 @@ export mutation start(user: User, edit db: State, now: Now, seen: Seen<Progress>
   round = evening.round + 1
   round_ends = now + 1m * evening.details.chat_minutes
   db.evenings.put(id, Evening { ..evening, stage: :under_way, round, round_ends })
-  numbers = floor_plan.table_numbers(db, id, meetings, tables)
+  numbers = table_numbers.choose(db, id, meetings, tables)
   round_records.save_seating(edit db, id, round, meetings, numbers)
   proof pigeonhole_in_range(numbers, number => number, 1, tables + 1)  // A full round has them all.
   round_records.count_who_sits_out(edit db, id, round, present)

@@ -1,6 +1,7 @@
-// Proves that the other queries tell nobody anything of a card, or of someone
-// else's contact details or wishes. That goes for the host and an admin too. Nor is a guest told a
-// gender, who is kept apart, or someone else's own table. Nothing calls this.
+// Privacy proofs for the queries in `Query`, which are all but a guest's chats (privacy.stet) and
+// the two under People. None tells anybody, even the host or an admin, of someone else's card or
+// contact details, and wishes, genders, kept-apart pairs and own tables only show where they're
+// meant to. Each proof asks, changes a secret, and asks again. Nothing calls them.
 import server/backend { Now, User }
 import server/private_rows { Private }
 import ../share/genders { Gender, Wishes }
@@ -15,7 +16,7 @@ import ./rows { Card, Contact, Details }
 import ./state { State }
 import ./tickets
 
-// other_queries.tests fails if the server has a query that's missing here.
+// query_privacy.tests fails if the server has a query that's missing here.
 pub table Query | route: Str {
   evening_list  | "evenings/list"
   evening       | "evenings/one"
@@ -29,7 +30,7 @@ pub table Query | route: Str {
   is_admin      | "account/is_admin"
 }
 
-pub type PrivateRow = card(about_id: Text, card: Card) | contact(Contact)
+pub type CardOrContact = card(about_id: Text, card: Card) | contact(Contact)
 
 type Reply =
   | evening_list(List<evenings.Listing>)
@@ -62,7 +63,7 @@ fn reply(user: User, db: State, now: Now, asked: Query, id: Text) -> Reply {
   ask(user, db, now, asked, id) catch error { :refused("{error}") }
 }
 
-pub fn secret_changes_no_reply(
+pub fn card_or_contact_changes_no_reply(
   edit db: State,
   user: User,
   now: Now,
@@ -70,7 +71,7 @@ pub fn secret_changes_no_reply(
   asked_id: Text,
   id: Text,
   owner_id: Text,
-  secret: PrivateRow,
+  secret: CardOrContact,
 ) -> Bool fails nothing {
   claim result
 

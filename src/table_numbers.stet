@@ -3,7 +3,7 @@ import ./rows { Meeting, TableCount }
 import ./state { State }
 
 // Returns the number of each meeting's table, in the same order.
-pub fn table_numbers(db: State, id: Str, meetings: [Meeting], tables: TableCount) -> List<Int> {
+pub fn choose(db: State, id: Str, meetings: [Meeting], tables: TableCount) -> List<Int> {
   claim result.size == meetings.size
   claim every number in result { 1 <= number <= tables }
   claim every i in 0..meetings.size {
