@@ -68,11 +68,9 @@ test "each guest's phone follows the evening, and shows their own table" with te
   play(() => {
     party = planned()
     names = ["ann", "bo", "cy", "di", "ed"]
-    phones = names.map(name => party.signed_up(name).open_tab("/evenings/{party.id}"))
+    phones = names.map(name => party.open_phone(party.signed_up(name)))
     expect phones[0].is_visible("You're on the list")
-    for name in names {
-      party.host.send(Server.door.check_in(party.id, party.id_of(name)))
-    }
+    for name in names { party.check_in(name) }
 
     wait(3s)
     expect phones[0].is_visible("You're checked in")
@@ -87,11 +85,9 @@ test "each guest's phone follows the evening, and shows their own table" with te
       "Table 1 with ann",
       "You're sitting out round 1",
     ]
-    expect party.arrived("flo").open_tab("/evenings/{party.id}").is_visible("You're checked in")
+    expect party.open_phone(party.arrived("flo")).is_visible("You're checked in")
 
-    for name in ["ann", "cy", "di", "flo"] {
-      party.host.send(Server.door.check_out(party.id, party.id_of(name)))
-    }
+    for name in ["ann", "cy", "di", "flo"] { party.check_out(name) }
 
     _ = party.next_round()
     wait(3s)
@@ -107,7 +103,7 @@ test "a guest ticks a card, which is face down by the time they meet the next pe
     with test_tabs {
   play(() => {
     party = planned()
-    phone = party.arrived("ann").open_tab("/evenings/{party.id}")
+    phone = party.open_phone(party.arrived("ann"))
     _ = (party.arrived("bo"), party.arrived("cy"), party.next_round())
     wait(3s)
     expect not phone.is_visible("bo: friendship")
@@ -136,7 +132,7 @@ test "a tick shows at once, and goes back if it can't be saved" with test_tabs {
   play(() => {
     party = planned()
     (ann, _, _) = (party.arrived("ann"), party.arrived("bo"), party.next_round())
-    phone = ann.open_tab("/evenings/{party.id}")
+    phone = party.open_phone(ann)
     phone.set_network(:offline)
     phone.click("Open card for bo")
     phone.click("bo: both")
@@ -152,7 +148,7 @@ test "a note of 301 letters is refused and stays in its dialog, and one of 300 i
   play(() => {
     party = planned()
     (ann, _, _) = (party.arrived("ann"), party.arrived("bo"), party.next_round())
-    (phone, field) = (ann.open_tab("/evenings/{party.id}"), "What will remind you of bo?")
+    (phone, field) = (party.open_phone(ann), "What will remind you of bo?")
     phone.click("Open card for bo")
     phone.click("Note about bo")
     phone.type(field, "é".repeat(301))
@@ -173,8 +169,8 @@ test "the last call doesn't show a guest's note to the person across the table" 
     party = planned()
     (ann, _, _) = (party.arrived("ann"), party.arrived("bo"), party.next_round())
     _ = ann.send(Server.chats.write_note(party.chat(1), Edit.of("", "Talks a lot")))
-    phone = ann.open_tab("/evenings/{party.id}")
-    party.host.send(Server.rounds.last_call(party.seen()))
+    phone = party.open_phone(ann)
+    party.make_last_call()
     wait(3s)
     expect phone.is_visible("Last call for cards") and not phone.is_visible("Talks a lot")
     expect phone.is_visible("Not ticked yet")
@@ -197,11 +193,11 @@ test "whatever is on a card stays hidden until its author opens it" with test_ta
     _ = party.next_round()
     if choice is some(ticked) { ann.send(party.tick(1, ticked)) }
     _ = ann.send(Server.chats.write_note(party.chat(1), Edit.of("", note)))
-    (phone, secrets) = (ann.open_tab("/evenings/{party.id}"), css("[aria-pressed=true], .note"))
+    (phone, secrets) = (party.open_phone(ann), css("[aria-pressed=true], .note"))
     for interruption in [first, second] {
       match interruption {
         :next_round => _ = party.next_round()
-        :last_call => party.host.send(Server.rounds.last_call(party.seen()))
+        :last_call => party.make_last_call()
         :reload => phone.reload()
       }
 
@@ -219,7 +215,7 @@ test "a refusal sends nothing to the other guest's phone, or to the desk" with t
   play(() => {
     party = planned()
     (ann, bo, _) = (party.arrived("ann"), party.arrived("bo"), party.next_round())
-    tabs = [ann.open_tab("/evenings/{party.id}"), party.open_desk()]
+    tabs = [party.open_phone(ann), party.open_desk()]
     wait(3s)
     before = tabs.map(tab => tab.received_text())
     bo.send(party.tick(1, :neither))
@@ -227,7 +223,7 @@ test "a refusal sends nothing to the other guest's phone, or to the desk" with t
     expect tabs.map(tab => tab.received_text()) == before
 
     // Both were listening all along.
-    party.host.send(Server.rounds.last_call(party.seen()))
+    party.make_last_call()
     wait(5s)
     expect tabs[0].is_visible("Last call for cards") and tabs[1].is_visible("End the evening")
   })
@@ -286,8 +282,8 @@ test "a tap that's aimed at Romance for round 2 ticks that or nothing, as the ho
     spot = aim_at(phone, "{names[1]}: romance", y)
     match surprise {
       :next_round => _ = party.next_round()
-      :last_call => party.host.send(Server.rounds.last_call(party.seen()))
-      :check_out => party.host.send(Server.door.check_out(party.id, party.id_of("ann")))
+      :last_call => party.make_last_call()
+      :check_out => party.check_out("ann")
     }
 
     wait(delay)
@@ -310,17 +306,13 @@ type HostAct = next_round | last_call | anns_door | others_door | own_table | ke
 
 fn Party.toggle_door(self, name: Str) {
   row = @host.send(Server.door.guests(@id)).first_where(guest => guest.name == name) else never
-  if row.presence is :here {
-    @host.send(Server.door.check_out(@id, row.id))
-  } else {
-    @host.send(Server.door.check_in(@id, row.id))
-  }
+  if row.presence is :here { @check_out(name) } else { @check_in(name) }
 }
 
 fn Party.act(self, act: HostAct, ann: TestClient) {
   match act {
     :next_round => _ = refusal(@host, Server.rounds.start(@seen()))
-    :last_call => @host.send(Server.rounds.last_call(@seen()))
+    :last_call => @make_last_call()
     :anns_door => @toggle_door("ann")
     :others_door => @toggle_door("di")
     :own_table => {
@@ -367,7 +359,7 @@ test "whatever the host does, no tick's button comes to a new spot, and nothing 
       expect party.next_round().sitting_out.has("ann")
     }
 
-    (phone, secrets) = (ann.open_tab("/evenings/{party.id}"), css("[aria-pressed=true], .note"))
+    (phone, secrets) = (party.open_phone(ann), css("[aria-pressed=true], .note"))
     phone.resize(390, 800)
     for act in HostAct.all.reversed() + HostAct.all {
       for chat in ann.send(Server.chats.mine(party.id)) { open_card(phone, chat.partner.name) }
@@ -405,7 +397,7 @@ test "a card stays open through what doesn't show, and a half-typed note outlast
   play(() => {
     party = planned()
     (ann, _, _) = (party.arrived("ann"), party.arrived("bo"), party.next_round())
-    phone = ann.open_tab("/evenings/{party.id}")
+    phone = party.open_phone(ann)
     phone.click("Open card for bo")
     _ = party.arrived("cy")
     wait(3s)

@@ -16,8 +16,8 @@ test "the last call asks first while the round has time left, and not once it's 
     party = planned()
     (ann, bo, _) = (party.arrived("ann"), party.arrived("bo"), party.arrived("cy"))
     _ = party.next_round()
-    (desk, phone) = (party.open_desk(), ann.open_tab("/evenings/{party.id}"))
-    display = party.host.open_tab("/evenings/{party.id}/display")
+    (desk, phone) = (party.open_desk(), party.open_phone(ann))
+    display = party.open_display()
     desk.click("Make the last call")
     expect desk.is_visible("Round 1 still has time left. Move on?")
     desk.click("Wait")
@@ -80,7 +80,7 @@ test "a change to the minutes per chat counts from the next round" with test_tab
   play(() => {
     party = planned()
     (ann, _, _) = (party.arrived("ann"), party.arrived("bo"), party.arrived("cy"))
-    phone = ann.open_tab("/evenings/{party.id}")
+    phone = party.open_phone(ann)
     _ = party.next_round()
     _ = party.host.send(party.change_plan(Details { ..spring_mixer(), chat_minutes: 2 }))
     wait(3.5s)

@@ -15,7 +15,7 @@ test "the room's display follows the rounds, and counts each one down" with test
   play(() => {
     party = planned(Details { ..spring_mixer(), chat_minutes: 2 })
     for name in ["ann", "bo", "cy", "di"] { _ = party.arrived(name) }
-    display = party.host.open_tab("/evenings/{party.id}/display")
+    display = party.open_display()
     expect display.is_visible("Check in with hal to get a table.")
     _ = party.next_round()
     wait(55.5s)
@@ -34,8 +34,8 @@ test "the display announces the last call, the end and a cancellation" with test
     party = planned()
     for name in ["ann", "bo", "cy"] { _ = party.arrived(name) }
     _ = party.next_round()
-    (display, lines) = (party.host.open_tab("/evenings/{party.id}/display"), css("main :is(h1, p)"))
-    party.host.send(Server.rounds.last_call(party.seen()))
+    (display, lines) = (party.open_display(), css("main :is(h1, p)"))
+    party.make_last_call()
     wait(3s)
     expect display.texts(lines) == ["Last call", "Finish your cards before the evening ends."]
     party.host.send(Server.rounds.end(party.seen()))
@@ -61,7 +61,7 @@ test "an evening of the usual size fits on a projector" with test_tabs {
     party = planned()
     for number in 0..23 { _ = party.arrived("guest{number}") }
     _ = party.next_round()
-    display = party.host.open_tab("/evenings/{party.id}/display")
+    display = party.open_display()
     display.resize(1920, 1080)
     wait(1s)
     expect lowest_edge(display) <= 1080.0
@@ -75,7 +75,7 @@ test "any seating fits on the display and uses most of it, as the rounds and the
   play(() => {
     party = planned(Details { ..spring_mixer(), places: 200 })
     for number in 0..guests { party.admit(joined("guest{number}"), "{name}{number}") }
-    display = party.host.open_tab("/evenings/{party.id}/display")
+    display = party.open_display()
     for tables in [100, 1, 15] {
       party.set_tables(tables)
       _ = party.next_round()

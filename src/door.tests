@@ -132,7 +132,7 @@ test "a guest who has only sat out has still taken part, and stays on the list w
     party = planned()
     for name in ["ann", "bo", "cy"] { _ = party.arrived(name) }
     expect party.next_round().sitting_out == ["cy"]
-    party.host.send(Server.door.check_out(party.id, party.id_of("cy")))
+    party.check_out("cy")
     expect refusal(party.host, Server.door.remove(party.id, party.id_of("cy")))
       == "cy has been checked in, so they stay on the list."
   })
@@ -227,9 +227,7 @@ test "they show whole from 320 to 1400 px, with the widest text that the desk ca
       (guest, full_name) = (joined("guest{i}"), account.UserName.of("W".repeat(100)) else never)
       _ = guest.send(Server.account.rename(Edit.of("guest{i}", full_name)))
       guest.send(Server.tickets.sign_up(party.id, entry_as(name, :non_binary, [:non_binary])))
-      if i < 2 {
-        party.host.send(Server.door.check_in(party.id, party.id_of(name)))
-      }
+      if i < 2 { party.check_in(name) }
     }
 
     party.give_table(names[2], 100)
@@ -254,7 +252,7 @@ test "they show whole from 320 to 1400 px, with the widest text that the desk ca
 fn arrive_as(party: Party, account_name: Str, typed: Str) -> (TestClient, Text) {
   (guest, guest_id) = (joined(account_name), id_of(signed_in("admin"), account_name))
   guest.send(Server.tickets.sign_up(party.id, entry_for(typed)))
-  party.host.send(Server.door.check_in(party.id, guest_id))
+  party.check_in_by_id(guest_id)
   (guest, guest_id)
 }
 
@@ -263,13 +261,13 @@ test "three Sams are told apart on every screen, and one who leaves keeps his na
     party = planned()
     sams = [("a", "Sam"), ("b", "sam"), ("c", "Sam 2")].map(it => arrive_as(party, it.0, it.1))
     shown: List<Text> = ["Sam", "sam 2", "Sam 2 2"]
-    (desk, phones) = (party.open_desk(), sams.map(sam => sam.0.open_tab("/evenings/{party.id}")))
+    (desk, phones) = (party.open_desk(), sams.map(sam => party.open_phone(sam.0)))
     expect desk.texts(css("tbody b")) == shown
     expect phones.flat_map(phone => phone.texts(css("aside h3"))) == shown
     expect phones.map(phone => phone.texts(css(".right-now b"))) == [[], ["sam 2"], ["Sam 2 2"]]
 
     _ = party.next_round()
-    display = party.host.open_tab("/evenings/{party.id}/display")
+    display = party.open_display()
     wait(3s)
     expect display.texts(css(".floor li > span")) == ["Sam", "sam 2"]
     expect display.is_visible("Sitting out: Sam 2 2")
@@ -277,7 +275,7 @@ test "three Sams are told apart on every screen, and one who leaves keeps his na
 
     desk.click("Check out Sam")
     _ = arrive_as(party, "d", "Sam")
-    party.host.send(Server.door.check_in(party.id, sams[0].1))
+    party.check_in_by_id(sams[0].1)
     expect party.host.send(Server.door.guests(party.id)).map(it => it.name) == shown + ["Sam 3"]
 
     for (sam, _) in sams[..2] { sam.send(party.tick(1, :romance)) }
@@ -293,7 +291,7 @@ test "undoing a check-in takes the number back, and leaves what was typed" with 
     (_, (second, _)) = (arrive_as(party, "a", "Sam"), arrive_as(party, "b", "Sam"))
     desk = party.open_desk()
     desk.click("Check out Sam 2")
-    phone = second.open_tab("/evenings/{party.id}")
+    phone = party.open_phone(second)
     expect not phone.screen().contains("Sam 2")
     phone.click("Change name tag")
     expect phone.value("First name or nickname") == "Sam"
@@ -350,9 +348,9 @@ test "whoever comes and goes, no two read alike, and each keeps the lowest numbe
     var model = List.filled_by(6, i => Arrival { id: listed[i].id, spelling: spellings[i] })
     for step in steps {
       match step {
-        :everyone_in => for it in model { party.host.send(Server.door.check_in(party.id, it.id)) }
-        :check_in(i) => party.host.send(Server.door.check_in(party.id, model[i].id))
-        :check_out(i) => party.host.send(Server.door.check_out(party.id, model[i].id))
+        :everyone_in => for it in model { party.check_in_by_id(it.id) }
+        :check_in(i) => party.check_in_by_id(model[i].id)
+        :check_out(i) => party.check_out_by_id(model[i].id)
         :round => if party.overview().next_tables > 0 { _ = party.next_round() }
       }
 

@@ -59,10 +59,20 @@ pub fn Party.signed_up(self, name: Str) -> TestClient {
   guest
 }
 
+pub fn Party.check_in(self, name: Str) { @check_in_by_id(@id_of(name)) }
+pub fn Party.check_out(self, name: Str) { @check_out_by_id(@id_of(name)) }
+
+// These two are for guests who may have the same name.
+pub fn Party.check_in_by_id(self, guest_id: Str) { @host.send(Server.door.check_in(@id, guest_id)) }
+
+pub fn Party.check_out_by_id(self, guest_id: Str) {
+  @host.send(Server.door.check_out(@id, guest_id))
+}
+
 // Signs up someone who has an account, and checks them in.
 pub fn Party.admit(self, guest: TestClient, name: Str) {
   guest.send(Server.tickets.sign_up(@id, entry_for(name)))
-  @host.send(Server.door.check_in(@id, @id_of(name)))
+  @check_in(name)
 }
 
 pub fn Party.arrived(self, name: Str) -> TestClient {
@@ -97,7 +107,7 @@ pub fn Party.signed_up_as(self, name: Str, gender: Gender, wants: [Gender] = [])
 
 pub fn Party.arrived_as(self, name: Str, gender: Gender, wants: [Gender] = []) -> TestClient {
   guest = @signed_up_as(name, gender, wants)
-  @host.send(Server.door.check_in(@id, @id_of(name)))
+  @check_in(name)
   guest
 }
 
@@ -159,8 +169,10 @@ pub fn Party.has_no_new_pairs(self) -> Bool {
     and refusal(@host, Server.rounds.start(@seen())) == "There are no new pairs to seat."
 }
 
+pub fn Party.make_last_call(self) { @host.send(Server.rounds.last_call(@seen())) }
+
 pub fn Party.end(self) {
-  @host.send(Server.rounds.last_call(@seen()))
+  @make_last_call()
   @host.send(Server.rounds.end(@seen()))
 }
 
@@ -189,6 +201,11 @@ pub fn Party.try_answer_writes(self, outsider: TestClient) {
 }
 
 pub fn Party.open_desk(self) -> BrowserTab { @host.open_tab("/evenings/{@id}/desk") }
+
+pub fn Party.open_display(self) -> BrowserTab { @host.open_tab("/evenings/{@id}/display") }
+
+// Opens the evening's page as that guest sees it.
+pub fn Party.open_phone(self, guest: TestClient) -> BrowserTab { guest.open_tab("/evenings/{@id}") }
 
 // Opens a page on a touch screen, which has larger buttons. `name` is who the client is.
 pub fn open_touch_screen(client: TestClient, name: Str, address: Str) -> BrowserTab {

@@ -56,7 +56,7 @@ test "a guest who left early still matches, and can later take their details bac
   play(() => {
     party = planned()
     (ann, bo, _) = (party.arrived("ann"), party.arrived("bo"), party.next_round())
-    party.host.send(Server.door.check_out(party.id, party.id_of("ann")))
+    party.check_out("ann")
     ann.send(party.tick(1, :romance))
     bo.send(party.tick(1, :romance))
     party.end()
@@ -91,7 +91,7 @@ test "a tick that races the end counts for both guests, or is refused" {
     party = planned()
     (ann, bo, _) = (party.arrived("ann"), party.arrived("bo"), party.next_round())
     bo.send(party.tick(1, :both))
-    party.host.send(Server.rounds.last_call(party.seen()))
+    party.make_last_call()
     racers = [(copy ann, party.tick(1, :both)), (copy party.host, Server.rounds.end(party.seen()))]
     simulate(only: [], () => {
       replies = tasks.map_index(2, i => racers[i].0.post_call(racers[i].1))
@@ -113,7 +113,7 @@ test "only the host ends an evening, after a round and a last call" {
     _ = party.next_round()
     expect refusal(ann, Server.rounds.last_call(party.seen()))
       == "That's only for this evening's host."
-    party.host.send(Server.rounds.last_call(party.seen()))
+    party.make_last_call()
     ending = Server.rounds.end(party.seen())
     expect refusal(ann, ending) == "That's only for this evening's host."
 
@@ -158,8 +158,7 @@ test "the host makes the last call and ends the evening, and each guest sees the
       (0, 1, :both), (3, 1, :friendship), (0, 2, :both), (2, 2, :both), (1, 3, :romance),
     ]
     for (who, round, choice) in ticks { guests[who].send(party.tick(round, choice)) }
-    (ann, bo) =
-      (guests[0].open_tab("/evenings/{party.id}"), guests[1].open_tab("/evenings/{party.id}"))
+    (ann, bo) = (party.open_phone(guests[0]), party.open_phone(guests[1]))
     desk = party.open_desk()
     desk.click("Make the last call")
     desk.click("Move on")
@@ -197,7 +196,7 @@ test "a match shows your own note and not theirs, and Cy is told that he had no 
     _ = guests[0].send(Server.chats.write_note(party.chat(1), Edit.of("", "Keeps bees")))
     party.end()
 
-    phones = guests.map(guest => guest.open_tab("/evenings/{party.id}"))
+    phones = guests.map(guest => party.open_phone(guest))
     expect phones.map(phone => phone.texts(css(".matches h3"))) == [["bo"], ["ann"], []]
     expect phones.map(phone => phone.texts(css(".note"))) == [["Your note: Keeps bees"], [], []]
     expect phones[2].is_visible("You didn't have any chats")
@@ -210,7 +209,7 @@ test "a phone number is shown as typed, and its link keeps a plus and drops spac
     (ann, bo, _) = (party.arrived("ann"), party.arrived("bo"), party.next_round())
     for guest in [copy ann, copy bo] { guest.send(party.tick(1, :both)) }
     party.end()
-    tab = ann.open_tab("/evenings/{party.id}")
+    tab = party.open_phone(ann)
     numbers: List<(rows.Phone, Text?)> = [
       ("+44 7700 900123", "tel:+447700900123"),
       ("020 7946 0000", "tel:02079460000"),
@@ -237,9 +236,7 @@ fn results_among_sams(mutual_rounds: [Int]) -> BrowserTab {
   party = planned()
   (ann, sams) = (party.signed_up("ann"), ["bo", "cy", "di"].map(name => joined(name)))
   for sam in sams { sam.send(Server.tickets.sign_up(party.id, entry_for("Sam"))) }
-  for guest in party.host.send(Server.door.guests(party.id)) {
-    party.host.send(Server.door.check_in(party.id, guest.id))
-  }
+  for guest in party.host.send(Server.door.guests(party.id)) { party.check_in_by_id(guest.id) }
 
   for round in 1..=3 {
     _ = party.next_round()
@@ -251,7 +248,7 @@ fn results_among_sams(mutual_rounds: [Int]) -> BrowserTab {
   }
 
   party.end()
-  ann.open_tab("/evenings/{party.id}")
+  party.open_phone(ann)
 }
 
 test "a guest who met three Sams is told which one is their match" with test_tabs {

@@ -49,7 +49,7 @@ test "a table outlasts a check-in that's undone, but not being taken off the lis
     party = planned()
     (_, _, ann_id) = (party.arrived("ann"), party.signed_up("bo"), party.id_of("ann"))
     party.give_table("ann", 12)
-    party.host.send(Server.door.check_out(party.id, ann_id))
+    party.check_out("ann")
     expect on_the_desk(party) == [12, none]
 
     party.host.send(Server.door.remove(party.id, ann_id))
@@ -163,8 +163,8 @@ test "a change counts from the next round, and lasts through a check-out and a r
     party.give_table("ann", 4)
     expect party.overview().rounds[0].tables.map(it => it.table_number) == [1, 9]
 
-    party.host.send(Server.door.check_out(party.id, party.id_of("ann")))
-    party.host.send(Server.door.check_in(party.id, party.id_of("ann")))
+    party.check_out("ann")
+    party.check_in("ann")
     kill()
     start([])
     expect next_floor(party) == ["1: bo di", "4: ann cy"]
@@ -227,9 +227,8 @@ test "the desk gives Ann table 9, and every screen has her there for three round
   set_time_limit(2m)
   play(() => {
     party = planned()
-    phones =
-      ["ann", "bo", "cy", "di"].map(name => party.arrived(name).open_tab("/evenings/{party.id}"))
-    (desk, display) = (party.open_desk(), party.host.open_tab("/evenings/{party.id}/display"))
+    phones = ["ann", "bo", "cy", "di"].map(name => party.open_phone(party.arrived(name)))
+    (desk, display) = (party.open_desk(), party.open_display())
     desk.click("Give a table to ann")
     desk.type("Table number", "9")
     desk.click("Save")
@@ -253,7 +252,7 @@ test "the desk gives Ann table 9, and every screen has her there for three round
       }
     }
 
-    party.host.send(Server.rounds.last_call(party.seen()))
+    party.make_last_call()
     wait(3s)
     expect phones[0].is_visible("Your own table is 9")
     party.host.send(Server.rounds.end(party.seen()))
@@ -267,7 +266,7 @@ test "the desk gives Ann table 9, and every screen has her there for three round
 test "the desk says why a table is refused, changes one and clears one" with test_tabs {
   play(() => {
     party = planned()
-    (phone, _) = (party.signed_up("ann").open_tab("/evenings/{party.id}"), party.signed_up("bo"))
+    (phone, _) = (party.open_phone(party.signed_up("ann")), party.signed_up("bo"))
     party.give_table("ann", 9)
     desk = party.open_desk()
     desk.click("Give a table to bo")

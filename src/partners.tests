@@ -40,7 +40,7 @@ test "two guests only sit together if each wants the other, as their wishes now 
     ann = party.arrived_as("ann", :woman)
     (bo, cy) = (party.arrived_as("bo", :man, [:woman, :man]), party.arrived_as("cy", :man, [:man]))
     di = party.arrived_as("di", :non_binary, [:woman])
-    phones = [copy ann, bo, cy, copy di].map(guest => guest.open_tab("/evenings/{party.id}"))
+    phones = [copy ann, bo, cy, copy di].map(guest => party.open_phone(guest))
     expect headlines(phones).all(it => it == "You're checked in")
     expect party.next_tables() == ["ann bo"]
     expect headlines(phones) == ["Table 1", "Table 1", "You're sitting out round 1", nobody_new]
@@ -75,14 +75,14 @@ test "at an evening for everyone, there's nobody new until someone else is check
   play(() => {
     party = planned()
     (_, _, cy) = (party.arrived("ann"), party.arrived("bo"), party.arrived("cy"))
-    (_, phones) = (party.signed_up("di"), [cy.open_tab("/evenings/{party.id}")])
+    (_, phones) = (party.signed_up("di"), [party.open_phone(cy)])
     for name in ["ann", "bo"] { party.host.send(party.keep_apart("cy", name)) }
     expect cy.send(Server.tickets.mine(party.id))?.has_nobody_new == false
     _ = party.next_round()
     expect headlines(phones) == [nobody_new]
-    party.host.send(Server.door.check_in(party.id, party.id_of("di")))
+    party.check_in("di")
     expect headlines(phones) == ["You're sitting out round 1"]
-    party.host.send(Server.door.check_out(party.id, party.id_of("di")))
+    party.check_out("di")
     expect headlines(phones) == [nobody_new]
     party.end()
     expect cy.send(Server.tickets.mine(party.id))?.has_nobody_new == false

@@ -156,7 +156,7 @@ test "Bo gets no table while he's disabled, and his match doesn't see his number
     expect round.sitting_out.is_empty()
 
     party.end()
-    phone = ann.open_tab("/evenings/{party.id}")
+    phone = party.open_phone(ann)
     expect ann.send(Server.chats.mine(party.id))[0].matched
       == Match { interest: :romance, contact: Contact {} }
     expect phone.is_visible("bo hasn't shared any contact details.")
@@ -182,7 +182,7 @@ test "disabling checks a guest out of each evening that isn't over, and enabling
     for guest in [copy ann, bo] { guest.send(ended.tick(1, :both)) }
     ended.end()
     canceled.host.send(Server.planning.cancel(canceled.id))
-    closing.host.send(Server.rounds.last_call(closing.seen()))
+    closing.make_last_call()
 
     for is_disabled in [true, true, false] {
       admin.send(Server.people.set_disabled(id_of(admin, "bo"), is_disabled))

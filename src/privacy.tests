@@ -7,11 +7,9 @@ import server/scenarios { wait }
 import server/two_worlds
 import ../share/stages { Stage }
 import ./account { joined, signed_in }
-import ./door
 import ./helpers { by_preference, entry_as, entry_for, planned, refusal }
 import ./main { play }
 import ./people { invited }
-import ./rounds
 import ./tickets
 
 test "nobody can tell a refusal from a missing card, not even the host or an admin" with scenarios {
@@ -42,7 +40,7 @@ test "nobody can tell a refusal from a missing card, not even the host or an adm
 
     party.try_answer_writes(ann)
     _ = ann.send(Server.chats.mine(party.id))
-    if stage is :last_call { party.host.send(Server.rounds.last_call(party.seen())) }
+    if stage is :last_call { party.make_last_call() }
     if stage is :ended { party.end() }
   })
 }
@@ -150,7 +148,7 @@ test "nobody can tell whether Ann wants women too, not even her match, the host 
       ]))),
     )
 
-    party.host.send(Server.door.check_in(party.id, party.id_of("ann")))
+    party.check_in("ann")
     _ = party.next_round()
     for guest in [copy ann, copy bo] { guest.send(party.tick(1, :romance)) }
     _ = bo.post_call(party.change_wishes([:man], [:woman]))  // This would test a guess.
@@ -164,7 +162,7 @@ test "the desk shows that Ann is a woman, and nothing on Bo's phone does"
   play(() => {
     party = planned(by_preference())
     (ann, bo) = (party.arrived_as("ann", :woman), party.arrived_as("bo", :man))
-    phone = bo.open_tab("/evenings/{party.id}")
+    phone = party.open_phone(bo)
     _ = party.next_round()
     for guest in [copy ann, bo] { guest.send(party.tick(1, :romance)) }
     wait(3s)
@@ -191,7 +189,7 @@ test "a guest who would meet anyone can't tell their match's gender, and nor can
       () => ann.post_call(party.change_gender(:woman, :non_binary)),
     )
 
-    party.host.send(Server.door.check_in(party.id, party.id_of("ann")))
+    party.check_in("ann")
     _ = party.next_round()
     for guest in [copy ann, copy bo] { guest.send(party.tick(1, :romance)) }
     party.sequel().try_ticket_writes(bo)

@@ -58,14 +58,14 @@ test "only those who are here are seated, and a round that's missed doesn't coun
 
     _ = (party.arrived("bo"), party.arrived("cy"))
     expect party.next_round().sitting_out == ["cy"]
-    party.host.send(Server.door.check_out(party.id, party.id_of("ann")))
+    party.check_out("ann")
     expect party.next_round().tables == [Seating { table_number: 1, first: "bo", second: "cy" }]
     guests = party.host.send(Server.door.guests(party.id))
     expect guests.map(it => (it.presence, it.chats, it.sat_out))
       == [(:expected, 0, 0), (:left, 1, 0), (:here, 2, 0), (:here, 1, 1)]
 
     // When Ann comes back, it's remembered that she has met Bo.
-    party.host.send(Server.door.check_in(party.id, party.id_of("ann")))
+    party.check_in("ann")
     expect party.next_round().sitting_out == ["bo"]
   })
 }

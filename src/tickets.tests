@@ -114,7 +114,7 @@ test "a guest is warned what goes with their place, and can keep it" with test_t
   play(() => {
     party = planned(details)
     ann = party.signed_up_as("ann", :woman)
-    phone = ann.open_tab("/evenings/{party.id}")
+    phone = party.open_phone(ann)
     phone.click("Give up my place")
     expect phone.is_visible("Your {deleted} for this evening will be deleted.")
     phone.click("Keep it")
@@ -149,7 +149,7 @@ test "a gender can change until check-in, and wishes until the evening is over" 
     party = planned(by_preference())
     (ann, _) = (party.signed_up_as("ann", :non_binary), party.arrived_as("bo", :man))
     expect ann.send(party.change_gender(:non_binary, :woman)) == :woman
-    party.host.send(Server.door.check_in(party.id, party.id_of("ann")))
+    party.check_in("ann")
     expect refusal(ann, party.change_gender(:woman, :man))
       == "Your gender can't change once you've been checked in."
 
@@ -258,9 +258,9 @@ test "two sign-ups and a change of gender race for the last man's place, and one
 test "an evening for everyone says so, and asks nothing more" with test_tabs {
   play(() => {
     party = planned()
-    tab = joined("ann").open_tab("/evenings/{party.id}")
+    tab = party.open_phone(joined("ann"))
     expect tab.is_visible("Who meets whom: Everyone") and tab.count(css("fieldset")) == 0
-    expect not party.signed_up("bo").open_tab("/evenings/{party.id}").screen().contains("gender")
+    expect not party.open_phone(party.signed_up("bo")).screen().contains("gender")
   })
 }
 
@@ -301,8 +301,7 @@ test "a guest changes their answers, which are folded away from whoever is acros
   play(() => {
     party = planned(with_limits(Limits { men: 1 }))
     _ = party.arrived_as("bo", :man, [:non_binary])
-    (tab, answers) =
-      (party.signed_up_as("ann", :woman).open_tab("/evenings/{party.id}"), css("details p"))
+    (tab, answers) = (party.open_phone(party.signed_up_as("ann", :woman)), css("details p"))
     expect not tab.is_visible("Gender: Woman")
     for target in ["Your gender and wishes", "Change gender", "Man", "Save"] { tab.click(target) }
     expect tab.texts(css(".form-error")) == ["The places for men are full."]
@@ -312,7 +311,7 @@ test "a guest changes their answers, which are folded away from whoever is acros
     expect tab.texts(answers)
       == ["Gender: Non-binary", "You'd like to meet women, men, and non-binary guests."]
 
-    party.host.send(Server.door.check_in(party.id, party.id_of("ann")))
+    party.check_in("ann")
     _ = party.next_round()
     wait(3s)
     expect not tab.is_visible("Gender: Non-binary")

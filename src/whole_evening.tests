@@ -216,16 +216,14 @@ fn Night.work_the_door(edit self, is_away: [Bool]) {
 
     @model.diaries[guest].is_here = not is_away[guest]
     if is_away[guest] {
-      @party.host.send(Server.door.check_out(@party.id, @party.id_of(name)))
+      @party.check_out(name)
     } else if @guests[guest].send(Server.tickets.mine(@party.id)) is none {
       profile = @model.diaries[guest].profile
       entry = profile.map(it => entry_as(name, it.gender, it.wants.genders)) else entry_for(name)
       @guests[guest].send(Server.tickets.sign_up(@party.id, entry))
     }
 
-    if not is_away[guest] {
-      @party.host.send(Server.door.check_in(@party.id, @party.id_of(name)))
-    }
+    if not is_away[guest] { @party.check_in(name) }
   }
 }
 
