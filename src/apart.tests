@@ -4,7 +4,7 @@ import server/scenarios { kill, start, wait }
 import ./account { joined, signed_in }
 import ./chats
 import ./door
-import ./helpers { entry_for, planned, refusal }
+import ./helpers { ann_with_bo, entry_for, party_of, planned, refusal }
 import ./main { play }
 import ./people { invited }
 import ./rounds
@@ -78,8 +78,7 @@ test "neither a guest nor another host can see, add or lift a pair, and an admin
 
 test "keeping two guests apart changes no card or match, and ends with the evening" {
   play(() => {
-    party = planned()
-    (ann, bo, _) = (party.arrived("ann"), party.arrived("bo"), party.next_round())
+    (party, ann, bo) = ann_with_bo()
     ann.send(party.tick(1, :both))
     party.host.send(party.keep_apart("ann", "bo"))
     bo.send(party.tick(1, :both))
@@ -94,8 +93,7 @@ test "keeping two guests apart changes no card or match, and ends with the eveni
 
 test "a round that races a new pair either seats them first, or is refused" {
   play(() => {
-    party = planned()
-    _ = (party.arrived("ann"), party.arrived("bo"))
+    party = party_of(["ann", "bo"])
     racers = [
       (signed_in("admin"), party.keep_apart("ann", "bo")),
       (copy party.host, Server.rounds.start(party.seen())),

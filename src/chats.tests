@@ -3,7 +3,7 @@ import server/scenarios { TestClient, kill, start, wait }
 import ./account { joined, signed_in }
 import ./apart
 import ./door
-import ./helpers { Party, open_touch_screen, planned, refusal, spring_mixer }
+import ./helpers { Party, ann_with_bo, open_touch_screen, planned, refusal, spring_mixer }
 import ./main { play }
 import ./planning
 import ./rounds
@@ -14,9 +14,7 @@ with scenarios
 
 test "a card keeps its latest tick and its note through a restart, and the partner's stays blank" {
   play(() => {
-    party = planned()
-    (ann, bo) = (party.arrived("ann"), party.arrived("bo"))
-    _ = party.next_round()
+    (party, ann, bo) = ann_with_bo()
     ann.send(party.tick(1, :romance))
     _ = ann.send(Server.chats.write_note(party.chat(1), Edit.of("", "Plays the cello")))
     expect ann.send(Server.chats.mine(party.id))[0].choice == :romance
@@ -130,8 +128,7 @@ test "a guest ticks a card, which is face down by the time they meet the next pe
 
 test "a tick shows at once, and goes back if it can't be saved" with test_tabs {
   play(() => {
-    party = planned()
-    (ann, _, _) = (party.arrived("ann"), party.arrived("bo"), party.next_round())
+    (party, ann, _) = ann_with_bo()
     phone = party.open_phone(ann)
     phone.set_network(:offline)
     phone.click("Open card for bo")
@@ -146,8 +143,7 @@ test "a tick shows at once, and goes back if it can't be saved" with test_tabs {
 test "a note of 301 letters is refused and stays in its dialog, and one of 300 is saved whole"
     with test_tabs {
   play(() => {
-    party = planned()
-    (ann, _, _) = (party.arrived("ann"), party.arrived("bo"), party.next_round())
+    (party, ann, _) = ann_with_bo()
     (phone, field) = (party.open_phone(ann), "What will remind you of bo?")
     phone.click("Open card for bo")
     phone.click("Note about bo")
@@ -166,8 +162,7 @@ test "a note of 301 letters is refused and stays in its dialog, and one of 300 i
 
 test "the last call doesn't show a guest's note to the person across the table" with test_tabs {
   play(() => {
-    party = planned()
-    (ann, _, _) = (party.arrived("ann"), party.arrived("bo"), party.next_round())
+    (party, ann, _) = ann_with_bo()
     _ = ann.send(Server.chats.write_note(party.chat(1), Edit.of("", "Talks a lot")))
     phone = party.open_phone(ann)
     party.make_last_call()
@@ -213,8 +208,7 @@ test "whatever is on a card stays hidden until its author opens it" with test_ta
 
 test "a refusal sends nothing to the other guest's phone, or to the desk" with test_tabs {
   play(() => {
-    party = planned()
-    (ann, bo, _) = (party.arrived("ann"), party.arrived("bo"), party.next_round())
+    (party, ann, bo) = ann_with_bo()
     tabs = [party.open_phone(ann), party.open_desk()]
     wait(3s)
     before = tabs.map(tab => tab.received_text())
@@ -395,8 +389,7 @@ test "opening a card puts none of its ticks where the finger is" with test_tabs 
 test "a card stays open through what doesn't show, and a half-typed note outlasts a new round"
     with test_tabs {
   play(() => {
-    party = planned()
-    (ann, _, _) = (party.arrived("ann"), party.arrived("bo"), party.next_round())
+    (party, ann, _) = ann_with_bo()
     phone = party.open_phone(ann)
     phone.click("Open card for bo")
     _ = party.arrived("cy")

@@ -3,7 +3,7 @@ import test_tabs { css }
 import server/scenarios
 import server/scenarios { wait }
 import ./account { signed_in }
-import ./helpers { planned, spring_mixer }
+import ./helpers { party_of, planned, spring_mixer }
 import ./main { play }
 import ./rounds { Progress }
 import ./rows { Details }
@@ -47,8 +47,7 @@ test "either way to end a round asks just when the desk shows time left" with te
   button = each("Start round 2", "Make the last call")
   elapsed = each(1s, 299.8s, 300.3s, 302s)
   play(() => {
-    party = planned()
-    for name in ["ann", "bo", "cy"] { _ = party.arrived(name) }
+    party = party_of(["ann", "bo", "cy"])
     _ = party.next_round()
     wait(0.7s)  // So the page's seconds aren't in step with the round's.
     (desk, before) = (party.open_desk(), party.overview().progress)
@@ -64,8 +63,7 @@ test "a yes for one round doesn't cut short the next, which an admin has just st
     with test_tabs {
   button = each("Start round 2", "Make the last call")
   play(() => {
-    party = planned()
-    for name in ["ann", "bo", "cy"] { _ = party.arrived(name) }
+    party = party_of(["ann", "bo", "cy"])
     _ = party.next_round()
     desk = party.open_desk()
     desk.click(button)

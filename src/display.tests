@@ -3,7 +3,7 @@ import test_tabs { BrowserTab, css }
 import server/scenarios
 import server/scenarios { wait }
 import ./account { joined }
-import ./helpers { planned, spring_mixer }
+import ./helpers { party_of, planned, spring_mixer }
 import ./main { play }
 import ./planning
 import ./rounds
@@ -13,8 +13,7 @@ with scenarios
 
 test "the room's display follows the rounds, and counts each one down" with test_tabs {
   play(() => {
-    party = planned(Details { ..spring_mixer(), chat_minutes: 2 })
-    for name in ["ann", "bo", "cy", "di"] { _ = party.arrived(name) }
+    party = party_of(["ann", "bo", "cy", "di"], Details { ..spring_mixer(), chat_minutes: 2 })
     display = party.open_display()
     expect display.is_visible("Check in with hal to get a table.")
     _ = party.next_round()
@@ -31,8 +30,7 @@ test "the room's display follows the rounds, and counts each one down" with test
 
 test "the display announces the last call, the end and a cancellation" with test_tabs {
   play(() => {
-    party = planned()
-    for name in ["ann", "bo", "cy"] { _ = party.arrived(name) }
+    party = party_of(["ann", "bo", "cy"])
     _ = party.next_round()
     (display, lines) = (party.open_display(), css("main :is(h1, p)"))
     party.make_last_call()

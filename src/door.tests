@@ -3,7 +3,8 @@ import test_tabs { BrowserTab, css }
 import server/scenarios { TestClient, wait }
 import ./account { joined, signed_in }
 import ./helpers {
-  Party, by_preference, entry_as, entry_for, open_touch_screen, planned, refusal, spring_mixer,
+  Party, ann_with_bo, by_preference, entry_as, entry_for, open_touch_screen, party_of, planned,
+  refusal, spring_mixer,
 }
 import ./main { play }
 import ./people { id_of, invited }
@@ -90,8 +91,7 @@ test "neither a guest nor another host can see the list or work the door" {
 // An admin can test a guess at an address, and the guest list says whose account a name tag is.
 test "a guest who is made an admin can't look up someone who refused them" {
   play(() => {
-    party = planned()
-    (ann, bo, _) = (party.arrived("ann"), party.arrived("bo"), party.next_round())
+    (party, ann, bo) = ann_with_bo()
     bo.send(party.tick(1, :neither))
     party.end()
     signed_in("admin").send(Server.people.set_role(party.id_of("ann"), :admin))
@@ -129,8 +129,7 @@ test "a guest who has just given up their place can't be checked in" {
 
 test "a guest who has only sat out has still taken part, and stays on the list when they leave" {
   play(() => {
-    party = planned()
-    for name in ["ann", "bo", "cy"] { _ = party.arrived(name) }
+    party = party_of(["ann", "bo", "cy"])
     expect party.next_round().sitting_out == ["cy"]
     party.check_out("cy")
     expect refusal(party.host, Server.door.remove(party.id, party.id_of("cy")))

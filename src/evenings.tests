@@ -1,7 +1,7 @@
 import test_tabs { css, open_tab }
 import server/scenarios { anonymous, wait }
 import ./account { join_by_form, joined, signed_in }
-import ./helpers { day, planned, spring_mixer }
+import ./helpers { ann_with_bo, day, planned, spring_mixer }
 import ./main { play }
 import ./planning
 
@@ -44,8 +44,7 @@ test "the first admin can host under their own name" with scenarios, test_tabs {
 test "a guest's evening stays at the top until it ends, however late that is"
     with scenarios, test_tabs {
   play(() => {
-    party = planned()
-    (ann, _, _) = (party.arrived("ann"), party.arrived("bo"), party.next_round())
+    (party, ann, _) = ann_with_bo()
     wait(48h)
     tab = ann.open_tab("/")
     expect tab.texts(css("#coming .badge")) == ["Under way", "You're going"]

@@ -81,6 +81,21 @@ pub fn Party.arrived(self, name: Str) -> TestClient {
   guest
 }
 
+// An evening at which these guests are checked in, and no round has started.
+pub fn party_of(names: [Str], details: Details = spring_mixer()) -> Party {
+  party = planned(details)
+  for name in names { _ = party.arrived(name) }
+  party
+}
+
+// An evening in round 1, with only Ann and Bo. Returns the two of them too.
+pub fn ann_with_bo() -> (Party, TestClient, TestClient) {
+  party = planned()
+  (ann, bo) = (party.arrived("ann"), party.arrived("bo"))
+  _ = party.next_round()
+  (party, ann, bo)
+}
+
 pub fn wishes_for(genders: [Gender]) -> Wishes {
   Wishes {
     women: genders.has(:woman),

@@ -5,7 +5,7 @@ import server/scenarios { wait }
 import ./account { joined }
 import ./chats
 import ./door
-import ./helpers { entry_for, planned, refusal }
+import ./helpers { ann_with_bo, entry_for, planned, refusal }
 import ./main { play }
 import ./rounds
 import ./tickets
@@ -27,8 +27,7 @@ test "two guests match on just what both ticked, and only once the evening has e
   ]
   (anns, bos, shared) = cases[each(0..cases.size)]
   play(() => {
-    party = planned()
-    (ann, bo, _) = (party.arrived("ann"), party.arrived("bo"), party.next_round())
+    (party, ann, bo) = ann_with_bo()
     if anns is some(choice) { ann.send(party.tick(1, choice)) }
     if bos is some(choice) { bo.send(party.tick(1, choice)) }
     expect ann.send(Server.chats.mine(party.id))[0].matched is none
@@ -43,8 +42,7 @@ test "two guests match on just what both ticked, and only once the evening has e
 
 test "a guest who changes their tick to neither shares nothing" {
   play(() => {
-    party = planned()
-    (ann, bo, _) = (party.arrived("ann"), party.arrived("bo"), party.next_round())
+    (party, ann, bo) = ann_with_bo()
     for guest in [copy ann, copy bo] { guest.send(party.tick(1, :both)) }
     ann.send(party.tick(1, :neither))
     party.end()
@@ -54,8 +52,7 @@ test "a guest who changes their tick to neither shares nothing" {
 
 test "a guest who left early still matches, and can later take their details back" {
   play(() => {
-    party = planned()
-    (ann, bo, _) = (party.arrived("ann"), party.arrived("bo"), party.next_round())
+    (party, ann, bo) = ann_with_bo()
     party.check_out("ann")
     ann.send(party.tick(1, :romance))
     bo.send(party.tick(1, :romance))
@@ -88,8 +85,7 @@ test "a card from one evening doesn't count at another" {
 
 test "a tick that races the end counts for both guests, or is refused" {
   play(() => {
-    party = planned()
-    (ann, bo, _) = (party.arrived("ann"), party.arrived("bo"), party.next_round())
+    (party, ann, bo) = ann_with_bo()
     bo.send(party.tick(1, :both))
     party.make_last_call()
     racers = [(copy ann, party.tick(1, :both)), (copy party.host, Server.rounds.end(party.seen()))]
@@ -205,8 +201,7 @@ test "a match shows your own note and not theirs, and Cy is told that he had no 
 
 test "a phone number is shown as typed, and its link keeps a plus and drops spaces" with test_tabs {
   play(() => {
-    party = planned()
-    (ann, bo, _) = (party.arrived("ann"), party.arrived("bo"), party.next_round())
+    (party, ann, bo) = ann_with_bo()
     for guest in [copy ann, copy bo] { guest.send(party.tick(1, :both)) }
     party.end()
     tab = party.open_phone(ann)

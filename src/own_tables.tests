@@ -4,7 +4,7 @@ import server/scenarios
 import server/scenarios { kill, start, wait }
 import ./account { signed_in }
 import ./door
-import ./helpers { Party, by_preference, entry_for, planned, refusal, spring_mixer }
+import ./helpers { Party, by_preference, entry_for, party_of, planned, refusal, spring_mixer }
 import ./main { play }
 import ./people { invited }
 import ./planning
@@ -123,12 +123,6 @@ test "if the host gives a table as an admin gives or cuts it, just one of them i
 // Starts a round, and returns each table, as in "9: ann bo".
 fn next_floor(party: Party) -> List<Text> {
   party.next_round().tables.map(it => "{it.table_number}: {it.first} {it.second}")
-}
-
-fn party_of(names: [Str], details: Details = spring_mixer()) -> Party {
-  party = planned(details)
-  for name in names { _ = party.arrived(name) }
-  party
 }
 
 test "twelve women keep their tables for twelve full rounds, while the men move" {

@@ -5,7 +5,7 @@ import server/scenarios { TestClient, anonymous, checkpoint, kill, run_command, 
 import ./account { joined, mailed_code, signed_in }
 import ./chats
 import ./door
-import ./helpers { entry_for, planned, refusal }
+import ./helpers { ann_with_bo, entry_for, planned, refusal }
 import ./main { play }
 import ./matches { Match }
 import ./people
@@ -214,8 +214,7 @@ test "a check-in that races the disabling never leaves the guest checked in" wit
 
 test "a guest whom an earlier release disabled is shut out when this one starts" with scenarios {
   play(() => {
-    party = planned()
-    (ann, bo, _) = (party.arrived("ann"), party.arrived("bo"), party.next_round())
+    (party, ann, bo) = ann_with_bo()
     for guest in [copy ann, bo] { guest.send(party.tick(1, :both)) }
     kill()
     expect run_command("", program: "earlier-release").exit_code == 0

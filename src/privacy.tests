@@ -7,7 +7,7 @@ import server/scenarios { wait }
 import server/two_worlds
 import ../share/stages { Stage }
 import ./account { joined, signed_in }
-import ./helpers { by_preference, entry_as, entry_for, planned, refusal }
+import ./helpers { ann_with_bo, by_preference, entry_as, entry_for, planned, refusal }
 import ./main { play }
 import ./people { invited }
 import ./tickets
@@ -23,8 +23,7 @@ test "nobody can tell a refusal from a missing card, not even the host or an adm
   ]
   (anns, bos, stage) = cases[each(0..cases.size)]
   two_worlds.run(play, worlds => {
-    party = planned()
-    (ann, bo, _) = (party.arrived("ann"), party.arrived("bo"), party.next_round())
+    (party, ann, bo) = ann_with_bo()
     if anns is some(choice) { ann.send(party.tick(1, choice)) }
     _ = worlds.secretly(
       owner: bo,
@@ -48,8 +47,7 @@ test "nobody can tell a refusal from a missing card, not even the host or an adm
 test "nobody can tell that a match is coming before the evening ends" with scenarios {
   set_time_limit(5m)
   two_worlds.run(play, worlds => {
-    party = planned()
-    (ann, bo, _) = (party.arrived("ann"), party.arrived("bo"), party.next_round())
+    (party, ann, bo) = ann_with_bo()
     _ = worlds.secretly(
       owner: bo,
       outsiders: [copy ann, copy party.host],
@@ -65,8 +63,7 @@ test "a match on one kind of interest doesn't tell that the other was ticked too
   set_time_limit(5m)
   mutual: Choice = each(:friendship, :romance)
   two_worlds.run(play, worlds => {
-    party = planned()
-    (ann, bo, _) = (party.arrived("ann"), party.arrived("bo"), party.next_round())
+    (party, ann, bo) = ann_with_bo()
     _ = worlds.secretly_either(
       owner: bo,
       outsiders: [copy ann, copy party.host, signed_in("admin")],
@@ -85,8 +82,7 @@ test "a match on one kind of interest doesn't tell that the other was ticked too
 test "nobody can tell that a card has a note, not even a match who guesses it" with scenarios {
   set_time_limit(5m)
   two_worlds.run(play, worlds => {
-    party = planned()
-    (ann, bo, _) = (party.arrived("ann"), party.arrived("bo"), party.next_round())
+    (party, ann, bo) = ann_with_bo()
     bo.send(party.tick(1, :both))
     _ = worlds.secretly(
       owner: bo,
@@ -222,8 +218,7 @@ test "no guest can tell that two are kept apart, while each has someone new to m
 test "no other guest can tell that Ann has a table, until a round seats her at it" with scenarios {
   set_time_limit(5m)
   two_worlds.run(play, worlds => {
-    party = planned()
-    (_, bo, _) = (party.arrived("ann"), party.arrived("bo"), party.next_round())
+    (party, _, bo) = ann_with_bo()
     giving = party.change_table("ann", 9)
     _ = worlds.secretly(
       owner: party.host,

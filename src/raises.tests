@@ -5,7 +5,7 @@ import server/scenarios { kill, wait }
 import ../share/genders { Gender }
 import ./chats
 import ./door
-import ./helpers { by_preference, planned, spring_mixer, wishes_for }
+import ./helpers { by_preference, party_of, planned, spring_mixer, wishes_for }
 import ./main { play }
 import ./rows { Details }
 import ./tickets
@@ -15,8 +15,7 @@ with scenarios
 test "Ed comes after four rounds, starts level with the room, and has a chat in round 6"
     with test_tabs {
   play(() => {
-    party = planned(Details { ..spring_mixer(), tables: 1 })
-    for name in ["ann", "bo", "cy", "di"] { _ = party.arrived(name) }
+    party = party_of(["ann", "bo", "cy", "di"], Details { ..spring_mixer(), tables: 1 })
     for _ in 1..=4 { _ = party.next_round() }
     ed = party.arrived("ed")
     for _ in 5..=6 { _ = party.next_round() }

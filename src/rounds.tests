@@ -4,7 +4,7 @@ import server/scenarios
 import server/scenarios { kill, wait }
 import ./account { joined, signed_in }
 import ./door
-import ./helpers { by_preference, planned, refusal, spring_mixer, wishes_for }
+import ./helpers { by_preference, party_of, planned, refusal, spring_mixer, wishes_for }
 import ./main { play }
 import ./planning
 import ./rows { Details }
@@ -37,8 +37,7 @@ test "five guests all meet in five rounds, with one table each, and each sits ou
 
 test "with one table, four guests take turns" {
   play(() => {
-    party = planned(Details { ..spring_mixer(), tables: 1 })
-    for name in ["ann", "bo", "cy", "di"] { _ = party.arrived(name) }
+    party = party_of(["ann", "bo", "cy", "di"], Details { ..spring_mixer(), tables: 1 })
     expect party.next_round().sitting_out == ["cy", "di"]
     expect party.next_round().sitting_out == ["ann", "bo"]
 
@@ -84,8 +83,7 @@ test "a guest can't start a round or see the seating, and it's then too late to 
 
 test "if the host and an admin both press Start, one round starts" {
   play(() => {
-    party = planned()
-    for name in ["ann", "bo", "cy"] { _ = party.arrived(name) }
+    party = party_of(["ann", "bo", "cy"])
     (hosts, starting) = ([copy party.host, signed_in("admin")], Server.rounds.start(party.seen()))
     simulate(only: [], () => {
       replies = tasks.map_index(2, i => hosts[i].post_call(starting))
@@ -98,8 +96,7 @@ test "if the host and an admin both press Start, one round starts" {
 
 test "a round is saved whole and once, even if the server crashes or its disk fails" {
   play(() => {
-    party = planned()
-    for name in ["ann", "bo", "cy"] { _ = party.arrived(name) }
+    party = party_of(["ann", "bo", "cy"])
     (same_call, starting) =
       (party.host.with_header("idempotency-key", "round-1"), Server.rounds.start(party.seen()))
     _ = simulate(() => same_call.post_call(starting))
@@ -145,8 +142,7 @@ test "the desk forecasts each round, and shows its tables and each guest's tally
 
 test "one press starts one round, whatever the network does" with test_tabs {
   play(() => {
-    party = planned(Details { ..spring_mixer(), tables: 1 })
-    for name in ["ann", "bo", "cy", "di"] { _ = party.arrived(name) }
+    party = party_of(["ann", "bo", "cy", "di"], Details { ..spring_mixer(), tables: 1 })
     desk = party.open_desk()
     expect desk.is_visible("Next round: 1 table, with 2 sitting out.")
     desk.set_network(each(:lost_request(1), :lost_reply(1), :repeat(5s)))
