@@ -4,7 +4,7 @@ import server/two_worlds
 import ./account { joined, mailed_code, signed_in }
 import ./helpers { Party, by_preference, entry_as, entry_for, planned, spring_mixer }
 import ./main { play }
-import ./people { id_of, invited }
+import ./people { account_id, invited }
 import ./planning
 import ./reset
 import ./roles { Role }
@@ -70,11 +70,11 @@ test "nobody is sent the address that someone else signs in with, whatever their
 
     // These are the writes that two_worlds can't make up.
     al.send(Server.people.invite("Kim", "kim@example.com", :guest))
-    al.send(Server.people.withdraw(id_of(al, "kim")))
+    al.send(Server.people.withdraw(account_id(al, "kim")))
     next = party.sequel()
     next.try_ticket_writes(bo)
     _ = zoe.post_call(Server.tickets.sign_up(next.id, entry_for("zoe")))
-    zoe_id = id_of(al, "zoe")
+    zoe_id = account_id(al, "zoe")
     for call in [
       Server.door.check_in(next.id, zoe_id),
       Server.door.check_out(next.id, zoe_id),

@@ -23,12 +23,12 @@ test "Ann and Bo stay apart through a new sign-up and a restart, until the host 
     start([])
 
     _ = (party.arrived("cy"), party.arrived("di"))
-    expect party.next_tables() == ["ann di", "bo cy"]
-    expect party.next_tables() == ["ann cy", "bo di"]
-    expect party.overview().next_tables == 1 and party.next_tables() == ["cy di"]
+    expect party.seat_pairs() == ["ann di", "bo cy"]
+    expect party.seat_pairs() == ["ann cy", "bo di"]
+    expect party.overview().next_tables == 1 and party.seat_pairs() == ["cy di"]
     expect party.has_no_new_pairs()
     party.host.send(party.lift("bo", "ann"))
-    expect party.next_tables() == ["ann bo"]
+    expect party.seat_pairs() == ["ann bo"]
   })
 }
 
@@ -51,7 +51,7 @@ test "a pair is two different guests on the list, in either order, and only for 
 
     sequel = party.sequel()
     for (guest, name) in [(ann, "ann"), (bo, "bo")] { sequel.admit(guest, name) }
-    expect sequel.next_tables() == ["ann bo"]
+    expect sequel.seat_pairs() == ["ann bo"]
   })
 }
 

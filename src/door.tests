@@ -7,7 +7,7 @@ import ./helpers {
   refusal, spring_mixer,
 }
 import ./main { play }
-import ./people { id_of, invited }
+import ./people { account_id, invited }
 import ./rows { Details }
 import ./tickets
 import ./chats
@@ -248,17 +248,18 @@ test "they show whole from 320 to 1400 px, with the widest text that the desk ca
 // ## Guests with the same name
 
 // Signs up a new account under that name tag, and checks them in. Also returns their id.
-fn arrive_as(party: Party, account_name: Str, typed: Str) -> (TestClient, Text) {
-  (guest, guest_id) = (joined(account_name), id_of(signed_in("admin"), account_name))
-  guest.send(Server.tickets.sign_up(party.id, entry_for(typed)))
-  party.check_in_by_id(guest_id)
+fn Party.arrived_with_tag(self, account_name: Str, typed: Str) -> (TestClient, Text) {
+  (guest, guest_id) = (joined(account_name), account_id(signed_in("admin"), account_name))
+  guest.send(Server.tickets.sign_up(@id, entry_for(typed)))
+  @check_in_by_id(guest_id)
   (guest, guest_id)
 }
 
 test "three Sams are told apart on every screen, and one who leaves keeps his name" with test_tabs {
   play(() => {
     party = planned()
-    sams = [("a", "Sam"), ("b", "sam"), ("c", "Sam 2")].map(it => arrive_as(party, it.0, it.1))
+    sams =
+      [("a", "Sam"), ("b", "sam"), ("c", "Sam 2")].map(it => party.arrived_with_tag(it.0, it.1))
     shown: List<Text> = ["Sam", "sam 2", "Sam 2 2"]
     (desk, phones) = (party.open_desk(), sams.map(sam => party.open_phone(sam.0)))
     expect desk.texts(css("tbody b")) == shown
@@ -273,7 +274,7 @@ test "three Sams are told apart on every screen, and one who leaves keeps his na
     expect phones[0].is_visible("with sam 2") and phones[0].texts(css("article h3")) == ["sam 2"]
 
     desk.click("Check out Sam")
-    _ = arrive_as(party, "d", "Sam")
+    _ = party.arrived_with_tag("d", "Sam")
     party.check_in_by_id(sams[0].1)
     expect party.host.send(Server.door.guests(party.id)).map(it => it.name) == shown + ["Sam 3"]
 
@@ -287,7 +288,7 @@ test "three Sams are told apart on every screen, and one who leaves keeps his na
 test "undoing a check-in takes the number back, and leaves what was typed" with test_tabs {
   play(() => {
     party = planned()
-    (_, (second, _)) = (arrive_as(party, "a", "Sam"), arrive_as(party, "b", "Sam"))
+    (_, (second, _)) = (party.arrived_with_tag("a", "Sam"), party.arrived_with_tag("b", "Sam"))
     desk = party.open_desk()
     desk.click("Check out Sam 2")
     phone = party.open_phone(second)
@@ -305,7 +306,7 @@ test "undoing a check-in takes the number back, and leaves what was typed" with 
 test "a name of the greatest length still gets its number" {
   play(() => {
     (party, name) = (planned(), "é".repeat(30))
-    ((first, _), _) = (arrive_as(party, "a", name), arrive_as(party, "b", name))
+    ((first, _), _) = (party.arrived_with_tag("a", name), party.arrived_with_tag("b", name))
     _ = party.next_round()
     expect first.send(Server.chats.mine(party.id))[0].partner.name == "{name} 2"
   })

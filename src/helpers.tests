@@ -138,6 +138,7 @@ pub fn Party.change_plan(self, details: Details) -> ExportCall<Details> {
   Server.planning.change(@id, Edit.of(@host.send(Server.planning.current(@id)), details))
 }
 
+// Finds a listed guest by their name tag. `account_id`, in people.tests, finds anyone.
 pub fn Party.id_of(self, name: Str) -> Text {
   guests = @host.send(Server.door.guests(@id))
   guests.first_where(guest => guest.name == name)?.id else panic("not on the list")
@@ -175,7 +176,7 @@ pub fn Party.next_round(self) -> Round {
 }
 
 // Starts a round, and returns the two names at each table, as in "ann bo".
-pub fn Party.next_tables(self) -> List<Text> {
+pub fn Party.seat_pairs(self) -> List<Text> {
   @next_round().tables.map(it => "{it.first} {it.second}").sorted()
 }
 

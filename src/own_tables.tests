@@ -121,7 +121,7 @@ test "if the host gives a table as an admin gives or cuts it, just one of them i
 // ## The seating
 
 // Starts a round, and returns each table, as in "9: ann bo".
-fn next_floor(party: Party) -> List<Text> {
+fn seat_tables(party: Party) -> List<Text> {
   party.next_round().tables.map(it => "{it.table_number}: {it.first} {it.second}")
 }
 
@@ -145,7 +145,8 @@ test "Bo meets Cy at table 2, since table 1 is Ann's even while she sits out" {
   play(() => {
     party = party_of(["ann", "bo", "cy"])
     party.give_table("ann", 1)
-    expect List.filled_by(3, _ => next_floor(party)) == [["1: ann bo"], ["1: ann cy"], ["2: bo cy"]]
+    expect List.filled_by(3, _ => seat_tables(party))
+      == [["1: ann bo"], ["1: ann cy"], ["2: bo cy"]]
   })
 }
 
@@ -153,7 +154,7 @@ test "a change counts from the next round, and lasts through a check-out and a r
   play(() => {
     party = party_of(["ann", "bo", "cy", "di"])
     party.give_table("ann", 9)
-    expect next_floor(party) == ["1: bo cy", "9: ann di"]
+    expect seat_tables(party) == ["1: bo cy", "9: ann di"]
     party.give_table("ann", 4)
     expect party.overview().rounds[0].tables.map(it => it.table_number) == [1, 9]
 
@@ -161,9 +162,9 @@ test "a change counts from the next round, and lasts through a check-out and a r
     party.check_in("ann")
     kill()
     start([])
-    expect next_floor(party) == ["1: bo di", "4: ann cy"]
+    expect seat_tables(party) == ["1: bo di", "4: ann cy"]
     party.give_table("ann", none)
-    expect next_floor(party) == ["1: ann bo", "2: cy di"]
+    expect seat_tables(party) == ["1: ann bo", "2: cy di"]
   })
 }
 
@@ -174,7 +175,7 @@ test "two who each have a table meet at the lower one, and the other's is lent i
     party.give_table("ann", anns)
     party.give_table("bo", bos)
     for _ in 1..=2 { _ = party.next_round() }
-    expect next_floor(party) == ["1: ann bo", "2: cy di"]
+    expect seat_tables(party) == ["1: ann bo", "2: cy di"]
   })
 }
 
@@ -207,7 +208,7 @@ test "the table of a guest who isn't here is the last to be used, but doesn't st
     party = party_of(["ann", "bo"], Details { ..spring_mixer(), tables: 2 })
     _ = party.signed_up("late")
     party.give_table("late", 1)
-    expect next_floor(party) == ["2: ann bo"]
+    expect seat_tables(party) == ["2: ann bo"]
     _ = (party.arrived("cy"), party.arrived("di"))
     expect party.next_round().tables.map(it => it.table_number) == [1, 2]
   })

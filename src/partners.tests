@@ -42,15 +42,15 @@ test "two guests only sit together if each wants the other, as their wishes now 
     di = party.arrived_as("di", :non_binary, [:woman])
     phones = [copy ann, bo, cy, copy di].map(guest => party.open_phone(guest))
     expect headlines(phones).all(it => it == "You're checked in")
-    expect party.next_tables() == ["ann bo"]
+    expect party.seat_pairs() == ["ann bo"]
     expect headlines(phones) == ["Table 1", "Table 1", "You're sitting out round 1", nobody_new]
-    expect party.next_tables() == ["bo cy"]
+    expect party.seat_pairs() == ["bo cy"]
     expect headlines(phones) == [nobody_new, "Table 1", "Table 1", nobody_new]
     expect party.has_no_new_pairs()
 
     _ = ann.send(party.change_wishes([:man], [:man, :non_binary]))
     expect headlines(phones)[3] == "You're sitting out round 2"
-    expect party.next_tables() == ["ann di"]
+    expect party.seat_pairs() == ["ann di"]
     expect di.send(Server.tickets.mine(party.id))?.sat_out == [1, 2]
     expect refusal(ann, party.change_gender(:woman, :man))
       == "Your gender can't change once you've been checked in."
@@ -66,7 +66,7 @@ test "two guests who want each other can still be kept apart" {
       party.arrived_as("cy", :man),
     )
     party.host.send(party.keep_apart("ann", "bo"))
-    expect party.next_tables() == ["ann cy"] and party.has_no_new_pairs()
+    expect party.seat_pairs() == ["ann cy"] and party.has_no_new_pairs()
   })
 }
 

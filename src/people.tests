@@ -21,11 +21,11 @@ pub fn invited(name: Str, role: Role = :guest) -> (TestClient, Text) {
   (admin, since) = (signed_in("admin"), checkpoint())
   admin.send(Server.people.invite(name, "{name}@example.com", role))
   anonymous().send(Server.reset.set_password(mailed_code(name, since), "a-password"))
-  (signed_in(name), id_of(admin, name))
+  (signed_in(name), account_id(admin, name))
 }
 
 // This reads the whole list, since that's where two_worlds finds the ids to try.
-pub fn id_of(staff: TestClient, name: Str) -> Text {
+pub fn account_id(staff: TestClient, name: Str) -> Text {
   everyone = staff.send(Server.people.list())
   everyone.first_where(it => it.name.lower_ascii() == name)?.id else panic("not listed")
 }
@@ -67,7 +67,7 @@ test "a host can't see the accounts, give a role or disable anyone" with scenari
 test "an admin can disable another, even the first, but not themselves" with scenarios {
   play(() => {
     ((ann, ann_id), first) = (invited("ann", :admin), signed_in("admin"))
-    ann.send(Server.people.set_disabled(id_of(ann, "admin"), true))
+    ann.send(Server.people.set_disabled(account_id(ann, "admin"), true))
     expect first.send(Server.people.list()) fails e and e.kind is :signed_out
     expect ann.send(Server.people.set_disabled(ann_id, true)) fails e and e.kind is :forbidden
   })
@@ -78,7 +78,7 @@ test "People is never sent Zoe's address, even once she's a host" with scenarios
     (_, admin) = (joined("zoe"), signed_in("admin"))
     office = admin.open_tab("/people")
     expect office.is_visible("zoe") and not office.received_text().contains("zoe@")
-    admin.send(Server.people.set_role(id_of(admin, "zoe"), :host))
+    admin.send(Server.people.set_role(account_id(admin, "zoe"), :host))
     office.reload()
     expect not office.received_text().contains("zoe@")
     expect office.received_text().contains("admin@example.com")
@@ -185,7 +185,7 @@ test "disabling checks a guest out of each evening that isn't over, and enabling
     closing.make_last_call()
 
     for is_disabled in [true, true, false] {
-      admin.send(Server.people.set_disabled(id_of(admin, "bo"), is_disabled))
+      admin.send(Server.people.set_disabled(account_id(admin, "bo"), is_disabled))
       lists = parties.map(party => party.host.send(Server.door.guests(party.id)))
       expect lists.all(guests => guests[0].presence is :here)
       expect lists.map(guests => guests[1].presence) == [:here, :here, :expected, :left, :left]
@@ -232,8 +232,8 @@ test "an invitation that was disabled can still be withdrawn" with scenarios {
   play(() => {
     admin = signed_in("admin")
     admin.send(Server.people.invite("Kim", "kim@example.com", :guest))
-    admin.send(Server.people.set_disabled(id_of(admin, "kim"), true))
-    admin.send(Server.people.withdraw(id_of(admin, "kim")))
+    admin.send(Server.people.set_disabled(account_id(admin, "kim"), true))
+    admin.send(Server.people.withdraw(account_id(admin, "kim")))
     expect scenarios.stored_rows("disabled").is_empty()
   })
 }

@@ -8,7 +8,7 @@ import ./door
 import ./helpers { Party, by_preference, entry_as, entry_for, planned, refusal, spring_mixer }
 import ./main { play }
 import ./matches { Match }
-import ./people { id_of }
+import ./people { account_id }
 import ./planning
 import ./rounds { Round }
 import ./rows { Choice, Contact, Details, Presence, ShownTag }
@@ -209,7 +209,7 @@ fn Night.work_the_door(edit self, is_away: [Bool]) {
   for guest, name in names {
     if @model.diaries[guest].is_here != is_away[guest] { continue }
     if @model.diaries[guest].is_disabled {
-      checking_in = Server.door.check_in(@party.id, id_of(signed_in("admin"), name))
+      checking_in = Server.door.check_in(@party.id, account_id(signed_in("admin"), name))
       expect refusal(@party.host, checking_in) is not none
       continue
     }
@@ -270,7 +270,7 @@ fn Night.change_table(edit self, guest: Int, wanted: Int?) {
 
 fn Night.disable_or_enable(edit self, guest: Int) {
   (admin, is_disabled) = (signed_in("admin"), not @model.diaries[guest].is_disabled)
-  admin.send(Server.people.set_disabled(id_of(admin, names[guest]), is_disabled))
+  admin.send(Server.people.set_disabled(account_id(admin, names[guest]), is_disabled))
   @model.diaries[guest].is_disabled = is_disabled
   @model.diaries[guest].is_here = false
   if not is_disabled { @guests[guest] = signed_in(names[guest]) }
