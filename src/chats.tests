@@ -172,40 +172,6 @@ test "the last call doesn't show a guest's note to the person across the table" 
   })
 }
 
-type Interruption = next_round | last_call | reload
-
-test "whatever is on a card stays hidden until its author opens it" with test_tabs {
-  choice: Choice? = each(none, :neither)
-  note: Note = each("", "Talks a lot")
-  (first, second) = each(
-    (Interruption.next_round, Interruption.reload),
-    (Interruption.last_call, Interruption.next_round),
-    (Interruption.reload, Interruption.last_call),
-  )
-  play(() => {
-    party = planned()
-    (ann, _, _) = (party.arrived("ann"), party.arrived("bo"), party.arrived("cy"))
-    _ = party.next_round()
-    if choice is some(ticked) { ann.send(party.tick(1, ticked)) }
-    _ = ann.send(Server.chats.write_note(party.chat(1), Edit.of("", note)))
-    (phone, secrets) = (party.open_phone(ann), css("[aria-pressed=true], .note"))
-    for interruption in [first, second] {
-      match interruption {
-        :next_round => _ = party.next_round()
-        :last_call => party.make_last_call()
-        :reload => phone.reload()
-      }
-
-      wait(3s)
-      expect phone.count(secrets) == 0 and not phone.screen().contains("Talks a lot")
-    }
-
-    written = [choice is not none, note != ""].count(is_written => is_written)
-    phone.click("Open card for bo")
-    expect phone.is_visible("bo: both") and phone.count(secrets) == written
-  })
-}
-
 test "a refusal sends nothing to the other guest's phone, or to the desk" with test_tabs {
   play(() => {
     (party, ann, bo) = ann_with_bo()
@@ -223,7 +189,74 @@ test "a refusal sends nothing to the other guest's phone, or to the desk" with t
   })
 }
 
-// ## While the host changes the screen
+// ## While the screen changes
+
+// All that can happen to Ann's phone while she has cards, short of the evening's end. The host does
+// all but the reload. Each of the last five is undone by doing it again.
+type Interruption =
+  | reload
+  | next_round
+  | last_call
+  | anns_door
+  | others_door
+  | own_table
+  | keep_apart
+  | replan
+
+fn Party.interrupt(self, interruption: Interruption, ann: TestClient, phone: BrowserTab) {
+  match interruption {
+    :reload => phone.reload()
+    :next_round => _ = @next_round()
+    :last_call => @make_last_call()
+    :anns_door => @toggle_door("ann")
+    :others_door => @toggle_door("di")
+    :own_table => {
+      has_one = ann.send(Server.tickets.mine(@id))?.own_table is not none
+      @give_table("ann", if has_one { none } else { 9 })
+    }
+    :keep_apart => {
+      is_kept = not @host.send(Server.apart.pairs(@id)).is_empty()
+      @host.send(if is_kept { @lift("ann", "di") } else { @keep_apart("ann", "di") })
+    }
+    :replan => {
+      longer = Details { ..spring_mixer(), title: "The Spring Mixer, now upstairs in the Lantern" }
+      is_longer = @host.send(Server.planning.current(@id)) == longer
+      _ = @host.send(@change_plan(if is_longer { spring_mixer() } else { longer }))
+    }
+  }
+}
+
+fn Party.toggle_door(self, name: Str) {
+  row = @host.send(Server.door.guests(@id)).first_where(guest => guest.name == name) else never
+  if row.presence is :here { @check_out(name) } else { @check_in(name) }
+}
+
+test "whatever is on a card stays hidden until its author opens it" with test_tabs {
+  choice: Choice? = each(none, :neither)
+  note: Note = each("", "Talks a lot")
+  (first, second) = each(
+    (Interruption.next_round, Interruption.reload),
+    (Interruption.last_call, Interruption.next_round),
+    (Interruption.reload, Interruption.last_call),
+  )
+  play(() => {
+    party = planned()
+    (ann, _, _) = (party.arrived("ann"), party.arrived("bo"), party.arrived("cy"))
+    _ = party.next_round()
+    if choice is some(ticked) { ann.send(party.tick(1, ticked)) }
+    _ = ann.send(Server.chats.write_note(party.chat(1), Edit.of("", note)))
+    (phone, secrets) = (party.open_phone(ann), css("[aria-pressed=true], .note"))
+    for interruption in [first, second] {
+      party.interrupt(interruption, ann, phone)
+      wait(3s)
+      expect phone.count(secrets) == 0 and not phone.screen().contains("Talks a lot")
+    }
+
+    written = [choice is not none, note != ""].count(is_written => is_written)
+    phone.click("Open card for bo")
+    expect phone.is_visible("bo: both") and phone.count(secrets) == written
+  })
+}
 
 // Six guests are in round 3, with blank cards, and Ann has her phone out.
 fn in_round_three() -> (Party, TestClient, BrowserTab) {
@@ -262,24 +295,17 @@ fn saved_ticks(party: Party, guest: TestClient) -> List<Choice?> {
   guest.send(Server.chats.mine(party.id)).map(chat => chat.choice)
 }
 
-type Surprise = next_round | last_call | check_out
-
 test "a tap that's aimed at Romance for round 2 ticks that or nothing, as the host moves on"
     with test_tabs {
   set_time_limit(2m)
-  surprise = each(Surprise.next_round, Surprise.last_call, Surprise.check_out)
+  interruption: Interruption = each(:next_round, :last_call, :anns_door)
   (y, delay) = each((120.0, 1s), (400.0, 10s), (400.0, 1s), (680.0, 10s))
   play(() => {
     (party, ann, phone) = in_round_three()
     names = ann.send(Server.chats.mine(party.id)).map(chat => chat.partner.name)
     open_card(phone, names[1])
     spot = aim_at(phone, "{names[1]}: romance", y)
-    match surprise {
-      :next_round => _ = party.next_round()
-      :last_call => party.make_last_call()
-      :check_out => party.check_out("ann")
-    }
-
+    party.interrupt(interruption, ann, phone)
     wait(delay)
     tap_at(phone, spot)
     for i, tick in saved_ticks(party, ann) { expect tick is none or (i == 1 and tick == :romance) }
@@ -294,37 +320,6 @@ test "a tap that's aimed at Romance for round 2 ticks that or nothing, as the ho
   })
 }
 
-// All that a host can do to a guest who has cards, short of ending the evening. Each of the last
-// five is undone by doing it again.
-type HostAct = next_round | last_call | anns_door | others_door | own_table | keep_apart | replan
-
-fn Party.toggle_door(self, name: Str) {
-  row = @host.send(Server.door.guests(@id)).first_where(guest => guest.name == name) else never
-  if row.presence is :here { @check_out(name) } else { @check_in(name) }
-}
-
-fn Party.act(self, act: HostAct, ann: TestClient) {
-  match act {
-    :next_round => _ = refusal(@host, Server.rounds.start(@seen()))
-    :last_call => @make_last_call()
-    :anns_door => @toggle_door("ann")
-    :others_door => @toggle_door("di")
-    :own_table => {
-      has_one = ann.send(Server.tickets.mine(@id))?.own_table is not none
-      @give_table("ann", if has_one { none } else { 9 })
-    }
-    :keep_apart => {
-      is_kept = not @host.send(Server.apart.pairs(@id)).is_empty()
-      @host.send(if is_kept { @lift("ann", "di") } else { @keep_apart("ann", "di") })
-    }
-    :replan => {
-      longer = Details { ..spring_mixer(), title: "The Spring Mixer, now upstairs in the Lantern" }
-      is_longer = @host.send(Server.planning.current(@id)) == longer
-      _ = @host.send(@change_plan(if is_longer { spring_mixer() } else { longer }))
-    }
-  }
-}
-
 // Each button that makes a tick, and where it is on the page and on the screen. Those can differ,
 // since some browsers scroll to make up for a move.
 fn tick_buttons(phone: BrowserTab, names: [Text]) -> List<(Text, F64, BoundingBox)> {
@@ -335,7 +330,7 @@ fn tick_buttons(phone: BrowserTab, names: [Text]) -> List<(Text, F64, BoundingBo
     .map(label => (label, top, phone.bounding_box(label)))
 }
 
-test "whatever the host does, no tick's button comes to a new spot, and nothing is turned up"
+test "whatever interrupts, no tick's button comes to a new spot, and nothing is turned up"
     with test_tabs {
   set_time_limit(5m)
   is_sitting_out = each(false, true)
@@ -355,13 +350,14 @@ test "whatever the host does, no tick's button comes to a new spot, and nothing 
 
     (phone, secrets) = (party.open_phone(ann), css("[aria-pressed=true], .note"))
     phone.resize(390, 800)
-    for act in HostAct.all.reversed() + HostAct.all {
+    for interruption in Interruption.all.reversed() + Interruption.all {
       for chat in ann.send(Server.chats.mine(party.id)) { open_card(phone, chat.partner.name) }
 
       // She doesn't touch the phone between the two, so undoing a change can't bring a card back.
       for _ in 0..2 {
         (buttons, shown) = (tick_buttons(phone, names), phone.count(secrets))
-        party.act(act, ann)
+        is_refused = interruption is :next_round and party.has_no_new_pairs()
+        if not is_refused { party.interrupt(interruption, ann, phone) }
         wait(3s)
         for button in tick_buttons(phone, names) { expect buttons.has(button) }
         expect phone.count(secrets) <= shown
