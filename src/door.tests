@@ -3,8 +3,8 @@ import test_tabs { BrowserTab, css }
 import server/scenarios { TestClient, wait }
 import ./account { joined, signed_in }
 import ./helpers {
-  Party, ann_with_bo, by_preference, entry_as, entry_for, open_touch_screen, party_of, planned,
-  refusal, spring_mixer,
+  Party, ann_with_bo, by_preference, entry_as, entry_for, guest_column, open_touch_screen, party_of,
+  planned, refusal, spring_mixer,
 }
 import ./main { play }
 import ./people { account_id, invited }
@@ -61,8 +61,7 @@ test "by preference, the desk shows each guest's gender and counts them, and the
     _ = (party.signed_up_as("ed", :man), party.next_round())
     desk = party.open_desk()
     desk.click("Check out cy")
-    expect desk.texts(css("tbody tr > :nth-child(2)"))
-      == ["Woman", "Man", "Man", "Non-binary", "Man"]
+    expect guest_column(desk, "Gender") == ["Woman", "Man", "Man", "Non-binary", "Man"]
     expect desk.texts(css(".stats :is(dt, dd)")) == [
       "Women", "1 here", "of 1 signed up",
       "Men", "1 here", "of 3 signed up",

@@ -1,7 +1,7 @@
 // What the scenes share.
 import calls { Edit, ExportCall, Seen }
 import email { Email }
-import test_tabs { BrowserTab }
+import test_tabs { BrowserTab, css }
 import time
 import server/scenarios { TestClient }
 import ../share/genders { Gender, Wishes }
@@ -217,6 +217,12 @@ pub fn Party.try_answer_writes(self, outsider: TestClient) {
 }
 
 pub fn Party.open_desk(self) -> BrowserTab { @host.open_tab("/evenings/{@id}/desk") }
+
+// The cells under one heading of the desk's guest list. Which columns it has depends on the evening.
+pub fn guest_column(desk: BrowserTab, heading: Str) -> List<Text> {
+  at = desk.texts(css(".guests th")).find_where(it => it == heading) else panic("no such column")
+  desk.texts(css(".guests tbody tr > :nth-child({at + 1})"))
+}
 
 pub fn Party.open_display(self) -> BrowserTab { @host.open_tab("/evenings/{@id}/display") }
 

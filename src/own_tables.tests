@@ -4,7 +4,9 @@ import server/scenarios
 import server/scenarios { kill, start, wait }
 import ./account { signed_in }
 import ./door
-import ./helpers { Party, by_preference, entry_for, party_of, planned, refusal, spring_mixer }
+import ./helpers {
+  Party, by_preference, entry_for, guest_column, party_of, planned, refusal, spring_mixer,
+}
 import ./main { play }
 import ./people { invited }
 import ./planning
@@ -216,8 +218,6 @@ test "the table of a guest who isn't here is the last to be used, but doesn't st
 
 // ## Through the page
 
-const table_cells = "tbody tr > :nth-last-child(2)"
-
 test "the desk gives Ann table 9, and every screen has her there for three rounds" with test_tabs {
   set_time_limit(2m)
   play(() => {
@@ -228,7 +228,7 @@ test "the desk gives Ann table 9, and every screen has her there for three round
     desk.type("Table number", "9")
     desk.click("Save")
     wait(3s)
-    expect desk.texts(css(table_cells)) == ["9", "Give", "Give", "Give"]
+    expect guest_column(desk, "Own table") == ["9", "Give", "Give", "Give"]
     expect phones[0].is_visible("Your own table is 9")
 
     for (partner, floor) in [
@@ -253,7 +253,7 @@ test "the desk gives Ann table 9, and every screen has her there for three round
     party.host.send(Server.rounds.end(party.seen()))
     wait(3s)
     expect not phones[0].screen().contains("own table")
-    expect desk.texts(css(table_cells)) == ["9", "None", "None", "None"]
+    expect guest_column(desk, "Own table") == ["9", "None", "None", "None"]
       and desk.count(css("td button")) == 0
   })
 }

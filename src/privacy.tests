@@ -7,7 +7,7 @@ import server/scenarios { wait }
 import server/two_worlds
 import ../share/stages { Stage }
 import ./account { joined, signed_in }
-import ./helpers { ann_with_bo, by_preference, entry_as, entry_for, planned, refusal }
+import ./helpers { ann_with_bo, by_preference, entry_as, entry_for, guest_column, planned, refusal }
 import ./main { play }
 import ./people { invited }
 import ./tickets
@@ -166,7 +166,7 @@ test "the desk shows that Ann is a woman, and nothing on Bo's phone does"
     wait(3s)
     expect phone.is_visible("You have 1 match") and not phone.received_text().contains(`"woman"`)
     desk = party.open_desk()
-    expect desk.texts(css("tbody tr > :nth-child(2)")) == ["Woman", "Man"]
+    expect guest_column(desk, "Gender") == ["Woman", "Man"]
     expect desk.received_text().contains(`"woman"`)
     expect refusal(ann, party.change_wishes([:man], [:man, :woman])) == "This evening has ended."
   })

@@ -5,7 +5,7 @@ import server/scenarios { kill, wait }
 import ../share/genders { Gender }
 import ./chats
 import ./door
-import ./helpers { by_preference, party_of, planned, spring_mixer, wishes_for }
+import ./helpers { by_preference, guest_column, party_of, planned, spring_mixer, wishes_for }
 import ./main { play }
 import ./rows { Details }
 import ./tickets
@@ -21,7 +21,7 @@ test "Ed comes after four rounds, starts level with the room, and has a chat in 
     for _ in 5..=6 { _ = party.next_round() }
     expect party.overview().rounds.map(it => "{it.tables[0].first} {it.tables[0].second}")
       == ["ann bo", "cy di", "ann cy", "bo di", "ann di", "bo ed"]
-    expect party.open_desk().texts(css("tbody tr > :nth-child(4)")) == ["3", "3", "4", "3", "1"]
+    expect guest_column(party.open_desk(), "Sat out") == ["3", "3", "4", "3", "1"]
     expect ed.send(Server.tickets.mine(party.id))?.sat_out == [5]
   })
 }
@@ -84,7 +84,7 @@ test "Max comes late where men outnumber women, starts level with the men, and s
     desk = party.open_desk()
     desk.type("Find a guest", "max")
     wait(1s)
-    expect desk.texts(css("tbody tr > :nth-child(5)")) == ["1"]
+    expect guest_column(desk, "Sat out") == ["1"]
   })
 }
 
@@ -102,7 +102,7 @@ test "Max has the same four chats whether or not he ticks one more wish" with te
     desk = party.open_desk()
     desk.type("Find a guest", "max")
     wait(1s)
-    expect desk.texts(css("tbody tr > :nth-child(5)")) == ["4"]
+    expect guest_column(desk, "Sat out") == ["4"]
   })
 }
 

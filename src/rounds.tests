@@ -4,7 +4,9 @@ import server/scenarios
 import server/scenarios { kill, wait }
 import ./account { joined, signed_in }
 import ./door
-import ./helpers { by_preference, party_of, planned, refusal, spring_mixer, wishes_for }
+import ./helpers {
+  by_preference, guest_column, party_of, planned, refusal, spring_mixer, wishes_for,
+}
 import ./main { play }
 import ./planning
 import ./rows { Details }
@@ -129,8 +131,8 @@ test "the desk forecasts each round, and shows its tables and each guest's tally
     desk.click("Move on")
     expect desk.texts(css(".floor li > span")) == ["ann", "cy"]
       and desk.is_visible("Sitting out: bo")
-    expect desk.texts(css("tbody tr > :nth-child(3)")) == ["2", "1", "1"]
-    expect desk.texts(css("tbody tr > :nth-child(4)")) == ["0", "1", "1"]
+    expect guest_column(desk, "Chats") == ["2", "1", "1"]
+    expect guest_column(desk, "Sat out") == ["0", "1", "1"]
     desk.click("Round 1")
     expect desk.is_visible("Sitting out: cy")
 
