@@ -6,7 +6,6 @@ import ./door
 import ./helpers { Party, ann_with_bo, open_touch_screen, planned, refusal, spring_mixer }
 import ./main { play }
 import ./planning
-import ./rounds
 import ./rows { Details }
 import ./tickets
 

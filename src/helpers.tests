@@ -218,7 +218,8 @@ pub fn Party.try_answer_writes(self, outsider: TestClient) {
 
 pub fn Party.open_desk(self) -> BrowserTab { @host.open_tab("/evenings/{@id}/desk") }
 
-// The cells under one heading of the desk's guest list. Which columns it has depends on the evening.
+// The cells under one heading of the desk's guest list. Which columns it has depends on the
+// evening.
 pub fn guest_column(desk: BrowserTab, heading: Str) -> List<Text> {
   at = desk.texts(css(".guests th")).find_where(it => it == heading) else panic("no such column")
   desk.texts(css(".guests tbody tr > :nth-child({at + 1})"))

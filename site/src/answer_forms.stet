@@ -1,10 +1,9 @@
 // The questions that an evening asks if it's by preference.
 import editing { Draft }
 import locale
-import widgets/dialog
 import ../../share/genders { Gender, Wishes }
 import ../../src/tickets
-import ./layout { SaveOrCancel }
+import ./layout { EditDialog }
 
 pub view AnswerFields(edit gender: Draft<Gender?>, edit wishes: Draft<Wishes?>) {
   <h2>"For the seating"</h2>
@@ -25,51 +24,49 @@ pub view AnswerFields(edit gender: Draft<Gender?>, edit wishes: Draft<Wishes?>) 
 pub view GenderEditor(id: Text, saved: Gender, full_genders: List<Gender>, on.close) {
   var draft = Draft.of(saved)
 
-  <dialog.Dialog aria-label="Your gender" on.close={on.close()}>
-    <form
-      edits={edit @draft}
-      key={id}
-      data-never-store=""
-      on.submit={
-        await Server.tickets.change_gender(id, form)
-        on.close()
+  <EditDialog
+    label="Your gender"
+    edits={edit @draft}
+    key={id}
+    data-never-store=""
+    on.submit={
+      await Server.tickets.change_gender(id, form)
+      on.close()
+    }
+    on.close={on.close()}
+  >
+    <FullGenders genders={full_genders}/>
+    <GenderGroup>
+      for choice in Gender.all key choice {
+        <label><input type="radio" value={choice} checked={edit @draft}/>{choice.label}</label>
       }
-    >
-      <FullGenders genders={full_genders}/>
-      <GenderGroup>
-        for choice in Gender.all key choice {
-          <label><input type="radio" value={choice} checked={edit @draft}/>{choice.label}</label>
-        }
-      </GenderGroup>
-      <SaveOrCancel on.cancel={on.close()}/>
-    </form>
-  </dialog.Dialog>
+    </GenderGroup>
+  </EditDialog>
 }
 
 pub view WishesEditor(id: Text, saved: Wishes, on.close) {
   var draft = Draft.of(saved)
 
-  <dialog.Dialog aria-label="Who you'd like to meet" on.close={on.close()}>
-    <form
-      edits={edit @draft}
-      key={id}
-      data-never-store=""
-      on.submit={
-        await Server.tickets.change_wishes(id, form)
-        on.close()
-      }
-    >
-      <WishesGroup>
-        <label><input type="checkbox" checked={edit @draft.women}/>{Gender.woman.heading}</label>
-        <label><input type="checkbox" checked={edit @draft.men}/>{Gender.man.heading}</label>
-        <label>
-          <input type="checkbox" checked={edit @draft.non_binary}/>{Gender.non_binary.heading}
-        </label>
-      </WishesGroup>
-      <p class="muted">"A change counts from the next round."</p>
-      <SaveOrCancel on.cancel={on.close()}/>
-    </form>
-  </dialog.Dialog>
+  <EditDialog
+    label="Who you'd like to meet"
+    edits={edit @draft}
+    key={id}
+    data-never-store=""
+    on.submit={
+      await Server.tickets.change_wishes(id, form)
+      on.close()
+    }
+    on.close={on.close()}
+  >
+    <WishesGroup>
+      <label><input type="checkbox" checked={edit @draft.women}/>{Gender.woman.heading}</label>
+      <label><input type="checkbox" checked={edit @draft.men}/>{Gender.man.heading}</label>
+      <label>
+        <input type="checkbox" checked={edit @draft.non_binary}/>{Gender.non_binary.heading}
+      </label>
+    </WishesGroup>
+    <p class="muted">"A change counts from the next round."</p>
+  </EditDialog>
 }
 
 pub view FullGenders(genders: List<Gender>) {

@@ -1,14 +1,13 @@
 // A guest's cards, while they can still be changed.
 import editing { Draft }
 import icons { Icon }
-import widgets/dialog
 import ../../share/stages { Stage }
 import ../../src/chats { Chat }
 import ../../src/evenings { Listing }
 import ../../src/rows { Choice, Details }
 import ../../src/tickets { Ticket }
 import ./guest_parts { ChoiceIcon, Tag }
-import ./layout { SaveOrCancel }
+import ./layout { EditDialog }
 
 // All that a host can change on a guest's screen. Any of it may move the cards.
 data Surroundings { details: Details, stage: Stage, round: Int, ticket: Ticket, chat_count: Int }
@@ -113,24 +112,23 @@ table label_of(choice: Choice) -> Str {
 view NoteEditor(chat: Chat, on.close) {
   var draft = Draft.of(chat.note)
 
-  <dialog.Dialog aria-label="Note to self" on.close={on.close()}>
-    <form
-      edits={edit @draft}
-      key={chat.id.round}
-      data-never-store=""
-      on.submit={
-        await Server.chats.write_note(chat.id, form)
-        on.close()
-      }
-    >
-      <h2>"Note to self"</h2>
-      <div>
-        <label>
-          "What will remind you of {chat.partner.name}?"
-          <textarea rows="3" value={edit @draft} autofocus></textarea>
-        </label>
-      </div>
-      <SaveOrCancel on.cancel={on.close()}/>
-    </form>
-  </dialog.Dialog>
+  <EditDialog
+    label="Note to self"
+    edits={edit @draft}
+    key={chat.id.round}
+    data-never-store=""
+    on.submit={
+      await Server.chats.write_note(chat.id, form)
+      on.close()
+    }
+    on.close={on.close()}
+  >
+    <h2>"Note to self"</h2>
+    <div>
+      <label>
+        "What will remind you of {chat.partner.name}?"
+        <textarea rows="3" value={edit @draft} autofocus></textarea>
+      </label>
+    </div>
+  </EditDialog>
 }

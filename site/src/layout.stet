@@ -66,3 +66,15 @@ pub view SaveOrCancel(on.cancel) {
     <button class="primary">"Save"</button>
   </footer>
 }
+
+// A dialog whose form changes one saved value. The other attributes go to the form. Each caller
+// keeps its own draft, since a view can't be generic over one, and says `data-never-store` if
+// what's typed has to stay off the device.
+pub view EditDialog(label: Str, on.close, children: view(), ...form) {
+  <dialog.Dialog aria-label={label} on.close={on.close()}>
+    <form ...>
+      children()
+      <SaveOrCancel on.cancel={on.close()}/>
+    </form>
+  </dialog.Dialog>
+}

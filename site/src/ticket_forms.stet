@@ -1,11 +1,10 @@
 // The forms for a guest's name tag and contact details.
 import editing { Draft }
-import widgets/dialog
 import ../../src/evenings { Listing }
 import ../../src/rows { Contact, NameTag }
 import ../../src/tickets { SignUp }
 import ./answer_forms { AnswerFields, FullGenders }
-import ./layout { Field, SaveOrCancel }
+import ./layout { EditDialog, Field }
 
 pub view SignUpForm(listing: Listing) {
   var draft = Draft<SignUp>.blank()
@@ -40,40 +39,38 @@ pub view SignUpForm(listing: Listing) {
 pub view TagEditor(id: Text, saved: NameTag, on.close) {
   var draft = Draft.of(saved)
 
-  <dialog.Dialog aria-label="Your name tag" on.close={on.close()}>
-    <form
-      edits={edit @draft}
-      key={id}
-      on.submit={
-        await Server.tickets.change_tag(id, form)
-        on.close()
-      }
-    >
-      <h2>"Your name tag"</h2>
-      <TagFields tag={edit @draft}/>
-      <SaveOrCancel on.cancel={on.close()}/>
-    </form>
-  </dialog.Dialog>
+  <EditDialog
+    label="Your name tag"
+    edits={edit @draft}
+    key={id}
+    on.submit={
+      await Server.tickets.change_tag(id, form)
+      on.close()
+    }
+    on.close={on.close()}
+  >
+    <h2>"Your name tag"</h2>
+    <TagFields tag={edit @draft}/>
+  </EditDialog>
 }
 
 pub view ContactEditor(id: Text, saved: Contact, on.close) {
   var draft = Draft.of(saved)
 
-  <dialog.Dialog aria-label="For your matches" on.close={on.close()}>
-    <form
-      edits={edit @draft}
-      key={id}
-      data-never-store=""
-      on.submit={
-        await Server.tickets.change_contact(id, form)
-        on.close()
-      }
-    >
-      <h2>"For your matches"</h2>
-      <ContactFields contact={edit @draft}/>
-      <SaveOrCancel on.cancel={on.close()}/>
-    </form>
-  </dialog.Dialog>
+  <EditDialog
+    label="For your matches"
+    edits={edit @draft}
+    key={id}
+    data-never-store=""
+    on.submit={
+      await Server.tickets.change_contact(id, form)
+      on.close()
+    }
+    on.close={on.close()}
+  >
+    <h2>"For your matches"</h2>
+    <ContactFields contact={edit @draft}/>
+  </EditDialog>
 }
 
 view TagFields(edit tag: Draft<NameTag>) {
