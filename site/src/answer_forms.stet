@@ -8,17 +8,15 @@ import ./layout { EditDialog }
 pub view AnswerFields(edit gender: Draft<Gender?>, edit wishes: Draft<Wishes?>) {
   <h2>"For the seating"</h2>
   <GenderGroup>
-    for choice in Gender.all key choice {
-      <label><input type="radio" value={choice} checked={edit @gender}/>{choice.label}</label>
+    view radio(choice) {
+      <input type="radio" value={choice} checked={edit @gender}/>
     }
   </GenderGroup>
-  <WishesGroup>
-    <label><input type="checkbox" checked={edit @wishes.women}/>{Gender.woman.heading}</label>
-    <label><input type="checkbox" checked={edit @wishes.men}/>{Gender.man.heading}</label>
-    <label>
-      <input type="checkbox" checked={edit @wishes.non_binary}/>{Gender.non_binary.heading}
-    </label>
-  </WishesGroup>
+  <WishesGroup
+    women={edit @wishes.women}
+    men={edit @wishes.men}
+    non_binary={edit @wishes.non_binary}
+  />
 }
 
 pub view GenderEditor(id: Text, saved: Gender, full_genders: List<Gender>, on.close) {
@@ -37,8 +35,8 @@ pub view GenderEditor(id: Text, saved: Gender, full_genders: List<Gender>, on.cl
   >
     <FullGenders genders={full_genders}/>
     <GenderGroup>
-      for choice in Gender.all key choice {
-        <label><input type="radio" value={choice} checked={edit @draft}/>{choice.label}</label>
+      view radio(choice) {
+        <input type="radio" value={choice} checked={edit @draft}/>
       }
     </GenderGroup>
   </EditDialog>
@@ -58,13 +56,11 @@ pub view WishesEditor(id: Text, saved: Wishes, on.close) {
     }
     on.close={on.close()}
   >
-    <WishesGroup>
-      <label><input type="checkbox" checked={edit @draft.women}/>{Gender.woman.heading}</label>
-      <label><input type="checkbox" checked={edit @draft.men}/>{Gender.man.heading}</label>
-      <label>
-        <input type="checkbox" checked={edit @draft.non_binary}/>{Gender.non_binary.heading}
-      </label>
-    </WishesGroup>
+    <WishesGroup
+      women={edit @draft.women}
+      men={edit @draft.men}
+      non_binary={edit @draft.non_binary}
+    />
     <p class="muted">"A change counts from the next round."</p>
   </EditDialog>
 }
@@ -77,20 +73,26 @@ pub view FullGenders(genders: List<Gender>) {
   }
 }
 
-view GenderGroup(children: view()) {
+// Neither group takes a whole draft, since the sign-up form's is of an optional and an editor's
+// isn't. So the caller ties each radio button to its own.
+view GenderGroup(radio: view(Gender)) {
   <fieldset name="gender">
     <legend>"Your gender"</legend>
-    children()
+    for choice in Gender.all key choice {
+      <label>radio(choice){choice.label}</label>
+    }
     <small class="muted">
       "The host and the admins see this. Other guests don't, though whoever sits with you knows that it's one they asked to meet."
     </small>
   </fieldset>
 }
 
-view WishesGroup(children: view()) {
+view WishesGroup(edit women: Draft<Bool>, edit men: Draft<Bool>, edit non_binary: Draft<Bool>) {
   <fieldset name="wishes">
     <legend>"Who you'd like to meet"</legend>
-    children()
+    <label><input type="checkbox" checked={edit @women}/>{Gender.woman.heading}</label>
+    <label><input type="checkbox" checked={edit @men}/>{Gender.man.heading}</label>
+    <label><input type="checkbox" checked={edit @non_binary}/>{Gender.non_binary.heading}</label>
     <small class="muted">
       "Only you see this, not even the host. But the host and other guests may work some of it out from the seating, the forecast of the next round, or being told that there's nobody new to meet."
     </small>
