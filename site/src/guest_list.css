@@ -6,30 +6,33 @@
 
 /* Where the rows become cards, each has three lines: the names, the facts, and the buttons. */
 @media (width <= 48rem) {
+  /* data_table draws the rows, so a guest's is picked out by a cell that the headings' row lacks. */
   .guests :global(tr:has(.own-table)) {
     display: grid;
     grid-template-columns: repeat(3, max-content) minmax(0, 1fr);
     gap: 0.125rem 0.625rem;
     align-items: center;
     padding-block: 0.5rem;
+
+    & > :global(td) {
+      display: flex;
+      grid-area: 2 / auto;
+      align-items: baseline;
+      gap: 0.3rem;
+      width: auto;
+      min-width: 0;
+      min-height: 0;
+      margin: 0;
+      padding: 0;
+      white-space: nowrap;
+
+      &::before { position: static; width: auto; margin: 0; padding: 0 }
+      &.fact::before { content: none }
+      &.wrap { grid-area: 1 / 1 / auto / -1; contain: inline-size }
+      &.own-table { grid-area: 3 / 1 / auto / -1; justify-self: start }
+      &:last-child { grid-area: 3 / 1 / auto / -1; justify-self: end }
+    }
   }
-  .guests :global(tr:has(.own-table) > td) {
-    display: flex;
-    grid-area: 2 / auto;
-    align-items: baseline;
-    gap: 0.3rem;
-    width: auto;
-    min-width: 0;
-    min-height: 0;
-    margin: 0;
-    padding: 0;
-    white-space: nowrap;
-  }
-  .guests :global(tr:has(.own-table) > td::before) { position: static; width: auto; margin: 0; padding: 0 }
-  .guests :global(tr:has(.own-table) > td.fact::before) { content: none }
-  .guests :global(tr:has(.own-table) > td.wrap) { grid-area: 1 / 1 / auto / -1; contain: inline-size }
-  .guests :global(tr:has(.own-table) > td.own-table) { grid-area: 3 / 1 / auto / -1; justify-self: start }
-  .guests :global(tr:has(.own-table) > td:last-child) { grid-area: 3 / 1 / auto / -1; justify-self: end }
   b, small { overflow: hidden; text-overflow: ellipsis }
   b { flex: none; max-width: 100% }
 }
