@@ -39,11 +39,7 @@ fn is_past(listing: Listing) -> Bool {
 }
 
 fn address_of(listing: Listing) -> Href {
-  if listing.may_host and not listing.is_attending {
-    "/evenings/{listing.id}/desk"
-  } else {
-    "/evenings/{listing.id}"
-  }
+  if listing.may_host { "/evenings/{listing.id}/desk" } else { "/evenings/{listing.id}" }
 }
 
 view Listings(listings: List<Listing>, ...ul) {
