@@ -130,7 +130,7 @@ In all else that the screens load, apart from the admins' People screen
 - That the door's buttons show whole from 320 to 1400 px, and that the room's display is as large as fits at zooms from 33% to 500% (test/zoomed_display.py). Layout is only tested in Chromium.
 - All that the screens show, that a guest takes three lines of the desk on a phone, and what happens with races, lost replies and crashes.
 - An evening of 200 guests, which is the most allowed, on the built server, another at which all 200 have one name, one of 60 women and 140 men, and one at which all 100 tables are someone's own. The last two start each round within two seconds (test/full_house.py).
-- That an evening which an earlier build saved carries on as "Everyone" (test/old_evening.py), and that one from before own tables keeps its seating (test/old_seating.py).
+- That an evening which an earlier build saved carries on as "Everyone" (test/saved_before_preferences.py), and that one from before own tables keeps its seating (test/saved_before_own_tables.py).
 
 To run it all, use `stet prove --thorough` and then `stet test --thorough --scripts`. The tests also need Python 3 and Chromium.
 

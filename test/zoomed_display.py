@@ -3,7 +3,7 @@
 import time
 
 from chromium import zoomed_tab
-from harness import Person, move_on, serving
+from harness import Evening, joined, serving
 
 ZOOMS = [33, 67, 75, 110, 175, 300, 500]
 WINDOWS = [(1280, 800), (1920, 953), (1366, 657)]
@@ -34,14 +34,10 @@ MEASURE = """(() => {
 
 
 def in_round_one(host, guests):
-    details = {"title": "Spring Mixer", "venue": "The Hall", "date": "2999-01-01", "starts": "19:30"}
-    evening = host.call("planning/plan", details=details | {"places": 200, "tables": 100})
-    for guest in guests:
-        guest.call("tickets/sign_up", id=evening, entry={"tag": {"name": guest.name}, "contact": {}})
-    for row in host.call("door/guests", id=evening):
-        host.call("door/check_in", id=evening, guest_id=row["id"])
-    move_on(host, evening, "rounds/start")
-    return f"/evenings/{evening}/display"
+    evening = Evening.planned(host, places=200, tables=100)
+    evening.admit(guests)
+    evening.next_round()
+    return f"/evenings/{evening.id}/display"
 
 
 def check(tab, is_right, case):
@@ -68,14 +64,8 @@ def is_as_large_as_fits(seen):
     return seen["bottom"] <= 1 and not seen["could_be_larger"]
 
 
-with serving():
-    host = Person("admin")
-    host.call("account/sign_in", **host.login)
-    guests = [Person(f"guest{number}") for number in range(200)]
-    for guest in guests:
-        guest.start_joining()
-    for guest in guests:
-        guest.finish_joining()
+with serving() as host:
+    guests = joined(f"guest{number}" for number in range(200))
     small, middling, large = (in_round_one(host, guests[:count]) for count in (4, 41, 200))
 
     for address, is_right, width, height, zoom in [
