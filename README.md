@@ -56,7 +56,7 @@ The compiler also checks that just four functions can look inside a saved card, 
 - An allowed action goes through and saves just what was entered, unless it's listed above. Most of the proofs only say what can't happen.
 - Saving something, joining or signing in gives no secret away, and nobody is sent the address that someone else signs in with.
 - The screens show the right things, nothing that a host does brings a tick's button to a new spot, and races, lost replies and crashes do no harm.
-- Evenings of 200 guests run on the built server, and evenings that earlier builds saved still open (test/).
+- Evenings of 200 guests run on the built server, and evenings that earlier builds saved still open (test/). One from before the choice of who meets whom is for "Everyone".
 
 The proofs trust Stet's store and its sign-in, and the app's own list of disabled accounts and count of each gender. They're about calls that finish, and say nothing of what a reply's speed gives away, or of what an older release saved.
 
